@@ -1,0 +1,33 @@
+// The heat map's grid. A column is a minute, and a row is a band of durations.
+import ./request { Milliseconds, Request }
+
+pub const columns = 120
+pub const rows = 35
+pub const column_seconds = 60
+
+// Where each row begins, in milliseconds, and then where the last one ends. Ten rows make a factor
+// of ten, so the scale is logarithmic and yet every edge is a round number.
+pub const row_edges = [
+  10, 13, 16, 20, 25, 32, 40, 50, 63, 80,
+  100, 125, 160, 200, 250, 320, 400, 500, 630, 800,
+  1000, 1250, 1600, 2000, 2500, 3200, 4000, 5000, 6300, 8000,
+  10_000, 12_500, 16_000, 20_000, 25_000, 32_000,
+]
+
+pub type Column = Int where 0 <= it < columns
+pub type Row = Int where 0 <= it < rows
+
+// Row 0 has the fastest requests, and is drawn at the bottom.
+pub data Cell { column: Column, row: Row }
+
+pub fn row_of(ms: Milliseconds) -> Row {
+  claim row_edges[result] <= ms < row_edges[result + 1]
+
+  row_edges.partition_point(edge => edge <= ms) - 1
+}
+
+pub fn cell_of(request: Request) -> Cell {
+  Cell { column: request.second / column_seconds, row: row_of(request.ms) }
+}
+
+expect [10, 12, 13, 999, 1000, 30_000].map(ms => row_of(ms)) == [0, 0, 1, 19, 20, 34]

@@ -1,0 +1,48 @@
+// The box on the heat map, and the two sides that it divides the requests into.
+import ./grid { Cell, Column, Row, cell_of, column_seconds, row_edges }
+import ./request { Request }
+
+// A box is made of whole cells, and includes those on all four of its edges.
+pub data Selection { left: Column, right: Column, bottom: Row, top: Row }
+  where left <= right and bottom <= top
+
+pub fn Selection.start_second(self) -> Int { @left * column_seconds }
+pub fn Selection.end_second(self) -> Int { (@right + 1) * column_seconds }
+pub fn Selection.low_ms(self) -> Int { row_edges[@bottom] }
+pub fn Selection.high_ms(self) -> Int { row_edges[@top + 1] }
+
+pub fn Selection.covers(self, cell: Cell) -> Bool {
+  @left <= cell.column <= @right and @bottom <= cell.row <= @top
+}
+
+pub fn Selection.holds(self, request: Request) -> Bool {
+  // A request counts as boxed just when it's drawn in the box, even if it's right on an edge.
+  claim result == @covers(cell_of(request))
+
+  @start_second() <= request.second < @end_second() and @low_ms() <= request.ms < @high_ms()
+}
+
+// `outside` is the comparison group.
+pub data Sides { inside: List<Request>, outside: List<Request> }
+
+// With no box, every request is outside.
+pub fn divide(requests: [Request], box: Selection?) -> Sides {
+  // No request is lost or counted twice, and none is on both sides.
+  claim is_permutation(result.inside + result.outside, requests)
+  claim every request in result.inside { not result.outside.has(request) }
+  claim every request in result.inside { box is some(drawn) and drawn.covers(cell_of(request)) }
+  claim every request in result.outside {
+    not (box is some(drawn) and drawn.covers(cell_of(request)))
+  }
+
+  var inside = List<Request>(), outside = List<Request>()
+  for request in requests {
+    if box is some(drawn) and drawn.holds(request) {
+      inside.push(request)
+    } else {
+      outside.push(request)
+    }
+  }
+
+  Sides { inside, outside }
+}

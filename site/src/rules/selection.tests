@@ -1,0 +1,19 @@
+import ./samples { sample }
+
+// From 600 up to 1,200 seconds, and from 1 up to 2 seconds long.
+const example = Selection { left: 10, right: 19, bottom: 20, top: 22 }
+
+test "a box includes its lower bounds and leaves out its upper ones" {
+  inside = [sample(second: 600, ms: 1000), sample(second: 1199, ms: 1999)]
+  outside = [
+    sample(second: 599, ms: 1500), sample(second: 1200, ms: 1500),
+    sample(second: 900, ms: 999), sample(second: 900, ms: 2000),
+  ]
+  sides = divide(outside.list() + inside.list(), example)
+  expect sides.inside == inside
+  expect sides.outside == outside
+}
+
+test "with no box, every request is in the comparison group" (requests: List<Request>) {
+  expect divide(requests, none) == Sides { inside: [], outside: requests }
+}
