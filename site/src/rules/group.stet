@@ -1,0 +1,60 @@
+// The requests that match a description, counted on both sides of the box.
+import ./request { Request, Tag }
+import ./selection { Sides }
+
+// Fewer requests than this are too few to learn from.
+pub const smallest_group = 20
+
+// A difference has to be this many standard errors to be believed. It's strict, because hundreds of
+// descriptions are tried on each box, and one of them will always be lucky.
+const standard_errors = 4.0
+
+pub data Share { count: Size, total: Size } where count <= total
+
+pub fn Share.fraction(self) -> F64 {
+  if @total == 0 { 0.0 } else { F64(@count) / F64(@total) }
+}
+
+pub data Group { description: List<Tag>, inside: Share, outside: Share }
+
+pub spec fn is_exact(group: Group, sides: Sides) -> Bool {
+  group.inside.count == sides.inside.count(request => request.matches(group.description))
+    and group.outside.count == sides.outside.count(request => request.matches(group.description))
+    and group.inside.total == sides.inside.size
+    and group.outside.total == sides.outside.size
+}
+
+pub fn count_group(sides: Sides, description: [Tag]) -> Group {
+  claim result.description == description and is_exact(result, sides)
+
+  Group {
+    description,
+    inside: share_of(sides.inside, description),
+    outside: share_of(sides.outside, description),
+  }
+}
+
+fn share_of(requests: [Request], description: [Tag]) -> Share {
+  Share { count: requests.count(request => request.matches(description)), total: requests.size }
+}
+
+// A group is tiny if few of its requests are in the box, or there are few to compare them with.
+pub fn Group.is_tiny(self) -> Bool {
+  @inside.count < smallest_group or @outside.total < smallest_group
+}
+
+// The group's share of the box less its share of the rest, from -1 to 1.
+pub fn Group.gap(self) -> F64 { @inside.fraction() - @outside.fraction() }
+
+// The gap times both totals. For one box it orders groups as the gap does, with no rounding.
+pub fn Group.excess(self) -> Int {
+  @inside.count * @outside.total - @outside.count * @inside.total
+}
+
+// Whether the group is more common in the box than luck would explain, by a two-proportion z-test.
+pub fn Group.is_beyond_chance(self) -> Bool {
+  if @excess() <= 0 { return false }
+  pooled = F64(@inside.count + @outside.count) / F64(@inside.total + @outside.total)
+  variance = pooled * (1.0 - pooled) * (1.0 / F64(@inside.total) + 1.0 / F64(@outside.total))
+  @gap() >= standard_errors * variance.sqrt()
+}

@@ -1,0 +1,33 @@
+import ./samples { sample }
+
+fn counted(inside: (Size, Size), outside: (Size, Size)) -> Group {
+  Group {
+    description: [],
+    inside: Share { count: inside.0, total: inside.1 },
+    outside: Share { count: outside.0, total: outside.1 },
+  }
+}
+
+test "a group is counted on each side" {
+  (both, one) = (sample(version: :v413, region: :eu_west), sample(version: :v413))
+  sides = Sides { inside: [both, both, both, one], outside: [both, one, sample(), one, one] }
+  group = count_group(sides, [:version(:v413), :region(:eu_west)])
+  expect group.inside == Share { count: 3, total: 4 }
+  expect group.outside == Share { count: 1, total: 5 }
+  expect group.gap().is_near(0.55, 1e-9)
+}
+
+test "a group needs twenty requests in the box, and twenty to be compared with" {
+  expect not counted((20, 50), (0, 20)).is_tiny()
+  expect counted((19, 19), (0, 9000)).is_tiny()
+  expect counted((500, 500), (0, 19)).is_tiny()
+}
+
+// With 100 on each side and half matching overall, a standard error is 7.07 points.
+test "a gap is believed from four standard errors up" {
+  expect counted((65, 100), (35, 100)).is_beyond_chance()
+  expect not counted((64, 100), (36, 100)).is_beyond_chance()
+  expect not counted((35, 100), (65, 100)).is_beyond_chance()
+  expect not counted((100, 100), (100, 100)).is_beyond_chance()
+  expect not counted((100, 100), (0, 0)).is_beyond_chance()
+}

@@ -1,0 +1,33 @@
+import ./samples { sample }
+
+fn labels(breakdown: Breakdown) -> List<Text> {
+  breakdown.groups.map(group => group.description[0].label())
+}
+
+test "the attribute that differs most comes first, with its widest gap on top" {
+  inside = [sample(region: :sa_east, endpoint: :login)].repeat(50)
+    + [sample(region: :eu_west)].repeat(30)
+    + [sample()].repeat(20)
+  ranked = rank(Sides { inside, outside: [sample()].repeat(400) })
+  expect ranked.map(it => it.attribute) == [:region, :endpoint, :version, :customer]
+  expect ranked.map(it => it.difference().round_to(6)) == [0.8, 0.5, 0.0, 0.0]
+  expect ranked.map(it => it.is_beyond_chance()) == [true, true, false, false]
+  expect labels(ranked[0]) == ["sa-east", "eu-west", "us-east", "us-west", "ap-south"]
+}
+
+// The customer has a gap of 38 points and is never seen outside, and the region has one of 10.
+test "nineteen requests don't lead the ranking, but twenty can" {
+  outside = [sample()].repeat(900) + [sample(region: :eu_west)].repeat(100)
+  var inside = [sample(customer: :hobby)].repeat(19) + [sample()].repeat(31)
+  expect rank(Sides { inside, outside })[0].attribute == :region
+
+  inside.push(sample(customer: :hobby))
+  expect labels(rank(Sides { inside, outside })[0])[0] == "Hobby Hut"
+}
+
+test "when every group is tiny, nothing moves up" {
+  ranked =
+    rank(Sides { inside: [sample(customer: :hobby)].repeat(5), outside: [sample()].repeat(99) })
+  expect ranked.map(it => it.attribute) == Attribute.all
+  expect labels(ranked[2]).last() == "Hobby Hut"
+}
