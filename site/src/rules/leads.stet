@@ -7,34 +7,49 @@ const most_tags = 3
 const most_leads = 4
 const least_gap_points = 10
 
-// The best descriptions, with the widest gap first.
-pub fn find_leads(sides: Sides) -> List<Group> {
-  claim every lead in result { is_exact(lead, sides) }
-  claim every lead in result { 1 <= lead.description.size <= 3 }
-  claim every i in 1..result.size { result[i - 1].excess() >= result[i].excess() }
+// A lead is looser if it says just a part of what a better one does.
+pub data Lead { group: Group, is_looser: Bool }
+
+spec fn may_precede(first: Lead, second: Lead) -> Bool {
+  if first.is_looser == second.is_looser {
+    first.group.excess() >= second.group.excess()
+  } else {
+    second.is_looser
+  }
+}
+
+// The best descriptions, with the widest gap first. The looser ones come after all the others,
+// since a second cause matters more than another wording of the first.
+pub fn find_leads(sides: Sides) -> List<Lead> {
+  claim every lead in result { is_exact(lead.group, sides) }
+  claim every lead in result { 1 <= lead.group.description.size <= 3 }
+  claim every i in 1..result.size { may_precede(result[i - 1], result[i]) }
 
   // Nobody is sent after a handful of requests, or after something that's as common elsewhere.
   claim every lead in result {
-    sides.inside.count(request => request.matches(lead.description)) >= 20
+    sides.inside.count(request => request.matches(lead.group.description)) >= 20
       and sides.outside.size >= 20
   }
 
   claim every lead in result {
-    lead.inside.count * sides.outside.size > lead.outside.count * sides.inside.size
+    lead.group.inside.count * sides.outside.size > lead.group.outside.count * sides.inside.size
   }
 
-  counted = common_descriptions(sides.inside).map(description => count_group(sides, description))
-  worthy = counted.filter(group => stands_out(group) and needs_every_tag(group, counted))
-
-  // A second cause deserves a place more than a looser wording of the first does.
-  var chosen =
-    worthy.sorted_by(group => (worthy.any(other => is_looser(group, other)), -group.excess()))
-  chosen.truncate(most_leads)
-  chosen.sorted_by(group => -group.excess())
+  groups = worthy_groups(sides)
+  var leads = groups.map(group => Lead { group, is_looser: groups.any(it => is_looser(group, it)) })
+  leads.sort_by(lead => (lead.is_looser, -lead.group.excess()))
+  leads.truncate(most_leads)
+  leads
 }
 
-// Whether `group` says just a part of what `other` does, and has a narrower gap for it.
-pub fn is_looser(group: Group, other: Group) -> Bool {
+fn worthy_groups(sides: Sides) -> List<Group> {
+  claim every group in result { is_exact(group, sides) and stands_out(group) }
+
+  counted = common_descriptions(sides.inside).map(description => count_group(sides, description))
+  counted.filter(group => stands_out(group) and needs_every_tag(group, counted))
+}
+
+fn is_looser(group: Group, other: Group) -> Bool {
   group.excess() < other.excess() and is_part_of(group.description, other.description)
 }
 

@@ -23,10 +23,13 @@ fn matching(description: [Tag]) -> List<Request> {
   even_traffic().filter(request => request.matches(description))
 }
 
+fn summary(group: Group) -> Text {
+  labels = group.description.map(tag => tag.label()).join(" ")
+  "{labels}: {group.inside.count}, {group.outside.count}"
+}
+
 fn leads_for(inside: List<Request>) -> List<Text> {
-  find_leads(Sides { inside, outside: even_traffic() }).map(
-    lead => "{lead.description.map(tag => tag.label()).join(" ")}: {lead.inside.count}, {lead.outside.count}"
-  )
+  find_leads(Sides { inside, outside: even_traffic() }).map(lead => summary(lead.group))
 }
 
 test "a pair comes before its parts, and gets no third tag" {
@@ -50,7 +53,7 @@ test "a second cause isn't crowded out by looser wordings of the first" {
   found = leads_for(first + second)
   expect found.size == 4
   expect found[0] == "v4.11 us-west /search: 240, 8"
-  expect found[3] == "Dune Foods /reports: 80, 20"
+  expect found[1] == "Dune Foods /reports: 80, 20"
 }
 
 test "a box that looks like the rest has no leads" {

@@ -1,0 +1,80 @@
+// Makes up two hours of requests that follow a script. The same seed gives the same requests.
+import random { Rng }
+import ../rules/request {
+  Customer, Endpoint, Milliseconds, Region, Request, Second, Version, fastest_ms, span_seconds,
+  timeout_ms,
+}
+import ./incidents { Fault, Script }
+
+const rollout_seconds = 600.0
+const rolled_out_share = 0.35
+const pulse_period_minutes = 20
+const pulse_minutes = 4
+
+// Hobby Hut's dozen or so requests are always very slow. They're bait for a careless ranking.
+const hobby_ms = 19_000.0
+
+pub fn generate(script: Script, seed: Int) -> List<Request> {
+  var rng = random.new(seed)
+  var requests = List<Request>()
+  for second in 0..span_seconds {
+    for _ in 0..rng.between(1, 5) {
+      healthy = healthy_request(edit rng, second, script.deploy_minute)
+      for ms in durations(edit rng, healthy, script.faults) {
+        requests.push(Request { ..healthy, id: requests.size + 1, ms })
+      }
+    }
+  }
+
+  requests
+}
+
+fn healthy_request(edit rng: Rng, second: Second, deploy_minute: Int) -> Request {
+  rollout = (F64(second - deploy_minute * 60) / rollout_seconds).clamp(0.0, 1.0)
+  version = if rng.chance(rollout * rolled_out_share) {
+    Version.v413
+  } else {
+    pick(edit rng, Version.all, it => it.weight)
+  }
+
+  region = pick(edit rng, Region.all, it => it.weight)
+  customer = pick(edit rng, Customer.all, it => it.weight)
+  endpoint = pick(edit rng, Endpoint.all, it => it.weight)
+  ms = if customer == :hobby {
+    around(edit rng, hobby_ms, 0.15)
+  } else {
+    around(edit rng, endpoint.usual_ms, usual_spread(edit rng))
+  }
+
+  Request { id: 0, second, ms, version, region, customer, endpoint }
+}
+
+// Even a healthy service has a few stragglers.
+fn usual_spread(edit rng: Rng) -> F64 {
+  if rng.chance(0.015) { 1.2 } else { 0.36 }
+}
+
+// How long each attempt at a request takes.
+fn durations(edit rng: Rng, healthy: Request, faults: [Fault]) -> List<Milliseconds> {
+  fault = faults.first_where(it => is_exposed(healthy, it)) else return [healthy.ms]
+  if not rng.chance(fault.chance) { return [healthy.ms] }
+  progress = F64(healthy.second - fault.start * 60) / F64((fault.end - fault.start) * 60)
+  typical_ms = fault.first_ms * (fault.last_ms / fault.first_ms).pow(progress)
+  List.filled_by(fault.attempts, _ => around(edit rng, typical_ms, 0.26))
+}
+
+fn is_exposed(request: Request, fault: Fault) -> Bool {
+  minute = request.second / 60
+  fault.start <= minute < fault.end
+    and (not fault.is_pulsing or (minute - fault.start) % pulse_period_minutes < pulse_minutes)
+    and request.matches(fault.description)
+}
+
+// A log-normal duration, as real ones roughly are.
+fn around(edit rng: Rng, typical_ms: F64, spread: F64) -> Milliseconds {
+  (typical_ms * (spread * rng.normal()).exp()).round().to_int_clamped(fastest_ms, timeout_ms)
+}
+
+fn pick<T: Copy>(edit rng: Rng, choices: [T], weight: fn(T) -> F64) -> T {
+  choices[rng.weighted(choices.map(weight)) else panic("some choice has a weight")]
+}

@@ -1,0 +1,44 @@
+import ../rules/leads { find_leads }
+import ../rules/request { Tag }
+import ../rules/selection { Selection, divide }
+import ./incidents { Incident, script_for }
+
+fn descriptions(requests: [Request], box: Selection) -> List<List<Tag>> {
+  find_leads(divide(requests, box)).map(lead => lead.group.description)
+}
+
+test "a seed always gives the same requests, and another gives others" {
+  script = script_for(:smear, 1)
+  requests = generate(script, 1)
+  expect requests == generate(script, 1) and requests != generate(script, 2)
+  expect requests.map(request => request.id) == List.filled_by(requests.size, i => i + 1)
+}
+
+test "the best leads are the causes that were planted" {
+  script = script_for(each(Incident.smear, :pulse, :tangle, :too_fast), 1)
+  found = descriptions(generate(script, 1), script.hint)
+  expect found.first_items(script.faults.size) == script.faults.map(fault => fault.description)
+}
+
+test "a mystery can be solved" {
+  seed = each(1..13)
+  script = script_for(:mystery, seed)
+  expect descriptions(generate(script, seed), script.hint).first() == script.faults[0].description
+}
+
+test "the blip only points at the deploy until it's compared with the same minutes" {
+  script = script_for(:blip, 1)
+  requests = generate(script, 1)
+  expect descriptions(requests, script.hint) == [[:version(:v413)]]
+  meanwhile =
+    requests.filter(it => script.hint.start_second() <= it.second < script.hint.end_second())
+  expect descriptions(meanwhile, script.hint) == []
+}
+
+test "ordinary minutes have no leads" {
+  before_deploy = generate(script_for(:pulse, 1), 1).filter(it => it.second < 3600 and it.ms < 1000)
+  for left in 0..58 {
+    expect descriptions(before_deploy, Selection { left, right: left + 1, bottom: 0, top: 34 })
+      == []
+  }
+}
