@@ -1,0 +1,83 @@
+// The heat map, with its axes and its legend.
+import ../rules/grid { Cell, column_seconds, columns, row_edges, rows }
+import ../rules/heat { Heat, shade_floors }
+import ../rules/request { Request }
+import ../session
+import ../wording
+
+pub view HeatMap() {
+  <div class="heat-map">
+    <Markers/>
+    <DurationAxis/>
+    <div class="plot">
+      <svg
+        id="map"
+        viewBox="0 0 {columns} {rows}"
+        preserveAspectRatio="none"
+        role="img"
+        aria-label="Heat map of requests by time and duration"
+      >
+        <Cells requests={session.requests} class="outside"/>
+        <path class="mortar" d={mortar}/>
+      </svg>
+    </div>
+    <TimeAxis/>
+  </div>
+}
+
+// There are thousands of cells, so all those of one shade share a path.
+view Cells(requests: List<Request>, ...g) {
+  live shades = Heat(requests).cells_by_shade()
+
+  <g ...>
+    for shade, cells in @shades key shade {
+      <path class="shade-{shade}" d={cells.map(square).join("")}/>
+    }
+  </g>
+}
+
+fn square(cell: Cell) -> Text { "M{cell.column} {rows - 1 - cell.row}h1v1h-1z" }
+
+// The lines between the cells.
+const mortar = List.filled_by(columns, x => "M{x} 0v{rows}").join("")
+  + List.filled_by(rows, y => "M0 {y}h{columns}").join("")
+
+fn percent_across(column: Int) -> F64 { F64(column) * 100.0 / F64(columns) }
+fn percent_up(row: Int) -> F64 { F64(row) * 100.0 / F64(rows) }
+
+view Markers() {
+  <div class="markers">
+    for marker in session.script.markers() {
+      <span style.left="{percent_across(marker.minute)}%">{marker.label}</span>
+    }
+  </div>
+}
+
+view DurationAxis() {
+  <div class="duration-axis">
+    for row in 0..=rows by 5 {
+      <span style.bottom="{percent_up(row)}%">{wording.duration(row_edges[row])}</span>
+    }
+  </div>
+}
+
+view TimeAxis() {
+  <div class="time-axis">
+    for column in 0..=columns by 15 {
+      <span style.left="{percent_across(column)}%">{wording.clock(column * column_seconds)}</span>
+    }
+  </div>
+}
+
+pub view Legend() {
+  <div class="legend outside">
+    "Requests in a cell"
+    <ol>
+      for shade, floor in shade_floors key shade {
+        <li class="shade-{shade}">
+          if shade == 0 { "1" } else { "{floor}+" }
+        </li>
+      }
+    </ol>
+  </div>
+}

@@ -1,0 +1,37 @@
+import test_tabs { BrowserTab, css, open_tab }
+import ../reading { first_traffic }
+
+with test_tabs
+
+// The shade that's drawn at each place, such as "12 34", in one layer of the map.
+fn drawn(tab: BrowserTab, layer: Str) -> Map<Text, Int> {
+  var shades = Map<Text, Int>()
+  for shade in 0..7 {
+    path = tab.attribute(css("#map .{layer} .shade-{shade}"), "d") else ""
+    for piece in path.split('M') {
+      if not piece.is_empty() { shades[piece.cut('h').0] = shade }
+    }
+  }
+
+  shades
+}
+
+fn expected(requests: [Request]) -> Map<Text, Int> {
+  var shades = Map<Text, Int>()
+  for place, found in requests.group_by(
+    it => "{it.second / 60} {row_edges.count(edge => edge > it.ms) - 1}"
+  ) {
+    shades[place] = [2, 4, 8, 16, 24, 32].count(floor => found.size >= floor)
+  }
+
+  shades
+}
+
+test "every request is drawn in its own cell, and the axes say where that is" {
+  tab = open_tab("/")
+  expect drawn(tab, "outside") == expected(first_traffic())
+  expect tab.texts(css(".duration-axis span"))
+    == ["10 ms", "32 ms", "100 ms", "320 ms", "1 s", "3.2 s", "10 s", "32 s"]
+  expect tab.texts(css(".time-axis span"))[4] == "03:00"
+  expect tab.texts(css(".markers span")) == ["v4.13 deployed", "Pods restarted"]
+}
