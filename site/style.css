@@ -48,3 +48,6 @@ main { display: grid; grid-template-columns: minmax(0, 1fr); gap: 0.75rem }
   justify-content: space-between;
   gap: 0.4rem 1rem;
 }
+
+.map-panel > footer { min-height: 2rem; font-size: 0.8rem }
+.bounds { color: var(--inside) }

@@ -1,4 +1,5 @@
 // How the page writes times, durations and shares.
+import ./rules/selection { Selection }
 
 const first_hour = 2
 
@@ -13,6 +14,14 @@ pub fn duration(ms: Int) -> Text {
   "{(F64(ms) / 1000.0).to_fixed(places)} s"
 }
 
+pub fn bounds(box: Selection) -> Text {
+  times = "{clock(box.start_second())} to {clock(box.end_second())}"
+  "{times}, {duration(box.low_ms())} to {duration(box.high_ms())}"
+}
+
+pub fn requests(count: Int) -> Text { count.with_noun("request", "requests") }
+
+expect [1, 1200].map(requests) == ["1 request", "1,200 requests"]
 expect [0, 3599, 3600, 7200].map(clock) == ["02:00", "02:59", "03:00", "04:00"]
 
 expect [999, 1000, 1250, 12_500, 3007].map(duration)

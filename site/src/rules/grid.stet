@@ -30,4 +30,8 @@ pub fn cell_of(request: Request) -> Cell {
   Cell { column: request.second / column_seconds, row: row_of(request.ms) }
 }
 
+// Where a column or a row begins, as a percentage of the map.
+pub fn percent_across(column: Int) -> F64 { F64(column) * 100.0 / F64(columns) }
+pub fn percent_up(row: Int) -> F64 { F64(row) * 100.0 / F64(rows) }
+
 expect [10, 12, 13, 999, 1000, 30_000].map(ms => row_of(ms)) == [0, 0, 1, 19, 20, 34]

@@ -21,6 +21,11 @@ g path { fill: var(--shade); shape-rendering: crispEdges }
   --ramp-4: #62aaee; --ramp-5: #92cdf9; --ramp-6: #cfecff;
 }
 
+.inside {
+  --ramp-0: #8f5516; --ramp-1: #cc7a17; --ramp-2: #f7a12b; --ramp-3: #ffc257;
+  --ramp-4: #ffd985; --ramp-5: #ffeab5; --ramp-6: #fff8e3;
+}
+
 .shade-0 { --shade: var(--ramp-0) }
 .shade-1 { --shade: var(--ramp-1) }
 .shade-2 { --shade: var(--ramp-2) }

@@ -1,28 +1,32 @@
 // The heat map, with its axes and its legend.
-import ../rules/grid { Cell, column_seconds, columns, row_edges, rows }
+import ../rules/grid { Cell, column_seconds, columns, percent_across, percent_up, row_edges, rows }
 import ../rules/heat { Heat, shade_floors }
 import ../rules/request { Request }
 import ../session
 import ../wording
+import ./brush { Brush }
 
 pub view HeatMap() {
   <div class="heat-map">
     <Markers/>
     <DurationAxis/>
-    <div class="plot">
-      <svg
-        id="map"
-        viewBox="0 0 {columns} {rows}"
-        preserveAspectRatio="none"
-        role="img"
-        aria-label="Heat map of requests by time and duration"
-      >
-        <Cells requests={session.requests} class="outside"/>
-        <path class="mortar" d={mortar}/>
-      </svg>
-    </div>
+    <div class="plot"><Brush><Plot/></Brush></div>
     <TimeAxis/>
   </div>
+}
+
+view Plot() {
+  <svg
+    id="map"
+    viewBox="0 0 {columns} {rows}"
+    preserveAspectRatio="none"
+    role="img"
+    aria-label="Heat map of requests by time and duration"
+  >
+    <Cells requests={session.sides.outside} class="outside"/>
+    <Cells requests={session.sides.inside} class="inside"/>
+    <path class="mortar" d={mortar}/>
+  </svg>
 }
 
 // There are thousands of cells, so all those of one shade share a path.
@@ -41,9 +45,6 @@ fn square(cell: Cell) -> Text { "M{cell.column} {rows - 1 - cell.row}h1v1h-1z" }
 // The lines between the cells.
 const mortar = List.filled_by(columns, x => "M{x} 0v{rows}").join("")
   + List.filled_by(rows, y => "M0 {y}h{columns}").join("")
-
-fn percent_across(column: Int) -> F64 { F64(column) * 100.0 / F64(columns) }
-fn percent_up(row: Int) -> F64 { F64(row) * 100.0 / F64(rows) }
 
 view Markers() {
   <div class="markers">

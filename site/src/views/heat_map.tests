@@ -1,5 +1,5 @@
 import test_tabs { BrowserTab, css, open_tab }
-import ../reading { first_traffic }
+import ../reading { box_the_smear, first_traffic, is_in_smear }
 
 with test_tabs
 
@@ -34,4 +34,11 @@ test "every request is drawn in its own cell, and the axes say where that is" {
     == ["10 ms", "32 ms", "100 ms", "320 ms", "1 s", "3.2 s", "10 s", "32 s"]
   expect tab.texts(css(".time-axis span"))[4] == "03:00"
   expect tab.texts(css(".markers span")) == ["v4.13 deployed", "Pods restarted"]
+}
+
+test "the boxed requests change color, and leave the other layer" {
+  tab = open_tab("/")
+  box_the_smear(tab)
+  expect drawn(tab, "inside") == expected(first_traffic().filter(is_in_smear))
+  expect drawn(tab, "outside") == expected(first_traffic().filter(it => not is_in_smear(it)))
 }

@@ -1,0 +1,77 @@
+// How a pointer or a key draws, moves and resizes the box.
+import ./grid { Cell, columns, rows }
+import ./selection { Selection }
+
+// A place on the map, in cells from its bottom left corner. It may be beyond the edges.
+pub data Point { x: F64, y: F64 }
+
+pub fn Point.nearest_cell(self) -> Cell {
+  Cell {
+    column: @x.floor().to_int_clamped(0, columns - 1),
+    row: @y.floor().to_int_clamped(0, rows - 1),
+  }
+}
+
+// Which of the box's two edges are held along one axis.
+pub type Hold = low | high | both | neither
+
+pub data Grip { across: Hold, up: Hold }
+
+pub const whole_box = Grip { across: :both, up: :both }
+pub const top_right = Grip { across: :high, up: :high }
+
+// What a press at `point` takes hold of. An edge can be taken from as far away as `reach`.
+pub fn grip_at(box: Selection, point: Point, reach: Point) -> Grip? {
+  across = try hold_at(box.left, box.right, point.x, reach.x)
+  up = try hold_at(box.bottom, box.top, point.y, reach.y)
+  if across == :neither and up == :neither { whole_box } else { Grip { across, up } }
+}
+
+fn hold_at(first: Int, last: Int, at: F64, reach: F64) -> Hold? {
+  (low, high) = (F64(first), F64(last + 1))
+  if at < low - reach or at > high + reach { return none }
+
+  // Even a narrow box keeps a middle to be moved by.
+  inward = min(reach, (high - low) / 4.0)
+  if at < low + inward { :low } else if at > high - inward { :high } else { :neither }
+}
+
+pub fn pulled(box: Selection, grip: Grip, across: Int, up: Int) -> Selection {
+  // Moving a box never resizes it, even against the edge of the map.
+  claim if grip == whole_box {
+    result.right - result.left == box.right - box.left
+      and result.top - result.bottom == box.top - box.bottom
+  }
+
+  (left, right) = pulled_span(box.left, box.right, grip.across, across, columns - 1)
+  (bottom, top) = pulled_span(box.bottom, box.top, grip.up, up, rows - 1)
+  Selection { left, right, bottom, top }
+}
+
+// An edge that's pulled past the other one changes places with it.
+fn pulled_span(low: Int, high: Int, hold: Hold, distance: Int, limit: Int) -> (Int, Int) {
+  shift = distance.clamp(-low, limit - high)
+  (one, other) = match hold {
+    :low => ((low + distance).clamp(0, limit), high)
+    :high => (low, (high + distance).clamp(0, limit))
+    :both => (low + shift, high + shift)
+    :neither => (low, high)
+  }
+
+  (min(one, other), max(one, other))
+}
+
+// A drag in progress. It has no box until it leaves its first cell, so a click changes nothing.
+pub type Drag { from: Cell, original: Selection, grip: Grip, pub readonly box: Selection? = none }
+
+// With nothing held, the drag draws a new box.
+pub fn Drag.new(from: Cell, box: Selection?, grip: Grip?) -> Drag {
+  if box is some(original) and grip is some(held) { return Drag { from, original, grip: held } }
+  dot = Selection { left: from.column, right: from.column, bottom: from.row, top: from.row }
+  Drag { from, original: dot, grip: top_right }
+}
+
+pub fn Drag.move_to(edit self, to: Cell) {
+  if @box is none and to == @from { return }
+  @box = pulled(@original, @grip, to.column - @from.column, to.row - @from.row)
+}
