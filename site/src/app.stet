@@ -1,4 +1,5 @@
 import ./session
+import ./views/charts { Charts }
 import ./views/heat_map { HeatMap, Legend }
 import ./wording
 
@@ -19,6 +20,7 @@ view Page() {
           }
         </footer>
       </section>
+      <Charts/>
     </main>
   </div>
 }

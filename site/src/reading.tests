@@ -24,3 +24,7 @@ pub fn box_the_smear(tab: BrowserTab) { drag_between(tab, (45, 29), (100, 18)) }
 pub fn is_in_smear(request: Request) -> Bool {
   2700 <= request.second < 6060 and 630 <= request.ms < 10_000
 }
+
+pub fn percent_of(requests: [Request], is_counted: fn(Request) -> Bool) -> F64 {
+  F64(requests.count(is_counted)) * 100.0 / F64(requests.size)
+}

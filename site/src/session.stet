@@ -1,6 +1,7 @@
 // What the person is looking at, and all that follows from it.
 import ./rules/dragging { Drag, Grip }
 import ./rules/grid { Cell }
+import ./rules/ranking
 import ./rules/selection { Selection, divide }
 import ./traffic/incidents { Incident, script_for }
 import ./traffic/traffic
@@ -16,6 +17,7 @@ pub live requests = traffic.generate(@script, 1)
 pub live box: Selection? = if @drag?.box is some(dragged) { dragged } else { @settled_box }
 pub live is_dragging = @drag is not none
 pub live sides = divide(@requests, @box)
+pub live breakdowns = ranking.rank(@sides)
 
 pub fn set_box(next: Selection?) {
   @drag = none

@@ -1,4 +1,6 @@
 // How the page writes times, durations and shares.
+import ./rules/group { Share }
+import ./rules/request { Tag }
 import ./rules/selection { Selection }
 
 const first_hour = 2
@@ -20,6 +22,25 @@ pub fn bounds(box: Selection) -> Text {
 }
 
 pub fn requests(count: Int) -> Text { count.with_noun("request", "requests") }
+
+pub fn description(tags: [Tag]) -> Text { tags.map(tag => tag.label()).join(" + ") }
+
+// Only none is 0%, and only all is 100%.
+pub fn percent(share: Share) -> Text {
+  if share.total == 0 { return "–" }
+  rounded = (share.count * 200 + share.total) / (share.total * 2)
+  if rounded == 0 and share.count > 0 { return "<1%" }
+  if rounded == 100 and share.count < share.total { return ">99%" }
+  "{rounded}%"
+}
+
+// The difference between two shares, in percentage points.
+pub fn points(gap: F64) -> Text {
+  (gap * 100.0).round().to_int_clamped().with_noun("point", "points")
+}
+
+expect [0, 4, 5, 126, 995, 1000].map(count => percent(Share { count, total: 1000 }))
+  == ["0%", "<1%", "1%", "13%", ">99%", "100%"]
 
 expect [1, 1200].map(requests) == ["1 request", "1,200 requests"]
 expect [0, 3599, 3600, 7200].map(clock) == ["02:00", "02:59", "03:00", "04:00"]

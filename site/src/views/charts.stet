@@ -1,0 +1,66 @@
+// A small chart for each attribute, which compares the box with the rest.
+import ../rules/group { Group, Share, smallest_group }
+import ../rules/ranking { Breakdown }
+import ../session
+import ../wording
+
+pub view Charts() {
+  <section class="charts" aria-label="Attributes">
+    <header>
+      if session.box is none {
+        <h2>"What the traffic is made of"</h2>
+      } else {
+        <h2>"Attributes, most different first"</h2>
+        <p class="key">
+          <span class="inside">"{session.sides.inside.size.with_commas()} in the box"</span>
+          <span class="outside">"{session.sides.outside.size.with_commas()} outside"</span>
+          <small>
+            "Hollow bars aren't ranked: that takes {smallest_group} boxed requests, and {smallest_group} to compare with."
+          </small>
+        </p>
+      }
+    </header>
+    <ol class="cards">
+      for breakdown in session.breakdowns key breakdown.attribute { <Chart breakdown={breakdown}/> }
+    </ol>
+  </section>
+}
+
+view Chart(breakdown: Breakdown) {
+  <li class="panel chart chart-{breakdown.attribute.name}">
+    <header>
+      <h3>{breakdown.attribute.label}</h3>
+      if session.box is not none {
+        <span class="verdict" class.clear={breakdown.is_beyond_chance()}>{verdict(breakdown)}</span>
+      }
+    </header>
+    <ul>
+      for group in breakdown.groups key wording.description(group.description) {
+        <li><Value group={group}/></li>
+      }
+    </ul>
+  </li>
+}
+
+fn verdict(breakdown: Breakdown) -> Text {
+  if breakdown.groups.all(group => group.is_tiny()) { return "Too few to rank" }
+  points = wording.points(breakdown.difference())
+  if breakdown.is_beyond_chance() { "Differs by {points}" } else { "{points}, could be chance" }
+}
+
+view Value(group: Group) {
+  live has_box = session.box is not none
+
+  <div class="value" class.tiny={@has_box and group.is_tiny()}>
+    <span class="name">{wording.description(group.description)}</span>
+    if @has_box { <Bar share={group.inside} class="inside"/> }
+    <Bar share={group.outside} class="outside"/>
+  </div>
+}
+
+view Bar(share: Share, ...span) {
+  <span class="bar" ...>
+    <i class.none={share.count == 0} style.width="{share.fraction() * 100.0}%"></i>
+    <b>{wording.percent(share)}</b>
+  </span>
+}

@@ -1,0 +1,38 @@
+import test_tabs { css, open_tab }
+import ../reading { box_the_smear, drag_between, first_traffic, is_in_smear, percent_of }
+import ../rules/request { Region }
+
+with test_tabs
+
+test "with no box, the charts show all the traffic" {
+  tab = open_tab("/")
+  requests = first_traffic()
+  expect tab.texts(css(".chart h3")) == ["Version", "Region", "Customer", "Endpoint"]
+  expect tab.texts(css(".chart-region b"))
+    == Region.all.map(region => "{percent_of(requests, it => it.region == region).to_fixed(0)}%")
+}
+
+test "a box puts the attributes in order, and each bar shows its own side" {
+  tab = open_tab("/")
+  box_the_smear(tab)
+  inside = percent_of(first_traffic().filter(is_in_smear), it => it.region == :eu_west)
+  outside =
+    percent_of(first_traffic().filter(it => not is_in_smear(it)), it => it.region == :eu_west)
+  expect tab.texts(css(".chart h3")) == ["Version", "Region", "Endpoint", "Customer"]
+  expect tab.texts(css(".chart-region .name"))[0] == "eu-west"
+  expect tab.texts(css(".chart-region .inside b"))[0] == "{inside.to_fixed(0)}%"
+  expect tab.texts(css(".chart-region .outside b"))[0] == "{outside.to_fixed(0)}%"
+  expect tab.texts(css(".chart-region .verdict"))
+    == ["Differs by {(inside - outside).to_fixed(0)} points"]
+  expect tab.has_text(css(".chart-customer .verdict"), "could be chance")
+  bars = tab.bounding_boxes(css(".chart-region li:first-child i"))
+  expect (bars[1].width / bars[0].width).is_near(outside / inside, 0.01)
+  expect tab.texts(css(".chart-customer .tiny .name")) == ["Hobby Hut"]
+}
+
+test "a box of a dozen requests, all from one customer, ranks nothing" {
+  tab = open_tab("/")
+  drag_between(tab, (0, 34), (119, 31))
+  expect tab.texts(css(".verdict")) == List<Text>.filled(4, "Too few to rank")
+  expect tab.texts(css(".chart-customer .name")).last() == "Hobby Hut"
+}
