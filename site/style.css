@@ -15,6 +15,7 @@
   --muted: var(--raised);
   --secondary: var(--raised);
   --accent: #252f45;
+  --ring: #cfd8ea;
   --border: #252f45;
   max-width: 100rem;
   margin: 0 auto;
@@ -28,7 +29,9 @@ html, body { background: #090d16 }
 h1 { margin: 0; font-size: 1.25rem; letter-spacing: -0.02em }
 h2, h3 { margin: 0; font-size: 1rem }
 
-main { display: grid; grid-template-columns: minmax(0, 1fr); gap: 0.75rem }
+main { display: grid; grid-template-columns: minmax(0, 1fr) 24.5rem; gap: 0.75rem }
+
+@media (width < 62rem) { main { grid-template-columns: minmax(0, 1fr) } }
 
 .panel {
   display: flex;

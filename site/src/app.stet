@@ -1,6 +1,7 @@
 import ./session
 import ./views/charts { Charts }
 import ./views/heat_map { HeatMap, Legend }
+import ./views/lead_list { LeadList }
 import ./wording
 
 view Page() {
@@ -20,6 +21,7 @@ view Page() {
           }
         </footer>
       </section>
+      <LeadList/>
       <Charts/>
     </main>
   </div>

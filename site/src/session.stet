@@ -1,6 +1,7 @@
 // What the person is looking at, and all that follows from it.
 import ./rules/dragging { Drag, Grip }
 import ./rules/grid { Cell }
+import ./rules/leads { find_leads }
 import ./rules/ranking
 import ./rules/selection { Selection, divide }
 import ./traffic/incidents { Incident, script_for }
@@ -18,6 +19,7 @@ pub live box: Selection? = if @drag?.box is some(dragged) { dragged } else { @se
 pub live is_dragging = @drag is not none
 pub live sides = divide(@requests, @box)
 pub live breakdowns = ranking.rank(@sides)
+pub live leads = find_leads(@sides)
 
 pub fn set_box(next: Selection?) {
   @drag = none

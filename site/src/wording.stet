@@ -25,6 +25,8 @@ pub fn requests(count: Int) -> Text { count.with_noun("request", "requests") }
 
 pub fn description(tags: [Tag]) -> Text { tags.map(tag => tag.label()).join(" + ") }
 
+pub fn count(share: Share) -> Text { "{share.count.with_commas()} of {share.total.with_commas()}" }
+
 // Only none is 0%, and only all is 100%.
 pub fn percent(share: Share) -> Text {
   if share.total == 0 { return "–" }

@@ -1,0 +1,35 @@
+.leads { outline: none }
+ol { display: grid; gap: 0.45rem; margin: 0; padding: 0; list-style: none }
+p { margin: 0; color: var(--muted-foreground); font-size: 0.88rem }
+
+.welcome, .no-leads { display: grid; justify-items: center; gap: 0.7rem; margin: auto 0; padding: 0.75rem; text-align: center }
+.welcome h2 { font-size: 1.15rem }
+.welcome button { margin-top: 0.4rem }
+.welcome > :global(svg) { width: 3rem; height: 3rem; color: var(--inside); stroke-width: 1.3 }
+.no-leads > :global(svg) { width: 2.2rem; height: 2.2rem; color: var(--muted-foreground); stroke-width: 1.3 }
+
+.lead { display: flex; margin: 0; border: 1px solid #ffb43c73; border-radius: 0.55rem; background: var(--raised) }
+.lead.looser { border-color: var(--border); background: none }
+
+.summary {
+  display: grid;
+  flex: 1;
+  grid-template-columns: minmax(0, 1fr) auto;
+  align-items: baseline;
+  gap: 0 0.5rem;
+  min-width: 0;
+  padding: 0.45rem 0.7rem;
+  border-radius: 0.5rem;
+}
+
+.description { margin-bottom: 0.1rem; font-size: 1rem }
+.gap { color: var(--inside); font-size: 0.76rem; font-weight: 600 }
+.looser .description { font-size: 0.9rem }
+.looser .gap { color: var(--muted-foreground); font-weight: 400 }
+
+.matches { display: grid; grid-column: 1 / -1; grid-template-columns: 10rem minmax(0, 1fr) 2.5rem; align-items: center; font-size: 0.78rem }
+.matches b { font-weight: 400; text-align: right }
+.inside { color: var(--inside) }
+.outside { color: var(--outside) }
+.track { height: 6px; overflow: hidden; border-radius: 3px; background: #ffffff14 }
+.track i { display: block; height: 100%; background: currentColor; transition: width 0.15s }

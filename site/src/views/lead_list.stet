@@ -1,0 +1,86 @@
+// The proposed descriptions of the box, or the reason that there are none.
+import icons { Icon }
+import ../rules/group { Share, smallest_group }
+import ../rules/leads { Lead }
+import ../session
+import ../wording
+
+pub view LeadList() {
+  <section id="leads" class="panel leads" aria-label="Leads" tabindex="-1">
+    if session.box is none {
+      <Welcome/>
+    } else {
+      <header><h2>"What the box has in common"</h2></header>
+      if session.leads.is_empty() {
+        <NoLeads inside={session.sides.inside.size} outside={session.sides.outside.size}/>
+      } else {
+        <ol>
+          for lead in session.leads key wording.description(lead.group.description) {
+            <LeadCard lead={lead}/>
+          }
+        </ol>
+      }
+    }
+  </section>
+}
+
+view Welcome() {
+  <div class="welcome">
+    <Icon name={icons.square_dashed_mouse_pointer}/>
+    <h2>"Drag a box around anything odd"</h2>
+    <p>
+      "You're on call. The map has two hours of made-up requests, and the higher one is, the longer it took."
+    </p>
+    <p>
+      "Box some, and see which versions, regions, customers and endpoints set them apart from the rest."
+    </p>
+    <button class="primary" on.click={session.set_box(session.script.hint)}>
+      "Draw one for me"
+    </button>
+  </div>
+}
+
+view NoLeads(inside: Int, outside: Int) {
+  <div class="no-leads">
+    <Icon name={icons.search_x}/>
+    if inside == 0 {
+      <h3>"The box is empty"</h3>
+      <p>"Move it over some requests."</p>
+    } else if inside < smallest_group {
+      <h3>"Only {wording.requests(inside)} in the box"</h3>
+      <p>"A handful can share anything by luck. A lead needs at least {smallest_group}."</p>
+    } else if outside < smallest_group {
+      <h3>"Too few to compare with"</h3>
+      <p>
+        "That leaves {wording.requests(outside)} outside the box, and a comparison needs {smallest_group}."
+      </p>
+    } else {
+      <h3>"Nothing stands out"</h3>
+      <p>"No short description fits these requests clearly better than it fits the rest."</p>
+    }
+  </div>
+}
+
+view LeadCard(lead: Lead) {
+  group = lead.group
+
+  <li class="lead" class.looser={lead.is_looser}>
+    <div class="summary">
+      <strong class="description">{wording.description(group.description)}</strong>
+      <span class="gap">
+        if lead.is_looser { "looser, " }
+        "+{wording.points(group.gap())}"
+      </span>
+      <Matches share={group.inside} side="in the box" class="inside"/>
+      <Matches share={group.outside} side="outside" class="outside"/>
+    </div>
+  </li>
+}
+
+view Matches(share: Share, side: Str, ...span) {
+  <span class="matches" ...>
+    <span class="count">"{wording.count(share)} {side}"</span>
+    <span class="track"><i style.width="{share.fraction() * 100.0}%"></i></span>
+    <b>{wording.percent(share)}</b>
+  </span>
+}

@@ -1,0 +1,47 @@
+import test_tabs { css, open_tab }
+import ../reading { box_the_smear, drag_between, first_traffic, is_in_smear, percent_of }
+import ../rules/request { Request }
+
+with test_tabs
+
+fn counts(is_match: fn(Request) -> Bool) -> List<Text> {
+  inside = first_traffic().filter(is_in_smear)
+  outside = first_traffic().filter(it => not is_in_smear(it))
+  [
+    "{inside.count(is_match)} of {inside.size} in the box",
+    "{outside.count(is_match).with_commas()} of {outside.size.with_commas()} outside",
+  ]
+}
+
+fn is_culprit(request: Request) -> Bool { request.version == :v413 and request.region == :eu_west }
+
+test "each lead shows exactly how many it matches on both sides" {
+  tab = open_tab("/")
+  box_the_smear(tab)
+  expect tab.texts(css(".lead .description")) == ["v4.13 + eu-west", "v4.13", "eu-west"]
+  expect tab.texts(css(".lead .count"))
+    == counts(is_culprit) + counts(it => it.version == :v413) + counts(it => it.region == :eu_west)
+  gap = percent_of(first_traffic().filter(is_in_smear), is_culprit)
+    - percent_of(first_traffic().filter(it => not is_in_smear(it)), is_culprit)
+  expect tab.texts(css(".lead .gap"))[0] == "+{gap.to_fixed(0)} points"
+  expect tab.texts(css(".looser .description")) == ["v4.13", "eu-west"]
+}
+
+test "someone who asks for a box gets one round the smear" {
+  tab = open_tab("/")
+  tab.click("Draw one for me")
+  expect tab.texts(css(".lead .description"))[0] == "v4.13 + eu-west"
+}
+
+test "a box with no leads says why" {
+  tab = open_tab("/")
+  drag_between(tab, (10, 28), (20, 26))
+  expect tab.is_visible("The box is empty")
+  drag_between(tab, (0, 34), (119, 31))
+  expect tab.is_visible("Only {first_traffic().count(it => it.ms >= 12_500)} requests in the box")
+  drag_between(tab, (0, 0), (119, 30))
+  expect tab.is_visible("Too few to compare with")
+  tab.press("escape")
+  drag_between(tab, (44, 0), (44, 34))
+  expect tab.is_visible("Nothing stands out") and tab.count(css(".lead")) == 0
+}
