@@ -1,5 +1,7 @@
+import widgets/tooltips
 import ./session
 import ./views/charts { Charts }
+import ./views/filter_bar { FilterBar }
 import ./views/heat_map { HeatMap, Legend }
 import ./views/lead_list { LeadList }
 import ./wording
@@ -10,6 +12,7 @@ view Page() {
     <main>
       <section class="panel map-panel" aria-label="Heat map">
         <header><h2>{session.incident.alert}</h2></header>
+        <FilterBar/>
         <HeatMap/>
         <footer>
           <Legend/>
@@ -24,5 +27,6 @@ view Page() {
       <LeadList/>
       <Charts/>
     </main>
+    <tooltips.Tooltips/>
   </div>
 }

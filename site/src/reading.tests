@@ -28,3 +28,7 @@ pub fn is_in_smear(request: Request) -> Bool {
 pub fn percent_of(requests: [Request], is_counted: fn(Request) -> Bool) -> F64 {
   F64(requests.count(is_counted)) * 100.0 / F64(requests.size)
 }
+
+pub fn is_culprit(request: Request) -> Bool {
+  request.version == :v413 and request.region == :eu_west
+}

@@ -1,5 +1,6 @@
 // How the page writes times, durations and shares.
-import ./rules/group { Share }
+import ./rules/filtering { Filter }
+import ./rules/group { Group, Share }
 import ./rules/request { Tag }
 import ./rules/selection { Selection }
 
@@ -25,7 +26,13 @@ pub fn requests(count: Int) -> Text { count.with_noun("request", "requests") }
 
 pub fn description(tags: [Tag]) -> Text { tags.map(tag => tag.label()).join(" + ") }
 
+pub fn filter(applied: Filter) -> Text { "{applied.mode.label} {description(applied.description)}" }
+
 pub fn count(share: Share) -> Text { "{share.count.with_commas()} of {share.total.with_commas()}" }
+
+pub fn both_counts(group: Group) -> Text {
+  "{count(group.inside)} in the box, {count(group.outside)} outside"
+}
 
 // Only none is 0%, and only all is 100%.
 pub fn percent(share: Share) -> Text {

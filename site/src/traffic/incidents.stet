@@ -64,7 +64,7 @@ const smear = Script {
       last_ms: 5200.0,
     },
   ],
-  hint: Selection { left: 45, right: 100, bottom: 21, top: 29 },
+  hint: Selection { left: 45, right: 100, bottom: 20, top: 29 },
   answer: "v4.13 leaks connections to a replica that only eu-west uses. Restarting the pods has only hidden it.",
 }
 

@@ -60,7 +60,7 @@ view Outline(box: Selection) {
     style.height="{percent_up(box.top + 1 - box.bottom)}%"
   >
     for _corner in 0..4 { <i></i> }
-    <span>{wording.requests(session.sides.inside.size)}</span>
+    <span>{wording.requests(session.mapped.inside.size)}</span>
   </div>
 }
 

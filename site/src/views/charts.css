@@ -31,6 +31,9 @@ h3 { font-size: 0.92rem }
   white-space: nowrap;
 }
 
+.value:hover:enabled, .value[aria-pressed="true"] { background: var(--accent) }
+.value:disabled { opacity: 0.4 }
+
 .name { grid-area: 1 / 1 / 3 }
 .bar { display: contents }
 .bar i { grid-column: 2; min-width: 2px; height: 7px; border-radius: 0 2px 2px 0; background: currentColor; transition: width 0.15s }

@@ -1,8 +1,10 @@
 // A small chart for each attribute, which compares the box with the rest.
+import ../rules/filtering { Filter }
 import ../rules/group { Group, Share, smallest_group }
 import ../rules/ranking { Breakdown }
 import ../session
 import ../wording
+import ./filter_bar { FilterButton }
 
 pub view Charts() {
   <section class="charts" aria-label="Attributes">
@@ -50,12 +52,21 @@ fn verdict(breakdown: Breakdown) -> Text {
 
 view Value(group: Group) {
   live has_box = session.box is not none
+  live filter = Filter { mode: :only, description: group.description }
+  live counts = if @has_box { wording.both_counts(group) } else { wording.count(group.outside) }
 
-  <div class="value" class.tiny={@has_box and group.is_tiny()}>
+  <FilterButton
+    filter={@filter}
+    class="value"
+    class.tiny={@has_box and group.is_tiny()}
+    aria-pressed={session.filters.has(@filter)}
+    disabled={group.inside.count + group.outside.count == 0}
+    data-tip={@counts}
+  >
     <span class="name">{wording.description(group.description)}</span>
     if @has_box { <Bar share={group.inside} class="inside"/> }
     <Bar share={group.outside} class="outside"/>
-  </div>
+  </FilterButton>
 }
 
 view Bar(share: Share, ...span) {

@@ -14,6 +14,7 @@
 .plot { grid-area: plot; position: relative; background: var(--night) }
 svg { display: block; width: 100%; height: 100% }
 g path { fill: var(--shade); shape-rendering: crispEdges }
+.unfiltered path { fill: #171b24 }
 .mortar { stroke: var(--night); stroke-opacity: 0.75; vector-effect: non-scaling-stroke }
 
 .outside {

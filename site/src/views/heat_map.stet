@@ -23,8 +23,10 @@ view Plot() {
     role="img"
     aria-label="Heat map of requests by time and duration"
   >
-    <Cells requests={session.sides.outside} class="outside"/>
-    <Cells requests={session.sides.inside} class="inside"/>
+    // This layer shows through faintly wherever a filter has emptied a cell.
+    <Cells requests={session.requests} class="unfiltered"/>
+    <Cells requests={session.mapped.outside} class="outside"/>
+    <Cells requests={session.mapped.inside} class="inside"/>
     <path class="mortar" d={mortar}/>
   </svg>
 }

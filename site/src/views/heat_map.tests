@@ -1,5 +1,5 @@
 import test_tabs { BrowserTab, css, open_tab }
-import ../reading { box_the_smear, first_traffic, is_in_smear }
+import ../reading { box_the_smear, first_traffic, is_culprit, is_in_smear }
 
 with test_tabs
 
@@ -41,4 +41,16 @@ test "the boxed requests change color, and leave the other layer" {
   box_the_smear(tab)
   expect drawn(tab, "inside") == expected(first_traffic().filter(is_in_smear))
   expect drawn(tab, "outside") == expected(first_traffic().filter(it => not is_in_smear(it)))
+}
+
+test "pointing at a lead previews just the requests that clicking it keeps" {
+  tab = open_tab("/")
+  box_the_smear(tab)
+  kept = first_traffic().filter(is_culprit)
+  tab.hover(css(".lead:first-child .summary"))
+  if each(false, true) { tab.click(css(".lead:first-child .summary")) }
+  expect drawn(tab, "inside") == expected(kept.filter(is_in_smear))
+  expect drawn(tab, "outside") == expected(kept.filter(it => not is_in_smear(it)))
+  expect tab.texts(css(".outline")) == ["{kept.count(is_in_smear)} requests"]
+  expect drawn(tab, "unfiltered") == expected(first_traffic())
 }

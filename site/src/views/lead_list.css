@@ -1,6 +1,8 @@
 .leads { outline: none }
 ol { display: grid; gap: 0.45rem; margin: 0; padding: 0; list-style: none }
 p { margin: 0; color: var(--muted-foreground); font-size: 0.88rem }
+small { color: var(--muted-foreground); font-size: 0.76rem }
+.hidden-count { margin-top: auto; color: var(--foreground); font-size: 0.76rem; text-align: center }
 
 .welcome, .no-leads { display: grid; justify-items: center; gap: 0.7rem; margin: auto 0; padding: 0.75rem; text-align: center }
 .welcome h2 { font-size: 1.15rem }
@@ -19,8 +21,24 @@ p { margin: 0; color: var(--muted-foreground); font-size: 0.88rem }
   gap: 0 0.5rem;
   min-width: 0;
   padding: 0.45rem 0.7rem;
-  border-radius: 0.5rem;
+  border-radius: 0.5rem 0 0 0.5rem;
 }
+
+.hide {
+  display: grid;
+  flex: none;
+  place-content: center;
+  justify-items: center;
+  gap: 0.15rem;
+  width: 2.9rem;
+  border-left: 1px solid var(--border);
+  border-radius: 0 0.5rem 0.5rem 0;
+  color: var(--muted-foreground);
+  font-size: 0.72rem;
+}
+
+.hide :global(svg) { width: 1rem; height: 1rem }
+.summary:hover, .hide:hover { background: var(--accent); color: var(--foreground) }
 
 .description { margin-bottom: 0.1rem; font-size: 1rem }
 .gap { color: var(--inside); font-size: 0.76rem; font-weight: 600 }

@@ -1,9 +1,12 @@
 // The proposed descriptions of the box, or the reason that there are none.
 import icons { Icon }
+import ../rules/filtering { Filter }
 import ../rules/group { Share, smallest_group }
 import ../rules/leads { Lead }
+import ../rules/selection { divide }
 import ../session
 import ../wording
+import ./filter_bar { FilterButton }
 
 pub view LeadList() {
   <section id="leads" class="panel leads" aria-label="Leads" tabindex="-1">
@@ -19,7 +22,9 @@ pub view LeadList() {
             <LeadCard lead={lead}/>
           }
         </ol>
+        <small>"Click a lead to keep only its requests, or hide them."</small>
       }
+      <HiddenCount/>
     }
   </section>
 }
@@ -45,7 +50,7 @@ view NoLeads(inside: Int, outside: Int) {
     <Icon name={icons.search_x}/>
     if inside == 0 {
       <h3>"The box is empty"</h3>
-      <p>"Move it over some requests."</p>
+      <p>"There's nothing here to describe."</p>
     } else if inside < smallest_group {
       <h3>"Only {wording.requests(inside)} in the box"</h3>
       <p>"A handful can share anything by luck. A lead needs at least {smallest_group}."</p>
@@ -55,25 +60,48 @@ view NoLeads(inside: Int, outside: Int) {
         "That leaves {wording.requests(outside)} outside the box, and a comparison needs {smallest_group}."
       </p>
     } else {
-      <h3>"Nothing stands out"</h3>
+      <h3>
+        if session.filters.is_empty() { "Nothing stands out" } else { "Nothing else stands out" }
+      </h3>
       <p>"No short description fits these requests clearly better than it fits the rest."</p>
     }
   </div>
 }
 
+// A lead is borne out if hiding it empties the box, so say how near that has come.
+view HiddenCount() {
+  live unfiltered = divide(session.requests, session.box).inside.size
+  live hidden = @unfiltered - session.sides.inside.size
+
+  if @hidden > 0 {
+    <p class="hidden-count">
+      "The filters hide {@hidden.with_commas()} of the {wording.requests(@unfiltered)} that were in the box."
+    </p>
+  }
+}
+
 view LeadCard(lead: Lead) {
   group = lead.group
+  name = wording.description(group.description)
 
   <li class="lead" class.looser={lead.is_looser}>
-    <div class="summary">
-      <strong class="description">{wording.description(group.description)}</strong>
+    <FilterButton filter={Filter { mode: :only, description: group.description }} class="summary">
+      <strong class="description">{name}</strong>
       <span class="gap">
         if lead.is_looser { "looser, " }
         "+{wording.points(group.gap())}"
       </span>
       <Matches share={group.inside} side="in the box" class="inside"/>
       <Matches share={group.outside} side="outside" class="outside"/>
-    </div>
+    </FilterButton>
+    <FilterButton
+      filter={Filter { mode: :without, description: group.description }}
+      class="hide"
+      aria-label="Hide {name}"
+    >
+      <Icon name={icons.eye_off}/>
+      "Hide"
+    </FilterButton>
   </li>
 }
 

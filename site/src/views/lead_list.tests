@@ -1,5 +1,7 @@
 import test_tabs { css, open_tab }
-import ../reading { box_the_smear, drag_between, first_traffic, is_in_smear, percent_of }
+import ../reading {
+  box_the_smear, drag_between, first_traffic, is_culprit, is_in_smear, percent_of,
+}
 import ../rules/request { Request }
 
 with test_tabs
@@ -12,8 +14,6 @@ fn counts(is_match: fn(Request) -> Bool) -> List<Text> {
     "{outside.count(is_match).with_commas()} of {outside.size.with_commas()} outside",
   ]
 }
-
-fn is_culprit(request: Request) -> Bool { request.version == :v413 and request.region == :eu_west }
 
 test "each lead shows exactly how many it matches on both sides" {
   tab = open_tab("/")

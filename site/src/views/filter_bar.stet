@@ -1,0 +1,54 @@
+// The filters that are on, and the button that turns one on from anywhere on the page.
+import icons { Icon }
+import ../rules/filtering { Filter }
+import ../session
+import ../wording
+
+pub view FilterBar() {
+  <div class="filter-bar" tabindex="-1">
+    <span class="showing" role="status">
+      if session.filters.is_empty() {
+        "All {wording.requests(session.requests.size)}"
+      } else {
+        "{session.shown.size.with_commas()} of {wording.requests(session.requests.size)}"
+      }
+    </span>
+    for filter in session.filters key wording.filter(filter) {
+      <button
+        class="plain filter"
+        aria-label="Remove filter: {wording.filter(filter)}"
+        on.click={toggle(event, filter)}
+      >
+        {wording.filter(filter)}
+        <Icon name={icons.x}/>
+      </button>
+    }
+    if session.filters.size > 1 {
+      <button class="link" on.click={session.clear_filters()}>"Remove all"</button>
+    }
+    if session.preview is some(filter) {
+      <span class="preview">"Preview: {wording.filter(filter)}"</span>
+    }
+  </div>
+}
+
+// Pointing at the button, or tabbing to it, shows on the map what its filter would leave.
+pub view FilterButton(filter: Filter, children: view(), ...button) {
+  <button
+    class="plain"
+    on.pointermove={if not event.touch { session.show_preview(filter) }}
+    on.pointerleave={session.end_preview()}
+    on.keyup={if event.key == "Tab" { session.show_preview(filter) }}
+    on.blur={session.end_preview()}
+    on.click={toggle(event, filter)}
+    ...
+  >
+    children()
+  </button>
+}
+
+// The first click rearranges the page, so the second of a double click would land on something
+// else.
+fn toggle(click: PointerEvent, filter: Filter) {
+  if click.click_count <= 1 { session.toggle_filter(filter) }
+}

@@ -1,0 +1,61 @@
+import test_tabs { css, open_tab }
+import ../reading { box_the_smear, first_traffic, is_culprit, is_in_smear }
+
+with test_tabs
+
+test "clicking a lead filters everything, until its chip is removed" {
+  tab = open_tab("/")
+  box_the_smear(tab)
+  before = tab.screen()
+  tab.click(css(".lead:first-child .summary"))
+  (all, kept) = (first_traffic(), first_traffic().filter(is_culprit))
+  expect tab.texts(css(".showing"))
+    == ["{kept.size.with_commas()} of {all.size.with_commas()} requests"]
+  expect tab.texts(css(".key span"))
+    == ["{kept.count(is_in_smear)} in the box", "{kept.size - kept.count(is_in_smear)} outside"]
+  expect tab.texts(css(".chart-region li:first-child b")) == ["100%", "100%"]
+  expect tab.is_visible("Nothing else stands out")
+  tab.click("Remove filter: Only v4.13 + eu-west")
+  expect tab.screen() == before
+}
+
+test "hiding the right lead all but empties the box" {
+  tab = open_tab("/")
+  box_the_smear(tab)
+  tab.click("Hide v4.13 + eu-west")
+  boxed = first_traffic().filter(is_in_smear)
+  expect tab.texts(css(".key .inside")) == ["{boxed.count(it => not is_culprit(it))} in the box"]
+  expect tab.is_visible(
+    "The filters hide {boxed.count(is_culprit)} of the {boxed.size} requests that were in the box."
+  )
+}
+
+test "a chart's values filter too, and one with no requests can't" {
+  tab = open_tab("/")
+  tab.click(css(".value", showing: "eu-west"))
+  tab.click(css(".value", showing: "/cart"))
+  tab.click(css(".value", showing: "Ember"))
+  expect tab.is_disabled(css(".value", showing: "us-east"))
+  tab.click(css(".value", showing: "/cart"))
+  expect tab.texts(css(".filter")) == ["Only eu-west", "Only Ember"]
+  tab.click("Remove all")
+  expect tab.texts(css(".showing")) == ["All {first_traffic().size.with_commas()} requests"]
+}
+
+test "a double click adds one filter" {
+  tab = open_tab("/")
+  tab.double_click(css(".value", showing: "eu-west"))
+  expect tab.texts(css(".filter")) == ["Only eu-west"]
+}
+
+test "a preview ends when the pointer leaves, or its lead goes" {
+  tab = open_tab("/")
+  box_the_smear(tab)
+  tab.hover("Hide eu-west")
+  expect tab.texts(css(".preview")) == ["Preview: Without eu-west"]
+  tab.hover(css("h1"))
+  expect tab.count(css(".preview")) == 0
+  tab.hover("Hide eu-west")
+  tab.press("escape")
+  expect tab.count(css(".preview")) == 0
+}
