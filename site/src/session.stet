@@ -1,27 +1,38 @@
 // What the person is looking at, and all that follows from it.
+import router
+import ./inquiry { Inquiry, Parameters }
 import ./rules/dragging { Drag, Grip }
 import ./rules/filtering { Filter, apply_filters }
 import ./rules/grid { Cell }
 import ./rules/leads { find_leads }
 import ./rules/ranking
 import ./rules/selection { Selection, divide }
-import ./traffic/incidents { Incident, script_for }
+import ./traffic/incidents { script_for }
 import ./traffic/traffic
 
-var settled_box: Selection? = none
 var drag: Drag? = none
-pub var filters: List<Filter> = []
 
 // A filter that only the map shows, while the person considers it.
 pub var preview: Filter? = none
 
-pub live incident = Incident.smear
-pub live script = script_for(@incident, 1)
-pub live requests = traffic.generate(@script, 1)
+live chosen = Parameters {
+  incident: router.query("incident") else "",
+  seed: router.query("seed") else "",
+  box: router.query("box") else "",
+  filters: router.query("filters") else "",
+}.inquiry()
+
+// These are separate so that moving the box doesn't make the traffic again.
+pub live incident = @chosen.incident
+live seed = @chosen.seed
+pub live filters = @chosen.filters
+
+pub live script = script_for(@incident, @seed)
+pub live requests = traffic.generate(@script, @seed)
 pub live shown = apply_filters(@requests, @filters)
 
 // The whole page follows the box while it's being dragged.
-pub live box: Selection? = if @drag?.box is some(dragged) { dragged } else { @settled_box }
+pub live box: Selection? = if @drag?.box is some(dragged) { dragged } else { @chosen.box }
 pub live is_dragging = @drag is not none
 pub live sides = divide(@shown, @box)
 pub live breakdowns = ranking.rank(@sides)
@@ -34,19 +45,44 @@ pub live mapped = if @preview is some(filter) {
   @sides
 }
 
-pub fn set_box(next: Selection?) {
-  @drag = none
-  @preview = none
-  @settled_box = next
+// Back and Forward can come in the middle of a drag, or take away the button that's being
+// previewed.
+task drop_stale_gestures {
+  restart on @chosen
+
+  drop_gestures()
 }
 
-pub fn start_drag(from: Cell, grip: Grip?) { @drag = Drag(from, @settled_box, grip) }
+fn drop_gestures() {
+  @drag = none
+  @preview = none
+}
+
+// A run of changes that have the same `step` is undone all at once.
+fn choose(next: Inquiry, step: Str = "") {
+  drop_gestures()
+  if next == @chosen { return }
+  to = next.parameters()
+  router.step(
+    "?incident={to.incident}&seed={to.seed}&box={to.box}&filters={to.filters}",
+    name: step,
+  )
+}
+
+pub fn set_box(next: Selection?) { choose(Inquiry { ..@chosen, box: next }) }
+
+pub fn nudge_box(next: Selection) { choose(Inquiry { ..@chosen, box: next }, step: "nudge") }
+
+pub fn start_drag(from: Cell, grip: Grip?) {
+  @preview = none
+  @drag = Drag(from, @chosen.box, grip)
+}
 
 pub fn continue_drag(to: Cell) {
   if edit @drag is some(current) { current.move_to(to) }
 }
 
-pub fn finish_drag() { set_box(copy @box) }
+pub fn finish_drag() { set_box(@box) }
 
 pub fn cancel_drag() { @drag = none }
 
@@ -56,11 +92,16 @@ pub fn escape() {
 }
 
 pub fn toggle_filter(filter: Filter) {
-  @preview = none
-  if @filters.has(filter) { @filters.retain(it => it != filter) } else { @filters.push(filter) }
+  next = if @filters.has(filter) {
+    @filters.filter(it => it != filter)
+  } else {
+    @filters + [filter]
+  }
+
+  choose(Inquiry { ..@chosen, filters: next })
 }
 
-pub fn clear_filters() { @filters = [] }
+pub fn clear_filters() { choose(Inquiry { ..@chosen, filters: [] }) }
 
 pub fn show_preview(filter: Filter) {
   if not @filters.has(filter) and @preview != filter { @preview = filter }

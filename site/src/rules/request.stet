@@ -78,6 +78,16 @@ pub fn Tag.label(self) -> Text {
   }
 }
 
+// What an address calls the tag.
+pub fn Tag.slug(self) -> Text {
+  match self {
+    :version(version) => version.name
+    :region(region) => region.name
+    :customer(customer) => customer.name
+    :endpoint(endpoint) => endpoint.name
+  }
+}
+
 pub data Request {
   id: Int,
   second: Second,

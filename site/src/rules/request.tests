@@ -11,6 +11,7 @@ test "a request has exactly one tag of each attribute" (found: Request) {
   expect all_tags.filter(tag => found.has(tag)).map(tag => tag.attribute()) == Attribute.all
 }
 
-test "no two tags have the same label" {
+test "no two tags have the same label or slug" {
+  expect Set.of(all_tags.map(tag => tag.slug())).size == all_tags.size
   expect Set.of(all_tags.map(tag => tag.label())).size == all_tags.size
 }

@@ -97,5 +97,5 @@ fn nudge(event: KeyEvent) {
 
   event.prevent_default()
   grip = if event.shift { top_right } else { whole_box }
-  session.set_box(session.box.map(box => pulled(box, grip, across, up)) else starting_box)
+  session.nudge_box(session.box.map(box => pulled(box, grip, across, up)) else starting_box)
 }

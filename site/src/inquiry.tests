@@ -1,0 +1,32 @@
+import ./rules/request { Tag }
+
+test "an inquiry reads back as it was written" (
+  incident: Incident,
+  seed: Int,
+  box: Selection?,
+  tag: Tag,
+  more: List<Tag>,
+) {
+  filters: List<Filter> = [
+    Filter { mode: :only, description: [tag] },
+    Filter { mode: :without, description: more + [tag] },
+  ]
+  written = Inquiry { incident, seed, box, filters }
+  expect written.parameters().inquiry() == written
+}
+
+test "a box that's malformed, inside out or off the map is dropped" {
+  expect read_box(
+    each("", "1-2-3", "1-2-3-x", "1-2-3-4-5", "9-2-3-4", "1-2-9-4", "0-120-0-1", "0-1-0-35")
+  ) is none
+}
+
+test "a filter that's unknown, empty or repeated is dropped, and the rest are kept" {
+  found = Parameters {
+    incident: "flood",
+    seed: "x",
+    filters: "only-cart~only-~only-ember-mars~never-cart~only-cart",
+  }.inquiry()
+
+  expect found == Inquiry { filters: [Filter { mode: :only, description: [:endpoint(:cart)] }] }
+}
