@@ -19,19 +19,20 @@
   --border: #252f45;
   max-width: 100rem;
   margin: 0 auto;
-  padding: 0.9rem clamp(0.6rem, 2vw, 1.5rem) 2rem;
+  padding: 0.5rem clamp(0.6rem, 2vw, 1.5rem) 2rem;
   font-variant-numeric: tabular-nums;
 }
 
 html, body { background: #090d16 }
 
-.masthead { display: flex; flex-wrap: wrap; align-items: center; gap: 0.5rem 1.5rem; margin-bottom: 0.8rem }
-h1 { margin: 0; font-size: 1.25rem; letter-spacing: -0.02em }
+.masthead { display: flex; flex-wrap: wrap; align-items: center; justify-content: space-between; gap: 0.3rem 1.5rem; margin-bottom: 0.7rem }
+.masthead [role="tablist"] { max-width: 100%; margin: 0; font-size: 0.88rem }
+h1 { display: flex; align-items: center; gap: 0.65rem; margin: 0; font-size: 1.25rem; letter-spacing: -0.02em }
 h2, h3 { margin: 0; font-size: 1rem }
 
-main { display: grid; grid-template-columns: minmax(0, 1fr) 24.5rem; gap: 0.75rem }
+.board { display: grid; grid-template-columns: minmax(0, 1fr) 24.5rem; gap: 0.75rem; margin: 0; padding: 0 }
 
-@media (width < 62rem) { main { grid-template-columns: minmax(0, 1fr) } }
+@media (width < 62rem) { .board { grid-template-columns: minmax(0, 1fr) } }
 
 .panel {
   display: flex;
@@ -52,5 +53,6 @@ main { display: grid; grid-template-columns: minmax(0, 1fr) 24.5rem; gap: 0.75re
   gap: 0.4rem 1rem;
 }
 
-.map-panel > footer { min-height: 2rem; font-size: 0.8rem }
+.actions { display: flex; flex-wrap: wrap; align-items: center; gap: 0.25rem; margin: -0.3rem -0.5rem -0.3rem 0 }
+.map-panel > footer { min-height: 1.4rem; font-size: 0.8rem }
 .bounds { color: var(--inside) }

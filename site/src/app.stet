@@ -1,32 +1,46 @@
+import site
+import widgets/tabs
 import widgets/tooltips
 import ./session
+import ./views/briefing { Briefing, IncidentTabs }
 import ./views/charts { Charts }
 import ./views/filter_bar { FilterBar }
 import ./views/heat_map { HeatMap, Legend }
 import ./views/lead_list { LeadList }
 import ./wording
 
+const config = site.Config { base: "./" }
+
 view Page() {
   <div class="page dark" on.keydown.escape={session.escape()}>
-    <header class="masthead"><h1>"What slow requests share"</h1></header>
+    <header class="masthead">
+      <h1><img src="icon.svg" alt="" width="26" height="26"/>"What slow requests share"</h1>
+      <IncidentTabs/>
+    </header>
     <main>
-      <section class="panel map-panel" aria-label="Heat map">
-        <header><h2>{session.incident.alert}</h2></header>
-        <FilterBar/>
-        <HeatMap/>
-        <footer>
-          <Legend/>
-          if session.box is some(box) {
-            <div class="row">
-              <span class="bounds" role="status">{wording.bounds(box)}</span>
-              <button class="small ghost" on.click={session.set_box(none)}>"Clear the box"</button>
-            </div>
-          }
-        </footer>
-      </section>
-      <LeadList/>
-      <Charts/>
+      <tabs.Panel id="incidents" class="board">
+        <MapPanel/>
+        <LeadList/>
+        <Charts/>
+      </tabs.Panel>
     </main>
     <tooltips.Tooltips/>
   </div>
+}
+
+view MapPanel() {
+  <section class="panel map-panel" aria-label="Heat map">
+    <Briefing key={session.script.answer}/>
+    <FilterBar/>
+    <HeatMap/>
+    <footer>
+      <Legend/>
+      if session.box is some(box) {
+        <div class="actions">
+          <span class="bounds" role="status">{wording.bounds(box)}</span>
+          <button class="small ghost" on.click={session.set_box(none)}>"Clear the box"</button>
+        </div>
+      }
+    </footer>
+  </section>
 }

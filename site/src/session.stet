@@ -7,7 +7,7 @@ import ./rules/grid { Cell }
 import ./rules/leads { find_leads }
 import ./rules/ranking
 import ./rules/selection { Selection, divide }
-import ./traffic/incidents { script_for }
+import ./traffic/incidents { Incident, script_for }
 import ./traffic/traffic
 
 var drag: Drag? = none
@@ -67,6 +67,13 @@ fn choose(next: Inquiry, step: Str = "") {
     "?incident={to.incident}&seed={to.seed}&box={to.box}&filters={to.filters}",
     name: step,
   )
+}
+
+pub fn open_incident(next: Incident) {
+  choose(Inquiry {
+    incident: next,
+    seed: if next == :mystery { Random.below(1_000_000) } else { 1 },
+  })
 }
 
 pub fn set_box(next: Selection?) { choose(Inquiry { ..@chosen, box: next }) }

@@ -132,7 +132,7 @@ const blip = Script {
     Fault { description: [], start: 64, end: 78, first_ms: 4500.0, last_ms: 2600.0, chance: 0.2 },
   ],
   hint: Selection { left: 63, right: 78, bottom: 22, top: 29 },
-  answer: "The database that everything shares stalled, and no version, region, customer or endpoint is to blame. v4.13 only looks guilty because it didn't exist for the first hour.",
+  answer: "The database that everything shares stalled, and no version, region, customer or endpoint is to blame. v4.13 only looks guilty because it was missing from the first 54 minutes. Hide it, and the blip is still there.",
 }
 
 fn mystery(seed: Int) -> Script {

@@ -1,0 +1,34 @@
+import test_tabs { css, open_tab, role }
+
+with test_tabs
+
+test "another incident starts afresh, but choosing the same one loses nothing" {
+  tab = open_tab("/?box=45-100-20-29&filters=only-v413")
+  tab.click("The smear")
+  expect tab.count(css(".filter, .outline")) == 2
+  tab.click("Too fast")
+  expect tab.count(css(".filter, .outline")) == 0
+  tab.click("Draw one for me")
+  expect tab.texts(css(".lead .description"))[0] == "v4.11 + us-east + /checkout"
+}
+
+test "a mystery's answer is its best lead, and closing the answer keeps the box" {
+  tab = open_tab("/")
+  tab.click("Mystery")
+  first = tab.address()
+  tab.click("New mystery")
+  expect tab.address() != first
+  tab.click("Draw one for me")
+  lead = tab.texts(css(".lead .description"))[0].replace("+", "and")
+  tab.click("Reveal the cause")
+  expect tab.texts(css("dialog p")) == ["The slow requests were those with both {lead}."]
+  tab.press("escape")
+  expect tab.count(role(:dialog)) == 0 and tab.count(css(".outline")) == 1
+}
+
+test "in the tangle, hiding one cause leaves the other on top" {
+  tab = open_tab("/?incident=tangle")
+  tab.click("Draw one for me")
+  tab.click("Hide ap-south + /checkout")
+  expect tab.texts(css(".lead .description"))[0] == "v4.11 + /search"
+}
