@@ -6,6 +6,8 @@
 .page {
   --inside: #ffb43c;
   --outside: #5aa2ee;
+  --p50: #f0369b;
+  --p99: #6ff0c0;
   --night: #090d16;
   --panel: #111725;
   --raised: #1a2234;
@@ -56,3 +58,6 @@ h2, h3 { margin: 0; font-size: 1rem }
 .actions { display: flex; flex-wrap: wrap; align-items: center; gap: 0.25rem; margin: -0.3rem -0.5rem -0.3rem 0 }
 .map-panel > footer { min-height: 1.4rem; font-size: 0.8rem }
 .bounds { color: var(--inside) }
+.lines { margin-right: auto; font-size: 0.75rem; color: var(--muted-foreground); align-items: center }
+.lines .p50 { color: var(--p50) }
+.lines .p99 { color: var(--p99) }

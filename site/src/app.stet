@@ -7,6 +7,7 @@ import ./views/charts { Charts }
 import ./views/filter_bar { FilterBar }
 import ./views/heat_map { HeatMap, Legend }
 import ./views/lead_list { LeadList }
+import ./views/percentiles { Percentiles }
 import ./wording
 
 const config = site.Config { base: "./" }
@@ -22,6 +23,7 @@ view Page() {
         <MapPanel/>
         <LeadList/>
         <Charts/>
+        <Percentiles/>
       </tabs.Panel>
     </main>
     <tooltips.Tooltips/>
@@ -29,12 +31,18 @@ view Page() {
 }
 
 view MapPanel() {
+  var has_lines = false
+
   <section class="panel map-panel" aria-label="Heat map">
     <Briefing key={session.script.answer}/>
     <FilterBar/>
-    <HeatMap/>
+    <HeatMap has_lines={@has_lines}/>
     <footer>
       <Legend/>
+      <label class="lines" data-tip="Draw these percentiles for every five minutes">
+        <input id="lines" type="checkbox" checked={edit @has_lines}/>
+        <span><b class="p50">"p50"</b>" and "<b class="p99">"p99"</b></span>
+      </label>
       if session.box is some(box) {
         <div class="actions">
           <span class="bounds" role="status">{wording.bounds(box)}</span>

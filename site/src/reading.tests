@@ -21,6 +21,9 @@ pub fn drag_between(tab: BrowserTab, from: (Int, Int), to: (Int, Int)) {
 
 pub fn box_the_smear(tab: BrowserTab) { drag_between(tab, (45, 29), (100, 18)) }
 
+// The same box, as a link.
+pub const smear_address = "/?box=45-100-18-29"
+
 pub fn is_in_smear(request: Request) -> Bool {
   2700 <= request.second < 6060 and 630 <= request.ms < 10_000
 }

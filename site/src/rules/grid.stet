@@ -30,6 +30,13 @@ pub fn cell_of(request: Request) -> Cell {
   Cell { column: request.second / column_seconds, row: row_of(request.ms) }
 }
 
+// How many rows up the map a duration is, including how far through its own row.
+pub fn height_of(ms: Milliseconds) -> F64 {
+  row = row_of(ms)
+  (low, high) = (F64(row_edges[row]), F64(row_edges[row + 1]))
+  F64(row) + (F64(ms) / low).ln() / (high / low).ln()
+}
+
 // Where a column or a row begins, as a percentage of the map.
 pub fn percent_across(column: Int) -> F64 { F64(column) * 100.0 / F64(columns) }
 pub fn percent_up(row: Int) -> F64 { F64(row) * 100.0 / F64(rows) }

@@ -5,17 +5,18 @@ import ../rules/request { Request }
 import ../session
 import ../wording
 import ./brush { Brush }
+import ./percentiles { PercentileLines }
 
-pub view HeatMap() {
+pub view HeatMap(has_lines: Bool) {
   <div class="heat-map">
     <Markers/>
     <DurationAxis/>
-    <div class="plot"><Brush><Plot/></Brush></div>
+    <div class="plot"><Brush><Plot has_lines={has_lines}/></Brush></div>
     <TimeAxis/>
   </div>
 }
 
-view Plot() {
+view Plot(has_lines: Bool) {
   <svg
     id="map"
     viewBox="0 0 {columns} {rows}"
@@ -28,6 +29,9 @@ view Plot() {
     <Cells requests={session.mapped.outside} class="outside"/>
     <Cells requests={session.mapped.inside} class="inside"/>
     <path class="mortar" d={mortar}/>
+    if has_lines {
+      <PercentileLines requests={session.mapped.inside + session.mapped.outside}/>
+    }
   </svg>
 }
 

@@ -1,0 +1,53 @@
+import test_tabs { css, open_tab }
+import ../reading { first_traffic, is_in_smear, smear_address }
+
+with test_tabs
+
+// Counts up through the requests until enough of them are covered.
+fn counted_up(requests: [Request], percent: Int) -> Int {
+  for before, ms in requests.map(it => it.ms).sorted() {
+    if (before + 1) * 100 >= requests.size * percent { return ms }
+  }
+
+  panic("there are no requests")
+}
+
+fn figures(requests: [Request]) -> List<Text> {
+  [50, 75, 90, 99, 100].map(percent => wording.duration(counted_up(requests, percent)))
+}
+
+test "each side's percentiles come from its own filtered requests" {
+  tab = open_tab("{smear_address}&filters=only-cart")
+  carts = first_traffic().filter(it => it.endpoint == :cart)
+  expect tab.texts(css(".percentiles dt")) == ["p50", "p75", "p90", "p99", "Slowest"]
+  expect tab.texts(css(".reading.inside b")) == figures(carts.filter(is_in_smear))
+  expect tab.texts(css(".reading.outside b")) == figures(carts.filter(it => not is_in_smear(it)))
+}
+
+test "a side with no requests has no percentiles" {
+  tab = open_tab("/?box=0-119-0-34")
+  expect tab.count(css(".reading.inside")) == 5 and tab.count(css(".reading.outside")) == 0
+}
+
+test "the lines follow each five minutes of filtered requests, boxed or not" {
+  tab = open_tab("{smear_address}&filters=only-v413")
+  tab.click(css("#lines"))
+  percent = each(50, 99)
+  path = tab.attribute(css("#map .p{percent}"), "d") else ""
+  corners = path
+    .replace("M", "")
+    .replace("h5", "")
+    .split('L')
+    .list()
+    .map(it => it.split(' ').list().filter_map(number => number.to_float()))
+
+  // The version is deployed in minute 38, so the line begins at 35.
+  expect corners.map(corner => corner[0]) == List.filled_by(17, i => F64(35 + i * 5))
+  newest = first_traffic().filter(it => it.version == :v413)
+  for i, corner in corners {
+    ms = counted_up(newest.filter(it => it.second / 300 == i + 7), percent)
+
+    // The rows' round edges are within a tenth of a row of a true logarithmic scale.
+    expect corner[1].is_near(45.0 - 10.0 * F64(ms).log10(), 0.1)
+  }
+}
