@@ -61,3 +61,9 @@ h2, h3 { margin: 0; font-size: 1rem }
 .lines { margin-right: auto; font-size: 0.75rem; color: var(--muted-foreground); align-items: center }
 .lines .p50 { color: var(--p50) }
 .lines .p99 { color: var(--p99) }
+
+@media (width < 30rem) {
+  .masthead [role="tablist"] { flex: 1; justify-content: space-between; gap: 0.4rem }
+  .masthead [role="tab"] { font-size: 0.76rem }
+  .panel { padding-inline: 0.7rem }
+}

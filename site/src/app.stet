@@ -8,6 +8,7 @@ import ./views/filter_bar { FilterBar }
 import ./views/heat_map { HeatMap, Legend }
 import ./views/lead_list { LeadList }
 import ./views/percentiles { Percentiles }
+import ./views/request_table { RequestTable }
 import ./wording
 
 const config = site.Config { base: "./" }
@@ -23,6 +24,7 @@ view Page() {
         <MapPanel/>
         <LeadList/>
         <Charts/>
+        <RequestTable/>
         <Percentiles/>
       </tabs.Panel>
     </main>

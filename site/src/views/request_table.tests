@@ -1,0 +1,35 @@
+import test_tabs { css, open_tab }
+import ../reading { first_traffic, is_in_smear, smear_address }
+import ../rules/samples { sample }
+
+with test_tabs
+
+const first_cells = "tbody tr > :first-child"
+
+fn slowest_ids(requests: [Request]) -> List<Text> {
+  requests.sorted_by(it => -it.ms).map(it => "#{it.id.zero_pad(5)}")
+}
+
+test "a line has each of a request's values in its own column" {
+  expect line_for(sample(second: 3725, ms: 88)) == Line {
+    id: "#00000",
+    time: "03:02:05",
+    ms: 88,
+    version: "v4.12",
+    region: "us-east",
+    customer: "Alder Air",
+    endpoint: "/cart",
+  }
+}
+
+test "the table lists the box, slowest first, and starts over when it's filtered" {
+  tab = open_tab(smear_address)
+  boxed = first_traffic().filter(is_in_smear)
+  expect tab.texts(css(first_cells)) == slowest_ids(boxed)[..10]
+  expect tab.texts(css("tbody tr > :nth-child(3)")).first()
+    == tab.texts(css(".reading.inside b")).last()
+  tab.click("Next page")
+  expect tab.texts(css(first_cells)) == slowest_ids(boxed)[10..20]
+  tab.click(css(".value", showing: "/cart"))
+  expect tab.texts(css(first_cells)) == slowest_ids(boxed.filter(it => it.endpoint == :cart))[..10]
+}
