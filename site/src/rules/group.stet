@@ -1,5 +1,5 @@
 // The requests that match a description, counted on both sides of the box.
-import ./request { Request, Tag }
+import ./request { Tag }
 import ./selection { Sides }
 
 // Fewer requests than this are too few to learn from.
@@ -29,13 +29,9 @@ pub fn count_group(sides: Sides, description: [Tag]) -> Group {
 
   Group {
     description,
-    inside: share_of(sides.inside, description),
-    outside: share_of(sides.outside, description),
+    inside: Share { count: sides.inside_census.count(description), total: sides.inside.size },
+    outside: Share { count: sides.outside_census.count(description), total: sides.outside.size },
   }
-}
-
-fn share_of(requests: [Request], description: [Tag]) -> Share {
-  Share { count: requests.count(request => request.matches(description)), total: requests.size }
 }
 
 // A group is tiny if few of its requests are in the box, or there are few to compare them with.

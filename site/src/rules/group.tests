@@ -10,7 +10,7 @@ fn counted(inside: (Size, Size), outside: (Size, Size)) -> Group {
 
 test "a group is counted on each side" {
   (both, one) = (sample(version: :v413, region: :eu_west), sample(version: :v413))
-  sides = Sides { inside: [both, both, both, one], outside: [both, one, sample(), one, one] }
+  sides = Sides([both, both, both, one], [both, one, sample(), one, one])
   group = count_group(sides, [:version(:v413), :region(:eu_west)])
   expect group.inside == Share { count: 3, total: 4 }
   expect group.outside == Share { count: 1, total: 5 }

@@ -1,6 +1,6 @@
 // Proposes short descriptions of the box.
 import ./group { Group, Share, count_group, is_exact, smallest_group }
-import ./request { Request, Tag, all_tags }
+import ./request { Tag, all_tags }
 import ./selection { Sides }
 
 const most_tags = 3
@@ -45,7 +45,7 @@ pub fn find_leads(sides: Sides) -> List<Lead> {
 fn worthy_groups(sides: Sides) -> List<Group> {
   claim every group in result { is_exact(group, sides) and stands_out(group) }
 
-  counted = common_descriptions(sides.inside).map(description => count_group(sides, description))
+  counted = common_descriptions(sides).map(description => count_group(sides, description))
   counted.filter(group => stands_out(group) and needs_every_tag(group, counted))
 }
 
@@ -59,14 +59,14 @@ fn is_part_of(part: [Tag], whole: [Tag]) -> Bool {
 
 // Every description that matches enough of the box to stand out, along with the empty one. Adding a
 // tag never matches more, so a description that's too rare needn't be extended.
-fn common_descriptions(inside: [Request]) -> List<List<Tag>> {
-  enough = max(smallest_group, (inside.size * least_gap_points).ceil_div(100))
+fn common_descriptions(sides: Sides) -> List<List<Tag>> {
+  enough = max(smallest_group, (sides.inside.size * least_gap_points).ceil_div(100))
   var found: List<List<Tag>> = [[]]
   for tag in all_tags {
     longer = found
       .filter(tags => tags.size < most_tags and tags.all(it => it.attribute() != tag.attribute()))
       .map(tags => tags + [tag])
-    found += longer.filter(tags => inside.count(request => request.matches(tags)) >= enough)
+    found += longer.filter(tags => sides.inside_census.count(tags) >= enough)
   }
 
   found

@@ -1,4 +1,4 @@
-import ./request { Customer, Endpoint, Region, Version }
+import ./request { Customer, Endpoint, Region, Request, Version }
 import ./samples { sample }
 
 // One request for each of the 960 combinations of values.
@@ -29,7 +29,7 @@ fn summary(group: Group) -> Text {
 }
 
 fn leads_for(inside: List<Request>) -> List<Text> {
-  find_leads(Sides { inside, outside: even_traffic() }).map(lead => summary(lead.group))
+  find_leads(Sides(inside, even_traffic())).map(lead => summary(lead.group))
 }
 
 test "a pair comes before its parts, and gets no third tag" {
@@ -68,8 +68,8 @@ test "a perfect description of nineteen requests isn't a lead" {
 }
 
 test "a box round nearly everything has no leads" {
-  expect find_leads(Sides { inside: even_traffic(), outside: [sample()].repeat(19) }) == []
-  expect find_leads(Sides { inside: even_traffic(), outside: [] }) == []
+  expect find_leads(Sides(even_traffic(), [sample()].repeat(19))) == []
+  expect find_leads(Sides(even_traffic(), [])) == []
 }
 
 // Every description of up to three tags that a request matches.
@@ -79,8 +79,8 @@ fn descriptions_of(request: Request) -> List<List<Tag>> {
 }
 
 test "the search skips no description that could stand out" (kinds: List<Request>) {
-  sides = Sides { inside: kinds.first_items(12).repeat(7), outside: [sample()].repeat(20) }
-  searched = common_descriptions(sides.inside)
+  sides = Sides(kinds.first_items(12).repeat(7), [sample()].repeat(20))
+  searched = common_descriptions(sides)
   for description in kinds.first_items(12).flat_map(descriptions_of) {
     if stands_out(count_group(sides, description)) { expect searched.has(description) }
   }

@@ -3,34 +3,35 @@ import ./request { Milliseconds, Request }
 
 pub type Percent = Int where 1 <= it <= 100
 
-pub fn percentile(requests: [Request], percent: Percent) -> Milliseconds? {
-  claim (result is none) == requests.is_empty()
-
-  // It's how long one of these requests took, and the least time that enough of them finished in.
-  claim if result is some(ms) { requests.any(request => request.ms == ms) }
-  claim if result is some(ms) {
-    requests.count(request => request.ms < ms) * 100 < percent * requests.size
-      and percent * requests.size <= requests.count(request => request.ms <= ms) * 100
-  }
-
-  if requests.is_empty() { return none }
-  ordered = requests.sorted_by(request => request.ms)
-  rank = (percent * requests.size).ceil_div(100)
-  proof counts_around(ordered, rank - 1)
-  ordered[rank - 1].ms
+// `ms` is how long one of these requests took, and the least time that enough of them finished in.
+spec fn is_percentile(ms: Int, percent: Int, requests: [Request]) -> Bool {
+  requests.any(request => request.ms == ms)
+    and requests.count(request => request.ms < ms) * 100 < percent * requests.size
+    and requests.count(request => request.ms <= ms) * 100 >= percent * requests.size
 }
 
-// In a sorted list, whatever is faster than a request comes before it, and nothing before it is
-// slower.
-proof fn counts_around(ordered: [Request], at: Int) {
-  require 0 <= at < ordered.size and ordered.is_sorted_by(request => request.ms)
+// One duration for each of `percents`, or none at all if there are no requests.
+pub fn percentiles(requests: [Request], percents: [Percent]) -> List<Milliseconds> {
+  claim result.size == if requests.is_empty() { 0 } else { percents.size }
+  claim every i, ms in result { is_percentile(ms, percents[i], requests) }
 
-  spec ms = ordered[at].ms
-  claim ordered.count(request => request.ms < ms) <= at
-  claim ordered.count(request => request.ms <= ms) > at
+  if requests.is_empty() { return [] }
+  var ordered = requests.list()
+  ordered.sort_by_int(request => request.ms)
+  percents.map(percent => at_rank(ordered, percent))
+}
 
-  count_join(ordered[..at], ordered[at..], request => request.ms < ms)
-  prove ordered[at..].count(request => request.ms < ms) == 0
-  count_join(ordered[..at + 1], ordered[at + 1..], request => request.ms <= ms)
-  prove ordered[..at + 1].count(request => request.ms <= ms) == at + 1
+fn at_rank(ordered: [Request], percent: Percent) -> Milliseconds {
+  proved require ordered.size > 0 and ordered.is_sorted_by(request => request.ms)
+  claim is_percentile(result, percent, ordered)
+
+  rank = (percent * ordered.size).ceil_div(100)
+  ms = ordered[rank - 1].ms
+
+  // Nothing from this request on is faster than it, and nothing up to it is slower.
+  proof count_join(ordered[..rank - 1], ordered[rank - 1..], request => request.ms < ms)
+  prove ordered[rank - 1..].count(request => request.ms < ms) == 0
+  proof count_join(ordered[..rank], ordered[rank..], request => request.ms <= ms)
+  prove ordered[..rank].count(request => request.ms <= ms) == rank
+  ms
 }

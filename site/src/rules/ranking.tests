@@ -8,7 +8,7 @@ test "the attribute that differs most comes first, with its widest gap on top" {
   inside = [sample(region: :sa_east, endpoint: :login)].repeat(50)
     + [sample(region: :eu_west)].repeat(30)
     + [sample()].repeat(20)
-  ranked = rank(Sides { inside, outside: [sample()].repeat(400) })
+  ranked = rank(Sides(inside, [sample()].repeat(400)))
   expect ranked.map(it => it.attribute) == [:region, :endpoint, :version, :customer]
   expect ranked.map(it => it.difference().round_to(6)) == [0.8, 0.5, 0.0, 0.0]
   expect ranked.map(it => it.is_beyond_chance()) == [true, true, false, false]
@@ -19,15 +19,14 @@ test "the attribute that differs most comes first, with its widest gap on top" {
 test "nineteen requests don't lead the ranking, but twenty can" {
   outside = [sample()].repeat(900) + [sample(region: :eu_west)].repeat(100)
   var inside = [sample(customer: :hobby)].repeat(19) + [sample()].repeat(31)
-  expect rank(Sides { inside, outside })[0].attribute == :region
+  expect rank(Sides(inside, outside))[0].attribute == :region
 
   inside.push(sample(customer: :hobby))
-  expect labels(rank(Sides { inside, outside })[0])[0] == "Hobby Hut"
+  expect labels(rank(Sides(inside, outside))[0])[0] == "Hobby Hut"
 }
 
 test "when every group is tiny, nothing moves up" {
-  ranked =
-    rank(Sides { inside: [sample(customer: :hobby)].repeat(5), outside: [sample()].repeat(99) })
+  ranked = rank(Sides([sample(customer: :hobby)].repeat(5), [sample()].repeat(99)))
   expect ranked.map(it => it.attribute) == Attribute.all
   expect labels(ranked[2]).last() == "Hobby Hut"
 }

@@ -1,4 +1,5 @@
 // The box on the heat map, and the two sides that it divides the requests into.
+import ./census { Census, is_census_of }
 import ./grid { Cell, Column, Row, cell_of, column_seconds, row_edges }
 import ./request { Request }
 
@@ -23,7 +24,18 @@ pub fn Selection.holds(self, request: Request) -> Bool {
 }
 
 // `outside` is the comparison group.
-pub data Sides { inside: List<Request>, outside: List<Request> }
+pub type Sides {
+  pub readonly inside: List<Request>,
+  pub readonly outside: List<Request>,
+  pub readonly inside_census: Census,
+  pub readonly outside_census: Census,
+}
+  claim is_census_of(@inside_census, @inside) and is_census_of(@outside_census, @outside)
+
+pub fn Sides.new(take inside: List<Request>, take outside: List<Request>) -> Sides {
+  (inside_census, outside_census) = (Census(inside), Census(outside))
+  Sides { inside, outside, inside_census, outside_census }
+}
 
 // With no box, every request is outside.
 pub fn divide(requests: [Request], box: Selection?) -> Sides {
@@ -44,5 +56,5 @@ pub fn divide(requests: [Request], box: Selection?) -> Sides {
     }
   }
 
-  Sides { inside, outside }
+  Sides(inside, outside)
 }

@@ -15,5 +15,5 @@ test "a box includes its lower bounds and leaves out its upper ones" {
 }
 
 test "with no box, every request is in the comparison group" (requests: List<Request>) {
-  expect divide(requests, none) == Sides { inside: [], outside: requests }
+  expect divide(requests, none) == Sides([], requests)
 }

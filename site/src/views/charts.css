@@ -36,7 +36,7 @@ h3 { font-size: 0.92rem }
 
 .name { grid-area: 1 / 1 / 3 }
 .bar { display: contents }
-.bar i { grid-column: 2; min-width: 2px; height: 7px; border-radius: 0 2px 2px 0; background: currentColor; transition: width 0.15s }
+.bar i { grid-column: 2; min-width: 2px; height: 7px; border-radius: 0 2px 2px 0; background: currentColor }
 .bar i.none { visibility: hidden }
 .bar b { grid-row: 1 / 3; width: 2.4rem; font-size: 0.75rem; font-weight: 400; text-align: right }
 .inside i { grid-row: 1; align-self: end }

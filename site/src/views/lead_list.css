@@ -50,4 +50,4 @@ small { color: var(--muted-foreground); font-size: 0.76rem }
 .inside { color: var(--inside) }
 .outside { color: var(--outside) }
 .track { height: 6px; overflow: hidden; border-radius: 3px; background: #ffffff14 }
-.track i { display: block; height: 100%; background: currentColor; transition: width 0.15s }
+.track i { display: block; height: 100%; background: currentColor }

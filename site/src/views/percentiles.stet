@@ -1,6 +1,6 @@
 // Percentiles, for each side of the box and as lines over the map.
 import ../rules/grid { column_seconds, columns, height_of, percent_up, row_edges, rows }
-import ../rules/percentile { Percent, percentile }
+import ../rules/percentile { Percent, percentiles }
 import ../rules/request { Milliseconds, Request }
 import ../session
 import ../wording
@@ -9,10 +9,15 @@ const compared: List<Percent> = [50, 75, 90, 99, 100]
 const window_columns = 5
 
 pub view Percentiles() {
+  live inside = percentiles(session.sides.inside, compared)
+  live outside = percentiles(session.sides.outside, compared)
+
   <section class="panel percentiles" aria-label="Percentiles">
     <header><h2>"How long they took"</h2></header>
     <dl>
-      for percent in compared { <Comparison percent={percent}/> }
+      for i, percent in compared key percent {
+        <Comparison percent={percent} inside={@inside.get(i)} outside={@outside.get(i)}/>
+      }
     </dl>
     <div class="scale" aria-hidden="true">
       for row in 0..rows by 10 {
@@ -25,17 +30,14 @@ pub view Percentiles() {
   </section>
 }
 
-view Comparison(percent: Percent) {
-  live inside = percentile(session.sides.inside, percent)
-  live outside = percentile(session.sides.outside, percent)
-
+view Comparison(percent: Percent, inside: Milliseconds?, outside: Milliseconds?) {
   <div class="comparison">
     <dt>
       if percent == 100 { "Slowest" } else { "p{percent}" }
     </dt>
     <dd>
-      if @inside is some(ms) { <Reading ms={ms} side="In the box" class="inside"/> }
-      if @outside is some(ms) {
+      if inside is some(ms) { <Reading ms={ms} side="In the box" class="inside"/> }
+      if outside is some(ms) {
         <Reading
           ms={ms}
           side={if session.box is none { "All" } else { "Outside" }}
@@ -65,7 +67,7 @@ fn steps(windows: Map<Int, List<Request>>, percent: Percent) -> Text {
   var path = ""
   for window in 0..columns / window_columns {
     requests = windows.get(window) else continue
-    ms = percentile(requests, percent) else continue
+    ms = percentiles(requests, [percent])[0]
     pen = if windows.has(window - 1) { "L" } else { "M" }
     y = F64(rows) - height_of(ms)
     path.add("{pen}{window * window_columns} {y.to_fixed(2)}h{window_columns}")
