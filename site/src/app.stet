@@ -1,5 +1,6 @@
 import site
 import widgets/tabs
+import widgets/toasts
 import widgets/tooltips
 import ./session
 import ./views/briefing { Briefing, IncidentTabs }
@@ -29,6 +30,7 @@ view Page() {
       </tabs.Panel>
     </main>
     <tooltips.Tooltips/>
+    <toasts.ToastList/>
   </div>
 }
 

@@ -1,5 +1,8 @@
 // The proposed descriptions of the box, or the reason that there are none.
+import browser
 import icons { Icon }
+import widgets/toasts
+import ../finding
 import ../rules/filtering { Filter }
 import ../rules/group { Share, smallest_group }
 import ../rules/leads { Lead }
@@ -13,7 +16,20 @@ pub view LeadList() {
     if session.box is none {
       <Welcome/>
     } else {
-      <header><h2>"What the box has in common"</h2></header>
+      <header>
+        <h2>"What the box has in common"</h2>
+        <div class="actions">
+          <button
+            class="small ghost"
+            disabled={session.leads.is_empty()}
+            data-tip="Copy the main leads, with a link to this view"
+            on.click={await copy_finding()}
+          >
+            <Icon name={icons.clipboard_copy}/>
+            "Copy"
+          </button>
+        </div>
+      </header>
       if session.leads.is_empty() {
         <NoLeads inside={session.sides.inside.size} outside={session.sides.outside.size}/>
       } else {
@@ -27,6 +43,19 @@ pub view LeadList() {
       <HiddenCount/>
     }
   </section>
+}
+
+fn copy_finding() {
+  box = session.box else return
+  text = finding.write_up(box, session.filters, session.leads, window.location.href)
+  if await Clipboard.write(text) {
+    toasts.show("Copied, with a link to this view.", kind: :success)
+  } else {
+    toasts.show(
+      "The browser wouldn't copy it. You can share the page's address instead.",
+      kind: :error,
+    )
+  }
 }
 
 view Welcome() {

@@ -1,6 +1,6 @@
 import test_tabs { css, open_tab }
 import ../reading {
-  box_the_smear, drag_between, first_traffic, is_culprit, is_in_smear, percent_of,
+  box_the_smear, drag_between, first_traffic, is_culprit, is_in_smear, percent_of, smear_address,
 }
 import ../rules/request { Request }
 
@@ -44,4 +44,18 @@ test "a box with no leads says why" {
   tab.press("escape")
   drag_between(tab, (44, 0), (44, 34))
   expect tab.is_visible("Nothing stands out") and tab.count(css(".lead")) == 0
+}
+
+test "Copy writes up the box, its filters and its main lead" {
+  tab = open_tab("{smear_address}&filters=without-hobby")
+  tab.click("Copy")
+  shown = tab.texts(css(".lead .count"))
+  text = tab.copied() else ""
+  expect text.lines()[..3] == [
+    "Box: 02:45 to 03:41, 630 ms to 10 s",
+    "Filter: Without Hobby Hut",
+    "v4.13 + eu-west: {shown[0]}, {shown[1]}",
+  ]
+  expect text.lines()[3].starts_with("http") and text.ends_with(tab.address())
+  expect tab.is_visible("Copied, with a link to this view.")
 }

@@ -1,0 +1,17 @@
+// Writes up a box in plain text, to paste into an incident's channel.
+import ./rules/filtering { Filter }
+import ./rules/leads { Lead }
+import ./rules/selection { Selection }
+import ./wording
+
+pub fn write_up(box: Selection, filters: [Filter], leads: [Lead], link: Str) -> Text {
+  var lines: List<Text> = ["Box: {wording.bounds(box)}"]
+  for filter in filters { lines.push("Filter: {wording.filter(filter)}") }
+
+  for lead in leads.filter(it => not it.is_looser) {
+    lines.push("{wording.description(lead.group.description)}: {wording.both_counts(lead.group)}")
+  }
+
+  lines.push(link)
+  lines.join("\n")
+}
