@@ -59,11 +59,18 @@ h2, h3 { margin: 0; font-size: 1rem }
 .map-panel > footer { min-height: 1.4rem; font-size: 0.8rem }
 .bounds { color: var(--inside) }
 .lines { margin-right: auto; font-size: 0.75rem; color: var(--muted-foreground); align-items: center }
+.lines input { margin-block: 0 }
 .lines .p50 { color: var(--p50) }
 .lines .p99 { color: var(--p99) }
 
+/* A chart's tooltip lies over the next value, which still has to be reachable. */
+[role="tooltip"], [role="tooltip"]::before, [role="tooltip"]::after { pointer-events: none }
+
 @media (width < 30rem) {
-  .masthead [role="tablist"] { flex: 1; justify-content: space-between; gap: 0.4rem }
-  .masthead [role="tab"] { font-size: 0.76rem }
+  .masthead [role="tablist"] { flex: 1 0 100%; justify-content: space-between; gap: 0.4rem }
+  .masthead [role="tab"] { font-size: 0.72rem }
+  .map-panel > header { flex-wrap: nowrap; align-items: start; gap: 0 }
+  .map-panel > header .actions { flex: none; flex-direction: column; align-items: end }
+  .brief { font-size: 0.9rem }
   .panel { padding-inline: 0.7rem }
 }

@@ -40,3 +40,34 @@ test "filters that leave no requests still give a page that works" {
   tab.click("Remove all")
   expect not tab.is_visible("The box is empty")
 }
+
+test "the page fits a phone, a tablet and a laptop" {
+  tab = open_tab("/?incident=too_fast&box=59-108-0-2&filters=without-hobby")
+  tab.resize(each(360, 800, 1024), 800)
+  expect not tab.overflows_horizontally(css("html"))
+  expect not tab.overflows_horizontally(css(".lead, .chart, [role=tablist]"))
+}
+
+test "the map stays still while the page fills in under a drag" {
+  tab = open_tab("/")
+  before = tab.bounding_box(css("#map"))
+  box_the_smear(tab)
+  expect tab.bounding_box(css("#map")) == before
+}
+
+// A page that's shorter after a reload is held at the bottom while its scroll is being restored.
+test "more rows in the table don't make the page longer, so it can be used right after a reload" {
+  tab = open_tab("/")
+  before = tab.bounding_box(css(".requests")).height
+  tab.type("Rows per page", "100")
+  tab.click("Page 4")
+  expect tab.bounding_box(css(".requests")).height.is_near(before, 20.0)
+  tab.reload()
+  tab.click("Draw one for me")
+  expect tab.count(css(".outline")) == 1
+}
+
+test "the page survives being used at random" {
+  set_time_limit(3m)
+  open_tab("/?incident=tangle&box=29-106-22-31").run_random_steps(60)
+}

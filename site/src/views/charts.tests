@@ -1,4 +1,4 @@
-import test_tabs { css, open_tab }
+import test_tabs { css, open_tab, role, wait }
 import ../reading { box_the_smear, drag_between, first_traffic, is_in_smear, percent_of }
 import ../rules/request { Region }
 
@@ -35,4 +35,15 @@ test "a box of a dozen requests, all from one customer, ranks nothing" {
   drag_between(tab, (0, 34), (119, 31))
   expect tab.texts(css(".verdict")) == List<Text>.filled(4, "Too few to rank")
   expect tab.texts(css(".chart-customer .name")).last() == "Hobby Hut"
+}
+
+test "a value's tooltip has its exact count, and doesn't block the value below" {
+  tab = open_tab("/")
+  tab.point_at(css(".value", showing: "us-east"), 130.0, 12.0)
+  wait(1s)
+  requests = first_traffic()
+  count = requests.count(it => it.region == :us_east)
+  expect tab.texts(role(:tooltip)) == ["{count.with_commas()} of {requests.size.with_commas()}"]
+  tab.point_at(css(".value", showing: "eu-west"), 130.0, 12.0)
+  expect tab.is_visible("Preview: Only eu-west")
 }

@@ -68,6 +68,7 @@ pub view RequestTable() {
       label="Requests"
       empty="There are no requests here."
       cards={false}
+      style.max-height="23rem"
     >
       view cell(line, field) {
         if field == "ms" { {wording.duration(line.ms)} } else { {@table.cell_text(line, field)} }
