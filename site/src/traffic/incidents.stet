@@ -21,7 +21,7 @@ pub data Fault {
   first_ms: F64,
   last_ms: F64,
   chance: F64 = 0.95,
-  attempts: Int = 1,  // Callers retry, so a request that goes wrong may appear several times.
+  surge: Int = 1,  // How many times their usual traffic they make, as when callers retry.
   is_pulsing: Bool = false,
 }
 
@@ -77,7 +77,7 @@ const pulse = Script {
       end: 112,
       first_ms: 5500.0,
       last_ms: 5500.0,
-      attempts: 9,
+      surge: 9,
       is_pulsing: true,
     },
   ],
@@ -95,7 +95,7 @@ const tangle = Script {
       end: 92,
       first_ms: 8000.0,
       last_ms: 2000.0,
-      attempts: 3,
+      surge: 3,
     },
     Fault {
       description: [:version(:v411), :endpoint(:search)],
@@ -119,7 +119,7 @@ const too_fast = Script {
       end: 108,
       first_ms: 14.0,
       last_ms: 14.0,
-      attempts: 7,
+      surge: 7,
     },
   ],
   hint: Selection { left: 59, right: 108, bottom: 0, top: 2 },
@@ -144,7 +144,7 @@ fn mystery(seed: Int) -> Script {
   (first_ms, last_ms) = (F64(rng.between(2200, 8000)), F64(rng.between(2200, 8000)))
   Script {
     deploy_minute: rng.between(8, 20),
-    faults: [Fault { description, start, end, first_ms, last_ms, attempts: 4 }],
+    faults: [Fault { description, start, end, first_ms, last_ms, surge: 4 }],
     hint: Selection { left: start - 1, right: end, bottom: 22, top: 31 },
     answer: "The slow requests were those with both {description.map(tag => tag.label()).join(" and ")}.",
   }

@@ -20,8 +20,8 @@ pub fn generate(script: Script, seed: Int) -> List<Request> {
   for second in 0..span_seconds {
     for _ in 0..rng.between(1, 5) {
       healthy = healthy_request(edit rng, second, script.deploy_minute)
-      for ms in durations(edit rng, healthy, script.faults) {
-        requests.push(Request { ..healthy, id: requests.size + 1, ms })
+      for request in outcome(edit rng, healthy, script) {
+        requests.push(Request { ..request, id: requests.size + 1 })
       }
     }
   }
@@ -54,13 +54,30 @@ fn usual_spread(edit rng: Rng) -> F64 {
   if rng.chance(0.015) { 1.2 } else { 0.36 }
 }
 
-// How long each attempt at a request takes.
-fn durations(edit rng: Rng, healthy: Request, faults: [Fault]) -> List<Milliseconds> {
-  fault = faults.first_where(it => is_exposed(healthy, it)) else return [healthy.ms]
-  if not rng.chance(fault.chance) { return [healthy.ms] }
-  progress = F64(healthy.second - fault.start * 60) / F64((fault.end - fault.start) * 60)
+// What becomes of a request. If a fault hits it, that may be several, which have only the fault's
+// tags in common. Exact copies would make their other tags look significant too.
+fn outcome(edit rng: Rng, healthy: Request, script: Script) -> List<Request> {
+  fault = script.faults.first_where(it => is_exposed(healthy, it)) else return [healthy]
+  if not rng.chance(fault.chance) { return [healthy] }
+  List.filled_by(fault.surge, _ => {
+    victim = healthy_request(edit rng, healthy.second, script.deploy_minute)
+    afflicted(edit rng, victim, fault)
+  })
+}
+
+fn afflicted(edit rng: Rng, take request: Request, fault: Fault) -> Request {
+  for tag in fault.description {
+    match tag {
+      :version(version) => request.version = version
+      :region(region) => request.region = region
+      :customer(customer) => request.customer = customer
+      :endpoint(endpoint) => request.endpoint = endpoint
+    }
+  }
+
+  progress = F64(request.second - fault.start * 60) / F64((fault.end - fault.start) * 60)
   typical_ms = fault.first_ms * (fault.last_ms / fault.first_ms).pow(progress)
-  List.filled_by(fault.attempts, _ => around(edit rng, typical_ms, 0.26))
+  Request { ..request, ms: around(edit rng, typical_ms, 0.26) }
 }
 
 fn is_exposed(request: Request, fault: Fault) -> Bool {

@@ -20,6 +20,12 @@ test "the best leads are the causes that were planted" {
   expect found.first_items(script.faults.size) == script.faults.map(fault => fault.description)
 }
 
+test "once a cause is filtered to, its requests have nothing else in common" {
+  script = script_for(each(Incident.smear, :pulse, :too_fast), 1)
+  kept = generate(script, 1).filter(request => request.matches(script.faults[0].description))
+  expect descriptions(kept, script.hint) == []
+}
+
 test "a mystery can be solved" {
   seed = each(1..13)
   script = script_for(:mystery, seed)

@@ -1,8 +1,23 @@
 import test_tabs { css, open_tab, role, wait }
 import ../reading { box_the_smear, drag_between, first_traffic, is_in_smear, percent_of }
-import ../rules/request { Region }
+import ../rules/request { Region, Request }
 
 with test_tabs
+
+// The points by which an attribute's values are more common in the smear, leaving out tiny groups.
+fn difference(value_of: fn(Request) -> Int) -> F64 {
+  inside = first_traffic().filter(is_in_smear)
+  outside = first_traffic().filter(it => not is_in_smear(it))
+  var points = 0.0
+  for value in 0..8 {
+    if inside.count(it => value_of(it) == value) < 20 { continue }
+    gap = percent_of(inside, it => value_of(it) == value)
+      - percent_of(outside, it => value_of(it) == value)
+    points += max(gap, 0.0)
+  }
+
+  points
+}
 
 test "with no box, the charts show all the traffic" {
   tab = open_tab("/")
@@ -18,7 +33,14 @@ test "a box puts the attributes in order, and each bar shows its own side" {
   inside = percent_of(first_traffic().filter(is_in_smear), it => it.region == :eu_west)
   outside =
     percent_of(first_traffic().filter(it => not is_in_smear(it)), it => it.region == :eu_west)
-  expect tab.texts(css(".chart h3")) == ["Version", "Region", "Endpoint", "Customer"]
+  var differences: List<(Text, F64)> = [
+    ("Version", difference(it => Int(it.version))),
+    ("Region", difference(it => Int(it.region))),
+    ("Customer", difference(it => Int(it.customer))),
+    ("Endpoint", difference(it => Int(it.endpoint))),
+  ]
+  differences.sort_by(it => -it.1)
+  expect tab.texts(css(".chart h3")) == differences.map(it => it.0)
   expect tab.texts(css(".chart-region .name"))[0] == "eu-west"
   expect tab.texts(css(".chart-region .inside b"))[0] == "{inside.to_fixed(0)}%"
   expect tab.texts(css(".chart-region .outside b"))[0] == "{outside.to_fixed(0)}%"
