@@ -38,6 +38,9 @@ spec fn is_in_order(groups: [Group]) -> Bool {
 fn break_down(sides: Sides, attribute: Attribute) -> Breakdown {
   claim result.attribute == attribute and is_in_order(result.groups)
   claim every group in result.groups { is_exact(group, sides) }
+  claim if result.total_weight() > 0 {
+    result.groups.first() is some(leader) and not leader.is_tiny()
+  }
 
   var groups =
     all_tags.filter(tag => tag.attribute() == attribute).map(tag => count_group(sides, [tag]))
@@ -48,12 +51,23 @@ fn break_down(sides: Sides, attribute: Attribute) -> Breakdown {
 }
 
 pub fn rank(sides: Sides) -> List<Breakdown> {
-  claim result.size == Attribute.all.size
+  claim is_permutation(result.map(breakdown => breakdown.attribute), Attribute.all)
   claim every i in 1..result.size { result[i - 1].total_weight() >= result[i].total_weight() }
   claim every breakdown in result { is_in_order(breakdown.groups) }
   claim every breakdown in result {
     every group in breakdown.groups { is_exact(group, sides) }
   }
 
-  Attribute.all.map(attribute => break_down(sides, attribute)).sorted_by(it => -it.total_weight())
+  // While any group of twenty is more common in the box, no smaller one heads the first chart.
+  claim every breakdown in result {
+    every group in breakdown.groups {
+      if group.inside.count >= 20 and group.outside.total >= 20 and group.excess() > 0 {
+        result[0].groups.first() is some(leader) and leader.inside.count >= 20
+      }
+    }
+  }
+
+  var ranked = Attribute.all.map(attribute => break_down(sides, attribute))
+  ranked.sort_by(breakdown => -breakdown.total_weight())
+  ranked
 }
