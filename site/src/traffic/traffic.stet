@@ -65,7 +65,8 @@ fn outcome(edit rng: Rng, healthy: Request, script: Script) -> List<Request> {
   })
 }
 
-fn afflicted(edit rng: Rng, take request: Request, fault: Fault) -> Request {
+fn afflicted(edit rng: Rng, victim: Request, fault: Fault) -> Request {
+  var request = victim
   for tag in fault.description {
     match tag {
       :version(version) => request.version = version
