@@ -17,7 +17,11 @@ pub view Charts() {
           <span class="inside">"{session.sides.inside.size.with_commas()} in the box"</span>
           <span class="outside">"{session.sides.outside.size.with_commas()} outside"</span>
           <small>
-            "Hollow bars aren't ranked: that takes {smallest_group} boxed requests, and {smallest_group} to compare with."
+            if session.sides.outside.size < smallest_group {
+              "Nothing is ranked with fewer than {smallest_group} requests outside the box."
+            } else {
+              "Hollow bars have fewer than {smallest_group} requests in the box, and aren't ranked."
+            }
           </small>
         </p>
       }

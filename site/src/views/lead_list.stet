@@ -38,7 +38,9 @@ pub view LeadList() {
             <LeadCard lead={lead}/>
           }
         </ol>
-        <small>"Click a lead to keep only its requests, or hide them."</small>
+        <small>
+          "Click a lead to keep only its requests. If it's the whole cause, hiding it will all but empty the box."
+        </small>
       }
       <HiddenCount/>
     }
