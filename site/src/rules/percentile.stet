@@ -31,7 +31,6 @@ fn at_rank(ordered: [Request], percent: Percent) -> Milliseconds {
   // Nothing from this request on is faster than it, and nothing up to it is slower.
   proof count_join(ordered[..rank - 1], ordered[rank - 1..], request => request.ms < ms)
   prove ordered[rank - 1..].count(request => request.ms < ms) == 0
-  proof count_join(ordered[..rank], ordered[rank..], request => request.ms <= ms)
   prove ordered[..rank].count(request => request.ms <= ms) == rank
   ms
 }
