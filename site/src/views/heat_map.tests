@@ -54,3 +54,14 @@ test "pointing at a lead previews just the requests that clicking it keeps" {
   expect tab.texts(css(".outline")) == ["{kept.count(is_in_smear)} requests"]
   expect drawn(tab, "unfiltered") == expected(first_traffic())
 }
+
+test "the labels line up with their rows and columns" {
+  tab = open_tab("/")
+  map = tab.bounding_box(css("#map"))
+  second = tab.bounding_box(css(".duration-axis span", text: "1 s"))
+  time = tab.bounding_box(css(".time-axis span", text: "02:30"))
+  deploy = tab.bounding_box(css(".markers span", text: "v4.13 deployed"))
+  expect (second.y + second.height / 2.0).is_near(map.y + map.height * 15.0 / 35.0, 1.0)
+  expect (time.x + time.width / 2.0).is_near(map.x + map.width / 4.0, 1.0)
+  expect (deploy.x + deploy.width / 2.0).is_near(map.x + map.width * 38.0 / 120.0, 1.0)
+}

@@ -59,3 +59,16 @@ test "Copy writes up the box, its filters and its main lead" {
   expect text.lines()[3].starts_with("http") and text.ends_with(tab.address())
   expect tab.is_visible("Copied, with a link to this view.")
 }
+
+test "a lead's bars are as long as its shares" {
+  tab = open_tab(smear_address)
+  track = tab.bounding_boxes(css(".lead:last-child .track"))[0]
+  bars = tab.bounding_boxes(css(".lead:last-child .track i"))
+  for i, is_boxed in [true, false] {
+    side = first_traffic().filter(it => is_in_smear(it) == is_boxed)
+    expect (bars[i].width * 100.0 / track.width).is_near(
+      percent_of(side, it => it.region == :eu_west),
+      0.5,
+    )
+  }
+}

@@ -51,3 +51,16 @@ test "the lines follow each five minutes of filtered requests, boxed or not" {
     expect corner[1].is_near(45.0 - 10.0 * F64(ms).log10(), 0.1)
   }
 }
+
+test "a percentile's dot is at its place on the scale" {
+  tab = open_tab(smear_address)
+  tick = tab.bounding_box(css(".scale span", text: "1 s"))
+  next_tick = tab.bounding_box(css(".scale span", text: "10 s"))
+  (one_second, ten_seconds) = (tick.x + tick.width / 2.0, next_tick.x + next_tick.width / 2.0)
+  median = F64(counted_up(first_traffic().filter(is_in_smear), 50)) / 1000.0
+  reading = tab.bounding_boxes(css(".reading.inside"))[0]
+  expect (reading.x + reading.width).is_near(
+    one_second + median.log10() * (ten_seconds - one_second),
+    1.5,
+  )
+}
