@@ -11,7 +11,7 @@ const rolled_out_share = 0.35
 const pulse_period_minutes = 20
 const pulse_minutes = 4
 
-// Hobby Hut's dozen or so requests are always very slow. They're bait for a careless ranking.
+// Hobby Hut's few requests are always very slow. They're bait for a careless ranking.
 const hobby_ms = 19_000.0
 
 pub fn generate(script: Script, seed: Int) -> List<Request> {

@@ -52,7 +52,7 @@ test "a box puts the attributes in order, and each bar shows its own side" {
   expect tab.texts(css(".chart-customer .tiny .name")) == ["Hobby Hut"]
 }
 
-test "a box of a dozen requests, all from one customer, ranks nothing" {
+test "a box of under twenty requests, all from one customer, ranks nothing" {
   tab = open_tab("/")
   drag_between(tab, (0, 34), (119, 31))
   expect tab.texts(css(".verdict")) == List<Text>.filled(4, "Too few to rank")
