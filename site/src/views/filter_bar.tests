@@ -14,6 +14,7 @@ test "clicking a lead filters everything, until its chip is removed" {
   expect tab.texts(css(".key span"))
     == ["{kept.count(is_in_smear)} in the box", "{kept.size - kept.count(is_in_smear)} outside"]
   expect tab.texts(css(".chart-region li:first-child b")) == ["100%", "100%"]
+  expect tab.texts(css(".chart-region .verdict")) == ["No difference"]
   expect tab.is_visible("Nothing else stands out")
   tab.click("Remove filter: Only v4.13 + eu-west")
   expect tab.screen() == before
