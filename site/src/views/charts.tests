@@ -1,5 +1,7 @@
 import test_tabs { css, open_tab, role, wait }
-import ../reading { box_the_smear, drag_between, first_traffic, is_in_smear, percent_of }
+import ../reading {
+  box_the_smear, drag_between, first_traffic, is_in_smear, percent_of, smear_address,
+}
 import ../rules/request { Region, Request }
 
 with test_tabs
@@ -68,4 +70,16 @@ test "a value's tooltip has its exact count, and doesn't block the value below" 
   expect tab.texts(role(:tooltip)) == ["{count.with_commas()} of {requests.size.with_commas()}"]
   tab.point_at(css(".value", showing: "eu-west"), 130.0, 12.0)
   expect tab.is_visible("Preview: Only eu-west")
+}
+
+test "with a box, a value's tooltip has its exact counts on both sides" {
+  tab = open_tab(smear_address)
+  tab.hover(css(".value", showing: "eu-west"))
+  wait(1s)
+  counts = [true, false].map(is_boxed => {
+    side = first_traffic().filter(it => is_in_smear(it) == is_boxed)
+    "{side.count(it => it.region == :eu_west).with_commas()} of {side.size.with_commas()}"
+  })
+
+  expect tab.texts(role(:tooltip)) == ["{counts[0]} in the box, {counts[1]} outside"]
 }

@@ -1,5 +1,5 @@
 import test_tabs { BrowserTab, css, open_tab }
-import ../reading { box_the_smear, first_traffic, is_culprit, is_in_smear }
+import ../reading { box_the_smear, first_traffic, is_culprit, is_in_smear, smear_address }
 
 with test_tabs
 
@@ -53,6 +53,14 @@ test "pointing at a lead previews just the requests that clicking it keeps" {
   expect drawn(tab, "outside") == expected(kept.filter(it => not is_in_smear(it)))
   expect tab.texts(css(".outline")) == ["{kept.count(is_in_smear)} requests"]
   expect drawn(tab, "unfiltered") == expected(first_traffic())
+}
+
+test "a preview adds to the filters that are already on" {
+  tab = open_tab("{smear_address}&filters=only-cart")
+  kept = first_traffic().filter(it => it.endpoint == :cart and not is_culprit(it))
+  tab.hover("Hide v4.13 + eu-west")
+  expect drawn(tab, "inside") == expected(kept.filter(is_in_smear))
+  expect drawn(tab, "outside") == expected(kept.filter(it => not is_in_smear(it)))
 }
 
 test "the labels line up with their rows and columns" {

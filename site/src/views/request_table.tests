@@ -33,3 +33,10 @@ test "the table lists the box, slowest first, and starts over when it's filtered
   tab.click(css(".value", showing: "/cart"))
   expect tab.texts(css(first_cells)) == slowest_ids(boxed.filter(it => it.endpoint == :cart))[..10]
 }
+
+test "with no box, the table lists just what the filters keep" {
+  tab = open_tab("/?filters=only-cart~without-hobby")
+  kept = first_traffic().filter(it => it.endpoint == :cart and it.customer != :hobby)
+  expect tab.texts(css(first_cells)) == slowest_ids(kept)[..10]
+  expect tab.is_visible("1–10 of {kept.size.with_commas()}")
+}
