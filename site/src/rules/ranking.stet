@@ -1,6 +1,6 @@
 // Ranks the attributes, and the values of each, by how much they set the box apart.
 import ./group { Group, count_group, is_exact }
-import ./request { Attribute, all_tags }
+import ./request { Attribute, Tag }
 import ./selection { Sides }
 
 // One attribute, with a group for each of its values.
@@ -35,24 +35,60 @@ spec fn is_in_order(groups: [Group]) -> Bool {
   }
 }
 
+// The chart has each of its attribute's values once, and nothing else.
+spec fn is_whole(groups: [Group], attribute: Attribute) -> Bool {
+  opaque
+
+  has_each = every tag: Tag {
+    if tag.attribute() == attribute {
+      any group in groups { group.description == [tag] }
+    }
+  }
+
+  has_no_other = every group in groups {
+    group.description.size == 1 and group.description[0].attribute() == attribute
+  }
+
+  has_each and has_no_other and groups.all_distinct(group => group.description)
+}
+
+fn count_values(sides: Sides, attribute: Attribute) -> List<Group> {
+  claim is_whole(result, attribute)
+  claim every group in result { is_exact(group, sides) }
+
+  tags = attribute.tags()
+  groups = tags.map(tag => count_group(sides, [tag]))
+  prove every i, tag in tags {
+    groups[i].description == [tag] and groups[i].description[0] == tag
+  }
+
+  groups
+}
+
+fn put_in_order(edit groups: List<Group>) {
+  claim is_in_order(groups) and is_permutation(groups, old groups)
+
+  // Tiny groups aren't even ranked among themselves, in case there are no others.
+  groups.sort_by(group => if group.is_tiny() { (1, 0) } else { (0, -group.excess()) })
+}
+
 fn break_down(sides: Sides, attribute: Attribute) -> Breakdown {
   claim result.attribute == attribute and is_in_order(result.groups)
+  claim is_whole(result.groups, attribute)
   claim every group in result.groups { is_exact(group, sides) }
   claim if result.total_weight() > 0 {
     result.groups.first() is some(leader) and not leader.is_tiny()
   }
 
-  var groups =
-    all_tags.filter(tag => tag.attribute() == attribute).map(tag => count_group(sides, [tag]))
-
-  // Tiny groups aren't even ranked among themselves, in case there are no others.
-  groups.sort_by(group => if group.is_tiny() { (1, 0) } else { (0, -group.excess()) })
+  var groups = count_values(sides, attribute)
+  put_in_order(edit groups)
   Breakdown { attribute, groups }
 }
 
 pub fn rank(sides: Sides) -> List<Breakdown> {
   claim is_permutation(result.map(breakdown => breakdown.attribute), Attribute.all)
   claim every i in 1..result.size { result[i - 1].total_weight() >= result[i].total_weight() }
+  claim every breakdown in result { is_whole(breakdown.groups, breakdown.attribute) }
   claim every breakdown in result { is_in_order(breakdown.groups) }
   claim every breakdown in result {
     every group in breakdown.groups { is_exact(group, sides) }

@@ -60,6 +60,14 @@ pub const all_tags: List<Tag> = Version.all.map(it => Tag.version(it))
   + Customer.all.map(it => Tag.customer(it))
   + Endpoint.all.map(it => Tag.endpoint(it))
 
+pub fn Attribute.tags(self) -> List<Tag> {
+  claim every tag: Tag { result.has(tag) == (tag.attribute() == self) }
+  claim result.all_distinct(tag => tag)
+
+  prove all_tags.all_distinct(tag => tag)
+  all_tags.filter(tag => tag.attribute() == self)
+}
+
 pub fn Tag.attribute(self) -> Attribute {
   match self {
     :version(_) => :version
