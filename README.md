@@ -19,7 +19,7 @@ It's written in Stet. Stet's pages are experimental, and this one has been tried
 
 A *group* is the requests that match a description. Its *gap* is its share of the box less its share of the rest, in percentage points. A group is *tiny* if it has fewer than 20 requests in the box, or if there are fewer than 20 requests of any kind outside.
 
-An attribute's difference is the sum of its values' positive gaps, leaving out tiny groups. A lead needs a gap of 10 points, and each of its values has to widen the gap and pass a z-test at four standard errors. A lead that says just a part of a better one is marked "looser", and comes after the others.
+An attribute's difference is the sum of its values' positive gaps, leaving out tiny groups. The charts are in order of their differences, and one with only tiny groups comes after the others. A lead needs a gap of 10 points, and each of its values has to widen the gap and pass a z-test at four standard errors. A lead that says just a part of a better one is marked "looser", and comes after the others.
 
 The comparison group is everything outside the box, at any time. So a version that was deployed partway through looks more common in any later box. A lead is a place to look, and isn't proof of a cause.
 
@@ -32,7 +32,7 @@ The rules are in site/src/rules, which has no state or views. The proofs cover c
 | Every request is in the box or in the comparison group, never both. | The two sides are exactly the requests that were divided, with none on both. A request is boxed just when its cell is. Filters keep just the requests that they describe. | That every part of the page is given the filtered requests. |
 | Each proposed description shows exactly how many it matches on both sides. | The counts and totals of each lead and chart value equal those from counting one by one. A lead has one to three values, is more common in the box than outside, and is in the order given above. | That the search finds the planted causes and passes over noise, and which leads are looser. |
 | Percentiles come from the requests themselves. | Each is the duration of one of the requests, and the least that enough of them finished in. There's one whenever there are requests. | That each side, and each five minutes of the lines, uses its own requests. |
-| Tiny groups never lead the ranking. | No lead is tiny. A tiny group is given no weight, and comes after every other in its chart. None heads the first chart while a larger group is more common in the box. | That each chart has all its values. That a chart of only tiny groups keeps its usual order and says "Too few to rank". The differences that order the charts. |
+| Tiny groups never lead the ranking. | No lead is tiny. A tiny group is given no weight, and comes after every other in its chart. None heads the first chart, unless every group in every chart is tiny. Each chart has all its values, once. | That a chart of only tiny groups keeps its usual order and says "Too few to rank". The differences that order the charts. |
 
 It's also proved that each cell of the heat map counts just its own requests, and that moving the box never resizes it.
 

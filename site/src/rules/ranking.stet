@@ -25,6 +25,8 @@ pub fn Breakdown.is_beyond_chance(self) -> Bool {
   @groups.any(group => not group.is_tiny() and group.is_beyond_chance())
 }
 
+pub fn Breakdown.is_all_tiny(self) -> Bool { @groups.all(group => group.is_tiny()) }
+
 // Tiny groups come last, and the others have the widest gap first.
 spec fn is_in_order(groups: [Group]) -> Bool {
   every later in 0..groups.size {
@@ -94,16 +96,16 @@ pub fn rank(sides: Sides) -> List<Breakdown> {
     every group in breakdown.groups { is_exact(group, sides) }
   }
 
-  // While any group of twenty is more common in the box, no smaller one heads the first chart.
+  // A tiny group never heads the first chart, unless every group in every chart is tiny.
   claim every breakdown in result {
     every group in breakdown.groups {
-      if group.inside.count >= 20 and group.outside.total >= 20 and group.excess() > 0 {
+      if group.inside.count >= 20 and group.outside.total >= 20 {
         result[0].groups.first() is some(leader) and leader.inside.count >= 20
       }
     }
   }
 
   var ranked = Attribute.all.map(attribute => break_down(sides, attribute))
-  ranked.sort_by(breakdown => -breakdown.total_weight())
+  ranked.sort_by(breakdown => (-breakdown.total_weight(), breakdown.is_all_tiny()))
   ranked
 }

@@ -30,3 +30,10 @@ test "when every group is tiny, nothing moves up" {
   expect ranked.map(it => it.attribute) == Attribute.all
   expect labels(ranked[2]).last() == "Hobby Hut"
 }
+
+// The versions have ten requests each, and the other attributes are the same on both sides.
+test "a chart of only tiny groups comes after one that shows no difference" {
+  inside = [sample(version: :v410), sample(version: :v413)].repeat(10)
+  ranked = rank(Sides(inside, [sample()].repeat(99)))
+  expect ranked.map(it => it.attribute) == [:region, :customer, :endpoint, :version]
+}

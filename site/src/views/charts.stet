@@ -49,7 +49,7 @@ view Chart(breakdown: Breakdown) {
 }
 
 fn verdict(breakdown: Breakdown) -> Text {
-  if breakdown.groups.all(group => group.is_tiny()) { return "Too few to rank" }
+  if breakdown.is_all_tiny() { return "Too few to rank" }
   if breakdown.groups.all(group => group.excess() == 0) { return "No difference" }
   points = wording.points(breakdown.difference())
   if breakdown.is_beyond_chance() { "Differs by {points}" } else { "{points}, could be chance" }

@@ -61,6 +61,16 @@ test "a box of under twenty requests, all from one customer, ranks nothing" {
   expect tab.texts(css(".chart-customer .name")).last() == "Hobby Hut"
 }
 
+test "charts that have too few to rank come last, even when no other differs" {
+  tab = open_tab("/?box=60-60-0-34&filters=only-cart")
+  expect tab.texts(css(".chart header")) == [
+    "Endpoint No difference",
+    "Version Too few to rank",
+    "Region Too few to rank",
+    "Customer Too few to rank",
+  ]
+}
+
 test "a value's tooltip has its exact count, and doesn't block the value below" {
   tab = open_tab("/")
   tab.point_at(css(".value", showing: "us-east"), 130.0, 12.0)
