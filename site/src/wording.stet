@@ -44,9 +44,7 @@ pub fn percent(share: Share) -> Text {
 }
 
 // The difference between two shares, in percentage points.
-pub fn points(gap: F64) -> Text {
-  (gap * 100.0).round().to_int_clamped().with_noun("point", "points")
-}
+pub fn points(gap: Int) -> Text { gap.with_noun("point", "points") }
 
 expect [0, 4, 5, 126, 995, 1000].map(count => percent(Share { count, total: 1000 }))
   == ["0%", "<1%", "1%", "13%", ">99%", "100%"]

@@ -40,11 +40,33 @@ pub fn Group.is_tiny(self) -> Bool {
 }
 
 // The group's share of the box less its share of the rest, from -1 to 1.
-pub fn Group.gap(self) -> F64 { @inside.fraction() - @outside.fraction() }
+fn Group.gap(self) -> F64 { @inside.fraction() - @outside.fraction() }
 
 // The gap times both totals. For one box it orders groups as the gap does, with no rounding.
 pub fn Group.excess(self) -> Int {
   @inside.count * @outside.total - @outside.count * @inside.total
+}
+
+// `points` is `excess / pairs` to the nearest percentage point, and a half goes up.
+pub spec fn is_rounded(points: Int, excess: Int, pairs: Int) -> Bool {
+  if pairs == 0 { return points == 0 }
+  (points * 2 - 1) * pairs <= excess * 200 < (points * 2 + 1) * pairs
+}
+
+// An excess in percentage points, where `pairs` is both totals multiplied. Floats would round two
+// equal gaps of 57.5 points differently, and the smaller figure could then be shown first.
+pub fn whole_points(excess: Int, pairs: Int) -> Int {
+  require excess >= 0 and pairs >= 0
+  claim is_rounded(result, excess, pairs)
+
+  if pairs == 0 { 0 } else { (excess * 200 + pairs) / (pairs * 2) }
+}
+
+// The gap as it's shown, for a group that's at least as common in the box.
+pub fn Group.points(self) -> Int {
+  claim is_rounded(result, @excess(), @inside.total * @outside.total)
+
+  whole_points(@excess(), @inside.total * @outside.total)
 }
 
 // Whether the group is more common in the box than luck would explain, by a two-proportion z-test.

@@ -14,7 +14,7 @@ test "a group is counted on each side" {
   group = count_group(sides, [:version(:v413), :region(:eu_west)])
   expect group.inside == Share { count: 3, total: 4 }
   expect group.outside == Share { count: 1, total: 5 }
-  expect group.gap().is_near(0.55, 1e-9)
+  expect group.gap().is_near(0.55, 1e-9) and group.points() == 55
 }
 
 test "a group needs twenty requests in the box, and twenty to be compared with" {

@@ -1,31 +1,53 @@
 // Ranks the attributes, and the values of each, by how much they set the box apart.
-import ./group { Group, count_group, is_exact }
+import ./group { Group, count_group, is_exact, is_rounded, whole_points }
 import ./request { Attribute, Tag }
 import ./selection { Sides }
 
 // One attribute, with a group for each of its values.
 pub data Breakdown { attribute: Attribute, groups: List<Group> }
 
+// A positive gap counts toward the rank, times both totals, unless the group is tiny.
+spec fn due_weight(group: Group) -> Int {
+  claim result >= 0
+
+  if group.inside.count < 20 or group.outside.total < 20 { return 0 }
+  max(group.inside.count * group.outside.total - group.outside.count * group.inside.total, 0)
+}
+
 // What a group adds to its attribute's rank.
 fn weight(group: Group) -> Int {
   claim if group.inside.count < 20 or group.outside.total < 20 { result == 0 }
+  claim result == due_weight(group)
 
   if group.is_tiny() { 0 } else { max(group.excess(), 0) }
 }
 
-fn Breakdown.total_weight(self) -> Int { @groups.sum(weight) }
+fn Breakdown.total_weight(self) -> Int {
+  claim result == @groups.sum(due_weight)
 
-// The sum of the gaps that count toward the rank, from 0 to 1. Apart from leaving out tiny groups,
+  @groups.sum(weight)
+}
+
+// The sum of the gaps that count toward the rank, in points. Apart from leaving out tiny groups,
 // it's the share of the box that would have to change its value for the box to look like the rest.
-pub fn Breakdown.difference(self) -> F64 {
-  @groups.filter(group => weight(group) > 0).sum(group => group.gap())
+pub fn Breakdown.difference(self) -> Int {
+  claim if @groups.first() is some(group) {
+    is_rounded(result, @groups.sum(due_weight), group.inside.total * group.outside.total)
+  }
+
+  group = @groups.first() else return 0
+  whole_points(@total_weight(), group.inside.total * group.outside.total)
 }
 
 pub fn Breakdown.is_beyond_chance(self) -> Bool {
   @groups.any(group => not group.is_tiny() and group.is_beyond_chance())
 }
 
-pub fn Breakdown.is_all_tiny(self) -> Bool { @groups.all(group => group.is_tiny()) }
+pub fn Breakdown.is_all_tiny(self) -> Bool {
+  claim if result { @groups.sum(due_weight) == 0 }
+
+  @groups.all(group => group.is_tiny())
+}
 
 // Tiny groups come last, and the others have the widest gap first.
 spec fn is_in_order(groups: [Group]) -> Bool {
@@ -55,7 +77,7 @@ spec fn is_whole(groups: [Group], attribute: Attribute) -> Bool {
 }
 
 fn count_values(sides: Sides, attribute: Attribute) -> List<Group> {
-  claim is_whole(result, attribute)
+  claim is_whole(result, attribute) and result.size > 0
   claim every group in result { is_exact(group, sides) }
 
   tags = attribute.tags()
@@ -76,9 +98,9 @@ fn put_in_order(edit groups: List<Group>) {
 
 fn break_down(sides: Sides, attribute: Attribute) -> Breakdown {
   claim result.attribute == attribute and is_in_order(result.groups)
-  claim is_whole(result.groups, attribute)
+  claim is_whole(result.groups, attribute) and result.groups.size > 0
   claim every group in result.groups { is_exact(group, sides) }
-  claim if result.total_weight() > 0 {
+  claim if result.total_weight() > 0 or not result.is_all_tiny() {
     result.groups.first() is some(leader) and not leader.is_tiny()
   }
 
@@ -87,9 +109,31 @@ fn break_down(sides: Sides, attribute: Attribute) -> Breakdown {
   Breakdown { attribute, groups }
 }
 
+fn sort_charts(edit charts: List<Breakdown>) {
+  claim is_permutation(charts, old charts)
+  claim every i in 1..charts.size {
+    charts[i - 1].groups.sum(due_weight) >= charts[i].groups.sum(due_weight)
+  }
+
+  claim every chart in charts { chart.is_all_tiny() or not charts[0].is_all_tiny() }
+
+  charts.sort_by(chart => (-chart.total_weight(), chart.is_all_tiny()))
+}
+
+proof fn points_follow_weight(first: Breakdown, second: Breakdown, sides: Sides) {
+  require first.groups.size > 0 and is_exact(first.groups[0], sides)
+  require second.groups.size > 0 and is_exact(second.groups[0], sides)
+  require first.groups.sum(due_weight) >= second.groups.sum(due_weight)
+  claim first.difference() >= second.difference()
+}
+
 pub fn rank(sides: Sides) -> List<Breakdown> {
   claim is_permutation(result.map(breakdown => breakdown.attribute), Attribute.all)
-  claim every i in 1..result.size { result[i - 1].total_weight() >= result[i].total_weight() }
+  claim every i in 1..result.size {
+    result[i - 1].groups.sum(due_weight) >= result[i].groups.sum(due_weight)
+  }
+
+  claim every i in 1..result.size { result[i - 1].difference() >= result[i].difference() }
   claim every breakdown in result { is_whole(breakdown.groups, breakdown.attribute) }
   claim every breakdown in result { is_in_order(breakdown.groups) }
   claim every breakdown in result {
@@ -106,6 +150,14 @@ pub fn rank(sides: Sides) -> List<Breakdown> {
   }
 
   var ranked = Attribute.all.map(attribute => break_down(sides, attribute))
-  ranked.sort_by(breakdown => (-breakdown.total_weight(), breakdown.is_all_tiny()))
+  sort_charts(edit ranked)
+  prove every breakdown in ranked {
+    breakdown.groups.size > 0 and is_exact(breakdown.groups[0], sides)
+  }
+
+  prove every i in 1..ranked.size { ranked[i - 1].difference() >= ranked[i].difference() } by {
+    points_follow_weight(ranked[i - 1], ranked[i], sides)
+  }
+
   ranked
 }

@@ -10,7 +10,7 @@ test "the attribute that differs most comes first, with its widest gap on top" {
     + [sample()].repeat(20)
   ranked = rank(Sides(inside, [sample()].repeat(400)))
   expect ranked.map(it => it.attribute) == [:region, :endpoint, :version, :customer]
-  expect ranked.map(it => it.difference().round_to(6)) == [0.8, 0.5, 0.0, 0.0]
+  expect ranked.map(it => it.difference()) == [80, 50, 0, 0]
   expect ranked.map(it => it.is_beyond_chance()) == [true, true, false, false]
   expect labels(ranked[0]) == ["sa-east", "eu-west", "us-east", "us-west", "ap-south"]
 }
@@ -36,4 +36,21 @@ test "a chart of only tiny groups comes after one that shows no difference" {
   inside = [sample(version: :v410), sample(version: :v413)].repeat(10)
   ranked = rank(Sides(inside, [sample()].repeat(99)))
   expect ranked.map(it => it.attribute) == [:region, :customer, :endpoint, :version]
+}
+
+// Ember has a gap of 20 points, and Hobby Hut one of 19.
+test "a tiny group adds nothing to the points that are shown" {
+  inside = [sample(customer: :ember)].repeat(20)
+    + [sample(customer: :hobby)].repeat(19)
+    + [sample()].repeat(61)
+  expect rank(Sides(inside, [sample()].repeat(100))).map(it => it.difference()) == [20, 0, 0, 0]
+}
+
+// Both gaps are 57.5 points. In floats, 23/40 is just under that, and 26/40 - 3/40 is just over.
+test "charts that tie show the same points" {
+  inside = [sample(version: :v413, region: :eu_west)].repeat(23)
+    + [sample(region: :eu_west)].repeat(3)
+    + [sample()].repeat(14)
+  outside = [sample(region: :eu_west)].repeat(3) + [sample()].repeat(37)
+  expect rank(Sides(inside, outside)).map(it => it.difference()) == [58, 58, 0, 0]
 }

@@ -120,7 +120,7 @@ view LeadCard(lead: Lead) {
       <strong class="description">{name}</strong>
       <span class="gap">
         if lead.is_looser { "looser, " }
-        "+{wording.points(group.gap())}"
+        "+{wording.points(group.points())}"
       </span>
       <Matches share={group.inside} side="in the box" class="inside"/>
       <Matches share={group.outside} side="outside" class="outside"/>
