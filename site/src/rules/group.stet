@@ -69,8 +69,20 @@ pub fn Group.points(self) -> Int {
   whole_points(@excess(), @inside.total * @outside.total)
 }
 
-// Whether the group is more common in the box than luck would explain, by a two-proportion z-test.
+// A two-proportion z-test: `count` of `total` is four standard errors above the other share.
+pub spec fn passes_z_test(count: Size, total: Size, other_count: Size, other_total: Size) -> Bool {
+  opaque
+
+  if count * other_total <= other_count * total { return false }
+  pooled = F64(count + other_count) / F64(total + other_total)
+  error = (pooled * (1.0 - pooled) * (1.0 / F64(total) + 1.0 / F64(other_total))).sqrt()
+  F64(count) / F64(total) - F64(other_count) / F64(other_total) >= 4.0 * error
+}
+
+// Whether the group is more common in the box than luck would explain.
 pub fn Group.is_beyond_chance(self) -> Bool {
+  claim result == passes_z_test(@inside.count, @inside.total, @outside.count, @outside.total)
+
   if @excess() <= 0 { return false }
   pooled = F64(@inside.count + @outside.count) / F64(@inside.total + @outside.total)
   variance = pooled * (1.0 - pooled) * (1.0 / F64(@inside.total) + 1.0 / F64(@outside.total))

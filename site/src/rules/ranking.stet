@@ -1,5 +1,5 @@
 // Ranks the attributes, and the values of each, by how much they set the box apart.
-import ./group { Group, count_group, is_exact, is_rounded, whole_points }
+import ./group { Group, count_group, is_exact, is_rounded, passes_z_test, whole_points }
 import ./request { Attribute, Tag }
 import ./selection { Sides }
 
@@ -39,7 +39,16 @@ pub fn Breakdown.difference(self) -> Int {
   whole_points(@total_weight(), group.inside.total * group.outside.total)
 }
 
+// Whether the chart may say "Differs by". A handful of requests never earns that, however unusual.
 pub fn Breakdown.is_beyond_chance(self) -> Bool {
+  claim result == any group in @groups {
+    group.inside.count >= 20
+      and group.outside.total >= 20
+      and passes_z_test(
+        group.inside.count, group.inside.total, group.outside.count, group.outside.total,
+      )
+  }
+
   @groups.any(group => not group.is_tiny() and group.is_beyond_chance())
 }
 

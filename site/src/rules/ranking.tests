@@ -54,3 +54,10 @@ test "charts that tie show the same points" {
   outside = [sample(region: :eu_west)].repeat(3) + [sample()].repeat(37)
   expect rank(Sides(inside, outside)).map(it => it.difference()) == [58, 58, 0, 0]
 }
+
+test "nineteen requests aren't beyond chance, even if none is like them outside" {
+  count = each(19, 20)
+  inside = [sample(customer: :hobby)].repeat(count) + [sample()].repeat(30)
+  chart = break_down(Sides(inside, [sample()].repeat(1000)), :customer)
+  expect chart.is_beyond_chance() == (count == 20)
+}
