@@ -1,5 +1,7 @@
+import random
+import ./model { Model }
 import ./request { Customer, Endpoint, Region, Request, Version }
-import ./samples { sample }
+import ./samples { batches, sample }
 
 // One request for each of the 960 combinations of values.
 fn even_traffic() -> List<Request> {
@@ -28,9 +30,11 @@ fn summary(group: Group) -> Text {
   "{labels}: {group.inside.count}, {group.outside.count}"
 }
 
-fn leads_for(inside: List<Request>) -> List<Text> {
-  find_leads(Sides(inside, even_traffic())).map(lead => summary(lead.group))
+fn leads_between(inside: List<Request>, outside: List<Request>) -> List<Text> {
+  find_leads(Sides(inside, outside)).map(lead => summary(lead.group))
 }
+
+fn leads_for(inside: List<Request>) -> List<Text> { leads_between(inside, even_traffic()) }
 
 test "a pair comes before its parts, and gets no third tag" {
   expect leads_for(matching([:version(:v413), :region(:eu_west)]))
@@ -84,4 +88,48 @@ test "the search skips no description that could stand out" (kinds: List<Request
   for description in kinds.first_items(12).flat_map(descriptions_of) {
     if stands_out(count_group(sides, description)) { expect searched.has(description) }
   }
+}
+
+// A thousand requests, of which so many have v4.13 and eu-west, just the one, and just the other.
+fn thousand(both: Int = 0, newest: Int = 0, european: Int = 0) -> List<Request> {
+  [sample(version: :v413, region: :eu_west)].repeat(both)
+    + [sample(version: :v413)].repeat(newest)
+    + [sample(region: :eu_west)].repeat(european)
+    + [sample()].repeat(1000 - both - newest - european)
+}
+
+test "a lead needs a gap of ten points, however sure a smaller one is" {
+  usual = each(0, 200)
+  outside = thousand(newest: usual)
+  expect leads_between(thousand(newest: usual + 100), outside) == ["v4.13: {usual + 100}, {usual}"]
+  expect leads_between(thousand(newest: usual + 99), outside) == []
+}
+
+// v4.13 alone has a gap of 90 points. The pair is never seen outside, so it passes every z-test.
+test "a second value has to widen the gap, and matching it isn't enough" {
+  outside = thousand(newest: 100, european: 100)
+  expect leads_between(thousand(both: 900, newest: 100), outside)
+    == ["v4.13: 1000, 100", "eu-west: 900, 100"]
+  expect leads_between(thousand(both: 901, newest: 99), outside)
+    == ["v4.13 eu-west: 901, 0", "v4.13: 1000, 100", "eu-west: 901, 100"]
+}
+
+// Among v4.13, eu-west is all 500 in the box. Outside, 484 of 500 is 4.03 standard errors less.
+test "a second value has to widen the gap by more than chance" {
+  others = each(15, 16)
+  outside = thousand(both: 500 - others, newest: others, european: 500) + thousand()
+  found = leads_between(thousand(both: 500), outside)
+  expect found.has("v4.13 eu-west: 500, {500 - others}") == (others == 16)
+}
+
+test "the leads are the plain model's best four" (seed: Int) {
+  var rng = random.new(seed)
+  inside = batches(edit rng)
+  outside = batches(edit rng)
+  (found, worthy) = (find_leads(Sides(inside, outside)), Model(inside, outside).leads())
+  expect found.map(it => (it.is_looser, it.group.excess()))
+    == worthy.first_items(4).map(it => (it.is_looser, it.tally.gap()))
+  expect Set.of(found.map(it => summary(it.group))).size == found.size
+  summaries = worthy.map(it => "{it.tally.values.join(" ")}: {it.tally.inside}, {it.tally.outside}")
+  for lead in found { expect summaries.has(summary(lead.group)) }
 }

@@ -1,4 +1,6 @@
-import ./samples { sample }
+import random
+import ./model { Model }
+import ./samples { batches, sample }
 
 fn labels(breakdown: Breakdown) -> List<Text> {
   breakdown.groups.map(group => group.description[0].label())
@@ -60,4 +62,15 @@ test "nineteen requests aren't beyond chance, even if none is like them outside"
   inside = [sample(customer: :hobby)].repeat(count) + [sample()].repeat(30)
   chart = break_down(Sides(inside, [sample()].repeat(1000)), :customer)
   expect chart.is_beyond_chance() == (count == 20)
+}
+
+test "the charts agree with the plain model" (seed: Int) {
+  var rng = random.new(seed)
+  inside = batches(edit rng)
+  outside = batches(edit rng)
+  expect rank(Sides(inside, outside))
+      .map(it => (labels(it), it.difference(), it.is_beyond_chance()))
+    == Model(inside, outside)
+      .charts()
+      .map(it => (it.tallies.flat_map(tally => tally.values), it.points(), it.is_beyond_chance))
 }

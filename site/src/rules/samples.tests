@@ -1,4 +1,5 @@
 // Requests for tests to work with.
+import random { Rng }
 import ./request { Customer, Endpoint, Milliseconds, Region, Request, Second, Version }
 
 pub fn sample(
@@ -10,4 +11,22 @@ pub fn sample(
   endpoint: Endpoint = :cart,
 ) -> Request {
   Request { id: 0, second, ms, version, region, customer, endpoint }
+}
+
+// A few batches of like requests. They have few values, so that descriptions overlap and tie, and
+// their sizes fall on both sides of tiny.
+pub fn batches(edit rng: Rng) -> List<Request> {
+  var requests = List<Request>()
+  for _ in 0..rng.between(0, 9) {
+    request = sample(
+      version: Version.all[rng.between(2, 3)],
+      region: Region.all[rng.between(0, 1)],
+      customer: Customer.all[rng.between(5, 7)],
+      endpoint: Endpoint.all[rng.between(4, 5)],
+    )
+
+    requests += [request].repeat([1, 5, 10, 19, 20, 40, 100][rng.below(7)])
+  }
+
+  requests
 }
