@@ -71,7 +71,11 @@ fn Model.is_lead(self, found: Tally) -> Bool {
   parts_of(found.values).all(part => {
     wider = @tally(part)
     found.gap() > wider.gap()
-      and Tally { ..found, inside_total: wider.inside, outside_total: wider.outside }.passes_z_test()
+      and Tally {
+        ..found,
+        inside_total: wider.inside,
+        outside_total: wider.outside,
+      }.passes_z_test()
   })
 }
 

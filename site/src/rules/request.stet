@@ -60,6 +60,27 @@ pub const all_tags: List<Tag> = Version.all.map(it => Tag.version(it))
   + Customer.all.map(it => Tag.customer(it))
   + Endpoint.all.map(it => Tag.endpoint(it))
 
+// Where a tag is in `all_tags`.
+pub spec fn place_of(tag: Tag) -> Int {
+  opaque
+
+  all_tags.find(tag) else -1
+}
+
+// The list has every tag once, in the order of their attributes.
+pub proof fn tags_are_in_place() {
+  claim every tag: Tag {
+    0 <= place_of(tag) < all_tags.size and all_tags[place_of(tag)] == tag
+  }
+
+  claim every place, tag in all_tags { place_of(tag) == place }
+  claim every one: Tag {
+    every other: Tag {
+      if Int(one.attribute()) < Int(other.attribute()) { place_of(one) < place_of(other) }
+    }
+  }
+}
+
 pub fn Attribute.tags(self) -> List<Tag> {
   claim every tag: Tag { result.has(tag) == (tag.attribute() == self) }
   claim result.all_distinct(tag => tag)
