@@ -1,5 +1,5 @@
 // Proposes short descriptions of the box.
-import ./group { Group, Share, count_group, is_exact, smallest_group }
+import ./group { Group, Share, count_group, is_exact, passes_z_test, smallest_group }
 import ./request { Request, Tag, all_tags, place_of, tags_are_in_place }
 import ./selection { Sides }
 
@@ -20,6 +20,53 @@ spec fn match_count(requests: [Request], tags: [Tag]) -> Size {
   requests.count(request => request.matches(tags))
 }
 
+// A description's gap, times both totals.
+spec fn excess_of(tags: [Tag], sides: Sides) -> Int {
+  match_count(sides.inside, tags) * sides.outside.size
+    - match_count(sides.outside, tags) * sides.inside.size
+}
+
+// `part` is what's left of `whole` without one or more of its values.
+spec fn is_shortening(part: [Tag], whole: [Tag]) -> Bool {
+  is_description(part) and part.size < whole.size and every tag in part { whole.has(tag) }
+}
+
+// The gap is wider than the part's, and among the part's requests it's more than chance.
+spec fn improves_on(tags: [Tag], part: [Tag], sides: Sides) -> Bool {
+  opaque
+
+  excess_of(tags, sides) > excess_of(part, sides)
+    and passes_z_test(
+      match_count(sides.inside, tags),
+      match_count(sides.inside, part),
+      match_count(sides.outside, tags),
+      match_count(sides.outside, part),
+    )
+}
+
+// It isn't tiny, and has a gap of ten points.
+spec fn is_prominent(tags: [Tag], sides: Sides) -> Bool {
+  opaque
+
+  tags.size >= 1
+    and is_description(tags)
+    and match_count(sides.inside, tags) >= 20
+    and sides.outside.size >= 20
+    and excess_of(tags, sides) * 10 >= sides.inside.size * sides.outside.size
+}
+
+// All that README.md says a lead needs. The numbers are written out, so that changing one of the
+// code's constants breaks a proof.
+spec fn is_worthy(tags: [Tag], sides: Sides) -> Bool {
+  opaque
+
+  claim if result { is_prominent(tags, sides) and excess_of(tags, sides) > 0 }
+
+  is_prominent(tags, sides) and every part: List<Tag> {
+    if is_shortening(part, tags) { improves_on(tags, part, sides) }
+  }
+}
+
 spec fn may_precede(first: Lead, second: Lead) -> Bool {
   if first.is_looser == second.is_looser {
     first.group.excess() >= second.group.excess()
@@ -34,6 +81,7 @@ pub fn find_leads(sides: Sides) -> List<Lead> {
   claim every lead in result { is_exact(lead.group, sides) }
   claim every lead in result { 1 <= lead.group.description.size <= 3 }
   claim every i in 1..result.size { may_precede(result[i - 1], result[i]) }
+  claim every lead in result { is_worthy(lead.group.description, sides) }
 
   // Nobody is sent after a handful of requests, or after something that's as common elsewhere.
   claim every lead in result {
@@ -53,10 +101,57 @@ pub fn find_leads(sides: Sides) -> List<Lead> {
 }
 
 fn worthy_groups(sides: Sides) -> List<Group> {
-  claim every group in result { is_exact(group, sides) and stands_out(group) }
+  claim result.all_distinct(group => group.description)
+  claim every group in result {
+    is_exact(group, sides) and is_worthy(group.description, sides)
+  }
 
-  counted = common_descriptions(sides).map(description => count_group(sides, description))
-  counted.filter(group => stands_out(group) and needs_every_tag(group, counted))
+  claim every tags: List<Tag> {
+    if is_worthy(tags, sides) {
+      any group in result { group.description == tags }
+    }
+  }
+
+  counted = common_groups(sides)
+  var worthy = List<Group>()
+  for done, group in counted {
+    invariant worthy == counted[..done].filter(it => is_worthy(it.description, sides))
+    invariant worthy.all_distinct(it => it.description)
+
+    if stands_out(group) and needs_every_tag(group, counted, sides) { worthy.push(group) }
+  }
+
+  prove every tags: List<Tag> {
+    not is_worthy(tags, sides) or (is_description(tags) and is_common(tags, sides))
+  } by {
+    prominent_is_common(tags, sides)
+  }
+
+  worthy
+}
+
+spec fn has_the_common(groups: [Group], sides: Sides) -> Bool {
+  opaque
+
+  are_exact = every group in groups { is_exact(group, sides) and is_description(group.description) }
+  are_exact and every tags: List<Tag> {
+    if tags.size == 0 or (is_description(tags) and is_common(tags, sides)) {
+      any group in groups { group.description == tags }
+    }
+  }
+}
+
+fn common_groups(sides: Sides) -> List<Group> {
+  claim result.all_distinct(group => group.description) and has_the_common(result, sides)
+
+  descriptions = common_descriptions(sides)
+  groups = descriptions.map(description => count_group(sides, description))
+  prove every i, description in descriptions { groups[i].description == description }
+  groups
+}
+
+proof fn prominent_is_common(tags: List<Tag>, sides: Sides) {
+  claim if is_prominent(tags, sides) { is_description(tags) and is_common(tags, sides) }
 }
 
 fn is_looser(group: Group, other: Group) -> Bool {
@@ -167,6 +262,12 @@ fn has_room(tags: [Tag], tag: Tag) -> Bool {
 }
 
 fn stands_out(group: Group) -> Bool {
+  claim every sides: Sides {
+    if is_exact(group, sides) and is_description(group.description) {
+      result == is_prominent(group.description, sides)
+    }
+  }
+
   1 <= group.description.size <= most_tags
     and not group.is_tiny()
     and group.excess() * 100 >= least_gap_points * group.inside.total * group.outside.total
@@ -174,11 +275,40 @@ fn stands_out(group: Group) -> Bool {
 
 // A tag earns its place if it widens the gap, and by more than chance. Otherwise the true cause
 // would come with a crowd of copies that each add something irrelevant.
-fn needs_every_tag(group: Group, counted: [Group]) -> Bool {
-  counted.all(
-    shorter => not is_part_of(shorter.description, group.description)
-      or (group.excess() > shorter.excess() and within(group, shorter).is_beyond_chance())
-  )
+fn needs_every_tag(group: Group, counted: [Group], sides: Sides) -> Bool {
+  proved require has_the_common(counted, sides)
+  proved require is_exact(group, sides) and is_prominent(group.description, sides)
+  claim result == is_worthy(group.description, sides)
+
+  // Each part of a common description is common too, so it has been counted.
+  proof prominent_is_common(group.description, sides)
+  prove every part: List<Tag> {
+    if is_shortening(part, group.description) {
+      any shorter in counted { shorter.description == part }
+    }
+  } by {
+    a_part_matches_more(sides.inside, part, group.description)
+  }
+
+  for shorter in counted {
+    if is_part_of(shorter.description, group.description) and not beats(group, shorter) {
+      prove is_shortening(shorter.description, group.description)
+      prove not improves_on(group.description, shorter.description, sides)
+      return false
+    }
+  }
+
+  true
+}
+
+fn beats(group: Group, shorter: Group) -> Bool {
+  claim every sides: Sides {
+    if is_exact(group, sides) and is_exact(shorter, sides) {
+      result == improves_on(group.description, shorter.description, sides)
+    }
+  }
+
+  group.excess() > shorter.excess() and within(group, shorter).is_beyond_chance()
 }
 
 // The group as a share of a wider one that includes it.
