@@ -67,6 +67,25 @@ spec fn is_worthy(tags: [Tag], sides: Sides) -> Bool {
   }
 }
 
+// It says just a part of another worthy description, which has a wider gap.
+spec fn is_loose(tags: [Tag], sides: Sides) -> Bool {
+  opaque
+
+  any whole: List<Tag> {
+    is_worthy(whole, sides)
+      and is_shortening(tags, whole)
+      and excess_of(tags, sides) < excess_of(whole, sides)
+  }
+}
+
+spec fn is_as_good(tags: [Tag], other: [Tag], sides: Sides) -> Bool {
+  if is_loose(tags, sides) == is_loose(other, sides) {
+    excess_of(tags, sides) >= excess_of(other, sides)
+  } else {
+    is_loose(other, sides)
+  }
+}
+
 spec fn may_precede(first: Lead, second: Lead) -> Bool {
   if first.is_looser == second.is_looser {
     first.group.excess() >= second.group.excess()
@@ -82,6 +101,15 @@ pub fn find_leads(sides: Sides) -> List<Lead> {
   claim every lead in result { 1 <= lead.group.description.size <= 3 }
   claim every i in 1..result.size { may_precede(result[i - 1], result[i]) }
   claim every lead in result { is_worthy(lead.group.description, sides) }
+  claim every lead in result { lead.is_looser == is_loose(lead.group.description, sides) }
+  claim result.size <= 4 and result.all_distinct(lead => lead.group.description)
+
+  // No lead is missed: a worthy description is left out only for four that are as good.
+  claim every tags: List<Tag> {
+    if is_worthy(tags, sides) and not result.any(lead => lead.group.description == tags) {
+      result.size == 4 and every lead in result { is_as_good(lead.group.description, tags, sides) }
+    }
+  }
 
   // Nobody is sent after a handful of requests, or after something that's as common elsewhere.
   claim every lead in result {
@@ -93,24 +121,73 @@ pub fn find_leads(sides: Sides) -> List<Lead> {
     lead.group.inside.count * sides.outside.size > lead.group.outside.count * sides.inside.size
   }
 
-  groups = worthy_groups(sides)
-  var leads = groups.map(group => Lead { group, is_looser: groups.any(it => is_looser(group, it)) })
-  leads.sort_by(lead => (lead.is_looser, -lead.group.excess()))
+  var leads = all_leads(sides)
+  sort_leads(edit leads)
+  spec sorted = leads
+  prove every lead in sorted { is_sound(lead, sides) }
+  prove every later in 0..sorted.size {
+    every earlier in 0..later {
+      is_as_good(sorted[earlier].group.description, sorted[later].group.description, sides)
+    }
+  }
+
   leads.truncate(most_leads)
   leads
 }
 
-fn worthy_groups(sides: Sides) -> List<Group> {
-  claim result.all_distinct(group => group.description)
-  claim every group in result {
+spec fn is_sound(lead: Lead, sides: Sides) -> Bool {
+  is_exact(lead.group, sides)
+    and is_worthy(lead.group.description, sides)
+    and lead.is_looser == is_loose(lead.group.description, sides)
+}
+
+fn all_leads(sides: Sides) -> List<Lead> {
+  claim result.all_distinct(lead => lead.group.description)
+  claim every lead in result { is_sound(lead, sides) }
+  claim every tags: List<Tag> {
+    if is_worthy(tags, sides) {
+      any lead in result { lead.group.description == tags }
+    }
+  }
+
+  groups = worthy_groups(sides)
+  leads = groups.map(group => Lead { group, is_looser: has_fuller_wording(group, groups, sides) })
+  prove every i, group in groups { leads[i].group == group }
+  leads
+}
+
+fn has_fuller_wording(group: Group, worthy: [Group], sides: Sides) -> Bool {
+  proved require are_the_worthy(worthy, sides) and worthy.has(group)
+  claim result == is_loose(group.description, sides)
+
+  prove is_description(group.description)
+  worthy.any(other => is_looser(group, other))
+}
+
+fn sort_leads(edit leads: List<Lead>) {
+  claim is_permutation(leads, old leads)
+  claim every later in 0..leads.size {
+    every earlier in 0..later { may_precede(leads[earlier], leads[later]) }
+  }
+
+  leads.sort_by(lead => (lead.is_looser, -lead.group.excess()))
+}
+
+spec fn are_the_worthy(groups: [Group], sides: Sides) -> Bool {
+  are_worthy = every group in groups {
     is_exact(group, sides) and is_worthy(group.description, sides)
   }
 
-  claim every tags: List<Tag> {
+  are_worthy and every tags: List<Tag> {
     if is_worthy(tags, sides) {
-      any group in result { group.description == tags }
+      any group in groups { group.description == tags }
     }
   }
+}
+
+fn worthy_groups(sides: Sides) -> List<Group> {
+  claim result.all_distinct(group => group.description)
+  claim are_the_worthy(result, sides)
 
   counted = common_groups(sides)
   var worthy = List<Group>()
