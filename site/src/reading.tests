@@ -1,8 +1,10 @@
 // Helpers for the page's tests. They work answers out plainly, without the page's own rules.
 import test_tabs { BrowserTab, css }
+import ./rules/grid { row_edges }
 import ./rules/request { Request }
 import ./traffic/incidents { script_for }
 import ./traffic/traffic
+import ./wording
 
 // The requests of the incident that the page opens with.
 pub fn first_traffic() -> List<Request> { traffic.generate(script_for(:smear, 1), 1) }
@@ -34,4 +36,47 @@ pub fn percent_of(requests: [Request], is_counted: fn(Request) -> Bool) -> F64 {
 
 pub fn is_culprit(request: Request) -> Bool {
   request.version == :v413 and request.region == :eu_west
+}
+
+// The shade that's drawn at each place, such as "12 34", in one layer of the map.
+pub fn drawn(tab: BrowserTab, layer: Str) -> Map<Text, Int> {
+  var shades = Map<Text, Int>()
+  for shade in 0..7 {
+    path = tab.attribute(css("#map .{layer} .shade-{shade}"), "d") else ""
+    for piece in path.split('M') {
+      if not piece.is_empty() { shades[piece.cut('h').0] = shade }
+    }
+  }
+
+  shades
+}
+
+pub fn shades_for(requests: [Request]) -> Map<Text, Int> {
+  var shades = Map<Text, Int>()
+  for place, found in requests.group_by(
+    it => "{it.second / 60} {row_edges.count(edge => edge > it.ms) - 1}"
+  ) {
+    shades[place] = [2, 4, 8, 16, 24, 32].count(floor => found.size >= floor)
+  }
+
+  shades
+}
+
+// Counts up through the requests until enough of them are covered.
+pub fn counted_up(requests: [Request], percent: Int) -> Int {
+  for before, ms in requests.map(it => it.ms).sorted() {
+    if (before + 1) * 100 >= requests.size * percent { return ms }
+  }
+
+  panic("there are no requests")
+}
+
+pub fn percentile_figures(requests: [Request]) -> List<Text> {
+  [50, 75, 90, 99, 100].map(percent => wording.duration(counted_up(requests, percent)))
+}
+
+pub const first_cells = "tbody tr > :first-child"
+
+pub fn slowest_ids(requests: [Request]) -> List<Text> {
+  requests.sorted_by(it => -it.ms).map(it => "#{it.id.zero_pad(5)}")
 }

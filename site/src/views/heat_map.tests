@@ -1,35 +1,13 @@
 import test_tabs { BrowserTab, css, open_tab }
-import ../reading { box_the_smear, first_traffic, is_culprit, is_in_smear, smear_address }
+import ../reading {
+  box_the_smear, drawn, first_traffic, is_culprit, is_in_smear, shades_for, smear_address,
+}
 
 with test_tabs
 
-// The shade that's drawn at each place, such as "12 34", in one layer of the map.
-fn drawn(tab: BrowserTab, layer: Str) -> Map<Text, Int> {
-  var shades = Map<Text, Int>()
-  for shade in 0..7 {
-    path = tab.attribute(css("#map .{layer} .shade-{shade}"), "d") else ""
-    for piece in path.split('M') {
-      if not piece.is_empty() { shades[piece.cut('h').0] = shade }
-    }
-  }
-
-  shades
-}
-
-fn expected(requests: [Request]) -> Map<Text, Int> {
-  var shades = Map<Text, Int>()
-  for place, found in requests.group_by(
-    it => "{it.second / 60} {row_edges.count(edge => edge > it.ms) - 1}"
-  ) {
-    shades[place] = [2, 4, 8, 16, 24, 32].count(floor => found.size >= floor)
-  }
-
-  shades
-}
-
 test "every request is drawn in its own cell, and the axes say where that is" {
   tab = open_tab("/")
-  expect drawn(tab, "outside") == expected(first_traffic())
+  expect drawn(tab, "outside") == shades_for(first_traffic())
   expect tab.texts(css(".duration-axis span"))
     == ["10 ms", "32 ms", "100 ms", "320 ms", "1 s", "3.2 s", "10 s", "32 s"]
   expect tab.texts(css(".time-axis span"))[4] == "03:00"
@@ -39,8 +17,8 @@ test "every request is drawn in its own cell, and the axes say where that is" {
 test "the boxed requests change color, and leave the other layer" {
   tab = open_tab("/")
   box_the_smear(tab)
-  expect drawn(tab, "inside") == expected(first_traffic().filter(is_in_smear))
-  expect drawn(tab, "outside") == expected(first_traffic().filter(it => not is_in_smear(it)))
+  expect drawn(tab, "inside") == shades_for(first_traffic().filter(is_in_smear))
+  expect drawn(tab, "outside") == shades_for(first_traffic().filter(it => not is_in_smear(it)))
 }
 
 test "pointing at a lead previews just the requests that clicking it keeps" {
@@ -49,18 +27,18 @@ test "pointing at a lead previews just the requests that clicking it keeps" {
   kept = first_traffic().filter(is_culprit)
   tab.hover(css(".lead:first-child .summary"))
   if each(false, true) { tab.click(css(".lead:first-child .summary")) }
-  expect drawn(tab, "inside") == expected(kept.filter(is_in_smear))
-  expect drawn(tab, "outside") == expected(kept.filter(it => not is_in_smear(it)))
+  expect drawn(tab, "inside") == shades_for(kept.filter(is_in_smear))
+  expect drawn(tab, "outside") == shades_for(kept.filter(it => not is_in_smear(it)))
   expect tab.texts(css(".outline")) == ["{kept.count(is_in_smear)} requests"]
-  expect drawn(tab, "unfiltered") == expected(first_traffic())
+  expect drawn(tab, "unfiltered") == shades_for(first_traffic())
 }
 
 test "a preview adds to the filters that are already on" {
   tab = open_tab("{smear_address}&filters=only-cart")
   kept = first_traffic().filter(it => it.endpoint == :cart and not is_culprit(it))
   tab.hover("Hide v4.13 + eu-west")
-  expect drawn(tab, "inside") == expected(kept.filter(is_in_smear))
-  expect drawn(tab, "outside") == expected(kept.filter(it => not is_in_smear(it)))
+  expect drawn(tab, "inside") == shades_for(kept.filter(is_in_smear))
+  expect drawn(tab, "outside") == shades_for(kept.filter(it => not is_in_smear(it)))
 }
 
 test "the labels line up with their rows and columns" {

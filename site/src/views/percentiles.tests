@@ -1,27 +1,15 @@
 import test_tabs { css, open_tab }
-import ../reading { first_traffic, is_in_smear, smear_address }
+import ../reading { counted_up, first_traffic, is_in_smear, percentile_figures, smear_address }
 
 with test_tabs
-
-// Counts up through the requests until enough of them are covered.
-fn counted_up(requests: [Request], percent: Int) -> Int {
-  for before, ms in requests.map(it => it.ms).sorted() {
-    if (before + 1) * 100 >= requests.size * percent { return ms }
-  }
-
-  panic("there are no requests")
-}
-
-fn figures(requests: [Request]) -> List<Text> {
-  [50, 75, 90, 99, 100].map(percent => wording.duration(counted_up(requests, percent)))
-}
 
 test "each side's percentiles come from its own filtered requests" {
   tab = open_tab("{smear_address}&filters=only-cart")
   carts = first_traffic().filter(it => it.endpoint == :cart)
   expect tab.texts(css(".percentiles dt")) == ["p50", "p75", "p90", "p99", "Slowest"]
-  expect tab.texts(css(".reading.inside b")) == figures(carts.filter(is_in_smear))
-  expect tab.texts(css(".reading.outside b")) == figures(carts.filter(it => not is_in_smear(it)))
+  expect tab.texts(css(".reading.inside b")) == percentile_figures(carts.filter(is_in_smear))
+  expect tab.texts(css(".reading.outside b"))
+    == percentile_figures(carts.filter(it => not is_in_smear(it)))
 }
 
 test "a side with no requests has no percentiles" {

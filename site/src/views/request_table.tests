@@ -1,14 +1,8 @@
 import test_tabs { css, open_tab }
-import ../reading { first_traffic, is_in_smear, smear_address }
+import ../reading { first_cells, first_traffic, is_in_smear, slowest_ids, smear_address }
 import ../rules/samples { sample }
 
 with test_tabs
-
-const first_cells = "tbody tr > :first-child"
-
-fn slowest_ids(requests: [Request]) -> List<Text> {
-  requests.sorted_by(it => -it.ms).map(it => "#{it.id.zero_pad(5)}")
-}
 
 test "a line has each of a request's values in its own column" {
   expect line_for(sample(second: 3725, ms: 88)) == Line {

@@ -1,0 +1,200 @@
+// Reads back every panel at once, and compares it with a plain model. So a panel that's given the
+// wrong requests is noticed, whatever the box and the filters are.
+import random { Rng }
+import test_tabs { BrowserTab, css, open_tab }
+import ./reading { drawn, first_cells, percentile_figures, shades_for, slowest_ids }
+import ./rules/filtering { Mode }
+import ./rules/grid { row_edges }
+import ./rules/group { Share }
+import ./rules/model { Model, ModelChart, Tally, values_of }
+import ./rules/request { Request, all_tags }
+import ./wording
+
+with test_tabs
+
+fn is_boxed(request: Request, box: Selection?) -> Bool {
+  edges = box else return false
+  edges.left <= request.second / 60 <= edges.right
+    and row_edges[edges.bottom] <= request.ms < row_edges[edges.top + 1]
+}
+
+fn is_kept(request: Request, filter: Filter) -> Bool {
+  filter.description.all(tag => values_of(request).has(tag.label())) == (filter.mode == :only)
+}
+
+fn share(count: Int, total: Int) -> Text { "{count.with_commas()} of {total.with_commas()}" }
+
+fn percent(count: Int, total: Int) -> Text { wording.percent(Share { count, total }) }
+
+fn check_leads(tab: BrowserTab, model: Model) {
+  var gaps = List<Text>(), cards = List<Text>()
+  for lead in model.leads() {
+    Tally { values, inside, inside_total, outside, outside_total } = lead.tally
+    looser = if lead.is_looser { "looser, " } else { "" }
+    gap = "{looser}+{lead.tally.in_points(lead.tally.gap())} points"
+    boxed = "{share(inside, inside_total)} in the box {percent(inside, inside_total)}"
+    rest = "{share(outside, outside_total)} outside {percent(outside, outside_total)}"
+    gaps.push(gap)
+    cards.push("{values.join(" + ")} {gap} {boxed} {rest}")
+  }
+
+  // Leads that tie may come in either order.
+  expect tab.texts(css(".lead .gap")) == gaps.first_items(4)
+  for card in tab.texts(css(".lead .summary")) { expect cards.has(card) }
+}
+
+fn verdict(chart: ModelChart) -> Text {
+  if chart.tallies[0].is_tiny() { return "Too few to rank" }
+  if chart.tallies.all(it => it.gap() == 0) { return "No difference" }
+  points = chart.points().with_noun("point", "points")
+  if chart.is_beyond_chance { "Differs by {points}" } else { "{points}, could be chance" }
+}
+
+fn check_charts(tab: BrowserTab, model: Model, has_box: Bool) {
+  charts = model.charts()
+  expect tab.texts(css(".chart header"))
+    == charts.map(it => if has_box { "{it.title} {verdict(it)}" } else { it.title })
+  tallies = charts.flat_map(chart => chart.tallies)
+  expect tab.texts(css(".chart .name")) == tallies.flat_map(it => it.values)
+  expect tab.texts(css(".chart .tiny .name"))
+    == tallies.filter(it => has_box and it.is_tiny()).flat_map(it => it.values)
+  expect tab.texts(css(".chart [disabled] .name"))
+    == tallies.filter(it => it.inside == 0 and it.outside == 0).flat_map(it => it.values)
+  expect tab.texts(css(".chart .inside b"))
+    == tallies.filter(_ => has_box).map(it => percent(it.inside, it.inside_total))
+  expect tab.texts(css(".chart .outside b"))
+    == tallies.map(it => percent(it.outside, it.outside_total))
+  for tally in tallies {
+    (boxed, rest) =
+      (share(tally.inside, tally.inside_total), share(tally.outside, tally.outside_total))
+    expect tab.attribute(css(".value", showing: tally.values[0]), "data-tip")
+      == if has_box { "{boxed} in the box, {rest} outside" } else { rest }
+  }
+}
+
+fn check_page(tab: BrowserTab, asked: Inquiry) {
+  all = traffic.generate(script_for(asked.incident, asked.seed), asked.seed)
+  kept = all.filter(request => asked.filters.all(filter => is_kept(request, filter)))
+  inside = kept.filter(it => is_boxed(it, asked.box))
+  outside = kept.filter(it => not is_boxed(it, asked.box))
+  has_box = asked.box is not none
+
+  showing = if asked.filters.is_empty() {
+    "All {all.size.with_commas()}"
+  } else {
+    share(kept.size, all.size)
+  }
+
+  expect tab.texts(css(".showing")) == ["{showing} requests"]
+  if has_box {
+    expect tab.texts(css(".outline, .key span")) == [
+      inside.size.with_noun("request", "requests"),
+      "{inside.size.with_commas()} in the box",
+      "{outside.size.with_commas()} outside",
+    ]
+  }
+
+  for (name, side) in [("inside", inside), ("outside", outside)] {
+    expect drawn(tab, name) == shades_for(side)
+    expect tab.texts(css(".reading.{name} b"))
+      == if side.is_empty() { [] } else { percentile_figures(side) }
+  }
+
+  listed = slowest_ids(if has_box { inside } else { kept }).first_items(10).list()
+  expect tab.texts(css(first_cells)) == listed
+
+  model = Model(inside, outside)
+  check_leads(tab, model)
+  check_charts(tab, model, has_box)
+}
+
+fn open_inquiry(asked: Inquiry) -> BrowserTab {
+  to = asked.parameters()
+  open_tab("/?incident={to.incident}&seed={to.seed}&box={to.box}&filters={to.filters}")
+}
+
+test "every panel agrees with the model, however little is on either side" {
+  set_time_limit(2m)
+  asked = each(
+    Parameters { filters: "only-eu_west~without-v413-cart" },  // No box
+    Parameters { box: "10-20-26-28" },  // An empty box
+    Parameters { box: "0-119-31-34" },  // A handful, all from one customer
+    Parameters { box: "0-119-29-34" },  // The same handful among others
+    Parameters { box: "0-119-0-30" },  // A handful outside
+    Parameters { box: "0-119-0-34" },  // Nothing outside
+    Parameters { box: "70-70-0-34", filters: "only-ap_south" },  // One group that isn't tiny
+    Parameters { box: "0-59-0-34", filters: "only-cart~without-cart" },  // No requests at all
+  ).inquiry()
+
+  check_page(open_inquiry(asked), asked)
+}
+
+fn with_filter(asked: Inquiry, mode: Mode, name: Str) -> Inquiry {
+  labels = name.split_text(" + ").list()
+  filter = Filter { mode, description: all_tags.filter(tag => labels.has(tag.label())) }
+  Inquiry { ..asked, filters: asked.filters + [filter] }
+}
+
+type Click = keep_lead(Int) | hide_lead(Int) | keep_value(Text) | remove_filter(Int) | toggle_box
+
+// Clicks something at random, and returns what the page should then be about.
+fn click_at_random(tab: BrowserTab, edit rng: Rng, asked: Inquiry) -> Inquiry {
+  names = tab.texts(css(".lead .description"))
+  var clicks: List<Click> = [:toggle_box]
+  if not names.is_empty() {
+    clicks += [:keep_lead(rng.below(names.size)), :hide_lead(rng.below(names.size))]
+  }
+
+  if not asked.filters.is_empty() { clicks.push(:remove_filter(rng.below(asked.filters.size))) }
+  if rng.choice(tab.texts(css(".value[aria-pressed=false]:not([disabled]) .name"))) is some(name) {
+    clicks.push(:keep_value(name))
+  }
+
+  match clicks[rng.below(clicks.size)] {
+    :keep_lead(i) => {
+      tab.click(css(".lead:nth-child({i + 1}) .summary"))
+      with_filter(asked, :only, names[i])
+    }
+    :hide_lead(i) => {
+      tab.click("Hide {names[i]}")
+      with_filter(asked, :without, names[i])
+    }
+    :keep_value(name) => {
+      tab.click(css(".value", showing: name))
+      with_filter(asked, :only, name)
+    }
+    :remove_filter(i) => {
+      tab.click("Remove filter: {wording.filter(asked.filters[i])}")
+      Inquiry { ..asked, filters: asked.filters.filter(it => it != asked.filters[i]) }
+    }
+    :toggle_box if asked.box is none => {
+      tab.click("Draw one for me")
+      Inquiry { ..asked, box: script_for(asked.incident, asked.seed).hint }
+    }
+    :toggle_box => {
+      tab.click("Clear the box")
+      Inquiry { ..asked, box: none }
+    }
+  }
+}
+
+test "every panel follows each click, and goes back with Back" {
+  set_time_limit(3m)
+  opened = Incident.all[each(0..Incident.all.size)]
+  var rng = random.new(Int(opened))
+  var history: List<Inquiry> = [
+    Inquiry { incident: opened, seed: 7, box: script_for(opened, 7).hint },
+  ]
+  tab = open_inquiry(history[0])
+  check_page(tab, history[0])
+  for step in 0..6 {
+    history.push(click_at_random(tab, edit rng, history[step]))
+
+    // The click may leave another button under the pointer, which the map would preview.
+    tab.hover(css("h1"))
+    check_page(tab, history[step + 1])
+  }
+
+  for _ in 0..3 { tab.back() }
+  check_page(tab, history[3])
+}
