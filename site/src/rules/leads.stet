@@ -367,7 +367,13 @@ fn needs_every_tag(group: Group, counted: [Group], sides: Sides) -> Bool {
     a_part_matches_more(sides.inside, part, group.description)
   }
 
-  for shorter in counted {
+  for done, shorter in counted {
+    invariant every part in counted[..done] {
+      if is_shortening(part.description, group.description) {
+        improves_on(group.description, part.description, sides)
+      }
+    }
+
     if is_part_of(shorter.description, group.description) and not beats(group, shorter) {
       prove is_shortening(shorter.description, group.description)
       prove not improves_on(group.description, shorter.description, sides)
