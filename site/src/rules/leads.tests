@@ -1,6 +1,7 @@
 import random
+import ./group { count_group }
 import ./model { Model }
-import ./request { Customer, Endpoint, Region, Request, Version }
+import ./request { Customer, Endpoint, Region, Request, Version, all_tags }
 import ./samples { batches, sample }
 
 // One request for each of the 960 combinations of values.
@@ -84,7 +85,7 @@ fn descriptions_of(request: Request) -> List<List<Tag>> {
 
 test "the search skips no description that could stand out" (kinds: List<Request>) {
   sides = Sides(kinds.first_items(12).repeat(7), [sample()].repeat(20))
-  searched = common_descriptions(sides)
+  searched = common_groups(sides).map(group => group.description)
   for description in kinds.first_items(12).flat_map(descriptions_of) {
     if stands_out(count_group(sides, description)) { expect searched.has(description) }
   }
