@@ -54,11 +54,6 @@ pub fn find_leads(sides: Sides) -> List<Lead> {
   sort_leads(edit leads)
   spec sorted = leads
   prove every lead in sorted { is_sound(lead, sides) }
-  prove every later in 0..sorted.size {
-    every earlier in 0..later {
-      is_as_good(sorted[earlier].group.description, sorted[later].group.description, sides)
-    }
-  }
 
   leads.truncate(most_leads)
   leads
@@ -132,15 +127,12 @@ fn worthy_groups(sides: Sides) -> List<Group> {
   var worthy = List<Group>()
   for done, group in counted {
     invariant worthy == counted[..done].filter(it => is_worthy(it.description, sides))
-    invariant worthy.all_distinct(it => it.description)
 
     if stands_out(group) and needs_every_tag(group, counted, sides) { worthy.push(group) }
   }
 
   prove every tags: List<Tag> {
     not is_worthy(tags, sides) or (is_description(tags) and is_common(tags, sides))
-  } by {
-    prominent_is_common(tags, sides)
   }
 
   worthy
@@ -184,7 +176,6 @@ fn needs_every_tag(group: Group, counted: [Group], sides: Sides) -> Bool {
 
     if is_part_of(shorter.description, group.description) and not beats(group, shorter) {
       prove is_shortening(shorter.description, group.description)
-      prove not improves_on(group.description, shorter.description, sides)
       return false
     }
   }

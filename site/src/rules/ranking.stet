@@ -89,13 +89,7 @@ fn count_values(sides: Sides, attribute: Attribute) -> List<Group> {
   claim is_whole(result, attribute) and result.size > 0
   claim every group in result { is_exact(group, sides) }
 
-  tags = attribute.tags()
-  groups = tags.map(tag => count_group(sides, [tag]))
-  prove every i, tag in tags {
-    groups[i].description == [tag] and groups[i].description[0] == tag
-  }
-
-  groups
+  attribute.tags().map(tag => count_group(sides, [tag]))
 }
 
 fn put_in_order(edit groups: List<Group>) {

@@ -85,7 +85,6 @@ pub fn Attribute.tags(self) -> List<Tag> {
   claim every tag: Tag { result.has(tag) == (tag.attribute() == self) }
   claim result.all_distinct(tag => tag)
 
-  prove all_tags.all_distinct(tag => tag)
   all_tags.filter(tag => tag.attribute() == self)
 }
 

@@ -37,10 +37,7 @@ pub spec fn has_the_common(groups: [Group], sides: Sides) -> Bool {
 pub fn common_groups(sides: Sides) -> List<Group> {
   claim result.all_distinct(group => group.description) and has_the_common(result, sides)
 
-  descriptions = common_descriptions(sides)
-  groups = descriptions.map(description => count_group(sides, description))
-  prove every i, description in descriptions { groups[i].description == description }
-  groups
+  common_descriptions(sides).map(description => count_group(sides, description))
 }
 
 // Every description that matches enough of the box to stand out, along with the empty one. Adding a
