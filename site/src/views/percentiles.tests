@@ -52,3 +52,20 @@ test "a percentile's dot is at its place on the scale" {
     1.5,
   )
 }
+
+test "the lines break wherever five minutes have no requests" {
+  tab = open_tab("/?filters=only-hobby")
+  tab.click(css("#lines"))
+  busy = Set.of(first_traffic().filter(it => it.customer == :hobby).map(it => it.second / 300))
+  starts = List.filled_by(24, i => i).filter(i => busy.has(i) and not busy.has(i - 1))
+  path = tab.attribute(css("#map .p50"), "d") else ""
+  expect starts.size > 1
+  expect path.split('M').list().filter_map(it => it.cut(' ').0.to_int()) == starts.map(i => i * 5)
+}
+
+test "the lines of a preview are those that its filter gives" {
+  (tab, filtered) = (open_tab("/"), open_tab("/?filters=only-reports"))
+  for each_tab in [tab, filtered] { each_tab.click(css("#lines")) }
+  tab.hover(css(".value", showing: "/reports"))
+  expect tab.attribute(css("#map .p99"), "d") == filtered.attribute(css("#map .p99"), "d")
+}
