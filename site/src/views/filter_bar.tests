@@ -1,5 +1,5 @@
 import test_tabs { css, open_tab }
-import ../reading { box_the_smear, first_traffic, is_culprit, is_in_smear }
+import ../reading { box_the_smear, first_traffic, is_culprit, is_in_smear, smear_address }
 
 with test_tabs
 
@@ -59,4 +59,31 @@ test "a preview ends when the pointer leaves, or its lead goes" {
   tab.hover("Hide eu-west")
   tab.press("escape")
   expect tab.count(css(".preview")) == 0
+}
+
+test "a preview changes only the map" {
+  tab = open_tab("{smear_address}&filters=without-cart")
+  panels = css(".showing, .leads, .charts, .requests, .percentiles")
+  before = tab.texts(panels)
+  tab.hover("Hide v4.13 + eu-west")
+  expect tab.texts(css(".preview")) == ["Preview: Without v4.13 + eu-west"]
+  expect tab.texts(panels) == before
+}
+
+test "tabbing to a lead's button previews it, and Enter applies it" {
+  tab = open_tab(smear_address)
+  tab.press_in(css(".lead:first-child .summary"), "tab")
+  expect tab.texts(css(".preview, .filter")) == ["Preview: Without v4.13 + eu-west"]
+  tab.press("enter")
+  expect tab.texts(css(".preview, .filter")) == ["Without v4.13 + eu-west"]
+}
+
+test "drawing or nudging the box keeps the filters, and removing them keeps the box" {
+  tab = open_tab("/?filters=only-cart~without-hobby")
+  box_the_smear(tab)
+  tab.press_in(css("#brush"), "left")
+  bounds = "02:44 to 03:40, 630 ms to 10 s"
+  expect tab.texts(css(".filter, .bounds")) == ["Only /cart", "Without Hobby Hut", bounds]
+  tab.click("Remove all")
+  expect tab.texts(css(".filter, .bounds")) == [bounds]
 }
