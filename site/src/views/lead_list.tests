@@ -72,3 +72,33 @@ test "a lead's bars are as long as its shares" {
     )
   }
 }
+
+test "Copy has every filter, and both causes with their exact counts" {
+  tab = open_tab("/?incident=tangle&box=29-106-22-31&filters=without-hobby~without-login")
+  tab.click("Copy")
+  shown = tab.texts(css(".lead .count"))
+  lines = (tab.copied() else "").lines().map(line => "{line}")
+  expect lines[..lines.size - 1] == [
+    "Box: 02:29 to 03:47, 1.6 s to 16 s",
+    "Filter: Without Hobby Hut",
+    "Filter: Without /login",
+    "ap-south + /checkout: {shown[0]}, {shown[1]}",
+    "v4.11 + /search: {shown[2]}, {shown[3]}",
+  ]
+}
+
+// The filter leaves exactly twenty requests in minutes 0 to 18.
+test "twenty requests on a side are enough, and the page says which side has fewer" {
+  before_18 = first_traffic()
+    .count(it => it.version == :v410 and it.region == :sa_east and it.second < 18 * 60)
+  (box, reason, note) = each(
+    ("0-17", "Only {before_18} requests in the box", "Hollow bars"),
+    ("0-18", "Nothing else stands out", "Hollow bars"),
+    ("18-119", "Too few to compare with", "Nothing is ranked"),
+    ("19-119", "Nothing else stands out", "Hollow bars"),
+  )
+
+  tab = open_tab("/?box={box}-0-34&filters=only-v410-sa_east")
+  expect tab.texts(css(".no-leads h3")) == [reason]
+  expect tab.has_text(css(".key small"), note)
+}
