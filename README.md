@@ -19,31 +19,36 @@ It's written in Stet. Stet's pages are experimental, and this one has been tried
 
 A *group* is the requests that match a description. Its *gap* is its share of the box less its share of the rest, in percentage points. A group is *tiny* if it has fewer than 20 requests in the box, or if there are fewer than 20 requests of any kind outside.
 
-An attribute's difference is the sum of its values' positive gaps, leaving out tiny groups. The charts are in order of their differences, and one with only tiny groups comes after the others. A lead needs a gap of 10 points, and each of its values has to widen the gap and pass a z-test at four standard errors. A lead that says just a part of a better one is marked "looser", and comes after the others.
+An attribute's difference is the sum of its values' positive gaps, leaving out tiny groups. The charts are in order of their differences, and one with only tiny groups comes after the others. A lead needs a gap of 10 points, and each of its values has to widen the gap and pass a z-test at four standard errors. A lead that says just a part of a better one is marked "looser", and comes after the others. Otherwise the widest gap comes first, and the best four are shown. Points are rounded to the nearest whole one, and a half goes up.
 
 The comparison group is everything outside the box, at any time. So a version that was deployed partway through looks more common in any later box. A lead is a place to look, and isn't proof of a cause.
 
 ## The rules, and how they're checked
 
-The rules are in site/src/rules, which has no state or views. The proofs cover calls that return, and don't rule out a panic.
+The rules are in site/src/rules, which has no state or views. The proofs cover calls that return, and don't rule out a panic. They stop at that folder: which requests session.stet gives to a rule, and what a view does with the answer, are only tested.
 
 | Rule | Proved | Only tested |
 |-|-|-|
-| Every request is in the box or in the comparison group, never both. | The two sides are exactly the requests that were divided, with none on both. A request is boxed just when its cell is. Filters keep just the requests that they describe. | That every part of the page is given the filtered requests. |
-| Each proposed description shows exactly how many it matches on both sides. | The counts and totals of each lead and chart value equal those from counting one by one. A lead has one to three values, is more common in the box than outside, and is in the order given above. | That the search finds the planted causes and passes over noise, and which leads are looser. |
-| Percentiles come from the requests themselves. | Each is the duration of one of the requests, and the least that enough of them finished in. There's one whenever there are requests. | That each side, and each five minutes of the lines, uses its own requests. |
-| Tiny groups never lead the ranking. | No lead is tiny. A tiny group is given no weight, and comes after every other in its chart. None heads the first chart, unless every group in every chart is tiny. Each chart has all its values, once. | That a chart of only tiny groups keeps its usual order and says "Too few to rank". The differences that order the charts. |
+| Every request is in the box or in the comparison group, never both. | The two sides are exactly the requests that were divided, with none on both. A request is boxed just when its cell is. | That each part of the page shows the right side. |
+| Clicking a description filters everything. | Filters keep just the requests that they describe. | That a click adds the right filter, and every part of the page follows, with or without a box. That a preview adds to the filters that are on, and changes only the map. |
+| The page proposes short descriptions of the box. | Each lead has one to three values, and all that a lead needs above. None is repeated, and a description that qualifies is left out only for four that are at least as good. Which leads are looser, and their order. | That these thresholds find the planted causes and pass over noise. That the claims' formula is a z-test, which is compared with a chi-squared in whole numbers. |
+| Each proposed description shows exactly how many it matches on both sides. | The counts and totals of each lead and chart value equal those from counting one by one. A lead's points are its gap, rounded. | That the cards, tooltips and copied text show those counts. The percentages and bars. |
+| The charts are sorted by how much they differ. | There's one chart for each attribute, and it has each of its values once, with the widest gap first. Its points are its difference, rounded, and no chart differs more or has more points than the one before it. | The order of charts that tie, and the wording of each verdict. |
+| Percentiles come from the requests themselves. | Each is the duration of one of the requests, and the least that enough of them finished in. There's one whenever there are requests. | That each side, and each five minutes of the lines, uses its own requests. That a duration is written without rounding, which is tried on every one. |
+| Tiny groups never lead the ranking. | No lead is tiny. A tiny group adds nothing to its chart's rank or points, never makes it count as beyond chance, and comes after every other group in it. None heads the first chart, unless every group in every chart is tiny. | That only a chart that's beyond chance says "Differs by". That a chart of only tiny groups comes last, keeps its values' usual order and says "Too few to rank". |
 
-It's also proved that each cell of the heat map counts just its own requests, and that moving the box never resizes it.
+It's also proved that each cell of the heat map counts just its own requests, and that moving the box never resizes it. A cell's shade, and whether a press moves the box or resizes it, are only tested.
 
-Nothing that's drawn is proved. Page tests read back the map's cells, the leads, charts, percentiles and table, and compare them with plain counts of the requests. They also try interrupted drags, double clicks, Back, narrow screens and random use. Reading damaged links and making up the traffic are only tested too.
+A few things are checked at run time wherever they aren't proved, and would panic: that a count is at most its total, that a box is on the map and not inside out, and that a gap that's turned into points isn't negative.
+
+rules/model.tests is a slow, plain version of "How it ranks", which shares no logic with the rules. The leads and charts are compared with it on generated requests. session.tests reads back the map's cells, the leads, charts, percentiles and table together, and compares them with that model and plain counts, on odd boxes and after random clicks in each incident. Other page tests try interrupted drags, double clicks, Back, narrow screens and random use. Reading damaged links and making up the traffic are only tested too.
 
     stet prove --thorough
     stet test --thorough --scripts    # needs Chromium
 
 ## The code
 
-In site/src, rules/ has the analysis, traffic/ makes up the incidents, session.stet has the state, inquiry.stet reads and writes the address, and views/ draws the page.
+In site/src, rules/ has the analysis, traffic/ makes up the incidents, session.stet has the state, inquiry.stet reads and writes the address, and views/ draws the page. rules/worth.stet defines a lead for the proofs, so a change to what a lead needs goes there and in the model, as well as in the code.
 
 It uses Stet's look, icons, tabs, dialog, tooltips, toasts and extra/data_table. These parts might have fitted, and were left:
 
