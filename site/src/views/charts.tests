@@ -93,3 +93,12 @@ test "with a box, a value's tooltip has its exact counts on both sides" {
 
   expect tab.texts(role(:tooltip)) == ["{counts[0]} in the box, {counts[1]} outside"]
 }
+
+// None of the box's 130 requests has v4.13, where about 29 would by chance.
+test "a version that's missing from the box isn't put down to chance" {
+  tab = open_tab("/?box=10-11-11-33")
+  expect tab.attribute(css(".value", showing: "v4.13"), "data-tip")
+    == "0 of 130 in the box, 4,834 of 21,323 outside"
+  expect tab.texts(css(".chart-version .verdict")) == ["20 points, no clear suspect"]
+  expect tab.texts(css(".chart-region .verdict")) == ["5 points, could be chance"]
+}
