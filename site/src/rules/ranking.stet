@@ -40,7 +40,7 @@ pub fn Breakdown.difference(self) -> Int {
 }
 
 // Whether the chart may say "Differs by". A handful of requests never earns that, however unusual.
-pub fn Breakdown.is_beyond_chance(self) -> Bool {
+fn Breakdown.is_beyond_chance(self) -> Bool {
   claim result == any group in @groups {
     group.inside.count >= 20
       and group.outside.total >= 20
@@ -52,10 +52,38 @@ pub fn Breakdown.is_beyond_chance(self) -> Bool {
   @groups.any(group => not group.is_tiny() and group.is_beyond_chance())
 }
 
-pub fn Breakdown.is_all_tiny(self) -> Bool {
+fn Breakdown.is_all_tiny(self) -> Bool {
   claim if result { @groups.sum(due_weight) == 0 }
 
   @groups.all(group => group.is_tiny())
+}
+
+// What a chart says about its difference.
+pub type Verdict = too_few | no_difference | could_be_chance | differs
+
+// No value, tiny or not, is clearly more common on either side.
+spec fn chance_explains(groups: [Group]) -> Bool {
+  every group in groups {
+    (inside, outside) = (group.inside, group.outside)
+    not passes_z_test(inside.count, inside.total, outside.count, outside.total)
+      and not passes_z_test(outside.count, outside.total, inside.count, inside.total)
+  }
+}
+
+pub fn Breakdown.verdict(self) -> Verdict {
+  spec has_enough = any group in @groups { group.inside.count >= 20 and group.outside.total >= 20 }
+  spec is_same = every group in @groups {
+    group.inside.count * group.outside.total == group.outside.count * group.inside.total
+  }
+
+  claim (result == :too_few) == not has_enough
+  claim (result == :no_difference) == (has_enough and is_same)
+  claim (result == :could_be_chance) == (has_enough and not is_same and chance_explains(@groups))
+  claim (result == :differs) == @is_beyond_chance()
+
+  if @is_all_tiny() { return :too_few }
+  if @groups.all(group => group.excess() == 0) { return :no_difference }
+  if @is_beyond_chance() { :differs } else { :could_be_chance }
 }
 
 // Tiny groups come last, and the others have the widest gap first.

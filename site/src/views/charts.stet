@@ -37,7 +37,9 @@ view Chart(breakdown: Breakdown) {
     <header>
       <h3>{breakdown.attribute.label}</h3>
       if session.box is not none {
-        <span class="verdict" class.clear={breakdown.is_beyond_chance()}>{verdict(breakdown)}</span>
+        <span class="verdict" class.clear={breakdown.verdict() == :differs}>
+          {verdict(breakdown)}
+        </span>
       }
     </header>
     <ul>
@@ -49,10 +51,13 @@ view Chart(breakdown: Breakdown) {
 }
 
 fn verdict(breakdown: Breakdown) -> Text {
-  if breakdown.is_all_tiny() { return "Too few to rank" }
-  if breakdown.groups.all(group => group.excess() == 0) { return "No difference" }
   points = wording.points(breakdown.difference())
-  if breakdown.is_beyond_chance() { "Differs by {points}" } else { "{points}, could be chance" }
+  match breakdown.verdict() {
+    :too_few => "Too few to rank"
+    :no_difference => "No difference"
+    :could_be_chance => "{points}, could be chance"
+    :differs => "Differs by {points}"
+  }
 }
 
 view Value(group: Group) {
