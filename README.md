@@ -21,6 +21,8 @@ A *group* is the requests that match a description. Its *gap* is its share of th
 
 An attribute's difference is the sum of its values' positive gaps, leaving out tiny groups. The charts are in order of their differences, and one with only tiny groups comes after the others. A lead needs a gap of 10 points, and each of its values has to widen the gap and pass a z-test at four standard errors. A lead that says just a part of a better one is marked "looser", and comes after the others. Otherwise the widest gap comes first, and the best four are shown. Points are rounded to the nearest whole one, and a half goes up.
 
+A chart says "Differs by" if a group that isn't tiny passes that z-test. It says "could be chance" if no value is that far out in either direction, and otherwise "no clear suspect", as when a version is missing from the box.
+
 The comparison group is everything outside the box, at any time. So a version that was deployed partway through looks more common in any later box. A lead is a place to look, and isn't proof of a cause.
 
 ## The rules, and how they're checked
@@ -33,9 +35,9 @@ The rules are in site/src/rules, which has no state or views. The proofs cover c
 | Clicking a description filters everything. | Filters keep just the requests that they describe. | That a click adds the right filter, and every part of the page follows, with or without a box. That a preview adds to the filters that are on, and changes only the map. |
 | The page proposes short descriptions of the box. | Each lead has one to three values, and all that a lead needs above. None is repeated, and a description that qualifies is left out only for four that are at least as good. Which leads are looser, and their order. | That these thresholds find the planted causes and pass over noise. That the claims' formula is a z-test, which is compared with a chi-squared in whole numbers. |
 | Each proposed description shows exactly how many it matches on both sides. | The counts and totals of each lead and chart value equal those from counting one by one. A lead's points are its gap, rounded. | That the cards, tooltips and copied text show those counts. The percentages and bars. |
-| The charts are sorted by how much they differ. | There's one chart for each attribute, and it has each of its values once, with the widest gap first. Its points are its difference, rounded, and no chart differs more or has more points than the one before it. | The order of charts that tie, and the wording of each verdict. |
+| The charts are sorted by how much they differ. | There's one chart for each attribute, and it has each of its values once, with the widest gap first. Its points are its difference, rounded, and no chart differs more or has more points than the one before it. Which verdict it gets. | The order of charts that tie, and the wording of each verdict. |
 | Percentiles come from the requests themselves. | Each is the duration of one of the requests, and the least that enough of them finished in. There's one whenever there are requests. | That each side, and each five minutes of the lines, uses its own requests. That a duration is written without rounding, which is tried on every one. |
-| Tiny groups never lead the ranking. | No lead is tiny. A tiny group adds nothing to its chart's rank or points, never makes it count as beyond chance, and comes after every other group in it. None heads the first chart, unless every group in every chart is tiny. | That only a chart that's beyond chance says "Differs by". That a chart of only tiny groups comes last, keeps its values' usual order and says "Too few to rank". |
+| Tiny groups never lead the ranking. | No lead is tiny. A tiny group adds nothing to its chart's rank or points, never makes it count as beyond chance, and comes after every other group in it. None heads the first chart, unless every group in every chart is tiny. | That a chart of only tiny groups comes last, and keeps its values' usual order. |
 
 It's also proved that each cell of the heat map counts just its own requests, and that moving the box never resizes it. A cell's shade, and whether a press moves the box or resizes it, are only tested.
 

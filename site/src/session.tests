@@ -47,7 +47,9 @@ fn verdict(chart: ModelChart) -> Text {
   if chart.tallies[0].is_tiny() { return "Too few to rank" }
   if chart.tallies.all(it => it.gap() == 0) { return "No difference" }
   points = chart.points().with_noun("point", "points")
-  if chart.is_beyond_chance { "Differs by {points}" } else { "{points}, could be chance" }
+  if chart.is_beyond_chance { return "Differs by {points}" }
+  if chart.tallies.any(it => it.is_uneven()) { return "{points}, no clear suspect" }
+  "{points}, could be chance"
 }
 
 fn check_charts(tab: BrowserTab, model: Model, has_box: Bool) {

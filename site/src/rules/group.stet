@@ -39,6 +39,9 @@ pub fn Group.is_tiny(self) -> Bool {
   @inside.count < smallest_group or @outside.total < smallest_group
 }
 
+// The group as it would be if the box and the rest changed places.
+pub fn Group.swapped(self) -> Group { Group { ..self, inside: @outside, outside: @inside } }
+
 // The group's share of the box less its share of the rest, from -1 to 1.
 fn Group.gap(self) -> F64 { @inside.fraction() - @outside.fraction() }
 

@@ -22,11 +22,13 @@ pub fn Tally.in_points(self, gap: Int) -> Int {
 }
 
 // The square of a z-score is the chi-squared of the two-by-two table.
-fn Tally.passes_z_test(self) -> Bool {
+pub fn Tally.is_uneven(self) -> Bool {
   (all, matched) = (i128(@inside_total + @outside_total), i128(@inside + @outside))
   margins = i128(@inside_total * @outside_total) * matched * (all - matched)
-  @gap() > 0 and all * i128(@gap()) * i128(@gap()) >= 16 * margins
+  @gap() != 0 and all * i128(@gap()) * i128(@gap()) >= 16 * margins
 }
+
+fn Tally.passes_z_test(self) -> Bool { @gap() > 0 and @is_uneven() }
 
 pub fn values_of(request: Request) -> List<Text> {
   [request.version.label, request.region.label, request.customer.label, request.endpoint.label]

@@ -58,8 +58,9 @@ fn Breakdown.is_all_tiny(self) -> Bool {
   @groups.all(group => group.is_tiny())
 }
 
-// What a chart says about its difference.
-pub type Verdict = too_few | no_difference | could_be_chance | differs
+// What a chart says about its difference. It has no suspect if the only values that clearly differ
+// are tiny, or rarer in the box.
+pub type Verdict = too_few | no_difference | could_be_chance | no_suspect | differs
 
 // No value, tiny or not, is clearly more common on either side.
 spec fn chance_explains(groups: [Group]) -> Bool {
@@ -83,7 +84,9 @@ pub fn Breakdown.verdict(self) -> Verdict {
 
   if @is_all_tiny() { return :too_few }
   if @groups.all(group => group.excess() == 0) { return :no_difference }
-  if @is_beyond_chance() { :differs } else { :could_be_chance }
+  if @is_beyond_chance() { return :differs }
+  is_uneven = @groups.any(group => group.is_beyond_chance() or group.swapped().is_beyond_chance())
+  if is_uneven { :no_suspect } else { :could_be_chance }
 }
 
 // Tiny groups come last, and the others have the widest gap first.

@@ -56,6 +56,7 @@ fn verdict(breakdown: Breakdown) -> Text {
     :too_few => "Too few to rank"
     :no_difference => "No difference"
     :could_be_chance => "{points}, could be chance"
+    :no_suspect => "{points}, no clear suspect"
     :differs => "Differs by {points}"
   }
 }
