@@ -134,3 +134,9 @@ test "the leads are the plain model's best four" (seed: Int) {
   summaries = worthy.map(it => "{it.tally.values.join(" ")}: {it.tally.inside}, {it.tally.outside}")
   for lead in found { expect summaries.has(summary(lead.group)) }
 }
+
+// Nearly every request is from eu-west, on both sides. One outside has v4.13, and is from us-east.
+test "a single request outside doesn't earn the best lead another value" {
+  inside = [sample(version: :v413, region: :eu_west)].repeat(50)
+  expect leads_between(inside, thousand(newest: 1, european: 990)) == ["v4.13: 50, 1"]
+}
