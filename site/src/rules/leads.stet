@@ -8,6 +8,7 @@ import ./search {
 import ./selection { Sides }
 import ./worth {
   improves_on, is_as_good, is_description, is_loose, is_prominent, is_shortening, is_worthy,
+  match_count,
 }
 
 const most_leads = 4
@@ -48,6 +49,13 @@ pub fn find_leads(sides: Sides) -> List<Lead> {
 
   claim every lead in result {
     lead.group.inside.count * sides.outside.size > lead.group.outside.count * sides.inside.size
+  }
+
+  // Nor is any of a lead's values there on the word of a handful of requests outside.
+  claim every lead in result {
+    every part: List<Tag> {
+      if is_shortening(part, lead.group.description) { match_count(sides.outside, part) >= 20 }
+    }
   }
 
   var leads = all_leads(sides)
