@@ -19,7 +19,7 @@ It's written in Stet. Stet's pages are experimental, and this one has been tried
 
 A *group* is the requests that match a description. Its *gap* is its share of the box less its share of the rest, in percentage points. A group is *tiny* if it has fewer than 20 requests in the box, or if there are fewer than 20 requests of any kind outside.
 
-An attribute's difference is the sum of its values' positive gaps, leaving out tiny groups. The charts are in order of their differences, and one with only tiny groups comes after the others. A lead needs a gap of 10 points, and each of its values has to widen the gap and pass a z-test at four standard errors. A lead that says just a part of a better one is marked "looser", and comes after the others. Otherwise the widest gap comes first, and the best four are shown. Points are rounded to the nearest whole one, and a half goes up.
+An attribute's difference is the sum of its values' positive gaps, leaving out tiny groups. The charts are in order of their differences, and one with only tiny groups comes after the others. A lead needs a gap of 10 points, and each of its values has to widen the gap and pass a z-test at four standard errors. That test is among the requests that match the rest of the lead, and needs 20 of them outside. A lead that says just a part of a better one is marked "looser", and comes after the others. Otherwise the widest gap comes first, and the best four are shown. Points are rounded to the nearest whole one, and a half goes up.
 
 A chart says "Differs by" if a group that isn't tiny passes that z-test. It says "could be chance" if no value is that far out in either direction, and otherwise "no clear suspect", as when a version is missing from the box.
 
@@ -37,7 +37,7 @@ The rules are in site/src/rules, which has no state or views. The proofs cover c
 | Each proposed description shows exactly how many it matches on both sides. | The counts and totals of each lead and chart value equal those from counting one by one. A lead's points are its gap, rounded. | That the cards, tooltips and copied text show those counts. The percentages and bars. |
 | The charts are sorted by how much they differ. | There's one chart for each attribute, and it has each of its values once, with the widest gap first. Its points are its difference, rounded, and no chart differs more or has more points than the one before it. Which verdict it gets. | The order of charts that tie, and the wording of each verdict. |
 | Percentiles come from the requests themselves. | Each is the duration of one of the requests, and the least that enough of them finished in. There's one whenever there are requests. | That each side, and each five minutes of the lines, uses its own requests. That a duration is written without rounding, which is tried on every one. |
-| Tiny groups never lead the ranking. | No lead is tiny. A tiny group adds nothing to its chart's rank or points, never makes it count as beyond chance, and comes after every other group in it. None heads the first chart, unless every group in every chart is tiny. | That a chart of only tiny groups comes last, and keeps its values' usual order. |
+| Tiny groups never lead the ranking. | No lead is tiny, and none of its values is judged against fewer than 20 requests outside. A tiny group adds nothing to its chart's rank or points, never makes it count as beyond chance, and comes after every other group in it. None heads the first chart, unless every group in every chart is tiny. | That a chart of only tiny groups comes last, and keeps its values' usual order. |
 
 It's also proved that each cell of the heat map counts just its own requests, and that moving the box never resizes it. A cell's shade, and whether a press moves the box or resizes it, are only tested.
 

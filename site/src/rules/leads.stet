@@ -198,7 +198,8 @@ fn beats(group: Group, shorter: Group) -> Bool {
     }
   }
 
-  group.excess() > shorter.excess() and within(group, shorter).is_beyond_chance()
+  narrowed = within(group, shorter)
+  group.excess() > shorter.excess() and not narrowed.is_tiny() and narrowed.is_beyond_chance()
 }
 
 // The group as a share of a wider one that includes it.

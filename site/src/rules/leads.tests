@@ -140,3 +140,9 @@ test "a single request outside doesn't earn the best lead another value" {
   inside = [sample(version: :v413, region: :eu_west)].repeat(50)
   expect leads_between(inside, thousand(newest: 1, european: 990)) == ["v4.13: 50, 1"]
 }
+
+test "a second value needs twenty requests outside that have the first" {
+  others = each(19, 20)
+  found = leads_between(thousand(both: 500), thousand(newest: others, european: 900))
+  expect found[0] == if others == 20 { "v4.13 eu-west: 500, 0" } else { "v4.13: 500, 19" }
+}

@@ -73,6 +73,7 @@ fn Model.is_lead(self, found: Tally) -> Bool {
   parts_of(found.values).all(part => {
     wider = @tally(part)
     found.gap() > wider.gap()
+      and wider.outside >= 20
       and Tally {
         ..found,
         inside_total: wider.inside,

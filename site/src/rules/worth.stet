@@ -25,11 +25,13 @@ pub spec fn is_shortening(part: [Tag], whole: [Tag]) -> Bool {
   is_description(part) and part.size < whole.size and every tag in part { whole.has(tag) }
 }
 
-// The gap is wider than the part's, and among the part's requests it's more than chance.
+// The gap is wider than the part's, and among the part's requests it's neither tiny nor chance.
 pub spec fn improves_on(tags: [Tag], part: [Tag], sides: Sides) -> Bool {
   opaque
 
   excess_of(tags, sides) > excess_of(part, sides)
+    and match_count(sides.inside, tags) >= 20
+    and match_count(sides.outside, part) >= 20
     and passes_z_test(
       match_count(sides.inside, tags),
       match_count(sides.inside, part),
@@ -55,6 +57,9 @@ pub spec fn is_worthy(tags: [Tag], sides: Sides) -> Bool {
   opaque
 
   claim if result { is_prominent(tags, sides) and excess_of(tags, sides) > 0 }
+  claim every part: List<Tag> {
+    if result and is_shortening(part, tags) { match_count(sides.outside, part) >= 20 }
+  }
 
   is_prominent(tags, sides) and every part: List<Tag> {
     if is_shortening(part, tags) { improves_on(tags, part, sides) }
