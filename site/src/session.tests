@@ -43,6 +43,21 @@ fn check_leads(tab: BrowserTab, model: Model) {
   for card in tab.texts(css(".lead .summary")) { expect cards.has(card) }
 }
 
+// Where something unusual falls short of a lead, the page names the threshold that it missed.
+fn check_reason(tab: BrowserTab, model: Model) {
+  for reason in tab.texts(css(".no-leads")) {
+    for tally in model.unusual() {
+      if tally.is_tiny() {
+        expect reason.contains("20")
+      } else if tally.gap() * 10 < tally.inside_total * tally.outside_total {
+        expect reason.contains("10 points")
+      } else {
+        expect reason.contains("each of its values")
+      }
+    }
+  }
+}
+
 fn verdict(chart: ModelChart) -> Text {
   if chart.tallies[0].is_tiny() { return "Too few to rank" }
   if chart.tallies.all(it => it.gap() == 0) { return "No difference" }
@@ -107,6 +122,7 @@ fn check_page(tab: BrowserTab, asked: Inquiry) {
 
   model = Model(inside, outside)
   check_leads(tab, model)
+  check_reason(tab, model)
   check_charts(tab, model, has_box)
 }
 
@@ -122,6 +138,8 @@ test "every panel agrees with the model, however little is on either side" {
     Parameters { box: "10-20-26-28" },  // An empty box
     Parameters { box: "0-119-31-34" },  // A handful, all from one customer
     Parameters { box: "0-119-29-34" },  // The same handful among others
+    Parameters { box: "69-69-14-32", filters: "only-eu_west" },  // A cause with too few requests
+    Parameters { box: "40-60-0-34" },  // A sure gap of under ten points
     Parameters { box: "0-119-0-30" },  // A handful outside
     Parameters { box: "0-119-0-34" },  // Nothing outside
     Parameters { box: "70-70-0-34", filters: "only-ap_south" },  // One group that isn't tiny

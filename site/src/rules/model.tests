@@ -82,6 +82,11 @@ fn Model.is_lead(self, found: Tally) -> Bool {
   })
 }
 
+// All that are more common in the box than chance explains, whether or not they could be leads.
+pub fn Model.unusual(self) -> List<Tally> {
+  @inside.keys().map(values => @tally(values)).filter(found => found.passes_z_test())
+}
+
 pub data ModelLead { tally: Tally, is_looser: Bool }
 
 // All that could be leads, with the best first. Those that tie are in no particular order.
