@@ -15,7 +15,7 @@ test "clicking a lead filters everything, until its chip is removed" {
     == ["{kept.count(is_in_smear)} in the box", "{kept.size - kept.count(is_in_smear)} outside"]
   expect tab.texts(css(".chart-region li:first-child b")) == ["100%", "100%"]
   expect tab.texts(css(".chart-region .verdict")) == ["No difference"]
-  expect tab.is_visible("Nothing else stands out")
+  expect tab.is_visible("No other leads")
   tab.click("Remove filter: Only v4.13 + eu-west")
   expect tab.screen() == before
 }

@@ -6,6 +6,7 @@ import ../finding
 import ../rules/filtering { Filter }
 import ../rules/group { Share, smallest_group }
 import ../rules/leads { Lead }
+import ../rules/search { least_gap_points }
 import ../rules/selection { divide }
 import ../session
 import ../wording
@@ -92,9 +93,12 @@ view NoLeads(inside: Int, outside: Int) {
       </p>
     } else {
       <h3>
-        if session.filters.is_empty() { "Nothing stands out" } else { "Nothing else stands out" }
+        if session.filters.is_empty() { "No leads here" } else { "No other leads" }
       </h3>
-      <p>"No short description fits these requests clearly better than it fits the rest."</p>
+      <p>
+        "A lead needs at least {smallest_group} of these requests, and a gap of {least_gap_points} points over the rest. "
+        "And each of its values has to add more than chance would."
+      </p>
     }
   </div>
 }

@@ -43,7 +43,7 @@ test "a box with no leads says why" {
   expect tab.is_visible("Too few to compare with")
   tab.press("escape")
   drag_between(tab, (44, 0), (44, 34))
-  expect tab.is_visible("Nothing stands out") and tab.count(css(".lead")) == 0
+  expect tab.is_visible("No leads here") and tab.count(css(".lead")) == 0
 }
 
 test "Copy writes up the box, its filters and its main lead" {
@@ -93,9 +93,9 @@ test "twenty requests on a side are enough, and the page says which side has few
     .count(it => it.version == :v410 and it.region == :sa_east and it.second < 18 * 60)
   (box, reason, note) = each(
     ("0-17", "Only {before_18} requests in the box", "Hollow bars"),
-    ("0-18", "Nothing else stands out", "Hollow bars"),
+    ("0-18", "No other leads", "Hollow bars"),
     ("18-119", "Too few to compare with", "Nothing is ranked"),
-    ("19-119", "Nothing else stands out", "Hollow bars"),
+    ("19-119", "No other leads", "Hollow bars"),
   )
 
   tab = open_tab("/?box={box}-0-34&filters=only-v410-sa_east")
