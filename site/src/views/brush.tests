@@ -41,6 +41,15 @@ test "the middle moves the box, an edge resizes it, and anywhere else starts ano
   expect bounds(tab) == "03:50 to 04:00, 10 ms to 32 ms"
 }
 
+test "an edge that's taken from just outside the box can be pulled to the last minute" {
+  tab = open_boxed()
+  tab.point_at(css("#map"), 101.2, 10.0)
+  tab.pointer_down()
+  point_at_cell(tab, 125, 24)
+  tab.pointer_up()
+  expect bounds(tab) == "02:45 to 04:00, 630 ms to 10 s"
+}
+
 test "a stray click leaves the box alone" {
   tab = open_boxed()
   drag_between(tab, (5, 5), (5, 5))
