@@ -36,7 +36,24 @@ fn hold_at(first: Int, last: Int, at: F64, reach: F64) -> Hold? {
   if at < low + inward { :low } else if at > high - inward { :high } else { :neither }
 }
 
+// `now` is as near to `wanted` as it can be, between 0 and `last`.
+spec fn is_nearest(now: Int, wanted: Int, last: Int) -> Bool {
+  now == wanted or (now == 0 and wanted < 0) or (now == last and wanted > last)
+}
+
+// A held edge goes the whole distance unless the map ends first, and any other stays where it was.
+spec fn follows(was: (Int, Int), now: (Int, Int), hold: Hold, distance: Int, last: Int) -> Bool {
+  if hold == :neither { return now == was }
+  if hold == :both { return is_nearest(now.0, was.0 + distance, last - (was.1 - was.0)) }
+  (held, other) = if hold == :low { was } else { (was.1, was.0) }
+  (now.0 == other and is_nearest(now.1, held + distance, last))
+    or (now.1 == other and is_nearest(now.0, held + distance, last))
+}
+
 pub fn pulled(box: Selection, grip: Grip, across: Int, up: Int) -> Selection {
+  claim follows((box.left, box.right), (result.left, result.right), grip.across, across, 119)
+  claim follows((box.bottom, box.top), (result.bottom, result.top), grip.up, up, 34)
+
   // Moving a box never resizes it, even against the edge of the map.
   claim if grip == whole_box {
     result.right - result.left == box.right - box.left

@@ -1,5 +1,7 @@
 import test_tabs { BrowserTab, css, open_tab }
-import ../reading { box_the_smear, drag_between, first_traffic, is_in_smear, point_at_cell }
+import ../reading {
+  box_the_smear, drag_between, first_traffic, is_in_smear, point_at_cell, smear_address,
+}
 
 with test_tabs
 
@@ -48,6 +50,26 @@ test "an edge that's taken from just outside the box can be pulled to the last m
   point_at_cell(tab, 125, 24)
   tab.pointer_up()
   expect bounds(tab) == "02:45 to 04:00, 630 ms to 10 s"
+}
+
+// On a phone, a finger can take a corner from about six columns or nearly two rows away.
+test "a corner that's pulled off the map lands in the map's corner, wherever it's taken from" {
+  tab = open_tab(smear_address)
+  tab.resize(390, 800)
+  (x, y, outward_x, outward_y, expected) = each(
+    (101.0, 5.0, 1.0, -1.0, "02:45 to 04:00, 630 ms to 32 s"),
+    (101.0, 17.0, 1.0, 1.0, "02:45 to 04:00, 10 ms to 10 s"),
+    (45.0, 5.0, -1.0, -1.0, "02:00 to 03:41, 630 ms to 32 s"),
+    (45.0, 17.0, -1.0, 1.0, "02:00 to 03:41, 10 ms to 10 s"),
+  )
+
+  for away in [-1.5, -0.3, 0.3, 1.1, 1.5] {
+    tab.finger_down(css("#map"), x + outward_x * away * 3.0, y + outward_y * away)
+    tab.finger_move(css("#map"), 60.0 + outward_x * 67.0, 17.5 + outward_y * 21.0)
+    tab.finger_up()
+    expect bounds(tab) == expected
+    tab.back()
+  }
 }
 
 test "a stray click leaves the box alone" {
