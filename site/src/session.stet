@@ -1,9 +1,8 @@
 // What the person is looking at, and all that follows from it.
 import router
 import ./inquiry { Inquiry, Parameters }
-import ./rules/dragging { Drag, Grip }
+import ./rules/dragging { Drag, Grip, Point }
 import ./rules/filtering { Filter, apply_filters }
-import ./rules/grid { Cell }
 import ./rules/leads { find_leads }
 import ./rules/ranking
 import ./rules/selection { Selection, divide }
@@ -80,12 +79,12 @@ pub fn set_box(next: Selection?) { choose(Inquiry { ..@chosen, box: next }) }
 
 pub fn nudge_box(next: Selection) { choose(Inquiry { ..@chosen, box: next }, step: "nudge") }
 
-pub fn start_drag(from: Cell, grip: Grip?) {
+pub fn start_drag(from: Point, grip: Grip?) {
   @preview = none
   @drag = Drag(from, @chosen.box, grip)
 }
 
-pub fn continue_drag(to: Cell) {
+pub fn continue_drag(to: Point) {
   if edit @drag is some(current) { current.move_to(to) }
 }
 

@@ -5,7 +5,7 @@ import ./selection { Selection }
 // A place on the map, in cells from its bottom left corner. It may be beyond the edges.
 pub data Point { x: F64, y: F64 }
 
-pub fn Point.nearest_cell(self) -> Cell {
+fn Point.nearest_cell(self) -> Cell {
   Cell {
     column: @x.floor().to_int_clamped(0, columns - 1),
     row: @y.floor().to_int_clamped(0, rows - 1),
@@ -44,7 +44,10 @@ spec fn is_nearest(now: Int, wanted: Int, last: Int) -> Bool {
 // A held edge goes the whole distance unless the map ends first, and any other stays where it was.
 spec fn follows(was: (Int, Int), now: (Int, Int), hold: Hold, distance: Int, last: Int) -> Bool {
   if hold == :neither { return now == was }
-  if hold == :both { return is_nearest(now.0, was.0 + distance, last - (was.1 - was.0)) }
+  if hold == :both {
+    return is_nearest(now.0, was.0 + distance, last - (was.1 - was.0))
+  }
+
   (held, other) = if hold == :low { was } else { (was.1, was.0) }
   (now.0 == other and is_nearest(now.1, held + distance, last))
     or (now.1 == other and is_nearest(now.0, held + distance, last))
@@ -79,16 +82,20 @@ fn pulled_span(low: Int, high: Int, hold: Hold, distance: Int, limit: Int) -> (I
 }
 
 // A drag in progress. It has no box until it leaves its first cell, so a click changes nothing.
-pub type Drag { from: Cell, original: Selection, grip: Grip, pub readonly box: Selection? = none }
+pub type Drag { from: Point, original: Selection, grip: Grip, pub readonly box: Selection? = none }
 
 // With nothing held, the drag draws a new box.
-pub fn Drag.new(from: Cell, box: Selection?, grip: Grip?) -> Drag {
+pub fn Drag.new(from: Point, box: Selection?, grip: Grip?) -> Drag {
   if box is some(original) and grip is some(held) { return Drag { from, original, grip: held } }
-  dot = Selection { left: from.column, right: from.column, bottom: from.row, top: from.row }
+  Cell { column, row } = from.nearest_cell()
+  dot = Selection { left: column, right: column, bottom: row, top: row }
   Drag { from, original: dot, grip: top_right }
 }
 
-pub fn Drag.move_to(edit self, to: Cell) {
-  if @box is none and to == @from { return }
-  @box = pulled(@original, @grip, to.column - @from.column, to.row - @from.row)
+// The distance goes on beyond the map, since the pointer may be ahead of the edge that it holds.
+pub fn Drag.move_to(edit self, to: Point) {
+  across = (to.x.floor() - @from.x.floor()).to_int_clamped(-columns, columns)
+  up = (to.y.floor() - @from.y.floor()).to_int_clamped(-rows, rows)
+  if @box is none and across == 0 and up == 0 { return }
+  @box = pulled(@original, @grip, across, up)
 }

@@ -9,9 +9,11 @@ test "a press takes a corner, an edge, the whole box or nothing" {
   expect grip_near(15.0, 16.5) is none
 }
 
+fn middle(cell: Cell) -> Point { Point { x: F64(cell.column) + 0.5, y: F64(cell.row) + 0.5 } }
+
 test "a new box spans the two cells, whichever way it's drawn" (from: Cell, to: Cell) {
-  var drag = Drag(from, example, none)
-  drag.move_to(to)
+  var drag = Drag(middle(from), example, none)
+  drag.move_to(middle(to))
   spanned = Selection {
     left: min(from.column, to.column),
     right: max(from.column, to.column),

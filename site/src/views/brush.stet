@@ -20,14 +20,14 @@ pub view Brush(children: view()) {
     if event.button != 0 or (session.is_dragging and event.id != @pointer_id) { return }
     @pointer_id = event.id
     @grip = grip_under(event)
-    session.start_drag(point_of(event).nearest_cell(), @grip)
+    session.start_drag(point_of(event), @grip)
   }
 
   fn move(event: PointerEvent) {
     if not session.is_dragging {
       @grip = grip_under(event)
     } else if event.id == @pointer_id {
-      session.continue_drag(point_of(event).nearest_cell())
+      session.continue_drag(point_of(event))
     }
   }
 
