@@ -111,3 +111,9 @@ test "the keys make, move and resize a box" {
   for key in ["left", "up", "shift+right", "shift+down", "ctrl+down"] { tab.press(key) }
   expect bounds(tab) == "02:49 to 03:10, 1.25 s to 6.3 s"
 }
+
+test "holding Shift and Left narrows the box to a minute, and leaves it there" {
+  tab = open_tab("/?box=45-47-20-22")
+  for _ in 0..12 { tab.press_in(css("#brush"), "shift+left") }
+  expect bounds(tab) == "02:45 to 02:46, 1 s to 2 s"
+}
