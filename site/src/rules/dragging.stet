@@ -18,7 +18,7 @@ pub type Hold = low | high | both | neither
 pub data Grip { across: Hold, up: Hold }
 
 pub const whole_box = Grip { across: :both, up: :both }
-pub const top_right = Grip { across: :high, up: :high }
+const top_right = Grip { across: :high, up: :high }
 
 // What a press at `point` takes hold of. An edge can be taken from as far away as `reach`.
 pub fn grip_at(box: Selection, point: Point, reach: Point) -> Grip? {
@@ -79,6 +79,16 @@ fn pulled_span(low: Int, high: Int, hold: Hold, distance: Int, limit: Int) -> (I
   }
 
   (min(one, other), max(one, other))
+}
+
+// Resizes the box by a key.
+pub fn resized(box: Selection, across: Int, up: Int) -> Selection {
+  // However often it's pressed, the bottom left corner stays put.
+  claim result.left == box.left and result.bottom == box.bottom
+  claim is_nearest(result.right - box.left, box.right - box.left + across, 119 - box.left)
+  claim is_nearest(result.top - box.bottom, box.top - box.bottom + up, 34 - box.bottom)
+
+  pulled(box, top_right, across, up)
 }
 
 // A drag in progress. It has no box until it leaves its first cell, so a click changes nothing.

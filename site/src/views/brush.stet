@@ -1,5 +1,5 @@
 // The surface that the box is drawn on, with a pointer or the keys.
-import ../rules/dragging { Grip, Hold, Point, grip_at, pulled, top_right, whole_box }
+import ../rules/dragging { Grip, Hold, Point, grip_at, pulled, resized, whole_box }
 import ../rules/grid { columns, percent_across, percent_up, rows }
 import ../rules/selection { Selection }
 import ../session
@@ -96,6 +96,9 @@ fn nudge(event: KeyEvent) {
   }
 
   event.prevent_default()
-  grip = if event.shift { top_right } else { whole_box }
-  session.nudge_box(session.box.map(box => pulled(box, grip, across, up)) else starting_box)
+  session.nudge_box(match session.box {
+    none => starting_box
+    some(box) if event.shift => resized(box, across, up)
+    some(box) => pulled(box, whole_box, across, up)
+  })
 }
