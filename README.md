@@ -39,7 +39,7 @@ The rules are in site/src/rules, which has no state or views. The proofs cover c
 | Percentiles come from the requests themselves. | Each is the duration of one of the requests, and the least that enough of them finished in. There's one whenever there are requests. | That each side, and each five minutes of the lines, uses its own requests. That a duration is written without rounding, which is tried on every one. |
 | Tiny groups never lead the ranking. | No lead is tiny, and none of its values is judged against fewer than 20 requests outside. A tiny group adds nothing to its chart's rank or points, never makes it count as beyond chance, and comes after every other group in it. None heads the first chart, unless every group in every chart is tiny. | That a chart of only tiny groups comes last, and keeps its values' usual order. |
 
-It's also proved that each cell of the heat map counts just its own requests, and that moving the box never resizes it. A cell's shade, and whether a press moves the box or resizes it, are only tested.
+It's also proved that each cell of the heat map counts just its own requests, that moving the box never resizes it, and that resizing it by a key never moves its bottom left corner. A held edge is proved to go as far as it's pulled, or to the map's end. A cell's shade, what a press takes hold of, and how far a pointer has pulled are only tested.
 
 A few things are checked at run time wherever they aren't proved, and would panic: that a count is at most its total, that a box is on the map and not inside out, and that a gap that's turned into points isn't negative.
 

@@ -81,14 +81,14 @@ fn pulled_span(low: Int, high: Int, hold: Hold, distance: Int, limit: Int) -> (I
   (min(one, other), max(one, other))
 }
 
-// Resizes the box by a key.
+// Resizes the box by a key, down to a single cell.
 pub fn resized(box: Selection, across: Int, up: Int) -> Selection {
   // However often it's pressed, the bottom left corner stays put.
   claim result.left == box.left and result.bottom == box.bottom
   claim is_nearest(result.right - box.left, box.right - box.left + across, 119 - box.left)
   claim is_nearest(result.top - box.bottom, box.top - box.bottom + up, 34 - box.bottom)
 
-  pulled(box, top_right, across, up)
+  pulled(box, top_right, max(across, box.left - box.right), max(up, box.bottom - box.top))
 }
 
 // A drag in progress. It has no box until it leaves its first cell, so a click changes nothing.
