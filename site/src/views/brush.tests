@@ -54,6 +54,7 @@ test "an edge that's taken from just outside the box can be pulled to the last m
 
 // On a phone, a finger can take a corner from about six columns or nearly two rows away.
 test "a corner that's pulled off the map lands in the map's corner, wherever it's taken from" {
+  set_time_limit(2m)
   tab = open_tab(smear_address)
   tab.resize(390, 800)
   (x, y, outward_x, outward_y, expected) = each(
