@@ -26,6 +26,15 @@ test "a mystery's answer is its best lead, and closing the answer keeps the box"
   expect tab.count(role(:dialog)) == 0 and tab.count(css(".outline")) == 1
 }
 
+test "closing the answer with a long press of Escape keeps the box" {
+  tab = open_tab("/?box=45-100-20-29")
+  tab.click("Reveal the cause")
+  tab.key_down("escape")
+  tab.key_repeat("escape")
+  tab.key_up("escape")
+  expect tab.count(role(:dialog)) == 0 and tab.count(css(".outline")) == 1
+}
+
 test "in the tangle, hiding one cause leaves the other on top" {
   tab = open_tab("/?incident=tangle")
   tab.click("Draw one for me")
