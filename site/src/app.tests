@@ -1,4 +1,4 @@
-import test_tabs { css, open_tab }
+import test_tabs { css, open_tab, wait }
 import ./reading { box_the_smear, point_at_cell }
 
 with test_tabs
@@ -32,6 +32,34 @@ test "Back in the middle of a drag gives it up" {
   tab.back()
   tab.pointer_up()
   expect tab.is_visible("Draw one for me")
+}
+
+// Only an arrow should repeat.
+test "holding Escape or Enter changes the box and the filters no more than one press does" {
+  set_time_limit(2m)
+  key = each("escape", "enter")
+  start = each("dialog", "drag", "tooltip", "lead")
+  outcomes = [0, 3].map(repeats => {
+    tab = open_tab("/?box=45-100-20-29", browser: "with {repeats} repeats")
+    match start {
+      "dialog" => tab.click("Reveal the cause")
+      "drag" => {
+        point_at_cell(tab, 0, 0)
+        tab.pointer_down()
+        point_at_cell(tab, 9, 9)
+      }
+      "tooltip" => tab.press_in(css(".value", showing: "eu-west"), "tab")
+      else => tab.focus("Hide v4.13")
+    }
+
+    wait(1s)
+    tab.key_down(key)
+    for _ in 0..repeats { tab.key_repeat(key) }
+    tab.key_up(key)
+    tab.address()
+  })
+
+  expect outcomes[1] == outcomes[0]
 }
 
 test "filters that leave no requests still give a page that works" {
