@@ -15,7 +15,7 @@ import ./wording
 const config = site.Config { base: "./" }
 
 view Page() {
-  <div class="page dark" on.keydown.escape={session.escape()}>
+  <div class="page dark" on.keydown.escape={if not event.repeat { session.escape() }}>
     <header class="masthead">
       <h1><img src="icon.svg" alt="" width="26" height="26"/>"What slow requests share"</h1>
       <IncidentTabs/>
