@@ -26,6 +26,12 @@ test "a mystery's answer is its best lead, and closing the answer keeps the box"
   expect tab.count(role(:dialog)) == 0 and tab.count(css(".outline")) == 1
 }
 
+test "New mystery keeps the focus, so Enter gives another" {
+  tab = open_tab("/?incident=mystery&seed=4")
+  tab.press_in("New mystery", "enter")
+  expect tab.is_focused("New mystery")
+}
+
 test "closing the answer with a long press of Escape keeps the box" {
   tab = open_tab("/?box=45-100-20-29")
   tab.click("Reveal the cause")
