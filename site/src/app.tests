@@ -62,6 +62,26 @@ test "holding Escape or Enter changes the box and the filters no more than one p
   expect outcomes[1] == outcomes[0]
 }
 
+test "each kind of control keeps the focus, if it's still there after it's used" {
+  set_time_limit(2m)
+  tab = open_tab("/?incident=mystery&seed=1&box=51-94-22-31")
+  (control, keys): (Text, List<Text>) = each(
+    ("Mystery", ["enter"]),
+    ("New mystery", ["enter"]),
+    ("Reveal the cause", ["enter", "escape"]),
+    (css("#brush"), ["left", "escape"]),
+    (css("#lines"), ["space"]),
+    ("Copy", ["enter"]),
+    (css(".value", showing: "Ember"), ["enter"]),
+    ("Time", ["enter"]),
+    ("Next page", ["enter"]),
+  )
+
+  tab.focus(control)
+  for key in keys { tab.press(key) }
+  expect tab.is_focused(control)
+}
+
 test "filters that leave no requests still give a page that works" {
   tab = open_tab("/?box=0-9-0-34&filters=only-cart~without-cart")
   expect tab.is_visible("The box is empty")
