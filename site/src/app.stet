@@ -38,7 +38,7 @@ view MapPanel() {
   var has_lines = false
 
   <section class="panel map-panel" aria-label="Heat map">
-    <Briefing key={session.script.answer}/>
+    <Briefing/>
     <FilterBar/>
     <HeatMap has_lines={@has_lines}/>
     <footer>

@@ -20,6 +20,13 @@ pub view IncidentTabs() {
 pub view Briefing() {
   var is_revealed = false
 
+  // Back can change the incident under the dialog, which mustn't give away another answer.
+  task hide_answer {
+    restart on session.script.answer
+
+    @is_revealed = false
+  }
+
   <header>
     <h2 class="brief">{session.incident.alert}</h2>
     <div class="actions">

@@ -32,6 +32,15 @@ test "New mystery keeps the focus, so Enter gives another" {
   expect tab.is_focused("New mystery")
 }
 
+test "Back doesn't give away the answer to the incident before" {
+  tab = open_tab("/")
+  tab.click("The pulse")
+  tab.click("Reveal the cause")
+  always(() => not tab.has_text(css("body"), "leaks connections"), () => tab.back())
+  tab.click("Reveal the cause")
+  expect tab.has_text(css("body"), "leaks connections")
+}
+
 test "closing the answer with a long press of Escape keeps the box" {
   tab = open_tab("/?box=45-100-20-29")
   tab.click("Reveal the cause")
