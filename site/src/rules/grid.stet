@@ -27,6 +27,9 @@ pub fn row_of(ms: Milliseconds) -> Row {
 }
 
 pub fn cell_of(request: Request) -> Cell {
+  claim result.column * 60 <= request.second < (result.column + 1) * 60
+  claim row_edges[result.row] <= request.ms < row_edges[result.row + 1]
+
   Cell { column: request.second / column_seconds, row: row_of(request.ms) }
 }
 
