@@ -41,7 +41,7 @@ The rules are in site/src/rules, which has no state or views. The proofs cover c
 
 It's also proved that each cell of the heat map counts just its own requests, that moving the box never resizes it, and that resizing it by a key never moves its bottom left corner. A held edge is proved to go as far as it's pulled, or to the map's end. A cell's shade, what a press takes hold of, and how far a pointer has pulled are only tested.
 
-A few things are checked at run time wherever they aren't proved, and would panic: that a count is at most its total, that a box is on the map and not inside out, and that a gap that's turned into points isn't negative.
+A few things are checked at run time wherever they aren't proved, and would panic: that a count is at most its total, that a box is on the map and not inside out, that a chart has values, and that a gap that's turned into points isn't negative.
 
 rules/model.tests is a slow, plain version of "How it ranks", which shares no logic with the rules. The leads and charts are compared with it on generated requests. session.tests reads back the map's cells, the leads, charts, percentiles and table together, and compares them with that model and plain counts, on odd boxes and after random clicks in each incident. Other page tests try interrupted drags, double clicks, Back, narrow screens and random use. Reading damaged links and making up the traffic are only tested too.
 

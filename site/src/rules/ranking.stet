@@ -31,11 +31,14 @@ fn Breakdown.total_weight(self) -> Int {
 // The sum of the gaps that count toward the rank, in points. Apart from leaving out tiny groups,
 // it's the share of the box that would have to change its value for the box to look like the rest.
 pub fn Breakdown.difference(self) -> Int {
-  claim if @groups.first() is some(group) {
-    is_rounded(result, @groups.sum(due_weight), group.inside.total * group.outside.total)
-  }
+  require @groups.size > 0
+  claim is_rounded(
+    result,
+    @groups.sum(due_weight),
+    @groups[0].inside.total * @groups[0].outside.total,
+  )
 
-  group = @groups.first() else return 0
+  group = @groups[0]
   whole_points(@total_weight(), group.inside.total * group.outside.total)
 }
 
