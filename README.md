@@ -7,13 +7,18 @@ A heat map of two hours of made-up requests, plotted by time and duration. Draw 
 
 It's written in Stet. Stet's pages are experimental, and this one has been tried only in Chromium.
 
+## Questions for the owner
+
+1. **May a handful of requests outside the box decide which chart is first?** Today they can, if little else is outside. At `?box=0-119-0-28`, Hobby Hut's 19 requests are most of the 26 outside. That widens the other customers' gaps, so Customer comes first, with "73 points, no clear suspect". Hobby Hut itself is listed last, and isn't a lead. If "tiny groups never lead the ranking" forbids this, the page could ask for far more than 20 requests outside, but would then rank nothing under narrow filters.
+2. **Should the box be compared with just its own minutes?** Today it's compared with everything else, since the spec puts every request on one side or the other. So a version that was deployed partway through looks more common in any later box, and in The blip the only lead is the innocent v4.13. Comparing the same minutes removes that lead, but leaves the other minutes on neither side.
+
 ## Using it
 
 - **Drag on the map** to draw a box, and drag the box or its edges to adjust it. While the map has the focus, the arrow keys move the box and Shift with an arrow resizes it. Escape clears it.
 - **Read the leads.** Each is a description of up to three values, such as `v4.13 + eu-west`. Amber is always the box, and blue is the rest. Below are a chart for each attribute, percentiles, and the requests themselves.
-- **Point at a lead or a chart's value** to see its requests on the map, and click to filter everything to them. **Hide** does the opposite. If that empties the box, the lead explains it.
+- **Point at a lead or a chart's value** to see its requests on the map, and click to filter everything to them. **Hide** does the opposite. If that leaves much in the box, the lead isn't the whole cause.
 - **Back undoes a step,** since the box and the filters are in the address. **Copy** writes up the main leads with a link.
-- **There are six incidents.** One has two causes, one has an innocent suspect, and Mystery picks a new cause each time. "Reveal the cause" gives the answer.
+- **There are six incidents.** One has two causes, one has an innocent suspect, and Mystery picks its cause at random. "Reveal the cause" gives the answer.
 
 ## How it ranks
 
@@ -23,7 +28,7 @@ An attribute's difference is the sum of its values' positive gaps, leaving out t
 
 A chart says "Differs by" if a group that isn't tiny passes that z-test. It says "could be chance" if no value is that far out in either direction, and otherwise "no clear suspect", as when a version is missing from the box.
 
-The comparison group is everything outside the box, at any time. So a version that was deployed partway through looks more common in any later box. A lead is a place to look, and isn't proof of a cause.
+The comparison group is everything outside the box, at any time. A lead is a place to look, and isn't proof of a cause.
 
 ## The rules, and how they're checked
 
@@ -37,13 +42,13 @@ The rules are in site/src/rules, which has no state or views. The proofs cover c
 | Each proposed description shows exactly how many it matches on both sides. | The counts and totals of each lead and chart value equal those from counting one by one. A lead's points are its gap, rounded. | That the cards, tooltips and copied text show those counts. The percentages and bars. |
 | The charts are sorted by how much they differ. | There's one chart for each attribute, and it has each of its values once, with the widest gap first. Its points are its difference, rounded, and no chart differs more or has more points than the one before it. Which verdict it gets. | The order of charts that tie, and the wording of each verdict. |
 | Percentiles come from the requests themselves. | Each is the duration of one of the requests, and the least that enough of them finished in. There's one whenever there are requests. | That each side, and each five minutes of the lines, uses its own requests. That a duration is written without rounding, which is tried on every one. |
-| Tiny groups never lead the ranking. | No lead is tiny, and none of its values is judged against fewer than 20 requests outside. A tiny group adds nothing to its chart's rank or points, never makes it count as beyond chance, and comes after every other group in it. None heads the first chart, unless every group in every chart is tiny. | That a chart of only tiny groups comes last, and keeps its values' usual order. |
+| Tiny groups never lead the ranking. | No lead is tiny, and none of its values is judged against fewer than 20 requests outside. A tiny group's own gap adds nothing to its chart's rank or points, and never earns it "Differs by". Its requests do still count in the totals (see question 1). It comes after every other group in its chart. None heads the first chart, unless every group in every chart is tiny. | That a chart of only tiny groups comes last, and keeps its values' usual order. |
 
 It's also proved that each cell of the heat map counts just its own requests, that moving the box never resizes it, and that resizing it by a key never moves its bottom left corner. A held edge is proved to go as far as it's pulled, or to the map's end. A cell's shade, what a press takes hold of, and how far a pointer has pulled are only tested.
 
 A few things are checked at run time wherever they aren't proved, and would panic: that a count is at most its total, that a box is on the map and not inside out, that a chart has values, and that a gap that's turned into points isn't negative.
 
-rules/model.tests is a slow, plain version of "How it ranks", which shares no logic with the rules. The leads and charts are compared with it on generated requests. session.tests reads back the map's cells, the leads, charts, percentiles and table together, and compares them with that model and plain counts, on odd boxes and after random clicks in each incident. Other page tests try interrupted drags, double clicks, Back, narrow screens and random use. Reading damaged links and making up the traffic are only tested too.
+rules/model.tests is a slow, plain version of "How it ranks", which shares no logic with the rules. The leads and charts are compared with it on generated requests. session.tests reads back the map's cells, the leads, charts, percentiles and table together, and compares them with that model and plain counts, on odd boxes and after random clicks in each incident. Other page tests try interrupted drags, double clicks, held keys, the focus, Back, narrow screens and random use. Reading damaged links and making up the traffic are only tested too.
 
     stet prove --thorough
     stet test --thorough --scripts    # needs Chromium
