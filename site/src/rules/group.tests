@@ -31,3 +31,7 @@ test "a gap is believed from four standard errors up" {
   expect not counted((100, 100), (100, 100)).is_beyond_chance()
   expect not counted((100, 100), (0, 0)).is_beyond_chance()
 }
+
+test "a gap of exactly four standard errors is believed" {
+  expect counted((35, 50), (15, 50)).is_beyond_chance()
+}
