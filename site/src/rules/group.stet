@@ -72,14 +72,14 @@ pub fn Group.points(self) -> Int {
   whole_points(@excess(), @inside.total * @outside.total)
 }
 
-// A two-proportion z-test: `count` of `total` is four standard errors above the other share.
+// A two-proportion z-test: `count` of `total` is four standard errors above the other share. Both
+// sides are squared and multiplied out, so that nothing is rounded.
 pub spec fn passes_z_test(count: Size, total: Size, other_count: Size, other_total: Size) -> Bool {
   opaque
 
-  if count * other_total <= other_count * total { return false }
-  pooled = F64(count + other_count) / F64(total + other_total)
-  error = (pooled * (1.0 - pooled) * (1.0 / F64(total) + 1.0 / F64(other_total))).sqrt()
-  F64(count) / F64(total) - F64(other_count) / F64(other_total) >= 4.0 * error
+  excess = count * other_total - other_count * total
+  (matched, all) = (count + other_count, total + other_total)
+  excess > 0 and excess * excess * all >= 4 * 4 * total * other_total * matched * (all - matched)
 }
 
 // Whether the group is more common in the box than luck would explain.
