@@ -7,7 +7,7 @@ pub const smallest_group = 20
 
 // A difference has to be this many standard errors to be believed. It's strict, because hundreds of
 // descriptions are tried on each box, and one of them will always be lucky.
-const standard_errors = 4.0
+const standard_errors = 4
 
 pub data Share { count: Size, total: Size } where count <= total
 
@@ -42,10 +42,8 @@ pub fn Group.is_tiny(self) -> Bool {
 // The group as it would be if the box and the rest changed places.
 pub fn Group.swapped(self) -> Group { Group { ..self, inside: @outside, outside: @inside } }
 
-// The group's share of the box less its share of the rest, from -1 to 1.
-fn Group.gap(self) -> F64 { @inside.fraction() - @outside.fraction() }
-
-// The gap times both totals. For one box it orders groups as the gap does, with no rounding.
+// A group's gap is its share of the box less its share of the rest, and this is the gap times both
+// totals. For one box it orders groups as the gap does, with no rounding.
 pub fn Group.excess(self) -> Int {
   @inside.count * @outside.total - @outside.count * @inside.total
 }
@@ -86,8 +84,8 @@ pub spec fn passes_z_test(count: Size, total: Size, other_count: Size, other_tot
 pub fn Group.is_beyond_chance(self) -> Bool {
   claim result == passes_z_test(@inside.count, @inside.total, @outside.count, @outside.total)
 
-  if @excess() <= 0 { return false }
-  pooled = F64(@inside.count + @outside.count) / F64(@inside.total + @outside.total)
-  variance = pooled * (1.0 - pooled) * (1.0 / F64(@inside.total) + 1.0 / F64(@outside.total))
-  @gap() >= standard_errors * variance.sqrt()
+  excess = i128(@excess())
+  (matched, all) = (i128(@inside.count + @outside.count), i128(@inside.total + @outside.total))
+  spread = i128(@inside.total) * i128(@outside.total) * matched * (all - matched)
+  excess > 0 and excess * excess * all >= standard_errors * standard_errors * spread
 }

@@ -14,7 +14,7 @@ test "a group is counted on each side" {
   group = count_group(sides, [:version(:v413), :region(:eu_west)])
   expect group.inside == Share { count: 3, total: 4 }
   expect group.outside == Share { count: 1, total: 5 }
-  expect group.gap().is_near(0.55, 1e-9) and group.points() == 55
+  expect group.excess() == 11 and group.points() == 55
 }
 
 test "a group needs twenty requests in the box, and twenty to be compared with" {
@@ -34,4 +34,19 @@ test "a gap is believed from four standard errors up" {
 
 test "a gap of exactly four standard errors is believed" {
   expect counted((35, 50), (15, 50)).is_beyond_chance()
+}
+
+test "the test in whole numbers is the textbook's z-test, up to the page's sizes" {
+  (total, other_total) = (each(20, 130, 12_000), each(20, 381, 25_000))
+  for count in 0..=total by total / 20 {
+    for other_count in 0..=other_total by other_total.ceil_div(200) {
+      group = counted((count, total), (other_count, other_total))
+      pooled = F64(count + other_count) / F64(total + other_total)
+      error = (pooled * (1.0 - pooled) * (1.0 / F64(total) + 1.0 / F64(other_total))).sqrt()
+      margin = group.inside.fraction() - group.outside.fraction() - 4.0 * error
+
+      // Floats can't settle a tie, which the test above has.
+      if margin.abs() > 1e-12 { expect group.is_beyond_chance() == (margin > 0.0) }
+    }
+  }
 }
