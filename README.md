@@ -7,17 +7,12 @@ A heat map of two hours of made-up requests, plotted by time and duration. Draw 
 
 It's written in Stet. Stet's pages are experimental, and this one has been tried only in Chromium.
 
-## Questions for the owner
-
-1. **May a handful of requests outside the box decide which chart is first?** Today they can, if little else is outside. At `?box=0-119-0-28`, Hobby Hut's 19 requests are most of the 26 outside. That widens the other customers' gaps, so Customer comes first, with "73 points, no clear suspect". Hobby Hut itself is listed last, and isn't a lead. If "tiny groups never lead the ranking" forbids this, the page could ask for far more than 20 requests outside, but would then rank nothing under narrow filters.
-2. **Should the box be compared with just its own minutes?** Today it's compared with everything else, since the spec puts every request on one side or the other. So a version that was deployed partway through looks more common in any later box, and in The blip the only lead is the innocent v4.13. Comparing the same minutes removes that lead, but leaves the other minutes on neither side.
-
 ## Using it
 
-- **Drag on the map** to draw a box, and drag the box or its edges to adjust it. While the map has the focus, the arrow keys move the box and Shift with an arrow resizes it. Escape clears it.
-- **Read the leads.** Each is a description of up to three values, such as `v4.13 + eu-west`. Amber is always the box, and blue is the rest. Below are a chart for each attribute, percentiles, and the requests themselves.
+- **Drag on the map** to draw a box, and drag the box or its edges to adjust it. While the map has the focus, the arrow keys move the box and Shift with an arrow resizes it. Escape clears it. A line under the map says so once you tab to it.
+- **Read the leads.** Each is a description of up to three values, such as `v4.13 + eu-west`. Amber is always the box, and blue is the rest. A lead's third row counts just the rest in the box's own minutes, and the lead has a warning if it may be just timing. Below are a chart for each attribute, percentiles, and the requests themselves.
 - **Point at a lead or a chart's value** to see its requests on the map, and click to filter everything to them. **Hide** does the opposite. If that leaves much in the box, the lead isn't the whole cause.
-- **Back undoes a step,** since the box and the filters are in the address. **Copy** writes up the main leads with a link.
+- **Back undoes a step,** since the box and the filters are in the address. **Copy** writes up the main leads, with their three counts, any warning in brackets, and a link.
 - **There are six incidents.** One has two causes, one has an innocent suspect, and Mystery picks its cause at random. "Reveal the cause" gives the answer.
 
 ## How it ranks
@@ -28,7 +23,20 @@ An attribute's difference is the sum of its values' positive gaps, leaving out t
 
 A chart says "Differs by" if a group that isn't tiny passes that z-test. It says "could be chance" if no value is that far out in either direction, and otherwise "no clear suspect", as when a version is missing from the box.
 
-The comparison group is everything outside the box, at any time. A lead is a place to look, and isn't proof of a cause.
+### Timing
+
+The comparison group is everything outside the box, at any time. So a version that was deployed partway through looks more common in any later box, as the innocent v4.13 does in The blip. Each lead, looser or not, is therefore also checked against the *same minutes*: the requests that the filters keep, in the box's minutes, above or below the box. They're a part of the comparison group.
+
+- If the same minutes have fewer than 20 requests of any kind, the lead says "Too few to rule out timing".
+- Otherwise its whole description is compared with them. Unless its gap there is at least 10 points before rounding, and passes the z-test, it says "May be just timing".
+- A lead that passes says neither.
+
+A lead with a warning looks less sure, and while any has one, a sentence under the leads explains it. Copy has the warning without that sentence. A warning never changes which leads there are, their order or their points.
+
+### Limits
+
+- A lead is a place to look, and isn't proof of a cause.
+- A handful of requests outside the box can decide which chart is first, if little else is outside. At `?box=0-119-0-28`, Hobby Hut's 19 requests are most of the 26 outside. That widens the other customers' gaps, so Customer comes first, with "73 points, no clear suspect". Customer really does differ there, and Hobby Hut neither heads the chart nor is a lead.
 
 ## The rules, and how they're checked
 
@@ -42,7 +50,7 @@ The rules are in site/src/rules, which has no state or views. The proofs cover c
 | Each proposed description shows exactly how many it matches on both sides. | The counts and totals of each lead and chart value equal those from counting one by one. A lead's points are its gap, rounded. | That the cards, tooltips and copied text show those counts. The percentages and bars. |
 | The charts are sorted by how much they differ. | There's one chart for each attribute, and it has each of its values once, with the widest gap first. Its points are its difference, rounded, and no chart differs more or has more points than the one before it. Which verdict it gets. | The order of charts that tie, and the wording of each verdict. |
 | Percentiles come from the requests themselves. | Each is the duration of one of the requests, and the least that enough of them finished in. There's one whenever there are requests. | That each side, and each five minutes of the lines, uses its own requests. That a duration is written without rounding, which is tried on every one. |
-| Tiny groups never lead the ranking. | No lead is tiny, and none of its values is judged against fewer than 20 requests outside. A tiny group's own gap adds nothing to its chart's rank or points, and never earns it "Differs by". Its requests do still count in the totals (see question 1). It comes after every other group in its chart. None heads the first chart, unless every group in every chart is tiny. | That a chart of only tiny groups comes last, and keeps its values' usual order. |
+| Tiny groups never lead the ranking. | No lead is tiny, and none of its values is judged against fewer than 20 requests outside. A tiny group's own gap adds nothing to its chart's rank or points, and never earns it "Differs by". Its requests do still count in the totals (see "Limits"). It comes after every other group in its chart. None heads the first chart, unless every group in every chart is tiny. | That a chart of only tiny groups comes last, and keeps its values' usual order. |
 
 It's also proved that each cell of the heat map counts just its own requests, that moving the box never resizes it, and that resizing it by a key never moves its bottom left corner. A held edge is proved to go as far as it's pulled, or to the map's end. A cell's shade, what a press takes hold of, and how far a pointer has pulled are only tested.
 
