@@ -31,6 +31,14 @@ test "hiding the right lead all but empties the box" {
   )
 }
 
+test "Hide hides just what all three of a lead's values describe" {
+  tab = open_tab("/?incident=too_fast&box=59-108-0-2")
+  tab.click("Hide v4.11 + us-east + /checkout")
+  expect tab.texts(css(".filter")) == ["Without v4.11 + us-east + /checkout"]
+  expect tab.texts(css(".showing")) == ["21,352 of 21,834 requests"]
+  expect tab.texts(css(".key .inside")) == ["14 in the box"]
+}
+
 test "a chart's values filter too, and one with no requests can't" {
   tab = open_tab("/")
   tab.click(css(".value", showing: "eu-west"))
