@@ -71,6 +71,7 @@ fn check_charts(tab: BrowserTab, model: Model, has_box: Bool) {
   charts = model.charts()
   expect tab.texts(css(".chart header"))
     == charts.map(it => if has_box { "{it.title} {verdict(it)}" } else { it.title })
+  expect tab.texts(css(".verdict.clear")) == charts.filter(it => it.is_beyond_chance).map(verdict)
   tallies = charts.flat_map(chart => chart.tallies)
   expect tab.texts(css(".chart .name")) == tallies.flat_map(it => it.values)
   expect tab.texts(css(".chart .tiny .name"))

@@ -102,3 +102,17 @@ test "a version that's missing from the box isn't put down to chance" {
   expect tab.texts(css(".chart-version .verdict")) == ["20 points, no clear suspect"]
   expect tab.texts(css(".chart-region .verdict")) == ["5 points, could be chance"]
 }
+
+test "only a verdict of Differs by is in amber" {
+  tab = open_tab("/?incident=blip&box=63-78-22-29")
+  expect tab.texts(css(".chart-version .verdict")) == ["Differs by 20 points"]
+  expect tab.texts(css(".verdict.clear")) == ["Differs by 20 points"]
+}
+
+// Hobby Hut's 19 requests are most of the 26 outside.
+test "a handful outside can put a chart first, but doesn't head it or turn it amber" {
+  tab = open_tab("/?box=0-119-0-28")
+  expect tab.texts(css(".chart header"))[0] == "Customer 73 points, no clear suspect"
+  expect tab.texts(css(".chart-customer .name")).last() == "Hobby Hut"
+  expect tab.count(css(".verdict.clear, .lead")) == 0
+}
