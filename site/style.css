@@ -34,6 +34,7 @@ h2, h3 { margin: 0; font-size: 1rem }
 
 .board { display: grid; grid-template-columns: minmax(0, 1fr) 24.5rem; gap: 0.75rem; margin: 0; padding: 0 }
 
+@media (width >= 78rem) { .board { grid-template-columns: minmax(0, 1fr) 30rem } }
 @media (width < 62rem) { .board { grid-template-columns: minmax(0, 1fr) } }
 
 .panel {

@@ -9,7 +9,8 @@ pub fn write_up(box: Selection, filters: [Filter], leads: [Lead], link: Str) -> 
   for filter in filters { lines.push("Filter: {wording.filter(filter)}") }
 
   for lead in leads.filter(it => not it.is_looser) {
-    lines.push("{wording.description(lead.group.description)}: {wording.both_counts(lead.group)}")
+    counts = "{wording.both_counts(lead.group)}, {wording.same_minutes(lead.same_minutes)}"
+    lines.push("{wording.description(lead.group.description)}: {counts}")
   }
 
   lines.push(link)

@@ -18,6 +18,11 @@ fn is_boxed(request: Request, box: Selection?) -> Bool {
     and row_edges[edges.bottom] <= request.ms < row_edges[edges.top + 1]
 }
 
+fn is_above_or_below(request: Request, box: Selection?) -> Bool {
+  edges = box else return false
+  edges.left <= request.second / 60 <= edges.right and not is_boxed(request, box)
+}
+
 fn is_kept(request: Request, filter: Filter) -> Bool {
   filter.description.all(tag => values_of(request).has(tag.label())) == (filter.mode == :only)
 }
@@ -26,7 +31,7 @@ fn share(count: Int, total: Int) -> Text { "{count.with_commas()} of {total.with
 
 fn percent(count: Int, total: Int) -> Text { wording.percent(Share { count, total }) }
 
-fn check_leads(tab: BrowserTab, model: Model) {
+fn check_leads(tab: BrowserTab, model: Model, same_minutes: [Request]) {
   var gaps = List<Text>(), cards = List<Text>()
   for lead in model.leads() {
     Tally { values, inside, inside_total, outside, outside_total } = lead.tally
@@ -34,8 +39,10 @@ fn check_leads(tab: BrowserTab, model: Model) {
     gap = "{looser}+{lead.tally.in_points(lead.tally.gap())} points"
     boxed = "{share(inside, inside_total)} in the box {percent(inside, inside_total)}"
     rest = "{share(outside, outside_total)} outside {percent(outside, outside_total)}"
+    (then, then_total) = (lead.tally.against(same_minutes).outside, same_minutes.size)
+    third = "{share(then, then_total)} outside in the same minutes {percent(then, then_total)}"
     gaps.push(gap)
-    cards.push("{values.join(" + ")} {gap} {boxed} {rest}")
+    cards.push("{values.join(" + ")} {gap} {boxed} {rest} {third}")
   }
 
   // Leads that tie may come in either order.
@@ -122,7 +129,7 @@ fn check_page(tab: BrowserTab, asked: Inquiry) {
   expect tab.texts(css(first_cells)) == listed
 
   model = Model(inside, outside)
-  check_leads(tab, model)
+  check_leads(tab, model, kept.filter(it => is_above_or_below(it, asked.box)))
   check_reason(tab, model)
   check_charts(tab, model, has_box)
 }

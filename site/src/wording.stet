@@ -34,6 +34,8 @@ pub fn both_counts(group: Group) -> Text {
   "{count(group.inside)} in the box, {count(group.outside)} outside"
 }
 
+pub fn same_minutes(share: Share) -> Text { "{count(share)} outside in the same minutes" }
+
 // Only none is 0%, and only all is 100%.
 pub fn percent(share: Share) -> Text {
   if share.total == 0 { return "–" }

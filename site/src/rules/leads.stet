@@ -14,7 +14,12 @@ import ./worth {
 const most_leads = 4
 
 // A lead is looser if it says just a part of what a better one does.
-pub data Lead { group: Group, is_looser: Bool }
+pub data Lead { group: Group, same_minutes: Share, is_looser: Bool }
+
+spec fn has_exact_same_minutes(lead: Lead, sides: Sides) -> Bool {
+  lead.same_minutes.count == match_count(sides.same_minutes, lead.group.description)
+    and lead.same_minutes.total == sides.same_minutes.size
+}
 
 spec fn may_precede(first: Lead, second: Lead) -> Bool {
   if first.is_looser == second.is_looser {
@@ -28,6 +33,7 @@ spec fn may_precede(first: Lead, second: Lead) -> Bool {
 // since a second cause matters more than another wording of the first.
 pub fn find_leads(sides: Sides) -> List<Lead> {
   claim every lead in result { is_exact(lead.group, sides) }
+  claim every lead in result { has_exact_same_minutes(lead, sides) }
   claim every lead in result { 1 <= lead.group.description.size <= 3 }
   claim every i in 1..result.size { may_precede(result[i - 1], result[i]) }
   claim every lead in result { is_worthy(lead.group.description, sides) }
@@ -78,6 +84,7 @@ fn sort_leads(edit leads: List<Lead>) {
 
 spec fn is_sound(lead: Lead, sides: Sides) -> Bool {
   is_exact(lead.group, sides)
+    and has_exact_same_minutes(lead, sides)
     and is_worthy(lead.group.description, sides)
     and lead.is_looser == is_loose(lead.group.description, sides)
 }
@@ -93,7 +100,15 @@ fn all_leads(sides: Sides) -> List<Lead> {
   }
 
   groups = worthy_groups(sides)
-  leads = groups.map(group => Lead { group, is_looser: has_fuller_wording(group, groups, sides) })
+  leads = groups.map(group => Lead {
+    group,
+    same_minutes: Share {
+      count: sides.same_minutes_census.count(group.description),
+      total: sides.same_minutes.size,
+    },
+    is_looser: has_fuller_wording(group, groups, sides),
+  })
+
   prove every i, group in groups { leads[i].group == group }
   leads
 }

@@ -100,6 +100,15 @@ pub fn Model.leads(self) -> List<ModelLead> {
   leads.sorted_by(lead => (lead.is_looser, -lead.tally.gap()))
 }
 
+// The same values, with just the requests in the box's own minutes as the rest.
+pub fn Tally.against(self, same_minutes: [Request]) -> Tally {
+  Tally {
+    ..self,
+    outside: same_minutes.count(request => @values.all(value => values_of(request).has(value))),
+    outside_total: same_minutes.size,
+  }
+}
+
 pub data ModelChart { title: Text, tallies: List<Tally>, gap: Int, is_beyond_chance: Bool }
 
 pub fn ModelChart.points(self) -> Int { @tallies[0].in_points(@gap) }

@@ -20,21 +20,39 @@ pub fn Selection.holds(self, request: Request) -> Bool {
   // A request counts as boxed just when it's drawn in the box, even if it's right on an edge.
   claim result == @covers(cell_of(request))
 
-  @start_second() <= request.second < @end_second() and @low_ms() <= request.ms < @high_ms()
+  @spans(request.second) and @low_ms() <= request.ms < @high_ms()
 }
 
-// `outside` is the comparison group.
+fn Selection.spans(self, second: Int) -> Bool { @start_second() <= second < @end_second() }
+
+// The request is drawn directly above or below the box.
+spec fn is_in_same_minutes(request: Request, box: Selection?) -> Bool {
+  drawn = box else return false
+  cell = cell_of(request)
+  drawn.left <= cell.column <= drawn.right and (cell.row < drawn.bottom or cell.row > drawn.top)
+}
+
+// `outside` is the comparison group, and `same_minutes` is the part of it in the box's minutes.
 pub type Sides {
   pub readonly inside: List<Request>,
   pub readonly outside: List<Request>,
+  pub readonly same_minutes: List<Request>,
   pub readonly inside_census: Census,
   pub readonly outside_census: Census,
+  pub readonly same_minutes_census: Census,
 }
   claim is_census_of(@inside_census, @inside) and is_census_of(@outside_census, @outside)
+  claim is_census_of(@same_minutes_census, @same_minutes)
 
-pub fn Sides.new(take inside: List<Request>, take outside: List<Request>) -> Sides {
+pub fn Sides.new(
+  take inside: List<Request>,
+  take outside: List<Request>,
+  box: Selection? = none,
+) -> Sides {
+  same_minutes = outside.filter(request => box is some(drawn) and drawn.spans(request.second))
   (inside_census, outside_census) = (Census(inside), Census(outside))
-  Sides { inside, outside, inside_census, outside_census }
+  same_minutes_census = Census(same_minutes)
+  Sides { inside, outside, same_minutes, inside_census, outside_census, same_minutes_census }
 }
 
 // With no box, every request is outside.
@@ -47,6 +65,12 @@ pub fn divide(requests: [Request], box: Selection?) -> Sides {
     not (box is some(drawn) and drawn.covers(cell_of(request)))
   }
 
+  // The same minutes are all that's above or below the box, and so are never in it.
+  claim result.same_minutes == requests.filter(request => is_in_same_minutes(request, box))
+  claim every request in result.same_minutes {
+    result.outside.has(request) and not result.inside.has(request)
+  }
+
   var inside = List<Request>(), outside = List<Request>()
   for request in requests {
     if box is some(drawn) and drawn.holds(request) {
@@ -56,5 +80,5 @@ pub fn divide(requests: [Request], box: Selection?) -> Sides {
     }
   }
 
-  Sides(inside, outside)
+  Sides(inside, outside, box: box)
 }

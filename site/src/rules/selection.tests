@@ -14,6 +14,15 @@ test "a box includes its lower bounds and leaves out its upper ones" {
   expect sides.outside == outside
 }
 
+test "the same minutes are just above and below the box, from its first second to its last" {
+  above_or_below = [sample(second: 600, ms: 999), sample(second: 1199, ms: 2000)]
+  others = [
+    sample(second: 599, ms: 999), sample(second: 1200, ms: 2000),
+    sample(second: 599, ms: 1500), sample(second: 900, ms: 1500),
+  ]
+  expect divide(others.list() + above_or_below.list(), example).same_minutes == above_or_below
+}
+
 test "with no box, every request is in the comparison group" (requests: List<Request>) {
   expect divide(requests, none) == Sides([], requests)
 }

@@ -1,4 +1,4 @@
-.leads { outline: none }
+.leads { container-type: inline-size; outline: none }
 ol { display: grid; gap: 0.45rem; margin: 0; padding: 0; list-style: none }
 p { margin: 0; color: var(--muted-foreground); font-size: 0.88rem }
 small { color: var(--muted-foreground); font-size: 0.76rem }
@@ -46,8 +46,12 @@ small { color: var(--muted-foreground); font-size: 0.76rem }
 .looser .gap { color: var(--muted-foreground); font-weight: 400 }
 
 .matches { display: grid; grid-column: 1 / -1; grid-template-columns: 10rem minmax(0, 1fr) 2.5rem; align-items: center; font-size: 0.78rem }
+.count { padding-block: 0.1rem; line-height: 1.2; text-wrap: balance }
 .matches b { font-weight: 400; text-align: right }
 .inside { color: var(--inside) }
 .outside { color: var(--outside) }
 .track { height: 6px; overflow: hidden; border-radius: 3px; background: #ffffff14 }
 .track i { display: block; height: 100%; background: currentColor }
+
+/* The third count takes two lines unless there's room for it and a bar. */
+@container (width > 27rem) { .matches { grid-template-columns: 16.5rem minmax(0, 1fr) 2.5rem } }

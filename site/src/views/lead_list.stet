@@ -128,6 +128,7 @@ view LeadCard(lead: Lead) {
       </span>
       <Matches share={group.inside} side="in the box" class="inside"/>
       <Matches share={group.outside} side="outside" class="outside"/>
+      <Matches share={lead.same_minutes} side="outside in the same minutes" class="outside"/>
     </FilterButton>
     <FilterButton
       filter={Filter { mode: :without, description: group.description }}

@@ -6,16 +6,22 @@ import ../rules/request { Request }
 
 with test_tabs
 
+fn above_or_below_smear() -> List<Request> {
+  first_traffic().filter(it => 2700 <= it.second < 6060 and not is_in_smear(it))
+}
+
 fn counts(is_match: fn(Request) -> Bool) -> List<Text> {
   inside = first_traffic().filter(is_in_smear)
   outside = first_traffic().filter(it => not is_in_smear(it))
+  then = above_or_below_smear()
   [
     "{inside.count(is_match)} of {inside.size} in the box",
     "{outside.count(is_match).with_commas()} of {outside.size.with_commas()} outside",
+    "{then.count(is_match).with_commas()} of {then.size.with_commas()} outside in the same minutes",
   ]
 }
 
-test "each lead shows exactly how many it matches on both sides" {
+test "each lead shows exactly how many it matches on both sides, and in the same minutes" {
   tab = open_tab("/")
   box_the_smear(tab)
   expect tab.texts(css(".lead .description")) == ["v4.13 + eu-west", "v4.13", "eu-west"]
@@ -54,7 +60,7 @@ test "Copy writes up the box, its filters and its main lead" {
   expect text.lines()[..3] == [
     "Box: 02:45 to 03:41, 630 ms to 10 s",
     "Filter: Without Hobby Hut",
-    "v4.13 + eu-west: {shown[0]}, {shown[1]}",
+    "v4.13 + eu-west: {shown[0]}, {shown[1]}, {shown[2]}",
   ]
   expect text.lines()[3].starts_with("http") and text.ends_with(tab.address())
   expect tab.is_visible("Copied, with a link to this view.")
@@ -64,8 +70,13 @@ test "a lead's bars are as long as its shares" {
   tab = open_tab(smear_address)
   track = tab.bounding_boxes(css(".lead:last-child .track"))[0]
   bars = tab.bounding_boxes(css(".lead:last-child .track i"))
-  for i, is_boxed in [true, false] {
-    side = first_traffic().filter(it => is_in_smear(it) == is_boxed)
+  sides = [
+    first_traffic().filter(is_in_smear),
+    first_traffic().filter(it => not is_in_smear(it)),
+    above_or_below_smear(),
+  ]
+
+  for i, side in sides {
     expect (bars[i].width * 100.0 / track.width).is_near(
       percent_of(side, it => it.region == :eu_west),
       0.5,
@@ -82,8 +93,8 @@ test "Copy has every filter, and both causes with their exact counts" {
     "Box: 02:29 to 03:47, 1.6 s to 16 s",
     "Filter: Without Hobby Hut",
     "Filter: Without /login",
-    "ap-south + /checkout: {shown[0]}, {shown[1]}",
-    "v4.11 + /search: {shown[2]}, {shown[3]}",
+    "ap-south + /checkout: {shown[0]}, {shown[1]}, {shown[2]}",
+    "v4.11 + /search: {shown[3]}, {shown[4]}, {shown[5]}",
   ]
 }
 
