@@ -10,7 +10,8 @@ pub fn write_up(box: Selection, filters: [Filter], leads: [Lead], link: Str) -> 
 
   for lead in leads.filter(it => not it.is_looser) {
     counts = "{wording.both_counts(lead.group)}, {wording.same_minutes(lead.same_minutes)}"
-    lines.push("{wording.description(lead.group.description)}: {counts}")
+    warning = lead.warning().map(it => " ({it.label.lower_ascii()})") else ""
+    lines.push("{wording.description(lead.group.description)}: {counts}{warning}")
   }
 
   lines.push(link)

@@ -39,15 +39,21 @@ fn check_leads(tab: BrowserTab, model: Model, same_minutes: [Request]) {
     gap = "{looser}+{lead.tally.in_points(lead.tally.gap())} points"
     boxed = "{share(inside, inside_total)} in the box {percent(inside, inside_total)}"
     rest = "{share(outside, outside_total)} outside {percent(outside, outside_total)}"
-    (then, then_total) = (lead.tally.against(same_minutes).outside, same_minutes.size)
+    timed = lead.tally.against(same_minutes)
+    (then, then_total) = (timed.outside, timed.outside_total)
     third = "{share(then, then_total)} outside in the same minutes {percent(then, then_total)}"
+    warning = timed.warning().map(it => " {it}") else ""
     gaps.push(gap)
-    cards.push("{values.join(" + ")} {gap} {boxed} {rest} {third}")
+    cards.push("{values.join(" + ")} {gap} {boxed} {rest} {third}{warning}")
   }
 
   // Leads that tie may come in either order.
   expect tab.texts(css(".lead .gap")) == gaps.first_items(4)
   for card in tab.texts(css(".lead .summary")) { expect cards.has(card) }
+
+  warned = tab.texts(css(".lead .summary")).filter(card => card.ends_with("timing"))
+  expect tab.texts(css(".unsure .summary")) == warned
+  expect tab.count(css(".timing-note")) == if warned.is_empty() { 0 } else { 1 }
 }
 
 // Where something unusual falls short of a lead, the page names the threshold that it missed.

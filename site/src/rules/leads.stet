@@ -1,5 +1,5 @@
 // Proposes short descriptions of the box.
-import ./group { Group, Share, is_exact }
+import ./group { Group, Share, is_exact, smallest_group }
 import ./request { Tag }
 import ./search {
   a_part_matches_more, common_groups, has_the_common, is_common, least_gap_points, most_tags,
@@ -8,13 +8,25 @@ import ./search {
 import ./selection { Sides }
 import ./worth {
   improves_on, is_as_good, is_description, is_loose, is_prominent, is_shortening, is_worthy,
-  match_count,
+  match_count, stands_out_in_same_minutes,
 }
 
 const most_leads = 4
 
 // A lead is looser if it says just a part of what a better one does.
 pub data Lead { group: Group, same_minutes: Share, is_looser: Bool }
+
+pub table Warning | label: Str {
+  too_few         | "Too few to rule out timing"
+  may_be_timing   | "May be just timing"
+}
+
+// A value can be common in the box only because it was common at that time.
+pub fn Lead.warning(self) -> Warning? {
+  if @same_minutes.total < smallest_group { return :too_few }
+  compared = Group { ..@group, outside: @same_minutes }
+  if has_wide_gap(compared) and compared.is_beyond_chance() { none } else { :may_be_timing }
+}
 
 spec fn has_exact_same_minutes(lead: Lead, sides: Sides) -> Bool {
   lead.same_minutes.count == match_count(sides.same_minutes, lead.group.description)
@@ -45,6 +57,19 @@ pub fn find_leads(sides: Sides) -> List<Lead> {
     if is_worthy(tags, sides) and not result.any(lead => lead.group.description == tags) {
       result.size == 4 and every lead in result { is_as_good(lead.group.description, tags, sides) }
     }
+  }
+
+  // A lead has no warning just when it stands out in the same minutes too.
+  claim every lead in result {
+    (lead.warning() is none) == stands_out_in_same_minutes(lead.group.description, sides)
+      and (lead.warning() == some(:too_few)) == (sides.same_minutes.size < 20)
+  }
+
+  // Nobody is handed, without a warning, something that was as common all round the box.
+  claim every lead in result {
+    lead.warning() is not none
+      or match_count(sides.inside, lead.group.description) * sides.same_minutes.size
+        > match_count(sides.same_minutes, lead.group.description) * sides.inside.size
   }
 
   // Nobody is sent after a handful of requests, or after something that's as common elsewhere.
@@ -168,9 +193,11 @@ fn stands_out(group: Group) -> Bool {
     }
   }
 
-  1 <= group.description.size <= most_tags
-    and not group.is_tiny()
-    and group.excess() * 100 >= least_gap_points * group.inside.total * group.outside.total
+  1 <= group.description.size <= most_tags and not group.is_tiny() and has_wide_gap(group)
+}
+
+fn has_wide_gap(group: Group) -> Bool {
+  group.excess() * 100 >= least_gap_points * group.inside.total * group.outside.total
 }
 
 // A tag earns its place if it widens the gap, and by more than chance. Otherwise the true cause

@@ -3,6 +3,7 @@ import ./group { count_group }
 import ./model { Model }
 import ./request { Customer, Endpoint, Region, Request, Version, all_tags }
 import ./samples { batches, sample }
+import ./selection { Selection, divide }
 
 // One request for each of the 960 combinations of values.
 fn even_traffic() -> List<Request> {
@@ -145,4 +146,58 @@ test "a second value needs twenty requests outside that have the first" {
   others = each(19, 20)
   found = leads_between(thousand(both: 500), thousand(newest: others, european: 900))
   expect found[0] == if others == 20 { "v4.13 eu-west: 500, 0" } else { "v4.13: 500, 19" }
+}
+
+// Boxes `inside`, with `same_minutes` above it and `later` beside it.
+fn timed_leads(inside: [Request], same_minutes: [Request], later: [Request]) -> List<Lead> {
+  outside = same_minutes.map(it => Request { ..it, ms: 1000 })
+    + later.map(it => Request { ..it, second: 60 })
+  find_leads(divide(outside + inside, Selection { left: 0, right: 0, bottom: 10, top: 10 }))
+}
+
+fn warnings(inside: [Request], same_minutes: [Request]) -> List<Warning?> {
+  timed_leads(inside, same_minutes, thousand().repeat(3)).map(lead => lead.warning())
+}
+
+test "ruling out timing takes twenty requests of any kind in the same minutes" {
+  inside = thousand(newest: 900)
+  expect warnings(inside, []) == [some(:too_few)]
+  expect warnings(inside, [sample()].repeat(19)) == [some(:too_few)]
+  expect warnings(inside, [sample()].repeat(20)) == [none]
+}
+
+// Both gaps pass the z-test, and both would be shown as 10 points.
+test "ruling out timing takes a gap of ten points before rounding" {
+  expect warnings(thousand(newest: 300), thousand(newest: 200)) == [none]
+  expect warnings(thousand(newest: 300), thousand(newest: 201)) == [some(:may_be_timing)]
+}
+
+test "a lead that's rarer in the box than in the same minutes may be just timing" {
+  expect warnings(thousand(newest: 500), thousand(newest: 900)) == [some(:may_be_timing)]
+}
+
+// All of the same minutes have v4.13, but none is from eu-west.
+test "a lead's whole description is compared with the same minutes, even if it's looser" {
+  found = timed_leads(thousand(both: 1000), thousand(newest: 1000), thousand(european: 400))
+  expect found.map(it => (summary(it.group), it.is_looser, it.warning())) == [
+    ("v4.13 eu-west: 1000, 0", false, none),
+    ("eu-west: 1000, 400", true, none),
+    ("v4.13: 1000, 1000", true, some(:may_be_timing)),
+  ]
+}
+
+test "the same minutes give the model's counts and warnings, and change no lead" (seed: Int) {
+  var rng = random.new(seed)
+  (inside, same_minutes, later) = (batches(edit rng), batches(edit rng), batches(edit rng))
+  found = timed_leads(inside, same_minutes, later)
+  untimed = timed_leads(inside, [], same_minutes + later)
+  expect found.map(it => (it.group, it.is_looser)) == untimed.map(it => (it.group, it.is_looser))
+
+  worthy = Model(inside, same_minutes + later).leads().map(it => it.tally.against(same_minutes))
+  for lead in found {
+    values = lead.group.description.map(tag => tag.label())
+    timed = worthy.first_where(it => it.values == values) else panic("the model has every lead")
+    expect lead.same_minutes == Share { count: timed.outside, total: timed.outside_total }
+    expect lead.warning().map(it => "{it.label}") == timed.warning()
+  }
 }

@@ -109,6 +109,16 @@ pub fn Tally.against(self, same_minutes: [Request]) -> Tally {
   }
 }
 
+// What a lead says, given its tally against the same minutes.
+pub fn Tally.warning(self) -> Text? {
+  if @outside_total < 20 { return "Too few to rule out timing" }
+  if @gap() * 100 < 10 * @inside_total * @outside_total or not @passes_z_test() {
+    return "May be just timing"
+  }
+
+  none
+}
+
 pub data ModelChart { title: Text, tallies: List<Tally>, gap: Int, is_beyond_chance: Bool }
 
 pub fn ModelChart.points(self) -> Int { @tallies[0].in_points(@gap) }

@@ -84,3 +84,12 @@ pub spec fn is_as_good(tags: [Tag], other: [Tag], sides: Sides) -> Bool {
     is_loose(other, sides)
   }
 }
+
+// Against twenty or more requests in the same minutes, it has a gap of ten points that isn't chance.
+pub spec fn stands_out_in_same_minutes(tags: [Tag], sides: Sides) -> Bool {
+  (count, total) = (match_count(sides.inside, tags), sides.inside.size)
+  (other_count, other_total) = (match_count(sides.same_minutes, tags), sides.same_minutes.size)
+  other_total >= 20
+    and (count * other_total - other_count * total) * 10 >= total * other_total
+    and passes_z_test(count, total, other_count, other_total)
+}

@@ -53,5 +53,12 @@ small { color: var(--muted-foreground); font-size: 0.76rem }
 .track { height: 6px; overflow: hidden; border-radius: 3px; background: #ffffff14 }
 .track i { display: block; height: 100%; background: currentColor }
 
+.lead.unsure { border: 1px dashed #5b667e; background: none }
+.unsure .description, .unsure .gap { color: var(--muted-foreground); font-weight: 400 }
+.unsure .track i { opacity: 0.55 }
+.timing-warning, .timing-note { display: flex; gap: 0.35rem; color: var(--foreground); font-size: 0.78rem }
+.timing-warning { grid-column: 1 / -1; margin-top: 0.15rem; font-weight: 600 }
+.timing-warning :global(svg), .timing-note :global(svg) { flex: none; width: 0.9rem; height: 1lh }
+
 /* The third count takes two lines unless there's room for it and a bar. */
 @container (width > 27rem) { .matches { grid-template-columns: 16.5rem minmax(0, 1fr) 2.5rem } }

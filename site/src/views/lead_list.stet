@@ -39,6 +39,12 @@ pub view LeadList() {
             <LeadCard lead={lead}/>
           }
         </ol>
+        if session.leads.any(lead => lead.warning() is not none) {
+          <p class="timing-note">
+            <Icon name={icons.clock_alert}/>
+            "A value can be common in the box only because it was common at that time."
+          </p>
+        }
         <small>
           "Click a lead to keep only its requests. If it's the whole cause, hiding it will all but empty the box."
         </small>
@@ -119,7 +125,7 @@ view LeadCard(lead: Lead) {
   group = lead.group
   name = wording.description(group.description)
 
-  <li class="lead" class.looser={lead.is_looser}>
+  <li class="lead" class.looser={lead.is_looser} class.unsure={lead.warning() is not none}>
     <FilterButton filter={Filter { mode: :only, description: group.description }} class="summary">
       <strong class="description">{name}</strong>
       <span class="gap">
@@ -129,6 +135,9 @@ view LeadCard(lead: Lead) {
       <Matches share={group.inside} side="in the box" class="inside"/>
       <Matches share={group.outside} side="outside" class="outside"/>
       <Matches share={lead.same_minutes} side="outside in the same minutes" class="outside"/>
+      if lead.warning() is some(warning) {
+        <span class="timing-warning"><Icon name={icons.clock_alert}/>{warning.label}</span>
+      }
     </FilterButton>
     <FilterButton
       filter={Filter { mode: :without, description: group.description }}

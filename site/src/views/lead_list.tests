@@ -1,6 +1,7 @@
-import test_tabs { css, open_tab }
+import test_tabs { BrowserTab, css, open_tab }
 import ../reading {
-  box_the_smear, drag_between, first_traffic, is_culprit, is_in_smear, percent_of, smear_address,
+  box_the_smear, drag_between, first_traffic, is_culprit, is_in_smear, percent_of, point_at_cell,
+  smear_address,
 }
 import ../rules/request { Request }
 
@@ -119,4 +120,97 @@ test "a box whose cause is just too small for a lead says how many one needs" {
   tab = open_tab("/?incident=pulse&box=2-8-22-31")
   expect tab.texts(css(".key .inside")) == ["20 in the box"]
   expect tab.has_text(css(".no-leads"), "at least 20")
+}
+
+const timing_note = "A value can be common in the box only because it was common at that time."
+
+// Each lead's third row and its percentage, and then any warning.
+fn timing(tab: BrowserTab) -> List<Text> {
+  tab.texts(css(".matches + .matches + .matches, .timing-warning"))
+}
+
+// What Copy writes between the box and the link.
+fn copied_lines(tab: BrowserTab) -> List<Text> {
+  tab.click("Copy")
+  lines = (tab.copied() else "").lines().map(line => "{line}")
+  lines[1..lines.size - 1]
+}
+
+test "the blip's innocent lead says that it may be just timing, with a filter too" {
+  tab = open_tab("/?incident=blip&box=63-78-22-29")
+  expect tab.texts(css(".lead .description, .lead .gap")) == ["v4.13", "+20 points"]
+  expect timing(tab) == ["804 of 2,410 outside in the same minutes 33%", "May be just timing"]
+  expect tab.is_visible("May be just timing") and tab.is_visible(timing_note)
+  expect copied_lines(tab) == [
+    "v4.13: 173 of 471 in the box, 3,546 of 21,052 outside, 804 of 2,410 outside in the same minutes (may be just timing)",
+  ]
+
+  tab.click(css(".chart-region .value", showing: "eu-west"))
+  expect tab.texts(css(".lead .count, .timing-warning")) == [
+    "40 of 110 in the box",
+    "923 of 5,282 outside",
+    "224 of 626 outside in the same minutes",
+    "May be just timing",
+  ]
+}
+
+test "the smear's leads stand out in the same minutes, so nothing is said about timing" {
+  tab = open_tab("/?incident=smear&box=45-100-20-29")
+  expect tab.texts(css(".lead .description")) == ["v4.13 + eu-west", "v4.13", "eu-west"]
+  expect timing(tab) == [
+    "66 of 9,172 outside in the same minutes 1%",
+    "2,709 of 9,172 outside in the same minutes 30%",
+    "1,688 of 9,172 outside in the same minutes 18%",
+  ]
+  expect not tab.is_visible(timing_note) and tab.count(css(".unsure")) == 0
+  expect copied_lines(tab) == [
+    "v4.13 + eu-west: 857 of 863 in the box, 381 of 20,590 outside, 66 of 9,172 outside in the same minutes",
+  ]
+}
+
+test "a lead with a warning keeps its place, and only that lead looks less sure" {
+  tab = open_tab("/?incident=blip&box=58-80-16-32")
+  expect tab.texts(css(".lead .description, .lead .gap"))
+    == ["v4.13", "+19 points", "/reports", "+16 points"]
+  expect timing(tab) == [
+    "1,067 of 3,514 outside in the same minutes 30%",
+    "May be just timing",
+    "257 of 3,514 outside in the same minutes 7%",
+  ]
+  expect tab.texts(css(".unsure .description")) == ["v4.13"] and tab.is_visible(timing_note)
+  expect copied_lines(tab).map(line => line.cut_text("same minutes").1 else "?")
+    == [" (may be just timing)", ""]
+}
+
+test "a box as tall as the map has too few to rule out timing" {
+  tab = open_tab("/?incident=blip&box=90-100-0-34")
+  expect tab.texts(css(".unsure .description")) == ["v4.13"] and tab.is_visible(timing_note)
+  expect timing(tab) == ["0 of 0 outside in the same minutes –", "Too few to rule out timing"]
+  expect copied_lines(tab)[0]
+    .ends_with(", 0 of 0 outside in the same minutes (too few to rule out timing)")
+}
+
+test "nineteen in the same minutes are too few, and against twenty a wide gap can be chance" {
+  tab = open_tab("/?incident=blip&box=90-102-4-18")
+  expect timing(tab) == ["5 of 19 outside in the same minutes 26%", "Too few to rule out timing"]
+  tab.visit("/?incident=blip&box=90-99-4-17")
+  expect tab.texts(css(".lead .inside .count")) == ["607 of 1,732 in the box"]
+  expect timing(tab) == ["4 of 20 outside in the same minutes 20%", "May be just timing"]
+}
+
+test "the third row and the warning follow the keys, a drag and Back" {
+  tab = open_tab("/?incident=blip&box=90-102-4-18")
+  first = timing(tab)
+  for key in ["shift+left", "shift+left", "shift+left", "shift+down"] {
+    tab.press_in(css("#brush"), key)
+  }
+
+  expect timing(tab) == ["4 of 20 outside in the same minutes 20%", "May be just timing"]
+  point_at_cell(tab, 63, 22)
+  tab.pointer_down()
+  point_at_cell(tab, 78, 29)
+  expect timing(tab) == ["804 of 2,410 outside in the same minutes 33%", "May be just timing"]
+  tab.pointer_up()
+  for _ in 0..2 { tab.back() }
+  expect timing(tab) == first
 }
