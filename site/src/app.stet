@@ -15,7 +15,17 @@ import ./wording
 const config = site.Config { base: "./" }
 
 view Page() {
-  <div class="page dark" on.keydown.escape={if not event.repeat { session.escape() }}>
+  // The leads can be taller than the map. If losing them shortened a page that's scrolled to its
+  // end, the map would slide under the pointer, so the page keeps its height until the drag is
+  // over.
+  var height_at_press = 0.0
+
+  <div
+    class="page dark"
+    style.min-height="{if session.is_dragging { @height_at_press } else { 0.0 }}px"
+    on.pointerdown={@height_at_press = event.height}
+    on.keydown.escape={if not event.repeat { session.escape() }}
+  >
     <header class="masthead">
       <h1><img src="icon.svg" alt="" width="26" height="26"/>"What slow requests share"</h1>
       <IncidentTabs/>

@@ -96,11 +96,35 @@ test "the page fits a phone, a tablet and a laptop" {
   expect not tab.overflows_horizontally(css(".lead, .chart, [role=tablist]"))
 }
 
+const four_leads_address = "/?incident=too_fast&box=59-108-10-34"
+
+test "four leads and a warning fit a phone, with each count clear of its bar" {
+  tab = open_tab(four_leads_address)
+  tab.resize(each(360, 1366), 800)
+  expect tab.count(css(".lead")) == 4 and tab.is_visible("May be just timing")
+  expect not tab.overflows_horizontally(css("html, .lead, .summary, .count, .timing-warning"))
+  for track in tab.bounding_boxes(css(".lead .track")) { expect track.width >= 40.0 }
+}
+
 test "the map stays still while the page fills in under a drag" {
   tab = open_tab("/")
   before = tab.bounding_box(css("#map"))
   box_the_smear(tab)
   expect tab.bounding_box(css("#map")) == before
+}
+
+// Four leads and a warning are taller than the map, and the page can't scroll past its end.
+test "the map stays still under a drag that takes the leads away, however far down the page is" {
+  set_time_limit(2m)
+  (width, height, scrolled) = each((360, 800, 150.0), (1366, 768, 100.0), (1100, 1400, 3000.0))
+  tab = open_tab(four_leads_address)
+  tab.resize(width, height)
+  tab.scroll_by(css("h1"), 0.0, scrolled)
+  point_at_cell(tab, 2, 1)
+  before = tab.bounding_box(css("#map"))
+  tab.pointer_down()
+  point_at_cell(tab, 6, 3)
+  expect tab.count(css(".lead")) < 4 and tab.bounding_box(css("#map")) == before
 }
 
 // A page that's shorter after a reload is held at the bottom while its scroll is being restored.
