@@ -4,7 +4,8 @@
   grid-template:
     ". markers" 1.4rem
     "durations plot" var(--plot-height)
-    ". times" 1.4rem / 3.1rem minmax(0, 1fr);
+    ". times" 1.4rem
+    ". keys" auto / 3.1rem minmax(0, 1fr);
   color: var(--muted-foreground);
   font-size: 0.72rem;
   white-space: nowrap;
@@ -53,6 +54,11 @@ g path { fill: var(--shade); shape-rendering: crispEdges }
   height: calc(var(--plot-height) + 0.25rem);
   border-left: 1px dashed #ffffff55;
 }
+
+/* It keeps its room while it's hidden, so that nothing moves as the focus comes and goes. */
+.key-hint { grid-area: keys; visibility: hidden; margin: 0.15rem 0 -0.3rem; line-height: 1.25; white-space: normal }
+.key-hint b { color: var(--foreground) }
+.plot:has(:global(:focus-visible)) ~ .key-hint { visibility: visible }
 
 .legend { display: flex; align-items: center; gap: 0.6rem; color: var(--muted-foreground); font-size: 0.75rem }
 .legend ol { display: flex; gap: 1px; margin: 0; padding: 0; list-style: none }

@@ -13,6 +13,11 @@ pub view HeatMap(has_lines: Bool) {
     <DurationAxis/>
     <div class="plot"><Brush><Plot has_lines={has_lines}/></Brush></div>
     <TimeAxis/>
+    <p class="key-hint">
+      <b>"Arrows"</b>" start or move the box, "
+      <b>"Shift"</b>" with an arrow resizes it, and "
+      <b>"Escape"</b>" clears it."
+    </p>
   </div>
 }
 

@@ -51,3 +51,37 @@ test "the labels line up with their rows and columns" {
   expect (time.x + time.width / 2.0).is_near(map.x + map.width / 4.0, 1.0)
   expect (deploy.x + deploy.width / 2.0).is_near(map.x + map.width * 38.0 / 120.0, 1.0)
 }
+
+const key_hint =
+  "Arrows start or move the box, Shift with an arrow resizes it, and Escape clears it."
+
+test "the map's keys show from tabbing to it until tabbing on, and move or cover nothing" {
+  tab = open_tab("/")
+  tab.resize(each(1366, 360), 768)
+  parts = css("#map, .time-axis, .map-panel > footer")
+  before = tab.bounding_boxes(parts)
+  expect not tab.is_visible(key_hint)
+
+  tab.press_in("Reveal the cause", "tab")
+  expect tab.is_focused(css("#brush")) and tab.is_visible(key_hint)
+  expect tab.bounding_boxes(parts) == before
+  expect not before.any(part => part.overlaps(tab.bounding_box(css(".key-hint"))))
+  expect not tab.overflows_horizontally(css("html, .key-hint"))
+
+  for key in ["left", "shift+up", "escape"] {
+    tab.press(key)
+    expect tab.is_visible(key_hint)
+  }
+
+  tab.press("tab")
+  expect not tab.is_visible(key_hint)
+}
+
+test "a drag doesn't bring up the map's keys, and doesn't put them away" {
+  tab = open_tab("/")
+  box_the_smear(tab)
+  expect not tab.is_visible(key_hint)
+  tab.press_in("Reveal the cause", "tab")
+  box_the_smear(tab)
+  expect tab.is_visible(key_hint)
+}
