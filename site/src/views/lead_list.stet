@@ -7,7 +7,7 @@ import ../rules/filtering { Filter }
 import ../rules/group { Share, smallest_group }
 import ../rules/leads { Lead }
 import ../rules/search { least_gap_points }
-import ../rules/selection { divide }
+import ../rules/selection { Selection }
 import ../session
 import ../wording
 import ./filter_bar { FilterButton }
@@ -49,7 +49,7 @@ pub view LeadList() {
           "Click a lead to keep only its requests. If it's the whole cause, hiding it will all but empty the box."
         </small>
       }
-      <HiddenCount/>
+      if session.box is some(box) { <HiddenCount box={box}/> }
     }
   </section>
 }
@@ -110,8 +110,8 @@ view NoLeads(inside: Int, outside: Int) {
 }
 
 // A lead is borne out if hiding it empties the box, so say how near that has come.
-view HiddenCount() {
-  live unfiltered = divide(session.requests, session.box).inside.size
+view HiddenCount(box: Selection) {
+  live unfiltered = session.requests.count(request => box.holds(request))
   live hidden = @unfiltered - session.sides.inside.size
 
   if @hidden > 0 {
