@@ -45,10 +45,12 @@ The rules are in site/src/rules, which has no state or views. The proofs cover c
 | Rule | Proved | Only tested |
 |-|-|-|
 | Every request is in the box or in the comparison group, never both. | The two sides are exactly the requests that were divided, with none on both. A request is boxed just when its cell is. | That each part of the page shows the right side. |
-| Clicking a description filters everything. | Filters keep just the requests that they describe. | That a click adds the right filter, and every part of the page follows, with or without a box. That a preview adds to the filters that are on, and changes only the map. |
+| Clicking a description filters everything. | Filters keep just the requests that they describe. | That a click or Hide adds the right filter, and every part of the page follows, with or without a box. That a preview adds to the filters that are on, and changes only the map. |
 | The page proposes short descriptions of the box. | Each lead has one to three values, and all that a lead needs above. None is repeated, and a description that qualifies is left out only for four that are at least as good. Which leads are looser, and their order. | That these thresholds find the planted causes and pass over noise. That the claims' formula, which is in whole numbers, is the textbook's z-test. |
 | Each proposed description shows exactly how many it matches on both sides. | The counts and totals of each lead and chart value equal those from counting one by one. A lead's points are its gap, rounded. | That the cards, tooltips and copied text show those counts. The percentages and bars. |
-| The charts are sorted by how much they differ. | There's one chart for each attribute, and it has each of its values once, with the widest gap first. Its points are its difference, rounded, and no chart differs more or has more points than the one before it. Which verdict it gets. | The order of charts that tie, and the wording of each verdict. |
+| A lead's third count is exact, and none of its requests is in the box. | The same minutes are exactly the divided requests that are above or below the box. Each is in the comparison group, and none is in the box. A lead's third count and total equal those from counting them one by one. | That the card and the copied text show that count, and that it follows the box, the filters and Back. Its percentage and bar. |
+| A lead has no warning just when it also stands out in the same minutes. | It has none just when the same minutes have 20 requests or more, and its gap against them is at least 10 points and passes the z-test. Its warning is "too few" just when they have fewer than 20. | That the card and the copied text show that warning, and its wording. Which cards are marked as less sure, and when the sentence about timing shows. |
+| The charts are sorted by how much they differ. | There's one chart for each attribute, and it has each of its values once, with the widest gap first. Its points are its difference, rounded, and no chart differs more or has more points than the one before it. Which verdict it gets. | The order of charts that tie, and the wording of each verdict. That only "Differs by" is marked for amber. |
 | Percentiles come from the requests themselves. | Each is the duration of one of the requests, and the least that enough of them finished in. There's one whenever there are requests. | That each side, and each five minutes of the lines, uses its own requests. That a duration is written without rounding, which is tried on every one. |
 | Tiny groups never lead the ranking. | No lead is tiny, and none of its values is judged against fewer than 20 requests outside. A tiny group's own gap adds nothing to its chart's rank or points, and never earns it "Differs by". Its requests do still count in the totals (see "Limits"). It comes after every other group in its chart. None heads the first chart, unless every group in every chart is tiny. | That a chart of only tiny groups comes last, and keeps its values' usual order. |
 
@@ -56,20 +58,20 @@ It's also proved that each cell of the heat map counts just its own requests, th
 
 A few things are checked at run time wherever they aren't proved, and would panic: that a count is at most its total, that a box is on the map and not inside out, that a chart has values, and that a gap that's turned into points isn't negative.
 
-rules/model.tests is a slow, plain version of "How it ranks", which shares no logic with the rules. The leads and charts are compared with it on generated requests. session.tests reads back the map's cells, the leads, charts, percentiles and table together, and compares them with that model and plain counts, on odd boxes and after random clicks in each incident. Other page tests try interrupted drags, double clicks, held keys, the focus, Back, narrow screens and random use. Reading damaged links and making up the traffic are only tested too.
+rules/model.tests is a slow, plain version of "How it ranks", which shares no logic with the rules. The leads, their warnings and the charts are compared with it on generated requests. session.tests reads back the map's cells, the leads, charts, percentiles and table together, and compares them with that model and plain counts, on odd boxes and after random clicks in each incident. Other page tests try interrupted drags, double clicks, held keys, the focus, the hint of the keys, Back, narrow screens and random use. A test can't read a color, so the colors themselves were only looked at. Reading damaged links and making up the traffic are only tested too.
 
     stet prove --thorough
     stet test --thorough --scripts    # needs Chromium
 
 ## The code
 
-In site/src, rules/ has the analysis, traffic/ makes up the incidents, session.stet has the state, inquiry.stet reads and writes the address, and views/ draws the page. rules/worth.stet defines a lead for the proofs, so a change to what a lead needs goes there and in the model, as well as in the code.
+In site/src, rules/ has the analysis, traffic/ makes up the incidents, session.stet has the state, inquiry.stet reads and writes the address, and views/ draws the page. rules/worth.stet defines a lead and its check of timing for the proofs, so a change to either goes there and in the model, as well as in the code.
 
 It uses Stet's look, icons, tabs, dialog, tooltips, toasts and extra/data_table. These parts might have fitted, and were left:
 
 - extra/zoomable and extra/gestures turn a drag into a pan, and here a drag draws the box.
 - extra/undo isn't needed, since the browser's history does that job.
-- widgets/shortcuts is for a list of commands that work anywhere. The arrows here belong to the map, and the only other key is Escape.
+- widgets/shortcuts is for a list of commands that work anywhere. The arrows here belong to the map, and the only other key is Escape. Its key caps each show one whole shortcut, where the map's hint covers eight in a sentence. That hint isn't a tooltip either, since one would also show for a mouse, and could cover the cells.
 - widgets/combobox's MultiSelect has chips that are picked by typing. The filters' chips come from clicking a lead or a chart.
 - widgets/range_slider would set the box one axis at a time, where the map's own handles and keys do both.
 - extra/panes fills a fixed frame, and this page scrolls and reflows.
