@@ -85,7 +85,8 @@ pub spec fn is_as_good(tags: [Tag], other: [Tag], sides: Sides) -> Bool {
   }
 }
 
-// Against twenty or more requests in the same minutes, it has a gap of ten points that isn't chance.
+// Against twenty or more requests in the same minutes, it has a gap of ten points that isn't
+// chance.
 pub spec fn stands_out_in_same_minutes(tags: [Tag], sides: Sides) -> Bool {
   (count, total) = (match_count(sides.inside, tags), sides.inside.size)
   (other_count, other_total) = (match_count(sides.same_minutes, tags), sides.same_minutes.size)
