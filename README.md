@@ -1,6 +1,6 @@
 # What slow requests share
 
-A heat map of two hours of made-up requests, plotted by time and duration. Draw a box around odd ones, and the page shows what sets them apart from the rest. It runs in the browser, with no server.
+A heat map of requests, plotted by time and duration. They're made up, or come from a file of your own. Draw a box around odd ones, and the page shows what sets them apart from the rest. It runs in the browser, with no server.
 
     stet run --watch    # serves it on your own machine, at port 8080
     stet release        # writes the site to site/dist
@@ -14,6 +14,24 @@ It's written in Stet. Stet's pages are experimental, and this one has been tried
 - **Point at a lead or a chart's value** to see its requests on the map, and click to filter everything to them. **Hide** does the opposite. If that leaves much in the box, the lead isn't the whole cause.
 - **Back undoes a step,** since the box and the filters are in the address. **Copy** writes up the main leads, with their three counts, any warning in brackets, and a link.
 - **There are six incidents.** One has two causes, one has an innocent suspect, and Mystery picks its cause at random. "Reveal the cause" gives the answer.
+
+## Your own requests
+
+Press "Open a file", or drop one on the page. It's read in the browser, and is never sent or saved.
+
+**The file** is UTF-8 CSV. Its header names `time` and `ms`, and any of `version`, `region`, `customer` and `endpoint`, in any order or case. Other columns, empty lines and spaces around a cell's text are ignored.
+
+- `time` is like `2027-01-08T14:03:27Z`. It may have a space for the T, a fraction, which is dropped, and an offset like `+01:00`. No zone means UTC.
+- `ms` is a decimal number from 0 to 86,400,000. It's rounded to a whole one, and a half goes up.
+- A value is any text, and case matters. An empty or missing one is "(none)".
+- A row with a bad `time` or `ms`, or the wrong number of cells, is skipped. The page says how many were, with the line and reason for the first five. Every other row is one request, whose number is the line where its row starts.
+- A file is refused if it isn't UTF-8 CSV, lacks `time` or `ms`, names one of the six twice, or has no usable row, over 100,000 rows, or requests over 24 hours apart. The page says which, and nothing else changes.
+
+**The map** has 120 columns, each the shortest of 1, 2, 5, 10 or 15 minutes that fits every request. The first holds the earliest request, and starts a whole number of columns after midnight. Times are in UTC, and the percentile lines step every five columns. The bottom row also has what took under 10 ms, and the top row what took 32 s or more, so a file's box that reaches them reads "0 ms to" or "and over". The table and percentiles keep the real duration.
+
+**Leads and charts** follow "How it ranks", over all of the file's values. Leads, chips and Copy name a value with its attribute, as in `version 4.2 + customer 17`. Values' usual order is most requests in the file first, and then by character code. A chart shows its first eight values, and then one row for all the others, which can't be clicked and never affects a rank or a lead.
+
+**The file has a tab,** which the next file replaces. When a link, a reload or Back leads to a file that isn't open, the page asks for it by name. Opening one with the same contents restores the box and filters, and any other starts with neither.
 
 ## How it ranks
 
