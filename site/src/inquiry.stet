@@ -2,9 +2,10 @@
 // a colleague the same thing.
 import ./rules/filtering { Filter, Mode }
 import ./rules/grid { Column, Row }
-import ./rules/request { all_tags }
+import ./rules/request { Tag }
 import ./rules/selection { Selection }
 import ./traffic/incidents { Incident }
+import ./traffic/values { all_suspects }
 
 pub data Inquiry {
   incident: Incident = :smear,
@@ -53,15 +54,20 @@ fn read_box(text: Str) -> Selection? {
 }
 
 fn write_filter(filter: Filter) -> Text {
-  "{filter.mode.name}-{filter.description.map(tag => tag.slug()).join("-")}"
+  "{filter.mode.name}-{filter.description.map(write_tag).join("-")}"
 }
 
 fn read_filter(text: Str) -> Filter? {
   (mode, some(slugs)) = text.cut('-') else return none
   var filter = Filter { mode: try Mode.from_name(mode), description: [] }
-  for slug in slugs.split('-') {
-    filter.description.push(try all_tags.first_where(tag => tag.slug() == slug))
-  }
+  for slug in slugs.split('-') { filter.description.push(try read_tag(slug)) }
 
   filter
 }
+
+fn write_tag(tag: Tag) -> Text {
+  all_suspects.first_where(it => it.tag() == tag)?.slug()
+    else panic("an incident has no other tags")
+}
+
+fn read_tag(slug: Str) -> Tag? { all_suspects.first_where(it => it.slug() == slug)?.tag() }

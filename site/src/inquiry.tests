@@ -1,15 +1,15 @@
-import ./rules/request { Tag }
+import ./traffic/values { Suspect, tags_of }
 
 test "an inquiry reads back as it was written" (
   incident: Incident,
   seed: Int,
   box: Selection?,
-  tag: Tag,
-  more: List<Tag>,
+  suspect: Suspect,
+  more: List<Suspect>,
 ) {
   filters: List<Filter> = [
-    Filter { mode: :only, description: [tag] },
-    Filter { mode: :without, description: more + [tag] },
+    Filter { mode: :only, description: [suspect.tag()] },
+    Filter { mode: :without, description: tags_of(more + [suspect]) },
   ]
   written = Inquiry { incident, seed, box, filters }
   expect written.parameters().inquiry() == written
@@ -28,5 +28,6 @@ test "a filter that's unknown, empty or repeated is dropped, and the rest are ke
     filters: "only-cart~only-~only-ember-mars~never-cart~only-cart",
   }.inquiry()
 
-  expect found == Inquiry { filters: [Filter { mode: :only, description: [:endpoint(:cart)] }] }
+  expect found
+    == Inquiry { filters: [Filter { mode: :only, description: tags_of([:endpoint(:cart)]) }] }
 }

@@ -5,6 +5,7 @@ import ./rules/request { Request }
 import ./traffic/incidents { script_for }
 import ./traffic/traffic
 import ./wording
+import ./traffic/values { Region, Version }
 
 // The requests of the incident that the page opens with.
 pub fn first_traffic() -> List<Request> { traffic.generate(script_for(:smear, 1), 1) }
@@ -35,7 +36,7 @@ pub fn percent_of(requests: [Request], is_counted: fn(Request) -> Bool) -> F64 {
 }
 
 pub fn is_culprit(request: Request) -> Bool {
-  request.version == :v413 and request.region == :eu_west
+  request.version == Int(Version.v413) and request.region == Int(Region.eu_west)
 }
 
 // The shade that's drawn at each place, such as "12 34", in one layer of the map.

@@ -8,6 +8,7 @@ import ./rules/ranking
 import ./rules/selection { Selection, divide }
 import ./traffic/incidents { Incident, script_for }
 import ./traffic/traffic
+import ./traffic/values
 
 var drag: Drag? = none
 
@@ -34,7 +35,7 @@ pub live shown = apply_filters(@requests, @filters)
 pub live box: Selection? = if @drag?.box is some(dragged) { dragged } else { @chosen.box }
 pub live is_dragging = @drag is not none
 pub live sides = divide(@shown, @box)
-pub live breakdowns = ranking.rank(@sides)
+pub live breakdowns = ranking.rank(@sides, values.made_up_catalog)
 pub live leads = find_leads(@sides)
 
 // What the map draws.

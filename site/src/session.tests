@@ -7,8 +7,9 @@ import ./rules/filtering { Mode }
 import ./rules/grid { row_edges }
 import ./rules/group { Share }
 import ./rules/model { Model, ModelChart, Tally, values_of }
-import ./rules/request { Request, all_tags }
+import ./rules/request { Request }
 import ./wording
+import ./traffic/values { all_suspects, made_up_catalog, tags_of }
 
 with test_tabs
 
@@ -24,7 +25,8 @@ fn is_above_or_below(request: Request, box: Selection?) -> Bool {
 }
 
 fn is_kept(request: Request, filter: Filter) -> Bool {
-  filter.description.all(tag => values_of(request).has(tag.label())) == (filter.mode == :only)
+  filter.description.all(tag => values_of(request).has(made_up_catalog.name(tag)))
+    == (filter.mode == :only)
 }
 
 fn share(count: Int, total: Int) -> Text { "{count.with_commas()} of {total.with_commas()}" }
@@ -165,7 +167,7 @@ test "every panel agrees with the model, however little is on either side" {
 
 fn with_filter(asked: Inquiry, mode: Mode, name: Str) -> Inquiry {
   labels = name.split_text(" + ").list()
-  filter = Filter { mode, description: all_tags.filter(tag => labels.has(tag.label())) }
+  filter = Filter { mode, description: tags_of(all_suspects.filter(it => labels.has(it.label()))) }
   Inquiry { ..asked, filters: asked.filters + [filter] }
 }
 

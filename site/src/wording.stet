@@ -3,6 +3,7 @@ import ./rules/filtering { Filter }
 import ./rules/group { Group, Share }
 import ./rules/request { Tag }
 import ./rules/selection { Selection }
+import ./traffic/values { made_up_catalog }
 
 const first_hour = 2
 
@@ -24,7 +25,9 @@ pub fn bounds(box: Selection) -> Text {
 
 pub fn requests(count: Int) -> Text { count.with_noun("request", "requests") }
 
-pub fn description(tags: [Tag]) -> Text { tags.map(tag => tag.label()).join(" + ") }
+pub fn description(tags: [Tag]) -> Text {
+  tags.map(tag => "{made_up_catalog.name(tag)}").join(" + ")
+}
 
 pub fn filter(applied: Filter) -> Text { "{applied.mode.label} {description(applied.description)}" }
 

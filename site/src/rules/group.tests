@@ -1,4 +1,5 @@
 import ./samples { sample }
+import ../traffic/values { tags_of }
 
 fn counted(inside: (Size, Size), outside: (Size, Size)) -> Group {
   Group {
@@ -11,7 +12,7 @@ fn counted(inside: (Size, Size), outside: (Size, Size)) -> Group {
 test "a group is counted on each side" {
   (both, one) = (sample(version: :v413, region: :eu_west), sample(version: :v413))
   sides = Sides([both, both, both, one], [both, one, sample(), one, one])
-  group = count_group(sides, [:version(:v413), :region(:eu_west)])
+  group = count_group(sides, tags_of([:version(:v413), :region(:eu_west)]))
   expect group.inside == Share { count: 3, total: 4 }
   expect group.outside == Share { count: 1, total: 5 }
   expect group.excess() == 11 and group.points() == 55

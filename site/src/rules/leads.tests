@@ -1,9 +1,10 @@
 import random
 import ./group { count_group }
 import ./model { Model }
-import ./request { Customer, Endpoint, Region, Request, Version, all_tags }
+import ./request { Attribute, Request }
 import ./samples { batches, sample }
 import ./selection { Selection, divide }
+import ../traffic/values { Customer, Endpoint, Region, Version, made_up_catalog, tags_of }
 
 // One request for each of the 960 combinations of values.
 fn even_traffic() -> List<Request> {
@@ -28,7 +29,7 @@ fn matching(description: [Tag]) -> List<Request> {
 }
 
 fn summary(group: Group) -> Text {
-  labels = group.description.map(tag => tag.label()).join(" ")
+  labels = group.description.map(tag => "{made_up_catalog.name(tag)}").join(" ")
   "{labels}: {group.inside.count}, {group.outside.count}"
 }
 
@@ -39,23 +40,23 @@ fn leads_between(inside: List<Request>, outside: List<Request>) -> List<Text> {
 fn leads_for(inside: List<Request>) -> List<Text> { leads_between(inside, even_traffic()) }
 
 test "a pair comes before its parts, and gets no third tag" {
-  expect leads_for(matching([:version(:v413), :region(:eu_west)]))
+  expect leads_for(matching(tags_of([:version(:v413), :region(:eu_west)])))
     == ["v4.13 eu-west: 48, 48", "eu-west: 48, 192", "v4.13: 48, 240"]
 }
 
 test "one tag is enough when the others add nothing" {
-  expect leads_for(matching([:customer(:ember)])) == ["Ember: 120, 120"]
+  expect leads_for(matching(tags_of([:customer(:ember)]))) == ["Ember: 120, 120"]
 }
 
 test "a cause with three tags is found" {
-  inside = matching([:version(:v411), :region(:us_west), :endpoint(:search)]).repeat(10)
+  inside = matching(tags_of([:version(:v411), :region(:us_west), :endpoint(:search)])).repeat(10)
   expect leads_for(inside)[0] == "v4.11 us-west /search: 80, 8"
 }
 
 // The first cause's pairs and single tags all have wider gaps than the second cause does.
 test "a second cause isn't crowded out by looser wordings of the first" {
-  first = matching([:version(:v411), :region(:us_west), :endpoint(:search)]).repeat(30)
-  second = matching([:customer(:dune), :endpoint(:reports)]).repeat(4)
+  first = matching(tags_of([:version(:v411), :region(:us_west), :endpoint(:search)])).repeat(30)
+  second = matching(tags_of([:customer(:dune), :endpoint(:reports)])).repeat(4)
   found = leads_for(first + second)
   expect found.size == 4
   expect found[0] == "v4.11 us-west /search: 240, 8"
@@ -68,7 +69,7 @@ test "a box that looks like the rest has no leads" {
 }
 
 test "a perfect description of nineteen requests isn't a lead" {
-  inside = matching([:customer(:hobby), :endpoint(:login)])
+  inside = matching(tags_of([:customer(:hobby), :endpoint(:login)]))
   expect leads_for(inside)[0] == "Hobby Hut /login: 20, 20"
   expect leads_for(inside[..19]) == []
 }
@@ -80,7 +81,7 @@ test "a box round nearly everything has no leads" {
 
 // Every description of up to three tags that a request matches.
 fn descriptions_of(request: Request) -> List<List<Tag>> {
-  tags = all_tags.filter(tag => request.has(tag))
+  tags = Attribute.all.map(attribute => Tag { attribute, value: request.value(attribute) })
   List.filled_by(15, bits => [0, 1, 2, 3].filter(i => (bits >> i) & 1 == 1).map(i => tags[i]))
 }
 
@@ -195,7 +196,7 @@ test "the same minutes give the model's counts and warnings, and change no lead"
 
   worthy = Model(inside, same_minutes + later).leads().map(it => it.tally.against(same_minutes))
   for lead in found {
-    values = lead.group.description.map(tag => tag.label())
+    values = lead.group.description.map(tag => "{made_up_catalog.name(tag)}")
     timed = worthy.first_where(it => it.values == values) else panic("the model has every lead")
     expect lead.same_minutes == Share { count: timed.outside, total: timed.outside_total }
     expect lead.warning().map(it => "{it.label}") == timed.warning()

@@ -1,6 +1,7 @@
 // A slow, plain version of README.md's "How it ranks", for tests to compare with. It calls none of
 // the rules, and has no census, no shortcuts in its search and no floats.
-import ./request { Customer, Endpoint, Region, Request, Version }
+import ./request { Request }
+import ../traffic/values { Customer, Endpoint, Region, Version, made_up_catalog }
 
 // How many requests have all of some values, which are named by their labels.
 pub data Tally {
@@ -31,7 +32,12 @@ pub fn Tally.is_uneven(self) -> Bool {
 fn Tally.passes_z_test(self) -> Bool { @gap() > 0 and @is_uneven() }
 
 pub fn values_of(request: Request) -> List<Text> {
-  [request.version.label, request.region.label, request.customer.label, request.endpoint.label]
+  [
+    made_up_catalog.names[0][request.version],
+    made_up_catalog.names[1][request.region],
+    made_up_catalog.names[2][request.customer],
+    made_up_catalog.names[3][request.endpoint],
+  ]
 }
 
 // Every way to leave out one or more of the values.

@@ -1,4 +1,5 @@
 // Ranks the attributes, and the values of each, by how much they set the box apart.
+import ./catalog { Catalog }
 import ./group { Group, count_group, is_exact, is_rounded, passes_z_test, whole_points }
 import ./request { Attribute, Tag }
 import ./selection { Sides }
@@ -103,27 +104,29 @@ spec fn is_in_order(groups: [Group]) -> Bool {
 }
 
 // The chart has each of its attribute's values once, and nothing else.
-spec fn is_whole(groups: [Group], attribute: Attribute) -> Bool {
+spec fn is_whole(groups: [Group], attribute: Attribute, catalog: Catalog) -> Bool {
   opaque
 
   has_each = every tag: Tag {
-    if tag.attribute() == attribute {
+    if tag.attribute == attribute and catalog.has(tag) {
       any group in groups { group.description == [tag] }
     }
   }
 
   has_no_other = every group in groups {
-    group.description.size == 1 and group.description[0].attribute() == attribute
+    group.description.size == 1
+      and group.description[0].attribute == attribute
+      and catalog.has(group.description[0])
   }
 
   has_each and has_no_other and groups.all_distinct(group => group.description)
 }
 
-fn count_values(sides: Sides, attribute: Attribute) -> List<Group> {
-  claim is_whole(result, attribute) and result.size > 0
+fn count_values(sides: Sides, attribute: Attribute, catalog: Catalog) -> List<Group> {
+  claim is_whole(result, attribute, catalog) and result.size > 0
   claim every group in result { is_exact(group, sides) }
 
-  attribute.tags().map(tag => count_group(sides, [tag]))
+  catalog.tags(attribute).map(tag => count_group(sides, [tag]))
 }
 
 fn put_in_order(edit groups: List<Group>) {
@@ -133,15 +136,15 @@ fn put_in_order(edit groups: List<Group>) {
   groups.sort_by(group => if group.is_tiny() { (1, 0) } else { (0, -group.excess()) })
 }
 
-fn break_down(sides: Sides, attribute: Attribute) -> Breakdown {
+fn break_down(sides: Sides, attribute: Attribute, catalog: Catalog) -> Breakdown {
   claim result.attribute == attribute and is_in_order(result.groups)
-  claim is_whole(result.groups, attribute) and result.groups.size > 0
+  claim is_whole(result.groups, attribute, catalog) and result.groups.size > 0
   claim every group in result.groups { is_exact(group, sides) }
   claim if result.total_weight() > 0 or not result.is_all_tiny() {
     result.groups.first() is some(leader) and not leader.is_tiny()
   }
 
-  var groups = count_values(sides, attribute)
+  var groups = count_values(sides, attribute, catalog)
   put_in_order(edit groups)
   Breakdown { attribute, groups }
 }
@@ -164,14 +167,14 @@ proof fn points_follow_weight(first: Breakdown, second: Breakdown, sides: Sides)
   claim first.difference() >= second.difference()
 }
 
-pub fn rank(sides: Sides) -> List<Breakdown> {
+pub fn rank(sides: Sides, catalog: Catalog) -> List<Breakdown> {
   claim is_permutation(result.map(breakdown => breakdown.attribute), Attribute.all)
   claim every i in 1..result.size {
     result[i - 1].groups.sum(due_weight) >= result[i].groups.sum(due_weight)
   }
 
   claim every i in 1..result.size { result[i - 1].difference() >= result[i].difference() }
-  claim every breakdown in result { is_whole(breakdown.groups, breakdown.attribute) }
+  claim every breakdown in result { is_whole(breakdown.groups, breakdown.attribute, catalog) }
   claim every breakdown in result { is_in_order(breakdown.groups) }
   claim every breakdown in result {
     every group in breakdown.groups { is_exact(group, sides) }
@@ -186,7 +189,7 @@ pub fn rank(sides: Sides) -> List<Breakdown> {
     }
   }
 
-  var ranked = Attribute.all.map(attribute => break_down(sides, attribute))
+  var ranked = Attribute.all.map(attribute => break_down(sides, attribute, catalog))
   sort_charts(edit ranked)
   prove every breakdown in ranked {
     breakdown.groups.size > 0 and is_exact(breakdown.groups[0], sides)

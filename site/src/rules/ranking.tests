@@ -1,16 +1,17 @@
 import random
 import ./model { Model }
 import ./samples { batches, sample }
+import ../traffic/values { made_up_catalog }
 
 fn labels(breakdown: Breakdown) -> List<Text> {
-  breakdown.groups.map(group => group.description[0].label())
+  breakdown.groups.map(group => "{made_up_catalog.name(group.description[0])}")
 }
 
 test "the attribute that differs most comes first, with its widest gap on top" {
   inside = [sample(region: :sa_east, endpoint: :login)].repeat(50)
     + [sample(region: :eu_west)].repeat(30)
     + [sample()].repeat(20)
-  ranked = rank(Sides(inside, [sample()].repeat(400)))
+  ranked = rank(Sides(inside, [sample()].repeat(400)), made_up_catalog)
   expect ranked.map(it => it.attribute) == [:region, :endpoint, :version, :customer]
   expect ranked.map(it => it.difference()) == [80, 50, 0, 0]
   expect ranked.map(it => it.is_beyond_chance()) == [true, true, false, false]
@@ -21,14 +22,14 @@ test "the attribute that differs most comes first, with its widest gap on top" {
 test "nineteen requests don't lead the ranking, but twenty can" {
   outside = [sample()].repeat(900) + [sample(region: :eu_west)].repeat(100)
   var inside = [sample(customer: :hobby)].repeat(19) + [sample()].repeat(31)
-  expect rank(Sides(inside, outside))[0].attribute == :region
+  expect rank(Sides(inside, outside), made_up_catalog)[0].attribute == :region
 
   inside.push(sample(customer: :hobby))
-  expect labels(rank(Sides(inside, outside))[0])[0] == "Hobby Hut"
+  expect labels(rank(Sides(inside, outside), made_up_catalog)[0])[0] == "Hobby Hut"
 }
 
 test "when every group is tiny, nothing moves up" {
-  ranked = rank(Sides([sample(customer: :hobby)].repeat(5), [sample()].repeat(99)))
+  ranked = rank(Sides([sample(customer: :hobby)].repeat(5), [sample()].repeat(99)), made_up_catalog)
   expect ranked.map(it => it.attribute) == Attribute.all
   expect labels(ranked[2]).last() == "Hobby Hut"
 }
@@ -36,7 +37,7 @@ test "when every group is tiny, nothing moves up" {
 // The versions have ten requests each, and the other attributes are the same on both sides.
 test "a chart of only tiny groups comes after one that shows no difference" {
   inside = [sample(version: :v410), sample(version: :v413)].repeat(10)
-  ranked = rank(Sides(inside, [sample()].repeat(99)))
+  ranked = rank(Sides(inside, [sample()].repeat(99)), made_up_catalog)
   expect ranked.map(it => it.attribute) == [:region, :customer, :endpoint, :version]
 }
 
@@ -45,7 +46,8 @@ test "a tiny group adds nothing to the points that are shown" {
   inside = [sample(customer: :ember)].repeat(20)
     + [sample(customer: :hobby)].repeat(19)
     + [sample()].repeat(61)
-  expect rank(Sides(inside, [sample()].repeat(100))).map(it => it.difference()) == [20, 0, 0, 0]
+  expect rank(Sides(inside, [sample()].repeat(100)), made_up_catalog).map(it => it.difference())
+    == [20, 0, 0, 0]
 }
 
 // Both gaps are 57.5 points. In floats, 23/40 is just under that, and 26/40 - 3/40 is just over.
@@ -54,13 +56,13 @@ test "charts that tie show the same points" {
     + [sample(region: :eu_west)].repeat(3)
     + [sample()].repeat(14)
   outside = [sample(region: :eu_west)].repeat(3) + [sample()].repeat(37)
-  expect rank(Sides(inside, outside)).map(it => it.difference()) == [58, 58, 0, 0]
+  expect rank(Sides(inside, outside), made_up_catalog).map(it => it.difference()) == [58, 58, 0, 0]
 }
 
 test "nineteen requests aren't beyond chance, even if none is like them outside" {
   count = each(19, 20)
   inside = [sample(customer: :hobby)].repeat(count) + [sample()].repeat(30)
-  chart = break_down(Sides(inside, [sample()].repeat(1000)), :customer)
+  chart = break_down(Sides(inside, [sample()].repeat(1000)), :customer, made_up_catalog)
   expect chart.is_beyond_chance() == (count == 20)
 }
 
@@ -68,7 +70,7 @@ test "the charts agree with the plain model" (seed: Int) {
   var rng = random.new(seed)
   inside = batches(edit rng)
   outside = batches(edit rng)
-  expect rank(Sides(inside, outside))
+  expect rank(Sides(inside, outside), made_up_catalog)
       .map(it => (labels(it), it.difference(), it.is_beyond_chance()))
     == Model(inside, outside)
       .charts()

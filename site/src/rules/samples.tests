@@ -1,6 +1,7 @@
 // Requests for tests to work with.
 import random { Rng }
-import ./request { Customer, Endpoint, Milliseconds, Region, Request, Second, Version }
+import ./request { Milliseconds, Request, Second }
+import ../traffic/values { Customer, Endpoint, Region, Version }
 
 pub fn sample(
   second: Second = 0,
@@ -10,7 +11,15 @@ pub fn sample(
   customer: Customer = :alder,
   endpoint: Endpoint = :cart,
 ) -> Request {
-  Request { id: 0, second, ms, version, region, customer, endpoint }
+  Request {
+    id: 0,
+    second,
+    ms,
+    version: Int(version),
+    region: Int(region),
+    customer: Int(customer),
+    endpoint: Int(endpoint),
+  }
 }
 
 // A few batches of like requests. They have few values, so that descriptions overlap and tie, and

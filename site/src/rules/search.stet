@@ -1,6 +1,6 @@
 // Finds the descriptions that are common enough in the box to be worth judging.
 import ./group { Group, count_group, is_exact, smallest_group }
-import ./request { Request, Tag, all_tags, place_of, tags_are_in_place }
+import ./request { Request, Tag }
 import ./selection { Sides }
 import ./worth { is_description, is_prominent, match_count }
 
@@ -48,27 +48,33 @@ fn common_descriptions(sides: Sides) -> List<List<Tag>> {
     result.has(tags) == (tags.size == 0 or (is_description(tags) and is_common(tags, sides)))
   }
 
-  proof tags_are_in_place()
+  // However many values there are, no more than ten of an attribute's can be common.
+  common = sides.inside_census.frequent_tags(enough_matches(sides))
   var found: List<List<Tag>> = [[]]
-  for done, tag in all_tags {
-    invariant has_just_the_due(found, sides, done)
+  for done, tag in common {
+    invariant has_just_the_due(found, sides, common[..done])
 
-    add_tag(edit found, tag, sides)
+    add_tag(edit found, tag, common[..done], sides)
   }
 
   found
 }
 
-fn add_tag(edit found: List<List<Tag>>, tag: Tag, sides: Sides) {
-  proved require has_just_the_due(found, sides, place_of(tag))
-  claim has_just_the_due(found, sides, place_of(tag) + 1)
+fn enough_matches(sides: Sides) -> Int {
+  max(smallest_group, (sides.inside.size * least_gap_points).ceil_div(100))
+}
+
+// Only the claims use `tried`.
+fn add_tag(edit found: List<List<Tag>>, tag: Tag, tried: [Tag], sides: Sides) {
+  proved require has_just_the_due(found, sides, tried) and is_next(tag, tried, sides)
+  claim has_just_the_due(found, sides, tried + [tag])
 
   longer = extensions(found, tag, sides)
   prove every tags: List<Tag> {
-    (found.has(tags) or longer.has(tags)) == is_due(tags, sides, place_of(tag) + 1)
+    (found.has(tags) or longer.has(tags)) == is_due(tags, sides, tried + [tag])
       and not (found.has(tags) and longer.has(tags))
   } by {
-    due_next(tags, tag, sides)
+    due_next(tags, tag, tried, sides)
   }
 
   found += longer
@@ -82,28 +88,27 @@ fn extensions(found: [List<Tag>], tag: Tag, sides: Sides) -> List<List<Tag>> {
       == (tags.size > 0 and is_extension(tags, tag, sides) and found.has(tags[..tags.size - 1]))
   }
 
-  enough = max(smallest_group, (sides.inside.size * least_gap_points).ceil_div(100))
   longer = found.filter(tags => has_room(tags, tag)).map(tags => tags + [tag])
-  longer.filter(tags => sides.inside_census.count(tags) >= enough)
+  longer.filter(tags => sides.inside_census.count(tags) >= enough_matches(sides))
 }
 
 fn has_room(tags: [Tag], tag: Tag) -> Bool {
-  tags.size < most_tags and tags.all(it => it.attribute() != tag.attribute())
+  tags.size < most_tags and tags.all(it => it.attribute != tag.attribute)
 }
 
-// Whether the search should have a description, once it has tried the first `done` tags.
-spec fn is_due(tags: [Tag], sides: Sides, done: Int) -> Bool {
+// Whether the search should have a description, once it has tried some tags.
+spec fn is_due(tags: [Tag], sides: Sides, tried: [Tag]) -> Bool {
   opaque
 
   tags.size == 0
-    or (is_description(tags) and is_common(tags, sides) and place_of(tags[tags.size - 1]) < done)
+    or (is_description(tags) and is_common(tags, sides) and tried.has(tags[tags.size - 1]))
 }
 
-spec fn has_just_the_due(found: [List<Tag>], sides: Sides, done: Int) -> Bool {
+spec fn has_just_the_due(found: [List<Tag>], sides: Sides, tried: [Tag]) -> Bool {
   opaque
 
   found.all_distinct(tags => tags)
-    and every tags: List<Tag> { found.has(tags) == is_due(tags, sides, done) }
+    and every tags: List<Tag> { found.has(tags) == is_due(tags, sides, tried) }
 }
 
 spec fn is_extension(tags: [Tag], tag: Tag, sides: Sides) -> Bool {
@@ -115,16 +120,26 @@ spec fn is_extension(tags: [Tag], tag: Tag, sides: Sides) -> Bool {
     and is_common(tags, sides)
 }
 
+// A tag is tried once, after the common ones of earlier attributes and before any of a later one.
+spec fn is_next(tag: Tag, tried: [Tag], sides: Sides) -> Bool {
+  has_earlier = every other: Tag {
+    if Int(other.attribute) < Int(tag.attribute) and is_common([other], sides) { tried.has(other) }
+  }
+
+  has_earlier
+    and every other in tried { other != tag and Int(other.attribute) <= Int(tag.attribute) }
+}
+
 // Trying one more tag adds just the extensions of what was due, and none of those was due before.
-proof fn due_next(tags: List<Tag>, tag: Tag, sides: Sides) {
-  claim is_due(tags, sides, place_of(tag) + 1)
-    == (is_due(tags, sides, place_of(tag))
+proof fn due_next(tags: List<Tag>, tag: Tag, tried: [Tag], sides: Sides) {
+  require is_next(tag, tried, sides)
+  claim is_due(tags, sides, tried + [tag])
+    == (is_due(tags, sides, tried)
       or (tags.size > 0
         and is_extension(tags, tag, sides)
-        and is_due(tags[..tags.size - 1], sides, place_of(tag))))
-  claim not (is_due(tags, sides, place_of(tag)) and is_extension(tags, tag, sides))
+        and is_due(tags[..tags.size - 1], sides, tried)))
+  claim not (is_due(tags, sides, tried) and is_extension(tags, tag, sides))
 
-  tags_are_in_place()
   if tags.size > 0 {
     a_part_matches_more(sides.inside, tags[..tags.size - 1], tags)
   }

@@ -6,8 +6,7 @@ import ./selection { Sides }
 
 // Up to three values, each of a different attribute, and written in the attributes' order.
 pub spec fn is_description(tags: [Tag]) -> Bool {
-  tags.size <= 3
-    and every i in 1..tags.size { Int(tags[i - 1].attribute()) < Int(tags[i].attribute()) }
+  tags.size <= 3 and every i in 1..tags.size { Int(tags[i - 1].attribute) < Int(tags[i].attribute) }
 }
 
 pub spec fn match_count(requests: [Request], tags: [Tag]) -> Size {

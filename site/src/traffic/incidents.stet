@@ -1,7 +1,8 @@
 // The made-up incidents: what the person on call is told, and what really went wrong.
 import random
-import ../rules/request { Attribute, Tag, all_tags }
+import ../rules/request { Attribute }
 import ../rules/selection { Selection }
+import ./values { Suspect, all_suspects }
 
 pub table Incident | title: Str   | alert: Str {
   smear            | "The smear"  | "A smear of slow requests appeared a little before 03:00."
@@ -15,7 +16,7 @@ pub table Incident | title: Str   | alert: Str {
 // Requests that match `description` go wrong from minute `start` until minute `end`. Meanwhile
 // their typical duration drifts from `first_ms` to `last_ms`.
 pub data Fault {
-  description: List<Tag>,
+  description: List<Suspect>,
   start: Int,
   end: Int,
   first_ms: F64,
@@ -146,12 +147,12 @@ fn mystery(seed: Int) -> Script {
     deploy_minute: rng.between(8, 20),
     faults: [Fault { description, start, end, first_ms, last_ms, surge: 4 }],
     hint: Selection { left: start - 1, right: end, bottom: 22, top: 31 },
-    answer: "The slow requests were those with both {description.map(tag => tag.label()).join(" and ")}.",
+    answer: "The slow requests were those with both {description.map(it => it.label()).join(" and ")}.",
   }
 }
 
 // Hobby Hut sends too few requests to make a mystery that could be solved.
-fn random_suspect(edit rng: random.Rng, attribute: Attribute) -> Tag {
-  suspects = all_tags.filter(tag => tag.attribute() == attribute and tag != :customer(:hobby))
+fn random_suspect(edit rng: random.Rng, attribute: Attribute) -> Suspect {
+  suspects = all_suspects.filter(it => it.tag().attribute == attribute and it != :customer(:hobby))
   rng.choice(suspects) else panic("every attribute has values")
 }

@@ -1,10 +1,9 @@
 // Makes up two hours of requests that follow a script. The same seed gives the same requests.
 import random { Rng }
-import ../rules/request {
-  Customer, Endpoint, Milliseconds, Region, Request, Second, Version, fastest_ms, span_seconds,
-  timeout_ms,
-}
+import ../rules/catalog { has_values_of }
+import ../rules/request { Milliseconds, Request, Second, fastest_ms, span_seconds, timeout_ms }
 import ./incidents { Fault, Script }
+import ./values { Customer, Endpoint, Region, Version, made_up_catalog }
 
 const rollout_seconds = 600.0
 const rolled_out_share = 0.35
@@ -15,6 +14,8 @@ const pulse_minutes = 4
 const hobby_ms = 19_000.0
 
 pub fn generate(script: Script, seed: Int) -> List<Request> {
+  claim every request in result { has_values_of(made_up_catalog, request) }
+
   var rng = random.new(seed)
   var requests = List<Request>()
   for second in 0..span_seconds {
@@ -46,7 +47,15 @@ fn healthy_request(edit rng: Rng, second: Second, deploy_minute: Int) -> Request
     around(edit rng, endpoint.usual_ms, usual_spread(edit rng))
   }
 
-  Request { id: 0, second, ms, version, region, customer, endpoint }
+  Request {
+    id: 0,
+    second,
+    ms,
+    version: Int(version),
+    region: Int(region),
+    customer: Int(customer),
+    endpoint: Int(endpoint),
+  }
 }
 
 // Even a healthy service has a few stragglers.
@@ -65,14 +74,16 @@ fn outcome(edit rng: Rng, healthy: Request, script: Script) -> List<Request> {
   })
 }
 
+// If any code assigned to a Request's field, the page would copy requests where it now shares them,
+// and a drag would take half as long again.
 fn afflicted(edit rng: Rng, victim: Request, fault: Fault) -> Request {
   var request = victim
-  for tag in fault.description {
-    match tag {
-      :version(version) => request.version = version
-      :region(region) => request.region = region
-      :customer(customer) => request.customer = customer
-      :endpoint(endpoint) => request.endpoint = endpoint
+  for suspect in fault.description {
+    request = match suspect {
+      :version(version) => Request { ..request, version: Int(version) }
+      :region(region) => Request { ..request, region: Int(region) }
+      :customer(customer) => Request { ..request, customer: Int(customer) }
+      :endpoint(endpoint) => Request { ..request, endpoint: Int(endpoint) }
     }
   }
 
@@ -85,7 +96,7 @@ fn is_exposed(request: Request, fault: Fault) -> Bool {
   minute = request.second / 60
   fault.start <= minute < fault.end
     and (not fault.is_pulsing or (minute - fault.start) % pulse_period_minutes < pulse_minutes)
-    and request.matches(fault.description)
+    and fault.description.all(suspect => request.has(suspect.tag()))
 }
 
 // A log-normal duration, as real ones roughly are.

@@ -2,6 +2,7 @@ import ../rules/leads { find_leads }
 import ../rules/request { Tag }
 import ../rules/selection { Selection, divide }
 import ./incidents { Incident, script_for }
+import ./values { tags_of }
 
 fn descriptions(requests: [Request], box: Selection) -> List<List<Tag>> {
   find_leads(divide(requests, box)).map(lead => lead.group.description)
@@ -17,25 +18,28 @@ test "a seed always gives the same requests, and another gives others" {
 test "the best leads are the causes that were planted" {
   script = script_for(each(Incident.smear, :pulse, :tangle, :too_fast), 1)
   found = descriptions(generate(script, 1), script.hint)
-  expect found.first_items(script.faults.size) == script.faults.map(fault => fault.description)
+  expect found.first_items(script.faults.size)
+    == script.faults.map(fault => tags_of(fault.description))
 }
 
 test "once a cause is filtered to, its requests have nothing else in common" {
   script = script_for(each(Incident.smear, :pulse, :too_fast), 1)
-  kept = generate(script, 1).filter(request => request.matches(script.faults[0].description))
+  kept =
+    generate(script, 1).filter(request => request.matches(tags_of(script.faults[0].description)))
   expect descriptions(kept, script.hint) == []
 }
 
 test "a mystery can be solved" {
   seed = each(1..13)
   script = script_for(:mystery, seed)
-  expect descriptions(generate(script, seed), script.hint).first() == script.faults[0].description
+  expect descriptions(generate(script, seed), script.hint).first()
+    == tags_of(script.faults[0].description)
 }
 
 test "the blip only points at the deploy until it's compared with the same minutes" {
   script = script_for(:blip, 1)
   requests = generate(script, 1)
-  expect descriptions(requests, script.hint) == [[:version(:v413)]]
+  expect descriptions(requests, script.hint) == [tags_of([:version(:v413)])]
   meanwhile =
     requests.filter(it => script.hint.start_second() <= it.second < script.hint.end_second())
   expect descriptions(meanwhile, script.hint) == []

@@ -2,7 +2,8 @@ import test_tabs { css, open_tab, role, wait }
 import ../reading {
   box_the_smear, drag_between, first_traffic, is_in_smear, percent_of, smear_address,
 }
-import ../rules/request { Region, Request }
+import ../rules/request { Request }
+import ../traffic/values { Region }
 
 with test_tabs
 
@@ -25,21 +26,24 @@ test "with no box, the charts show all the traffic" {
   tab = open_tab("/")
   requests = first_traffic()
   expect tab.texts(css(".chart h3")) == ["Version", "Region", "Customer", "Endpoint"]
-  expect tab.texts(css(".chart-region b"))
-    == Region.all.map(region => "{percent_of(requests, it => it.region == region).to_fixed(0)}%")
+  expect tab.texts(css(".chart-region b")) == Region.all.map(
+    region => "{percent_of(requests, it => it.region == Int(region)).to_fixed(0)}%"
+  )
 }
 
 test "a box puts the attributes in order, and each bar shows its own side" {
   tab = open_tab("/")
   box_the_smear(tab)
-  inside = percent_of(first_traffic().filter(is_in_smear), it => it.region == :eu_west)
-  outside =
-    percent_of(first_traffic().filter(it => not is_in_smear(it)), it => it.region == :eu_west)
+  inside = percent_of(first_traffic().filter(is_in_smear), it => it.region == Int(Region.eu_west))
+  outside = percent_of(
+    first_traffic().filter(it => not is_in_smear(it)),
+    it => it.region == Int(Region.eu_west),
+  )
   var differences: List<(Text, F64)> = [
-    ("Version", difference(it => Int(it.version))),
-    ("Region", difference(it => Int(it.region))),
-    ("Customer", difference(it => Int(it.customer))),
-    ("Endpoint", difference(it => Int(it.endpoint))),
+    ("Version", difference(it => it.version)),
+    ("Region", difference(it => it.region)),
+    ("Customer", difference(it => it.customer)),
+    ("Endpoint", difference(it => it.endpoint)),
   ]
   differences.sort_by(it => -it.1)
   expect tab.texts(css(".chart h3")) == differences.map(it => it.0)
@@ -76,7 +80,7 @@ test "a value's tooltip has its exact count, and doesn't block the value below" 
   tab.point_at(css(".value", showing: "us-east"), 130.0, 12.0)
   wait(1s)
   requests = first_traffic()
-  count = requests.count(it => it.region == :us_east)
+  count = requests.count(it => it.region == Int(Region.us_east))
   expect tab.texts(role(:tooltip)) == ["{count.with_commas()} of {requests.size.with_commas()}"]
   tab.point_at(css(".value", showing: "eu-west"), 130.0, 12.0)
   expect tab.is_visible("Preview: Only eu-west")
@@ -88,7 +92,7 @@ test "with a box, a value's tooltip has its exact counts on both sides" {
   wait(1s)
   counts = [true, false].map(is_boxed => {
     side = first_traffic().filter(it => is_in_smear(it) == is_boxed)
-    "{side.count(it => it.region == :eu_west).with_commas()} of {side.size.with_commas()}"
+    "{side.count(it => it.region == Int(Region.eu_west)).with_commas()} of {side.size.with_commas()}"
   })
 
   expect tab.texts(role(:tooltip)) == ["{counts[0]} in the box, {counts[1]} outside"]

@@ -2,6 +2,7 @@ import test_tabs { BrowserTab, css, open_tab }
 import ../reading {
   box_the_smear, drawn, first_traffic, is_culprit, is_in_smear, shades_for, smear_address,
 }
+import ../traffic/values { Endpoint }
 
 with test_tabs
 
@@ -35,7 +36,7 @@ test "pointing at a lead previews just the requests that clicking it keeps" {
 
 test "a preview adds to the filters that are already on" {
   tab = open_tab("{smear_address}&filters=only-cart")
-  kept = first_traffic().filter(it => it.endpoint == :cart and not is_culprit(it))
+  kept = first_traffic().filter(it => it.endpoint == Int(Endpoint.cart) and not is_culprit(it))
   tab.hover("Hide v4.13 + eu-west")
   expect drawn(tab, "inside") == shades_for(kept.filter(is_in_smear))
   expect drawn(tab, "outside") == shades_for(kept.filter(it => not is_in_smear(it)))

@@ -4,6 +4,7 @@ import ../reading {
   smear_address,
 }
 import ../rules/request { Request }
+import ../traffic/values { Region, Version }
 
 with test_tabs
 
@@ -27,7 +28,9 @@ test "each lead shows exactly how many it matches on both sides, and in the same
   box_the_smear(tab)
   expect tab.texts(css(".lead .description")) == ["v4.13 + eu-west", "v4.13", "eu-west"]
   expect tab.texts(css(".lead .count"))
-    == counts(is_culprit) + counts(it => it.version == :v413) + counts(it => it.region == :eu_west)
+    == counts(is_culprit)
+      + counts(it => it.version == Int(Version.v413))
+      + counts(it => it.region == Int(Region.eu_west))
   gap = percent_of(first_traffic().filter(is_in_smear), is_culprit)
     - percent_of(first_traffic().filter(it => not is_in_smear(it)), is_culprit)
   expect tab.texts(css(".lead .gap"))[0] == "+{gap.to_fixed(0)} points"
@@ -79,7 +82,7 @@ test "a lead's bars are as long as its shares" {
 
   for i, side in sides {
     expect (bars[i].width * 100.0 / track.width).is_near(
-      percent_of(side, it => it.region == :eu_west),
+      percent_of(side, it => it.region == Int(Region.eu_west)),
       0.5,
     )
   }
@@ -101,8 +104,11 @@ test "Copy has every filter, and both causes with their exact counts" {
 
 // The filter leaves exactly twenty requests in minutes 0 to 18.
 test "twenty requests on a side are enough, and the page says which side has fewer" {
-  before_18 = first_traffic()
-    .count(it => it.version == :v410 and it.region == :sa_east and it.second < 18 * 60)
+  before_18 = first_traffic().count(
+    it => it.version == Int(Version.v410)
+      and it.region == Int(Region.sa_east)
+      and it.second < 18 * 60
+  )
   (box, reason, note) = each(
     ("0-17", "Only {before_18} requests in the box", "Hollow bars"),
     ("0-18", "No other leads", "Hollow bars"),

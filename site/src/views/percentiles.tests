@@ -1,11 +1,12 @@
 import test_tabs { css, open_tab }
 import ../reading { counted_up, first_traffic, is_in_smear, percentile_figures, smear_address }
+import ../traffic/values { Customer, Endpoint, Version }
 
 with test_tabs
 
 test "each side's percentiles come from its own filtered requests" {
   tab = open_tab("{smear_address}&filters=only-cart")
-  carts = first_traffic().filter(it => it.endpoint == :cart)
+  carts = first_traffic().filter(it => it.endpoint == Int(Endpoint.cart))
   expect tab.texts(css(".percentiles dt")) == ["p50", "p75", "p90", "p99", "Slowest"]
   expect tab.texts(css(".reading.inside b")) == percentile_figures(carts.filter(is_in_smear))
   expect tab.texts(css(".reading.outside b"))
@@ -31,7 +32,7 @@ test "the lines follow each five minutes of filtered requests, boxed or not" {
 
   // The version is deployed in minute 38, so the line begins at 35.
   expect corners.map(corner => corner[0]) == List.filled_by(17, i => F64(35 + i * 5))
-  newest = first_traffic().filter(it => it.version == :v413)
+  newest = first_traffic().filter(it => it.version == Int(Version.v413))
   for i, corner in corners {
     ms = counted_up(newest.filter(it => it.second / 300 == i + 7), percent)
 
@@ -56,7 +57,9 @@ test "a percentile's dot is at its place on the scale" {
 test "the lines break wherever five minutes have no requests" {
   tab = open_tab("/?filters=only-hobby")
   tab.click(css("#lines"))
-  busy = Set.of(first_traffic().filter(it => it.customer == :hobby).map(it => it.second / 300))
+  busy = Set.of(
+    first_traffic().filter(it => it.customer == Int(Customer.hobby)).map(it => it.second / 300)
+  )
   starts = List.filled_by(24, i => i).filter(i => busy.has(i) and not busy.has(i - 1))
   path = tab.attribute(css("#map .p50"), "d") else ""
   expect starts.size > 1

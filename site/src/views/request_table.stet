@@ -1,8 +1,9 @@
 // The requests themselves, for checking a figure or picking one to trace.
 import fields
 import extra/data_table
-import ../rules/request { Request }
+import ../rules/request { Attribute, Request, Tag }
 import ../session
+import ../traffic/values { made_up_catalog }
 import ../wording
 
 data Line {
@@ -22,11 +23,15 @@ fn line_for(request: Request) -> Line {
     id: "#{request.id.zero_pad(5)}",
     time: "{wording.clock(request.second)}:{(request.second % 60).zero_pad(2)}",
     ms: request.ms,
-    version: request.version.label,
-    region: request.region.label,
-    customer: request.customer.label,
-    endpoint: request.endpoint.label,
+    version: name(request, :version),
+    region: name(request, :region),
+    customer: name(request, :customer),
+    endpoint: name(request, :endpoint),
   }
+}
+
+fn name(request: Request, attribute: Attribute) -> Text {
+  made_up_catalog.name(Tag { attribute, value: request.value(attribute) })
 }
 
 pub view RequestTable() {

@@ -1,6 +1,7 @@
 import test_tabs { css, open_tab }
 import ../reading { first_cells, first_traffic, is_in_smear, slowest_ids, smear_address }
 import ../rules/samples { sample }
+import ../traffic/values { Customer, Endpoint }
 
 with test_tabs
 
@@ -25,12 +26,14 @@ test "the table lists the box, slowest first, and starts over when it's filtered
   tab.click("Next page")
   expect tab.texts(css(first_cells)) == slowest_ids(boxed)[10..20]
   tab.click(css(".value", showing: "/cart"))
-  expect tab.texts(css(first_cells)) == slowest_ids(boxed.filter(it => it.endpoint == :cart))[..10]
+  expect tab.texts(css(first_cells))
+    == slowest_ids(boxed.filter(it => it.endpoint == Int(Endpoint.cart)))[..10]
 }
 
 test "with no box, the table lists just what the filters keep" {
   tab = open_tab("/?filters=only-cart~without-hobby")
-  kept = first_traffic().filter(it => it.endpoint == :cart and it.customer != :hobby)
+  kept = first_traffic()
+    .filter(it => it.endpoint == Int(Endpoint.cart) and it.customer != Int(Customer.hobby))
   expect tab.texts(css(first_cells)) == slowest_ids(kept)[..10]
   expect tab.is_visible("1–10 of {kept.size.with_commas()}")
 }

@@ -1,0 +1,26 @@
+// The values that some requests can have, and what they're called.
+import ./request { Attribute, Request, Tag }
+
+// For each attribute, its values' names in their usual order.
+pub data Catalog { names: List<List<Text>> }
+  where names.size == Attribute.all.size and names.all(it => it.size > 0)
+
+pub fn Catalog.value_count(self, attribute: Attribute) -> Size { @names[Int(attribute)].size }
+
+pub fn Catalog.has(self, tag: Tag) -> Bool { tag.value < @value_count(tag.attribute) }
+
+pub fn Catalog.name(self, tag: Tag) -> Str { @names[Int(tag.attribute)][tag.value] }
+
+pub fn Catalog.tags(self, attribute: Attribute) -> List<Tag> {
+  claim every tag: Tag {
+    result.has(tag) == (tag.attribute == attribute and @has(tag))
+  }
+
+  claim result.all_distinct(tag => tag) and result.size > 0
+
+  List.filled_by(@value_count(attribute), value => Tag { attribute, value })
+}
+
+pub spec fn has_values_of(catalog: Catalog, request: Request) -> Bool {
+  every attribute: Attribute { request.value(attribute) < catalog.value_count(attribute) }
+}
