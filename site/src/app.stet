@@ -8,7 +8,7 @@ import ./views/charts { Charts }
 import ./views/filter_bar { FilterBar }
 import ./views/heat_map { HeatMap, Legend }
 import ./views/lead_list { LeadList }
-import ./views/percentiles { Percentiles }
+import ./views/percentiles { Percentiles, window_columns }
 import ./views/request_table { RequestTable }
 import ./wording
 
@@ -46,6 +46,8 @@ view Page() {
 
 view MapPanel() {
   var has_lines = false
+  live minutes = session.dataset.timeline.first_second(window_columns) / 60
+  live step = if @minutes == 5 { "five minutes" } else { "{@minutes} minutes" }
 
   <section class="panel map-panel" aria-label="Heat map">
     <Briefing/>
@@ -53,13 +55,13 @@ view MapPanel() {
     <HeatMap has_lines={@has_lines}/>
     <footer>
       <Legend/>
-      <label class="lines" data-tip="Draw these percentiles for every five minutes">
+      <label class="lines" data-tip="Draw these percentiles for every {@step}">
         <input id="lines" type="checkbox" checked={edit @has_lines}/>
         <span><b class="p50">"p50"</b>" and "<b class="p99">"p99"</b></span>
       </label>
       if session.box is some(box) {
         <div class="actions">
-          <span class="bounds" role="status">{wording.bounds(box)}</span>
+          <span class="bounds" role="status">{wording.bounds(box, session.dataset)}</span>
           <button class="small ghost" on.click={session.set_box(none)}>"Clear the box"</button>
         </div>
       }

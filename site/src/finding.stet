@@ -1,17 +1,24 @@
 // Writes up a box in plain text, to paste into an incident's channel.
+import ./rules/dataset { Dataset }
 import ./rules/filtering { Filter }
 import ./rules/leads { Lead }
 import ./rules/selection { Selection }
 import ./wording
 
-pub fn write_up(box: Selection, filters: [Filter], leads: [Lead], link: Str) -> Text {
-  var lines: List<Text> = ["Box: {wording.bounds(box)}"]
-  for filter in filters { lines.push("Filter: {wording.filter(filter)}") }
+pub fn write_up(
+  dataset: Dataset,
+  box: Selection,
+  filters: [Filter],
+  leads: [Lead],
+  link: Str,
+) -> Text {
+  var lines: List<Text> = ["Box: {wording.bounds(box, dataset)}"]
+  for filter in filters { lines.push("Filter: {wording.filter(filter, dataset)}") }
 
   for lead in leads.filter(it => not it.is_looser) {
     counts = "{wording.both_counts(lead.group)}, {wording.same_minutes(lead.same_minutes)}"
     warning = lead.warning().map(it => " ({it.label.lower_ascii()})") else ""
-    lines.push("{wording.description(lead.group.description)}: {counts}{warning}")
+    lines.push("{wording.description(lead.group.description, dataset)}: {counts}{warning}")
   }
 
   lines.push(link)

@@ -8,7 +8,7 @@ import ./wording
 import ./traffic/values { Region, Version }
 
 // The requests of the incident that the page opens with.
-pub fn first_traffic() -> List<Request> { traffic.generate(script_for(:smear, 1), 1) }
+pub fn first_traffic() -> List<Request> { traffic.generate(script_for(:smear, 1), 1).requests }
 
 // Points at the middle of a cell, where row 0 is the bottom one.
 pub fn point_at_cell(tab: BrowserTab, column: Int, row: Int) {

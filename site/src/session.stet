@@ -8,7 +8,6 @@ import ./rules/ranking
 import ./rules/selection { Selection, divide }
 import ./traffic/incidents { Incident, script_for }
 import ./traffic/traffic
-import ./traffic/values
 
 var drag: Drag? = none
 
@@ -28,14 +27,14 @@ live seed = @chosen.seed
 pub live filters = @chosen.filters
 
 pub live script = script_for(@incident, @seed)
-pub live requests = traffic.generate(@script, @seed)
-pub live shown = apply_filters(@requests, @filters)
+pub live dataset = traffic.generate(@script, @seed)
+pub live shown = apply_filters(@dataset.requests, @filters)
 
 // The whole page follows the box while it's being dragged.
 pub live box: Selection? = if @drag?.box is some(dragged) { dragged } else { @chosen.box }
 pub live is_dragging = @drag is not none
 pub live sides = divide(@shown, @box)
-pub live breakdowns = ranking.rank(@sides, values.made_up_catalog)
+pub live breakdowns = ranking.rank(@sides, @dataset.catalog)
 pub live leads = find_leads(@sides)
 
 // What the map draws.

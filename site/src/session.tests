@@ -106,7 +106,7 @@ fn check_charts(tab: BrowserTab, model: Model, has_box: Bool) {
 }
 
 fn check_page(tab: BrowserTab, asked: Inquiry) {
-  all = traffic.generate(script_for(asked.incident, asked.seed), asked.seed)
+  all = traffic.generate(script_for(asked.incident, asked.seed), asked.seed).requests
   kept = all.filter(request => asked.filters.all(filter => is_kept(request, filter)))
   inside = kept.filter(it => is_boxed(it, asked.box))
   outside = kept.filter(it => not is_boxed(it, asked.box))
@@ -200,7 +200,8 @@ fn click_at_random(tab: BrowserTab, edit rng: Rng, asked: Inquiry) -> Inquiry {
       with_filter(asked, :only, name)
     }
     :remove_filter(i) => {
-      tab.click("Remove filter: {wording.filter(asked.filters[i])}")
+      name = asked.filters[i].description.map(tag => "{made_up_catalog.name(tag)}").join(" + ")
+      tab.click("Remove filter: {asked.filters[i].mode.label} {name}")
       Inquiry { ..asked, filters: asked.filters.filter(it => it != asked.filters[i]) }
     }
     :toggle_box if asked.box is none => {

@@ -1,14 +1,20 @@
 // How the page writes times, durations and shares.
+import ./rules/dataset { Dataset }
 import ./rules/filtering { Filter }
 import ./rules/group { Group, Share }
 import ./rules/request { Tag }
 import ./rules/selection { Selection }
-import ./traffic/values { made_up_catalog }
+import ./rules/timeline { Timeline, day_seconds }
 
-const first_hour = 2
+// The time of day, so many seconds after the map's start.
+pub fn exact_clock(second: Int, timeline: Timeline) -> Text {
+  of_day = (timeline.start + second).floor_mod(day_seconds)
+  [of_day / 3600, of_day / 60 % 60, of_day % 60].map(part => part.zero_pad(2)).join(":")
+}
 
-pub fn clock(second: Int) -> Text {
-  "{(first_hour + second / 3600).zero_pad(2)}:{(second / 60 % 60).zero_pad(2)}"
+// When a column starts, to the minute.
+pub fn clock(column: Int, timeline: Timeline) -> Text {
+  exact_clock(timeline.first_second(column), timeline).cut_last(':').0
 }
 
 // A duration is never rounded, so a percentile can be found again in the list of requests.
@@ -18,18 +24,29 @@ pub fn duration(ms: Int) -> Text {
   "{(F64(ms) / 1000.0).to_fixed(places)} s"
 }
 
-pub fn bounds(box: Selection) -> Text {
-  times = "{clock(box.start_second())} to {clock(box.end_second())}"
-  "{times}, {duration(box.low_ms())} to {duration(box.high_ms())}"
+// A made-up request is never off the scale, but a file's can be.
+pub fn bounds(box: Selection, dataset: Dataset) -> Text {
+  times = "{clock(box.left, dataset.timeline)} to {clock(box.right + 1, dataset.timeline)}"
+  low = duration(if box.reaches_bottom() and not dataset.is_made_up { 0 } else { box.low_ms() })
+  if box.reaches_top() and not dataset.is_made_up { return "{times}, {low} and over" }
+  "{times}, {low} to {duration(box.high_ms())}"
 }
 
 pub fn requests(count: Int) -> Text { count.with_noun("request", "requests") }
 
-pub fn description(tags: [Tag]) -> Text {
-  tags.map(tag => "{made_up_catalog.name(tag)}").join(" + ")
+// A file's value, such as 17, may mean nothing without its attribute.
+fn tag(named: Tag, dataset: Dataset) -> Text {
+  name = dataset.catalog.name(named)
+  if dataset.is_made_up { "{name}" } else { "{named.attribute.name} {name}" }
 }
 
-pub fn filter(applied: Filter) -> Text { "{applied.mode.label} {description(applied.description)}" }
+pub fn description(tags: [Tag], dataset: Dataset) -> Text {
+  tags.map(it => tag(it, dataset)).join(" + ")
+}
+
+pub fn filter(applied: Filter, dataset: Dataset) -> Text {
+  "{applied.mode.label} {description(applied.description, dataset)}"
+}
 
 pub fn count(share: Share) -> Text { "{share.count.with_commas()} of {share.total.with_commas()}" }
 
@@ -55,7 +72,6 @@ expect [0, 4, 5, 126, 995, 1000].map(count => percent(Share { count, total: 1000
   == ["0%", "<1%", "1%", "13%", ">99%", "100%"]
 
 expect [1, 1200].map(requests) == ["1 request", "1,200 requests"]
-expect [0, 3599, 3600, 7200].map(clock) == ["02:00", "02:59", "03:00", "04:00"]
 
 expect [999, 1000, 1250, 12_500, 3007].map(duration)
   == ["999 ms", "1 s", "1.25 s", "12.5 s", "3.007 s"]

@@ -152,7 +152,7 @@ test "a second value needs twenty requests outside that have the first" {
 // Boxes `inside`, with `same_minutes` above it and `later` beside it.
 fn timed_leads(inside: [Request], same_minutes: [Request], later: [Request]) -> List<Lead> {
   outside = same_minutes.map(it => Request { ..it, ms: 1000 })
-    + later.map(it => Request { ..it, second: 60 })
+    + later.map(it => Request { ..it, second: 60, column: 1 })
   find_leads(divide(outside + inside, Selection { left: 0, right: 0, bottom: 10, top: 10 }))
 }
 

@@ -1,12 +1,9 @@
 // A request, and the attributes that it can share with others.
+import ./grid { Column }
 
-// The traffic covers two hours.
-pub const span_seconds = 7200
-pub const fastest_ms = 10
-pub const timeout_ms = 30_000
+pub const longest_ms = 86_400_000
 
-pub type Second = Int where 0 <= it < span_seconds
-pub type Milliseconds = Int where fastest_ms <= it <= timeout_ms
+pub type Milliseconds = Int where 0 <= it <= longest_ms
 
 pub table Attribute | label: Str {
   version           | "Version"
@@ -23,7 +20,8 @@ pub data Tag { attribute: Attribute, value: Value }
 
 pub data Request {
   id: Int,
-  second: Second,
+  second: Size,  // Since the start of the map.
+  column: Column,
   ms: Milliseconds,
   version: Value,
   region: Value,

@@ -1,10 +1,10 @@
 // Requests for tests to work with.
 import random { Rng }
-import ./request { Milliseconds, Request, Second }
+import ./request { Milliseconds, Request }
 import ../traffic/values { Customer, Endpoint, Region, Version }
 
 pub fn sample(
-  second: Second = 0,
+  second: Size = 0,
   ms: Milliseconds = 100,
   version: Version = :v412,
   region: Region = :us_east,
@@ -14,6 +14,7 @@ pub fn sample(
   Request {
     id: 0,
     second,
+    column: second / 60,
     ms,
     version: Int(version),
     region: Int(region),

@@ -1,16 +1,16 @@
 // The box on the heat map, and the two sides that it divides the requests into.
 import ./census { Census, is_census_of }
-import ./grid { Cell, Column, Row, cell_of, column_seconds, row_edges }
+import ./grid { Cell, Column, Row, cell_of, row_edges, rows }
 import ./request { Request }
 
 // A box is made of whole cells, and includes those on all four of its edges.
 pub data Selection { left: Column, right: Column, bottom: Row, top: Row }
   where left <= right and bottom <= top
 
-pub fn Selection.start_second(self) -> Int { @left * column_seconds }
-pub fn Selection.end_second(self) -> Int { (@right + 1) * column_seconds }
 pub fn Selection.low_ms(self) -> Int { row_edges[@bottom] }
 pub fn Selection.high_ms(self) -> Int { row_edges[@top + 1] }
+pub fn Selection.reaches_bottom(self) -> Bool { @bottom == 0 }
+pub fn Selection.reaches_top(self) -> Bool { @top == rows - 1 }
 
 pub fn Selection.covers(self, cell: Cell) -> Bool {
   @left <= cell.column <= @right and @bottom <= cell.row <= @top
@@ -20,10 +20,12 @@ pub fn Selection.holds(self, request: Request) -> Bool {
   // A request counts as boxed just when it's drawn in the box, even if it's right on an edge.
   claim result == @covers(cell_of(request))
 
-  @spans(request.second) and @low_ms() <= request.ms < @high_ms()
+  @spans(request.column)
+    and (@reaches_bottom() or @low_ms() <= request.ms)
+    and (@reaches_top() or request.ms < @high_ms())
 }
 
-fn Selection.spans(self, second: Int) -> Bool { @start_second() <= second < @end_second() }
+fn Selection.spans(self, column: Column) -> Bool { @left <= column <= @right }
 
 // The request is drawn directly above or below the box.
 spec fn is_in_same_minutes(request: Request, box: Selection?) -> Bool {
@@ -49,7 +51,7 @@ pub fn Sides.new(
   take outside: List<Request>,
   box: Selection? = none,
 ) -> Sides {
-  same_minutes = outside.filter(request => box is some(drawn) and drawn.spans(request.second))
+  same_minutes = outside.filter(request => box is some(drawn) and drawn.spans(request.column))
   (inside_census, outside_census) = (Census(inside), Census(outside))
   same_minutes_census = Census(same_minutes)
   Sides { inside, outside, same_minutes, inside_census, outside_census, same_minutes_census }

@@ -26,3 +26,10 @@ test "the same minutes are just above and below the box, from its first second t
 test "with no box, every request is in the comparison group" (requests: List<Request>) {
   expect divide(requests, none) == Sides([], requests)
 }
+
+test "a box that reaches the bottom or the top row holds what's off the scale there" {
+  (fast, slow) = (sample(ms: 0), sample(ms: 86_400_000))
+  (bottom, top, held): (Row, Row, List<Request>) =
+    each((0, 33, [fast]), (1, 34, [slow]), (1, 33, []))
+  expect divide([fast, slow], Selection { left: 0, right: 0, bottom, top }).inside == held
+}

@@ -1,9 +1,17 @@
 // Makes up two hours of requests that follow a script. The same seed gives the same requests.
 import random { Rng }
-import ../rules/catalog { has_values_of }
-import ../rules/request { Milliseconds, Request, Second, fastest_ms, span_seconds, timeout_ms }
+import ../rules/dataset { Dataset }
+import ../rules/request { Milliseconds, Request }
+import ../rules/timeline { Timeline }
 import ./incidents { Fault, Script }
 import ./values { Customer, Endpoint, Region, Version, made_up_catalog }
+
+// The traffic covers two hours, from 02:00.
+pub const two_hours = Timeline { start: 2 * 3600, column_seconds: 60 }
+const span_seconds = 7200
+
+pub const fastest_ms = 10
+pub const timeout_ms = 30_000
 
 const rollout_seconds = 600.0
 const rolled_out_share = 0.35
@@ -13,9 +21,7 @@ const pulse_minutes = 4
 // Hobby Hut's few requests are always very slow. They're bait for a careless ranking.
 const hobby_ms = 19_000.0
 
-pub fn generate(script: Script, seed: Int) -> List<Request> {
-  claim every request in result { has_values_of(made_up_catalog, request) }
-
+pub fn generate(script: Script, seed: Int) -> Dataset {
   var rng = random.new(seed)
   var requests = List<Request>()
   for second in 0..span_seconds {
@@ -27,10 +33,10 @@ pub fn generate(script: Script, seed: Int) -> List<Request> {
     }
   }
 
-  requests
+  Dataset(requests, made_up_catalog, two_hours, is_made_up: true)
 }
 
-fn healthy_request(edit rng: Rng, second: Second, deploy_minute: Int) -> Request {
+fn healthy_request(edit rng: Rng, second: Size, deploy_minute: Int) -> Request {
   rollout = (F64(second - deploy_minute * 60) / rollout_seconds).clamp(0.0, 1.0)
   version = if rng.chance(rollout * rolled_out_share) {
     Version.v413
@@ -50,6 +56,7 @@ fn healthy_request(edit rng: Rng, second: Second, deploy_minute: Int) -> Request
   Request {
     id: 0,
     second,
+    column: two_hours.column_of(second),
     ms,
     version: Int(version),
     region: Int(region),

@@ -43,7 +43,7 @@ view Chart(breakdown: Breakdown) {
       }
     </header>
     <ul>
-      for group in breakdown.groups key wording.description(group.description) {
+      for group in breakdown.groups key group.description[0].value {
         <li><Value group={group}/></li>
       }
     </ul>
@@ -74,7 +74,7 @@ view Value(group: Group) {
     disabled={group.inside.count + group.outside.count == 0}
     data-tip={@counts}
   >
-    <span class="name">{wording.description(group.description)}</span>
+    <span class="name">{session.dataset.catalog.name(group.description[0])}</span>
     if @has_box { <Bar share={group.inside} class="inside"/> }
     <Bar share={group.outside} class="outside"/>
   </FilterButton>

@@ -8,18 +8,18 @@ pub view FilterBar() {
   <div class="filter-bar" tabindex="-1">
     <span class="showing" role="status">
       if session.filters.is_empty() {
-        "All {wording.requests(session.requests.size)}"
+        "All {wording.requests(session.dataset.requests.size)}"
       } else {
-        "{session.shown.size.with_commas()} of {wording.requests(session.requests.size)}"
+        "{session.shown.size.with_commas()} of {wording.requests(session.dataset.requests.size)}"
       }
     </span>
-    for filter in session.filters key wording.filter(filter) {
+    for filter in session.filters key filter {
       <button
         class="plain filter"
-        aria-label="Remove filter: {wording.filter(filter)}"
+        aria-label="Remove filter: {wording.filter(filter, session.dataset)}"
         on.click={toggle(event, filter)}
       >
-        {wording.filter(filter)}
+        {wording.filter(filter, session.dataset)}
         <Icon name={icons.x}/>
       </button>
     }
@@ -27,7 +27,7 @@ pub view FilterBar() {
       <button class="link" on.click={session.clear_filters()}>"Remove all"</button>
     }
     if session.preview is some(filter) {
-      <span class="preview">"Preview: {wording.filter(filter)}"</span>
+      <span class="preview">"Preview: {wording.filter(filter, session.dataset)}"</span>
     }
   </div>
 }

@@ -1,5 +1,5 @@
 // The heat map, with its axes and its legend.
-import ../rules/grid { Cell, column_seconds, columns, percent_across, percent_up, row_edges, rows }
+import ../rules/grid { Cell, columns, percent_across, percent_up, row_edges, rows }
 import ../rules/heat { Heat, shade_floors }
 import ../rules/request { Request }
 import ../session
@@ -30,7 +30,7 @@ view Plot(has_lines: Bool) {
     aria-label="Heat map of requests by time and duration"
   >
     // This layer shows through faintly wherever a filter has emptied a cell.
-    <Cells requests={session.requests} class="unfiltered"/>
+    <Cells requests={session.dataset.requests} class="unfiltered"/>
     <Cells requests={session.mapped.outside} class="outside"/>
     <Cells requests={session.mapped.inside} class="inside"/>
     <path class="mortar" d={mortar}/>
@@ -76,7 +76,9 @@ view DurationAxis() {
 view TimeAxis() {
   <div class="time-axis">
     for column in 0..=columns by 15 {
-      <span style.left="{percent_across(column)}%">{wording.clock(column * column_seconds)}</span>
+      <span style.left="{percent_across(column)}%">
+        {wording.clock(column, session.dataset.timeline)}
+      </span>
     }
   </div>
 }

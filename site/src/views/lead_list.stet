@@ -35,7 +35,7 @@ pub view LeadList() {
         <NoLeads inside={session.sides.inside.size} outside={session.sides.outside.size}/>
       } else {
         <ol>
-          for lead in session.leads key wording.description(lead.group.description) {
+          for lead in session.leads key lead.group.description {
             <LeadCard lead={lead}/>
           }
         </ol>
@@ -56,7 +56,8 @@ pub view LeadList() {
 
 fn copy_finding() {
   box = session.box else return
-  text = finding.write_up(box, session.filters, session.leads, window.location.href)
+  text =
+    finding.write_up(session.dataset, box, session.filters, session.leads, window.location.href)
   if await Clipboard.write(text) {
     toasts.show("Copied, with a link to this view.", kind: :success)
   } else {
@@ -111,7 +112,7 @@ view NoLeads(inside: Int, outside: Int) {
 
 // A lead is borne out if hiding it empties the box, so say how near that has come.
 view HiddenCount(box: Selection) {
-  live unfiltered = session.requests.count(request => box.holds(request))
+  live unfiltered = session.dataset.requests.count(request => box.holds(request))
   live hidden = @unfiltered - session.sides.inside.size
 
   if @hidden > 0 {
@@ -123,7 +124,7 @@ view HiddenCount(box: Selection) {
 
 view LeadCard(lead: Lead) {
   group = lead.group
-  name = wording.description(group.description)
+  name = wording.description(group.description, session.dataset)
 
   <li class="lead" class.looser={lead.is_looser} class.unsure={lead.warning() is not none}>
     <FilterButton filter={Filter { mode: :only, description: group.description }} class="summary">

@@ -1,12 +1,12 @@
 // Percentiles, for each side of the box and as lines over the map.
-import ../rules/grid { column_seconds, columns, height_of, percent_up, row_edges, rows }
+import ../rules/grid { columns, height_of, percent_up, row_edges, rows }
 import ../rules/percentile { Percent, percentiles }
 import ../rules/request { Milliseconds, Request }
 import ../session
 import ../wording
 
 const compared: List<Percent> = [50, 75, 90, 99, 100]
-const window_columns = 5
+pub const window_columns = 5
 
 pub view Percentiles() {
   live inside = percentiles(session.sides.inside, compared)
@@ -55,9 +55,9 @@ view Reading(ms: Milliseconds, side: Str, ...div) {
   </div>
 }
 
-// This goes inside the map's SVG. It has a step for each five minutes, and a gap if they're empty.
+// This goes inside the map's SVG. It has a step for each five columns, and a gap if they're empty.
 pub view PercentileLines(requests: List<Request>) {
-  live windows = requests.group_by(request => request.second / (window_columns * column_seconds))
+  live windows = requests.group_by(request => request.column / window_columns)
 
   <path class="line p50" d={steps(@windows, 50)}/>
   <path class="line p99" d={steps(@windows, 99)}/>

@@ -1,14 +1,15 @@
 // The requests themselves, for checking a figure or picking one to trace.
 import fields
 import extra/data_table
+import ../rules/catalog { Catalog }
 import ../rules/request { Attribute, Request, Tag }
 import ../session
-import ../traffic/values { made_up_catalog }
 import ../wording
 
+// The time is a number, so that it sorts in order across midnight.
 data Line {
-  id: Text,
-  time: Text,
+  id: Int,
+  time: Int,
   ms: Int,
   version: Text,
   region: Text,
@@ -18,26 +19,28 @@ data Line {
 
 Line is fields.Fields
 
-fn line_for(request: Request) -> Line {
-  Line {
-    id: "#{request.id.zero_pad(5)}",
-    time: "{wording.clock(request.second)}:{(request.second % 60).zero_pad(2)}",
+fn lines_for(requests: [Request], catalog: Catalog) -> List<Line> {
+  requests.map(request => Line {
+    id: request.id,
+    time: request.second,
     ms: request.ms,
-    version: name(request, :version),
-    region: name(request, :region),
-    customer: name(request, :customer),
-    endpoint: name(request, :endpoint),
-  }
+    version: name(request, :version, catalog),
+    region: name(request, :region, catalog),
+    customer: name(request, :customer, catalog),
+    endpoint: name(request, :endpoint, catalog),
+  })
 }
 
-fn name(request: Request, attribute: Attribute) -> Text {
-  made_up_catalog.name(Tag { attribute, value: request.value(attribute) })
+fn name(request: Request, attribute: Attribute, catalog: Catalog) -> Text {
+  catalog.name(Tag { attribute, value: request.value(attribute) })
 }
+
+fn number(line: Line) -> Text { "#{line.id.zero_pad(5)}" }
 
 pub view RequestTable() {
   var query = data_table.Query { page_size: 10 }
   live requests = if session.box is none { session.shown } else { session.sides.inside }
-  live lines = @requests.map(line_for)
+  live lines = lines_for(@requests, session.dataset.catalog)
   live columns = [
     data_table.column("id", "Request"),
     data_table.column("time", "Time"),
@@ -49,7 +52,7 @@ pub view RequestTable() {
   ]
   live table = data_table.table(
     @lines,
-    line => line.id,
+    line => number(line),
     @columns,
     @query,
     default_sort: "-ms",
@@ -76,7 +79,12 @@ pub view RequestTable() {
       style.max-height="23rem"
     >
       view cell(line, field) {
-        if field == "ms" { {wording.duration(line.ms)} } else { {@table.cell_text(line, field)} }
+        match field {
+          "id" => "{number(line)}"
+          "time" => "{wording.exact_clock(line.time, session.dataset.timeline)}"
+          "ms" => "{wording.duration(line.ms)}"
+          else => "{@table.cell_text(line, field)}"
+        }
       }
     </data_table.Table>
     <data_table.Footer table={@table}/>

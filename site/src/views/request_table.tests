@@ -1,20 +1,22 @@
 import test_tabs { css, open_tab }
 import ../reading { first_cells, first_traffic, is_in_smear, slowest_ids, smear_address }
 import ../rules/samples { sample }
-import ../traffic/values { Customer, Endpoint }
+import ../traffic/values { made_up_catalog, Customer, Endpoint }
 
 with test_tabs
 
 test "a line has each of a request's values in its own column" {
-  expect line_for(sample(second: 3725, ms: 88)) == Line {
-    id: "#00000",
-    time: "03:02:05",
-    ms: 88,
-    version: "v4.12",
-    region: "us-east",
-    customer: "Alder Air",
-    endpoint: "/cart",
-  }
+  expect lines_for([sample(second: 3725, ms: 88)], made_up_catalog) == [
+    Line {
+      id: 0,
+      time: 3725,
+      ms: 88,
+      version: "v4.12",
+      region: "us-east",
+      customer: "Alder Air",
+      endpoint: "/cart",
+    },
+  ]
 }
 
 test "the table lists the box, slowest first, and starts over when it's filtered" {
