@@ -21,6 +21,6 @@ pub fn read_ms(cell: Str) -> Milliseconds? {
   if fraction >= "5" { whole + 1 } else { whole }
 }
 
-pub fn read_value(cell: Str) -> Str {
+pub fn read_value(cell: Str) -> Text {
   if cell.trim().is_empty() { "(none)" } else { cell.trim() }
 }
