@@ -25,6 +25,10 @@
   font-variant-numeric: tabular-nums;
 }
 
+/* A file can be dropped anywhere in the window. */
+.window { display: block; min-height: 100dvh; margin: 0; padding: 0; border: 0; border-radius: 0; outline: none; background: none }
+.window.dropping::after { content: ""; position: fixed; inset: 0.3rem; z-index: 5; border: 2px dashed #cfd8ea; border-radius: 0.75rem; background: #cfd8ea14; pointer-events: none }
+
 html, body { background: #090d16 }
 
 .masthead { display: flex; flex-wrap: wrap; align-items: center; justify-content: space-between; gap: 0.3rem 1.5rem; margin-bottom: 0.7rem }

@@ -1,13 +1,15 @@
 import site
+import uploads
 import widgets/tabs
 import widgets/toasts
 import widgets/tooltips
 import ./session
-import ./views/briefing { Briefing, IncidentTabs }
+import ./views/briefing { Briefing, SourceTabs }
 import ./views/charts { Charts }
 import ./views/filter_bar { FilterBar }
 import ./views/heat_map { HeatMap, Legend }
 import ./views/lead_list { LeadList }
+import ./views/own_file { FileBriefing, Opener, RefusalNotice, open_first }
 import ./views/percentiles { Percentiles, window_columns }
 import ./views/request_table { RequestTable }
 import ./wording
@@ -15,6 +17,10 @@ import ./wording
 const config = site.Config { base: "./" }
 
 view Page() {
+  <uploads.DropZone class="window dark" on.files={open_first(value)}><Frame/></uploads.DropZone>
+}
+
+view Frame() {
   // The leads can be taller than the map. If losing them shortened a page that's scrolled to its
   // end, the map would slide under the pointer, so the page keeps its height until the drag is
   // over.
@@ -28,9 +34,11 @@ view Page() {
   >
     <header class="masthead">
       <h1><img src="icon.svg" alt="" width="26" height="26"/>"What slow requests share"</h1>
-      <IncidentTabs/>
+      <SourceTabs/>
+      <Opener/>
     </header>
     <main>
+      <RefusalNotice/>
       <tabs.Panel id="incidents" class="board">
         <MapPanel/>
         <LeadList/>
@@ -50,7 +58,10 @@ view MapPanel() {
   live step = if @minutes == 5 { "five minutes" } else { "{@minutes} minutes" }
 
   <section class="panel map-panel" aria-label="Heat map">
-    <Briefing/>
+    if session.shown_file is some(file) { <FileBriefing file={file}/> }
+    if session.incident is some(incident) and session.script is some(script) {
+      <Briefing incident={incident} script={script}/>
+    }
     <FilterBar/>
     <HeatMap has_lines={@has_lines}/>
     <footer>

@@ -6,13 +6,19 @@ import ./rules/selection { Selection }
 import ./wording
 
 pub fn write_up(
+  file_name: Text?,
   dataset: Dataset,
   box: Selection,
   filters: [Filter],
   leads: [Lead],
   link: Str,
 ) -> Text {
-  var lines: List<Text> = ["Box: {wording.bounds(box, dataset)}"]
+  var lines = List<Text>()
+  if file_name is some(name) {
+    lines.push("File: {name}, {wording.date(dataset.timeline)} UTC")
+  }
+
+  lines.push("Box: {wording.bounds(box, dataset)}")
   for filter in filters { lines.push("Filter: {wording.filter(filter, dataset)}") }
 
   for lead in leads.filter(it => not it.is_looser) {

@@ -1,44 +1,69 @@
 // All that the person has chosen. It's kept in the address, so Back undoes a step, and a link shows
 // a colleague the same thing.
+import ./files/opened { FileId }
 import ./rules/filtering { Filter, Mode }
 import ./rules/grid { Column, Row }
-import ./rules/request { Tag }
+import ./rules/request { Attribute, Tag, Value }
 import ./rules/selection { Selection }
 import ./traffic/incidents { Incident }
 import ./traffic/values { all_suspects }
 
+// Where the requests come from.
+pub type Source = incident(Incident) | file(FileId)
+
 pub data Inquiry {
-  incident: Incident = :smear,
+  source: Source = :incident(:smear),
   seed: Int = 1,
   box: Selection? = none,
   filters: List<Filter> = [],
 }
 
 // An inquiry as the parameters of an address.
-pub data Parameters { incident: Text = "", seed: Text = "", box: Text = "", filters: Text = "" }
+pub data Parameters {
+  incident: Text = "",
+  seed: Text = "",
+  file: Text = "",
+  contents: Text = "",
+  box: Text = "",
+  filters: Text = "",
+}
 
 pub fn Inquiry.parameters(self) -> Parameters {
-  Parameters {
-    incident: @incident.name,
-    seed: "{@seed}",
+  common = Parameters {
     box: @box.map(it => "{it.left}-{it.right}-{it.bottom}-{it.top}") else "",
-    filters: @filters.map(write_filter).join("~"),
+    filters: @filters.map(filter => write_filter(filter, @source)).join("~"),
+  }
+
+  match @source {
+    :incident(incident) => Parameters { ..common, incident: incident.name, seed: "{@seed}" }
+    :file(id) => Parameters { ..common, file: id.name, contents: id.fingerprint }
+  }
+}
+
+pub fn Inquiry.address(self) -> Href {
+  to = @parameters()
+  match @source {
+    :incident(_) => "?incident={to.incident}&seed={to.seed}&box={to.box}&filters={to.filters}"
+    :file(_) => "?file={to.file}&contents={to.contents}&box={to.box}&filters={to.filters}"
   }
 }
 
 // A link may have been cut short or edited, so any part that can't be read is left out.
 pub fn Parameters.inquiry(self) -> Inquiry {
-  var filters = List<Filter>()
-  for text in @filters.split('~') {
-    if read_filter(text) is some(filter) and not filters.has(filter) { filters.push(filter) }
+  source: Source = if @file.is_empty() {
+    :incident(Incident.from_name(@incident) else :smear)
+  } else {
+    :file(FileId { name: @file, fingerprint: @contents })
   }
 
-  Inquiry {
-    incident: Incident.from_name(@incident) else :smear,
-    seed: @seed.to_int() else 1,
-    box: read_box(@box),
-    filters,
+  var filters = List<Filter>()
+  for text in @filters.split('~') {
+    if read_filter(text, source) is some(filter) and not filters.has(filter) {
+      filters.push(filter)
+    }
   }
+
+  Inquiry { source, seed: @seed.to_int() else 1, box: read_box(@box), filters }
 }
 
 fn read_box(text: Str) -> Selection? {
@@ -53,21 +78,30 @@ fn read_box(text: Str) -> Selection? {
   }
 }
 
-fn write_filter(filter: Filter) -> Text {
-  "{filter.mode.name}-{filter.description.map(write_tag).join("-")}"
+fn write_filter(filter: Filter, source: Source) -> Text {
+  "{filter.mode.name}-{filter.description.map(tag => write_tag(tag, source)).join("-")}"
 }
 
-fn read_filter(text: Str) -> Filter? {
+fn read_filter(text: Str, source: Source) -> Filter? {
   (mode, some(slugs)) = text.cut('-') else return none
   var filter = Filter { mode: try Mode.from_name(mode), description: [] }
-  for slug in slugs.split('-') { filter.description.push(try read_tag(slug)) }
+  for slug in slugs.split('-') { filter.description.push(try read_tag(slug, source)) }
 
   filter
 }
 
-fn write_tag(tag: Tag) -> Text {
+// A file's value goes by its number, since an address is sent to the site, and is shared.
+fn write_tag(tag: Tag, source: Source) -> Text {
+  if source is :file(_) { return "{tag.attribute.name}.{tag.value}" }
   all_suspects.first_where(it => it.tag() == tag)?.slug()
     else panic("an incident has no other tags")
 }
 
-fn read_tag(slug: Str) -> Tag? { all_suspects.first_where(it => it.slug() == slug)?.tag() }
+fn read_tag(slug: Str, source: Source) -> Tag? {
+  if source is :incident(_) {
+    return all_suspects.first_where(it => it.slug() == slug)?.tag()
+  }
+
+  (name, some(number)) = slug.cut('.') else return none
+  Tag { attribute: try Attribute.from_name(name), value: try Value.of(try number.to_int()) }
+}

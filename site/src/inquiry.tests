@@ -11,7 +11,7 @@ test "an inquiry reads back as it was written" (
     Filter { mode: :only, description: [suspect.tag()] },
     Filter { mode: :without, description: tags_of(more + [suspect]) },
   ]
-  written = Inquiry { incident, seed, box, filters }
+  written = Inquiry { source: :incident(incident), seed, box, filters }
   expect written.parameters().inquiry() == written
 }
 
@@ -30,4 +30,25 @@ test "a filter that's unknown, empty or repeated is dropped, and the rest are ke
 
   expect found
     == Inquiry { filters: [Filter { mode: :only, description: tags_of([:endpoint(:cart)]) }] }
+}
+
+test "a file's inquiry reads back as it was written" (
+  name: Text,
+  box: Selection?,
+  tag: Tag,
+  more: List<Tag>,
+) {
+  written = Inquiry {
+    source: :file(FileId { name: "{name}.csv", fingerprint: "0f" }),
+    box,
+    filters: [Filter { mode: :without, description: more + [tag] }],
+  }
+
+  expect written.parameters().inquiry() == written
+}
+
+test "a file's filters and an incident's aren't taken for each other" {
+  filters = "only-cart~only-region.2~only-region.-1~only-host.2~only-region."
+  expect Parameters { filters }.inquiry().parameters().filters == "only-cart"
+  expect Parameters { file: "a.csv", filters }.inquiry().parameters().filters == "only-region.2"
 }

@@ -1,6 +1,9 @@
 // What the person is looking at, and all that follows from it.
 import router
-import ./inquiry { Inquiry, Parameters }
+import ./files/opened { FileId, Opened }
+import ./files/refusal { Refusal }
+import ./inquiry { Inquiry, Parameters, Source }
+import ./rules/dataset { no_requests }
 import ./rules/dragging { Drag, Grip, Point }
 import ./rules/filtering { Filter, apply_filters }
 import ./rules/leads { find_leads }
@@ -17,17 +20,40 @@ pub var preview: Filter? = none
 live chosen = Parameters {
   incident: router.query("incident") else "",
   seed: router.query("seed") else "",
+  file: router.query("file") else "",
+  contents: router.query("contents") else "",
   box: router.query("box") else "",
   filters: router.query("filters") else "",
 }.inquiry()
 
-// These are separate so that moving the box doesn't make the traffic again.
-pub live incident = @chosen.incident
-live seed = @chosen.seed
-pub live filters = @chosen.filters
+// The last file that was opened, whether or not it's showing.
+pub var file: Opened? = none
 
-pub live script = script_for(@incident, @seed)
-pub live dataset = traffic.generate(@script, @seed)
+// Why the last file that was chosen wasn't opened.
+pub var refusal_notice: Text? = none
+
+// These are separate so that moving the box doesn't make the traffic again.
+pub live source = @chosen.source
+live seed = @chosen.seed
+
+pub live incident: Incident? = if @source is :incident(chosen) { chosen } else { none }
+pub live script = @incident.map(it => script_for(it, @seed))
+
+// The file that's showing. Its contents have to be those that the address asks for.
+pub live shown_file: Opened? = if @file is some(opened) and asks_for(opened.id) {
+  opened
+} else {
+  none
+}
+
+pub live dataset = if @script is some(script) {
+  traffic.generate(script, @seed)
+} else {
+  @shown_file?.dataset else no_requests
+}
+
+// A link that was edited can name a value that its file doesn't have.
+pub live filters = @chosen.filters.filter(filter => is_known(filter))
 pub live shown = apply_filters(@dataset.requests, @filters)
 
 // The whole page follows the box while it's being dragged.
@@ -43,6 +69,12 @@ pub live mapped = if @preview is some(filter) {
 } else {
   @sides
 }
+
+fn asks_for(id: FileId) -> Bool {
+  @source is :file(asked) and asked.fingerprint == id.fingerprint
+}
+
+fn is_known(filter: Filter) -> Bool { filter.description.all(tag => @dataset.catalog.has(tag)) }
 
 // Back and Forward can come in the middle of a drag, or take away the button that's being
 // previewed.
@@ -61,19 +93,32 @@ fn drop_gestures() {
 fn choose(next: Inquiry, step: Str = "") {
   drop_gestures()
   if next == @chosen { return }
-  to = next.parameters()
-  router.step(
-    "?incident={to.incident}&seed={to.seed}&box={to.box}&filters={to.filters}",
-    name: step,
-  )
+  router.step(next.address(), name: step)
 }
 
-pub fn open_incident(next: Incident) {
+pub fn open(next: Source) {
   choose(Inquiry {
-    incident: next,
-    seed: if next == :mystery { Random.below(1_000_000) } else { 1 },
+    source: next,
+    seed: if next == :incident(:mystery) { Random.below(1_000_000) } else { 1 },
   })
 }
+
+pub action open_file(given: File) {
+  queue if running
+
+  name = Files.name(given)
+  text = await Files.read_text(given) else return refuse(name, :not_utf8)
+  opened = Opened.read(name, text) catch refused { return refuse(name, refused) }
+  open(:file(opened.id))
+  @file = opened
+  @refusal_notice = none
+}
+
+fn refuse(name: Str, refused: Refusal) {
+  @refusal_notice = "{name} wasn't opened. {refused.reason()}"
+}
+
+pub fn dismiss_refusal() { @refusal_notice = none }
 
 pub fn set_box(next: Selection?) { choose(Inquiry { ..@chosen, box: next }) }
 

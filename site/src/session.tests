@@ -9,6 +9,7 @@ import ./rules/group { Share }
 import ./rules/model { Model, ModelChart, Tally, values_of }
 import ./rules/request { Request }
 import ./wording
+import ./traffic/incidents { Script }
 import ./traffic/values { all_suspects, made_up_catalog, tags_of }
 
 with test_tabs
@@ -105,8 +106,13 @@ fn check_charts(tab: BrowserTab, model: Model, has_box: Bool) {
   }
 }
 
+fn script_of(asked: Inquiry) -> Script {
+  :incident(named) = asked.source else panic("a file has no script")
+  script_for(named, asked.seed)
+}
+
 fn check_page(tab: BrowserTab, asked: Inquiry) {
-  all = traffic.generate(script_for(asked.incident, asked.seed), asked.seed).requests
+  all = traffic.generate(script_of(asked), asked.seed).requests
   kept = all.filter(request => asked.filters.all(filter => is_kept(request, filter)))
   inside = kept.filter(it => is_boxed(it, asked.box))
   outside = kept.filter(it => not is_boxed(it, asked.box))
@@ -206,7 +212,7 @@ fn click_at_random(tab: BrowserTab, edit rng: Rng, asked: Inquiry) -> Inquiry {
     }
     :toggle_box if asked.box is none => {
       tab.click("Draw one for me")
-      Inquiry { ..asked, box: script_for(asked.incident, asked.seed).hint }
+      Inquiry { ..asked, box: script_of(asked).hint }
     }
     :toggle_box => {
       tab.click("Clear the box")
@@ -220,7 +226,7 @@ test "every panel follows each click, and goes back with Back" {
   opened = Incident.all[each(0..Incident.all.size)]
   var rng = random.new(Int(opened))
   var history: List<Inquiry> = [
-    Inquiry { incident: opened, seed: 7, box: script_for(opened, 7).hint },
+    Inquiry { source: :incident(opened), seed: 7, box: script_for(opened, 7).hint },
   ]
   tab = open_inquiry(history[0])
   check_page(tab, history[0])

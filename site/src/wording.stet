@@ -1,4 +1,5 @@
 // How the page writes times, durations and shares.
+import time
 import ./rules/dataset { Dataset }
 import ./rules/filtering { Filter }
 import ./rules/group { Group, Share }
@@ -15,6 +16,11 @@ pub fn exact_clock(second: Int, timeline: Timeline) -> Text {
 // When a column starts, to the minute.
 pub fn clock(column: Int, timeline: Timeline) -> Text {
   exact_clock(timeline.first_second(column), timeline).cut_last(':').0
+}
+
+// The day that the map starts on.
+pub fn date(timeline: Timeline) -> Text {
+  "{time.Date.from_day_number(timeline.start.floor_div(day_seconds))}"
 }
 
 // A duration is never rounded, so a percentile can be found again in the list of requests.

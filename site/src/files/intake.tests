@@ -1,5 +1,4 @@
 import random
-import time
 import ./refusal { Flaw }
 import ./sheet { read_sheet }
 

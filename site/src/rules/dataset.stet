@@ -26,3 +26,9 @@ pub fn Dataset.new(
 
   Dataset { requests, catalog, timeline, is_made_up }
 }
+
+pub const no_requests = Dataset(
+  [],
+  Catalog { names: List.filled(4, ["(none)"]) },
+  Timeline { start: 0, column_seconds: 60 },
+)

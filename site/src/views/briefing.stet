@@ -1,37 +1,53 @@
-// The choice of incident, what the person on call is told about it, and its answer.
+// The choice of incident or file, what the person on call is told about an incident, and its
+// answer.
 import icons { Icon }
 import widgets/dialog
 import widgets/tabs
+import ../inquiry { Source }
 import ../session
-import ../traffic/incidents { Incident }
+import ../traffic/incidents { Incident, Script }
 
-pub view IncidentTabs() {
+pub view SourceTabs() {
+  live sources = Incident.all.map(it => Source.incident(it))
+    + if session.file is some(opened) { [Source.file(opened.id)] } else { [] }
+
+  live selected = if session.shown_file is some(opened) {
+    Source.file(opened.id)
+  } else {
+    session.source
+  }
+
   <tabs.Tabs
     id="incidents"
     aria-label="Incidents"
-    items={Incident.all}
-    selected={session.incident}
-    on.select={if value != session.incident { session.open_incident(value) }}
+    items={@sources}
+    selected={@selected}
+    on.select={if value != @selected { session.open(value) }}
   >
-    view label(incident) { {incident.title} }
+    view label(source) {
+      match source {
+        :incident(incident) => "{incident.title}"
+        :file(id) => <span class="file-name">{id.name}</span>
+      }
+    }
   </tabs.Tabs>
 }
 
-pub view Briefing() {
+pub view Briefing(incident: Incident, script: Script) {
   var is_revealed = false
 
   // Back can change the incident under the dialog, which mustn't give away another answer.
   task hide_answer {
-    restart on session.script.answer
+    restart on script.answer
 
     @is_revealed = false
   }
 
   <header>
-    <h2 class="brief">{session.incident.alert}</h2>
+    <h2 class="brief">{incident.alert}</h2>
     <div class="actions">
-      if session.incident == :mystery {
-        <button class="small ghost" on.click={session.open_incident(:mystery)}>
+      if incident == :mystery {
+        <button class="small ghost" on.click={session.open(:incident(:mystery))}>
           <Icon name={icons.dices}/>"New mystery"
         </button>
       }
@@ -44,7 +60,7 @@ pub view Briefing() {
     <dialog.Dialog aria-label="What really happened" on.close={@is_revealed = false}>
       <div class="stack">
         <h2>"What really happened"</h2>
-        <p>{session.script.answer}</p>
+        <p>{script.answer}</p>
         <footer>
           <button class="primary" on.click={@is_revealed = false}>"Back to the map"</button>
         </footer>

@@ -59,7 +59,7 @@ const mortar = List.filled_by(columns, x => "M{x} 0v{rows}").join("")
 
 view Markers() {
   <div class="markers">
-    for marker in session.script.markers() {
+    for marker in session.script?.markers() else [] {
       <span style.left="{percent_across(marker.minute)}%">{marker.label}</span>
     }
   </div>

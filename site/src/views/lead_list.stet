@@ -56,8 +56,14 @@ pub view LeadList() {
 
 fn copy_finding() {
   box = session.box else return
-  text =
-    finding.write_up(session.dataset, box, session.filters, session.leads, window.location.href)
+  text = finding.write_up(
+    session.shown_file?.id.name,
+    session.dataset,
+    box,
+    session.filters,
+    session.leads,
+    window.location.href,
+  )
   if await Clipboard.write(text) {
     toasts.show("Copied, with a link to this view.", kind: :success)
   } else {
@@ -73,14 +79,18 @@ view Welcome() {
     <Icon name={icons.square_dashed_mouse_pointer}/>
     <h2>"Drag a box around anything odd"</h2>
     <p>
-      "You're on call. The map has two hours of made-up requests, and the higher one is, the longer it took."
+      if session.dataset.is_made_up {
+        "You're on call. The map has two hours of made-up requests, and the higher one is, the longer it took."
+      } else {
+        "The map has your file's requests, and the higher one is, the longer it took."
+      }
     </p>
     <p>
       "Box some, and see which versions, regions, customers and endpoints set them apart from the rest."
     </p>
-    <button class="primary" on.click={session.set_box(session.script.hint)}>
-      "Draw one for me"
-    </button>
+    if session.script is some(script) {
+      <button class="primary" on.click={session.set_box(script.hint)}>"Draw one for me"</button>
+    }
   </div>
 }
 

@@ -1,0 +1,13 @@
+.opener { display: flex; align-items: center; gap: 0.6rem }
+.opener :global(button) { flex: none }
+.opener small { max-width: 17.5rem; color: var(--muted-foreground); font-size: 0.72rem; line-height: 1.25 }
+.opener b { color: var(--foreground); font-weight: 600 }
+
+p { margin: 0 }
+.refusal { display: flex; align-items: center; justify-content: space-between; gap: 0.5rem; margin-bottom: 0.75rem; overflow-wrap: anywhere }
+.refusal button { flex: none }
+.brief { overflow-wrap: anywhere }
+
+.skipped { margin: -0.3rem 0 0.3rem; font-size: 0.8rem }
+.skipped ul { margin: 0; padding: 0; color: var(--muted-foreground); list-style: none }
+.skipped li { margin: 0 }

@@ -1,0 +1,65 @@
+// Opening a file, and what the page says about one.
+import icons { Icon }
+import uploads
+import ../files/opened { Opened }
+import ../rules/grid { columns }
+import ../session
+import ../wording
+
+const most_skips_listed = 5
+
+// The page shows one file at a time.
+pub fn open_first(files: [File]) {
+  if files.first() is some(file) { session.open_file(file) }
+}
+
+pub view Opener() {
+  <div class="opener">
+    <uploads.FileButton
+      class="small"
+      accept=".csv,text/csv"
+      multiple={false}
+      aria-busy={session.open_file.running}
+      on.files={open_first(value)}
+    >
+      <Icon name={icons.file_up}/>"Open a file"
+    </uploads.FileButton>
+    <small>
+      "Or drop a CSV with the columns "<b>"time"</b>" and "<b>"ms"</b>", and any of "
+      <b>"version"</b>", "<b>"region"</b>", "<b>"customer"</b>" and "<b>"endpoint"</b>"."
+    </small>
+  </div>
+}
+
+pub view RefusalNotice() {
+  if session.refusal_notice is some(sentence) {
+    <div class="alert danger refusal">
+      <p role="alert">{sentence}</p>
+      <button class="small ghost" on.click={session.dismiss_refusal()}>"Dismiss"</button>
+    </div>
+  }
+}
+
+pub view FileBriefing(file: Opened) {
+  timeline = file.dataset.timeline
+  (from, to) = (wording.clock(0, timeline), wording.clock(columns, timeline))
+  rows = file.dataset.requests.size + file.skipped.size
+
+  <header>
+    <h2 class="brief">"{file.id.name}, from {wording.date(timeline)} {from} to {to} UTC"</h2>
+  </header>
+  if not file.skipped.is_empty() {
+    <div class="skipped">
+      <p>
+        "{file.skipped.size.with_commas()} of {rows.with_commas()} rows "
+        if file.skipped.size == 1 { "was skipped." } else { "were skipped." }
+        if file.skipped.size > most_skips_listed { " These are the first {most_skips_listed}." }
+      </p>
+      <ul>
+        for skip in file.skipped.first_items(most_skips_listed) {
+          <li>"Line {skip.line}: {skip.flaw.label}."</li>
+        }
+      </ul>
+    </div>
+  }
+}

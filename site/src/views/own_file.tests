@@ -1,0 +1,204 @@
+import test_tabs { BrowserTab, css, open_tab, role }
+import ../files/examples { box_the_shop, choose, shop }
+import ../reading { drag_between, drawn, first_cells }
+
+with test_tabs
+
+fn boxed_shop() -> BrowserTab {
+  tab = open_tab("/")
+  choose(tab, "shop.csv", shop())
+  box_the_shop(tab)
+  tab
+}
+
+test "the first screen offers to open a file, and says which columns it needs" {
+  tab = open_tab("/")
+  expect tab.is_visible("Open a file") and tab.is_visible("Reveal the cause")
+  expect tab.texts(css(".opener small")) == [
+    "Or drop a CSV with the columns time and ms, and any of version, region, customer and endpoint.",
+  ]
+}
+
+test "a file that's chosen or dropped gets a tab, and nothing that's made up" {
+  tab = open_tab("/?box=45-100-20-29&filters=only-cart")
+  if each(false, true) {
+    tab.add_file("shop.csv", "text/csv", shop().bytes)
+    tab.drop_files(css("h1"), ["shop.csv"])
+  } else {
+    choose(tab, "shop.csv", shop())
+  }
+
+  expect tab.texts(css("[role=tab][aria-selected=true], .brief, .showing"))
+    == ["shop.csv", "shop.csv, from 2027-01-08 14:00 to 16:00 UTC", "All 1,200 requests"]
+  expect tab.count(css(".skipped, .outline, .markers span")) == 0
+  expect not tab.is_visible("Reveal the cause") and not tab.is_visible("Draw one for me")
+  expect not tab.screen().contains("made-up")
+}
+
+test "a file's box has leads, requests and percentiles, and Copy names the file" {
+  tab = boxed_shop()
+  expect tab.texts(css(".lead .description, .lead .gap")) == [
+    "version 4.2 + region eu", "+91 points",
+    "region eu", "looser, +73 points",
+    "version 4.2", "looser, +55 points",
+  ]
+  expect tab.texts(css("tbody tr:first-child > *"))
+    == ["#01199", "14:59:51", "3.197 s", "4.2", "eu", "22", "/pay"]
+  expect tab.texts(css(".reading.inside b"))[0] == "2.897 s"
+  tab.click("Copy")
+  text = tab.copied() else ""
+  expect text.lines()[..3] == [
+    "File: shop.csv, 2027-01-08 UTC",
+    "Box: 14:30 to 15:00, 1 s and over",
+    "version 4.2 + region eu: 100 of 100 in the box, 100 of 1,100 outside, 0 of 500 outside in the same minutes",
+  ]
+  expect text.lines().size == 4 and text.ends_with(tab.address())
+}
+
+test "hiding a file's lead empties its box, until Back" {
+  tab = boxed_shop()
+  tab.click("Hide version 4.2 + region eu")
+  expect tab.texts(css(".showing, .filter, .no-leads h3"))
+    == ["1,000 of 1,200 requests", "Without version 4.2 + region eu", "The box is empty"]
+  tab.back()
+  expect tab.texts(css(".showing, .outline")) == ["All 1,200 requests", "100 requests"]
+}
+
+const untidy = "\u{FEFF}"
+  + """
+    MS,host,Time,Region
+    0,a,2027-01-08T14:00:10Z,eu
+    9.5,a,2027-01-08 14:01:00.999, eu
+    60000,a,2027-01-08T15:02:00+01:00,
+    60000,a,2027-01-08T15:02:00+01:00,
+
+    -5,a,2027-01-08T14:03:00Z,eu
+    80,a,2027-02-30T14:03:00Z,eu
+    80,a,2027-01-08T14:03:00Z
+
+    """.replace("\n", "\r\n")
+
+test "an untidy file's rows are each a request or skipped" {
+  tab = open_tab("/")
+  choose(tab, "untidy.csv", untidy)
+  expect tab.texts(css(".skipped p, .skipped li, .showing")) == [
+    "3 of 7 rows were skipped.",
+    "Line 7: its ms isn't a number from 0 to 86,400,000.",
+    "Line 8: its time isn't a real date and time, like 2027-01-08T14:03:27Z.",
+    "Line 9: it has the wrong number of cells.",
+    "All 4 requests",
+  ]
+  expect tab.texts(css(".chart .value"))
+    == ["(none) 100%", "(none) 50%", "eu 50%", "(none) 100%", "(none) 100%"]
+
+  shown = css(".bounds, tbody tr > :nth-child(-n + 3), .comparison:first-child .inside b")
+  drag_between(tab, (0, 0), (9, 0))
+  expect tab.texts(shown) == [
+    "14:00 to 14:10, 0 ms to 13 ms",
+    "#00003",
+    "14:01:00",
+    "10 ms",
+    "#00002",
+    "14:00:10",
+    "0 ms",
+    "0 ms",
+  ]
+  drag_between(tab, (0, 34), (9, 34))
+  expect tab.texts(shown) == [
+    "14:00 to 14:10, 25 s and over",
+    "#00004",
+    "14:02:00",
+    "60 s",
+    "#00005",
+    "14:02:00",
+    "60 s",
+    "60 s",
+  ]
+}
+
+test "just the first five skipped rows are listed, and only while their file shows" {
+  tab = open_tab("/")
+  choose(tab, "gaps.csv", "time,ms\n2027-01-08 14:00:00,5\n" + "x\n".repeat(1200))
+  expect tab.texts(css(".skipped p"))
+    == ["1,200 of 1,201 rows were skipped. These are the first 5."]
+  expect tab.texts(css(".skipped li"))
+    == [3, 4, 5, 6, 7].map(it => "Line {it}: it has the wrong number of cells.")
+  tab.click("The pulse")
+  expect tab.count(css(".skipped")) == 0
+}
+
+test "the columns are the shortest that fit, whatever the rows' order" {
+  (other, ends, column, first_column) = each(
+    ("08T16:06:59", "14:07 16:07", 119, "14:07 to 14:08"),
+    ("08T16:07:00", "14:06 18:06", 60, "14:06 to 14:08"),
+    ("09T14:07:30", "14:00 20:00", 96, "14:00 to 14:15"),
+  )
+
+  var rows: List<Text> = ["2027-01-08T14:07:30Z,50", "2027-01-{other}Z,50"]
+  if each(false, true) { rows.reverse() }
+  tab = open_tab("/")
+  choose(tab, "two.csv", "time,ms\n" + rows.join("\n"))
+  expect tab.texts(css(".time-axis :is(:first-child, :last-child)")).join(" ") == ends
+  expect drawn(tab, "outside").keys() == ["0 27", "{column} 27"]
+  drag_between(tab, (0, 0), (0, 34))
+  expect tab.texts(css(".outline, .bounds")) == ["1 request", "{first_column}, 0 ms and over"]
+}
+
+test "past midnight, the table sorts by the real time, and the lines step every five columns" {
+  tab = open_tab("/")
+  choose(
+    tab,
+    "night.csv",
+    "time,ms\n2027-01-09 02:59:00,0\n2027-01-08 23:09:00,60000\n2027-01-08 23:00:00,60000",
+  )
+  expect tab.texts(css(".brief")) == ["night.csv, from 2027-01-08 23:00 to 03:00 UTC"]
+  tab.click("Time")
+  expect tab.texts(css(first_cells)) == ["#00004", "#00003", "#00002"]
+  tab.click(css("#lines"))
+  expect tab.attribute(css("#map .p50"), "d") == "M0 0.00h5M115 35.00h5"
+  expect tab.attribute(css(".lines"), "data-tip") == "Draw these percentiles for every 10 minutes"
+}
+
+test "a file that's refused is told why, and changes nothing else" {
+  set_time_limit(2m)
+  row = "2027-01-08T14:07:30Z,50"
+  cases: List<(List<u8>, Text)> = [
+    ("", "It's empty."),
+    ("time,ms\n", "It has no rows below its header."),
+    ("time,duration\n{row}".bytes, "Its header has no “ms” column."),
+    ("time,ms,MS\n{row},50".bytes, "Its header names “ms” twice."),
+    ("time,ms\n{row}\n\"{row}".bytes, "It isn't valid CSV: on line 3, a quote isn't closed."),
+    (concat(["time,ms,region\n{row},", [0xFF]]), "It can't be read as UTF-8 text."),
+    (
+      "time,ms\nyesterday,50",
+      "It has no usable row. On line 2, its time isn't a real date and time, like 2027-01-08T14:03:27Z.",
+    ),
+    (("time,ms\n" + "{row}\n".repeat(100_001)).bytes, "It has over 100,000 rows."),
+    ("time,ms\n{row}\n2027-01-09T14:07:31Z,50".bytes, "Its requests are over 24 hours apart."),
+  ]
+
+  tab = boxed_shop()
+  rest = css(".masthead, .board")
+  (address, before) = (tab.address(), tab.texts(rest))
+  for (contents, reason) in cases {
+    choose(tab, "bad.csv", contents)
+    expect tab.texts(css(".refusal [role=alert]")) == ["bad.csv wasn't opened. {reason}"]
+    expect tab.address() == address and tab.texts(rest) == before
+  }
+
+  if each(false, true) { tab.click("Dismiss") } else { choose(tab, "next.csv", untidy) }
+  expect tab.count(css(".refusal")) == 0
+}
+
+test "an incident can be visited, and Back or the file's tab returns to it" {
+  tab = boxed_shop()
+  before = tab.screen()
+  tab.click("The smear")
+  drag_between(tab, (45, 20), (100, 29))
+  expect tab.texts(css(".bounds, .lead:first-child :is(.description, .inside .count)"))
+    == ["02:45 to 03:41, 1 s to 10 s", "v4.13 + eu-west", "857 of 863 in the box"]
+  tab.click(role(:tab, "shop.csv"))
+  expect tab.texts(css(".showing, .outline")) == ["All 1,200 requests"]
+  for _ in 0..3 { tab.back() }
+  expect tab.screen() == before
+}
