@@ -22,7 +22,7 @@ pub fn write_up(
   for filter in filters { lines.push("Filter: {wording.filter(filter, dataset)}") }
 
   for lead in leads.filter(it => not it.is_looser) {
-    counts = "{wording.both_counts(lead.group)}, {wording.same_minutes(lead.same_minutes)}"
+    counts = "{wording.both_counts(lead.group.inside, lead.group.outside)}, {wording.same_minutes(lead.same_minutes)}"
     warning = lead.warning().map(it => " ({it.label.lower_ascii()})") else ""
     lines.push("{wording.description(lead.group.description, dataset)}: {counts}{warning}")
   }

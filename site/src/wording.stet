@@ -2,7 +2,7 @@
 import time
 import ./rules/dataset { Dataset }
 import ./rules/filtering { Filter }
-import ./rules/group { Group, Share }
+import ./rules/group { Share }
 import ./rules/request { Tag }
 import ./rules/selection { Selection }
 import ./rules/timeline { Timeline, day_seconds }
@@ -56,8 +56,8 @@ pub fn filter(applied: Filter, dataset: Dataset) -> Text {
 
 pub fn count(share: Share) -> Text { "{share.count.with_commas()} of {share.total.with_commas()}" }
 
-pub fn both_counts(group: Group) -> Text {
-  "{count(group.inside)} in the box, {count(group.outside)} outside"
+pub fn both_counts(inside: Share, outside: Share) -> Text {
+  "{count(inside)} in the box, {count(outside)} outside"
 }
 
 pub fn same_minutes(share: Share) -> Text { "{count(share)} outside in the same minutes" }

@@ -45,6 +45,8 @@ h3 { font-size: 0.92rem }
 .outside b { grid-column: 4 }
 .name + .outside i { grid-row: 1 / 3; align-self: center; height: 10px }
 
+.others .name { color: var(--muted-foreground); font-style: italic }
+.others i { opacity: 0.45 }
 .tiny .name { color: var(--muted-foreground) }
 .tiny i { background: none; box-shadow: inset 0 0 0 1px currentColor; opacity: 0.7 }
 

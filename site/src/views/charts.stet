@@ -1,6 +1,7 @@
 // A small chart for each attribute, which compares the box with the rest.
 import ../rules/filtering { Filter }
 import ../rules/group { Group, Share, smallest_group }
+import ../rules/listing { Others, listing }
 import ../rules/ranking { Breakdown }
 import ../session
 import ../wording
@@ -33,6 +34,8 @@ pub view Charts() {
 }
 
 view Chart(breakdown: Breakdown) {
+  live listed = listing(breakdown)
+
   <li class="panel chart chart-{breakdown.attribute.name}">
     <header>
       <h3>{breakdown.attribute.label}</h3>
@@ -43,9 +46,10 @@ view Chart(breakdown: Breakdown) {
       }
     </header>
     <ul>
-      for group in breakdown.groups key group.description[0].value {
+      for group in @listed.groups key group.description[0].value {
         <li><Value group={group}/></li>
       }
+      if @listed.others is some(others) { <li><OtherValues others={others}/></li> }
     </ul>
   </li>
 }
@@ -64,7 +68,6 @@ fn verdict(breakdown: Breakdown) -> Text {
 view Value(group: Group) {
   live has_box = session.box is not none
   live filter = Filter { mode: :only, description: group.description }
-  live counts = if @has_box { wording.both_counts(group) } else { wording.count(group.outside) }
 
   <FilterButton
     filter={@filter}
@@ -72,12 +75,24 @@ view Value(group: Group) {
     class.tiny={@has_box and group.is_tiny()}
     aria-pressed={session.filters.has(@filter)}
     disabled={group.inside.count + group.outside.count == 0}
-    data-tip={@counts}
+    data-tip={counts(group.inside, group.outside)}
   >
     <span class="name">{session.dataset.catalog.name(group.description[0])}</span>
     if @has_box { <Bar share={group.inside} class="inside"/> }
     <Bar share={group.outside} class="outside"/>
   </FilterButton>
+}
+
+view OtherValues(others: Others) {
+  <div class="value others" data-tip={counts(others.inside, others.outside)}>
+    <span class="name">{others.value_count.with_noun("other value", "other values")}</span>
+    if session.box is not none { <Bar share={others.inside} class="inside"/> }
+    <Bar share={others.outside} class="outside"/>
+  </div>
+}
+
+fn counts(inside: Share, outside: Share) -> Text {
+  if session.box is none { wording.count(outside) } else { wording.both_counts(inside, outside) }
 }
 
 view Bar(share: Share, ...span) {

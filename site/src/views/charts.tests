@@ -1,4 +1,5 @@
 import test_tabs { css, open_tab, role, wait }
+import ../files/examples { box_the_shop, choose, shop }
 import ../reading {
   box_the_smear, drag_between, first_traffic, is_in_smear, percent_of, smear_address,
 }
@@ -119,4 +120,31 @@ test "a handful outside can put a chart first, but doesn't head it or turn it am
   expect tab.texts(css(".chart header"))[0] == "Customer 73 points, no clear suspect"
   expect tab.texts(css(".chart-customer .name")).last() == "Hobby Hut"
   expect tab.count(css(".verdict.clear, .lead")) == 0
+}
+
+test "a chart has eight values and a row for the others, which isn't ranked and can't be clicked" {
+  tab = open_tab("/")
+  choose(tab, "shop.csv", shop())
+  expect tab.attribute(css(".others"), "data-tip") == "816 of 1,200"
+  box_the_shop(tab)
+  expect tab.texts(css(".chart h3")) == ["Region", "Version", "Endpoint", "Customer"]
+  expect tab.texts(css(".chart-customer :is(.verdict, .name)"))
+    == ["Too few to rank", "0", "1", "10", "11", "12", "13", "14", "15", "17 other values"]
+  expect tab.texts(css(".others")) == ["17 other values 68% 68%"]
+  expect tab.attribute(css(".others"), "data-tip") == "68 of 100 in the box, 748 of 1,100 outside"
+  tab.click(css(".others"))
+  expect tab.count(css(".filter, .preview")) == 0
+}
+
+test "a ninth value is one other, and ties go by the most requests and then by character code" {
+  tab = open_tab("/")
+  names: List<Text> = ["😀", "～", "é", "b", "B", "9", "10", "z", "z"] + each(List<Text>(), ["😁"])
+  choose(
+    tab,
+    "names.csv",
+    "time,ms,region\n" + names.map(it => "2027-01-08 14:00:00,5,{it}\n").join(""),
+  )
+  shown = tab.texts(css(".chart-region .name"))
+  expect shown[..8] == ["z", "10", "9", "B", "b", "é", "～", "😀"]
+  expect shown[8..] == if names.size == 9 { [] } else { ["1 other value"] }
 }
