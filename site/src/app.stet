@@ -9,7 +9,7 @@ import ./views/charts { Charts }
 import ./views/filter_bar { FilterBar }
 import ./views/heat_map { HeatMap, Legend }
 import ./views/lead_list { LeadList }
-import ./views/own_file { FileBriefing, Opener, RefusalNotice, open_first }
+import ./views/own_file { FileBriefing, MissingFile, Opener, RefusalNotice, open_first }
 import ./views/percentiles { Percentiles, window_columns }
 import ./views/request_table { RequestTable }
 import ./wording
@@ -40,11 +40,15 @@ view Frame() {
     <main>
       <RefusalNotice/>
       <tabs.Panel id="incidents" class="board">
-        <MapPanel/>
-        <LeadList/>
-        <Charts/>
-        <RequestTable/>
-        <Percentiles/>
+        if session.missing_file is some(name) {
+          <MissingFile name={name}/>
+        } else {
+          <MapPanel/>
+          <LeadList/>
+          <Charts/>
+          <RequestTable/>
+          <Percentiles/>
+        }
       </tabs.Panel>
     </main>
     <tooltips.Tooltips/>

@@ -46,6 +46,9 @@ pub live shown_file: Opened? = if @file is some(opened) and asks_for(opened.id) 
   none
 }
 
+// The name of the file that the address asks for, if it isn't open.
+pub live missing_file: Text? = if @source is :file(id) and @shown_file is none { id.name } else { none }
+
 pub live dataset = if @script is some(script) {
   traffic.generate(script, @seed)
 } else {
@@ -109,7 +112,13 @@ pub action open_file(given: File) {
   name = Files.name(given)
   text = await Files.read_text(given) else return refuse(name, :not_utf8)
   opened = Opened.read(name, text) catch refused { return refuse(name, refused) }
-  open(:file(opened.id))
+  if asks_for(opened.id) {
+    // The box and the filters stay, though the file may have been renamed.
+    router.replace(Inquiry { ..@chosen, source: :file(opened.id) }.address())
+  } else {
+    open(:file(opened.id))
+  }
+
   @file = opened
   @refusal_notice = none
 }
@@ -137,8 +146,9 @@ pub fn finish_drag() { set_box(@box) }
 
 pub fn cancel_drag() { @drag = none }
 
-// Gives up the drag if there is one, and otherwise the box.
+// Gives up the drag if there is one, and otherwise the box, unless that's waiting for its file.
 pub fn escape() {
+  if @missing_file is not none { return }
   if @is_dragging { cancel_drag() } else { set_box(none) }
 }
 

@@ -20,7 +20,7 @@ pub fn shop(versions: [Str] = ["4.1", "4.2"], regions: [Str] = ["eu", "us", "ap"
 
 pub fn choose(tab: BrowserTab, name: Str, contents: [u8]) {
   tab.add_file(name, "text/csv", contents)
-  tab.type(css("input[type=file]"), name)
+  tab.type(css(".opener input[type=file]"), name)
 }
 
 pub fn box_the_shop(tab: BrowserTab) { drag_between(tab, (30, 20), (59, 34)) }

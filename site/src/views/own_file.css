@@ -11,3 +11,7 @@ p { margin: 0 }
 .skipped { margin: -0.3rem 0 0.3rem; font-size: 0.8rem }
 .skipped ul { margin: 0; padding: 0; color: var(--muted-foreground); list-style: none }
 .skipped li { margin: 0 }
+
+.missing-file { grid-column: 1 / -1; align-items: center; padding-block: 4rem; text-align: center; overflow-wrap: anywhere }
+.missing-file p { max-width: 30rem; color: var(--muted-foreground); font-size: 0.88rem }
+.missing-file > :global(svg) { width: 3rem; height: 3rem; color: var(--muted-foreground); stroke-width: 1.3 }

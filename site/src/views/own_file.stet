@@ -7,6 +7,7 @@ import ../session
 import ../wording
 
 const most_skips_listed = 5
+const csv_types = ".csv,text/csv"
 
 // The page shows one file at a time.
 pub fn open_first(files: [File]) {
@@ -17,7 +18,7 @@ pub view Opener() {
   <div class="opener">
     <uploads.FileButton
       class="small"
-      accept=".csv,text/csv"
+      accept={csv_types}
       multiple={false}
       aria-busy={session.open_file.running}
       on.files={open_first(value)}
@@ -38,6 +39,24 @@ pub view RefusalNotice() {
       <button class="small ghost" on.click={session.dismiss_refusal()}>"Dismiss"</button>
     </div>
   }
+}
+
+pub view MissingFile(name: Str) {
+  <section class="panel missing-file" aria-label="File needed">
+    <Icon name={icons.file_search}/>
+    <h2>"Open {name} to see this"</h2>
+    <p>
+      "A file isn't saved, and a link can't carry it. Open the same one, or drop it here, and its box and filters will be back."
+    </p>
+    <uploads.FileButton
+      class="primary"
+      accept={csv_types}
+      multiple={false}
+      on.files={open_first(value)}
+    >
+      "Choose the file"
+    </uploads.FileButton>
+  </section>
 }
 
 pub view FileBriefing(file: Opened) {

@@ -202,3 +202,93 @@ test "an incident can be visited, and Back or the file's tab returns to it" {
   for _ in 0..3 { tab.back() }
   expect tab.screen() == before
 }
+
+const odd_lead = `version a-b~c&d=%, "é" + region 7`
+
+fn odd_shop() -> Text {
+  shop(versions: ["7", `"a-b~c&d=%, ""é"""`], regions: ["7", "us", "US"])
+}
+
+fn hidden_odd_lead() -> BrowserTab {
+  tab = open_tab("/")
+  choose(tab, "shop.csv", odd_shop())
+  box_the_shop(tab)
+  tab.click("Hide {odd_lead}")
+  tab
+}
+
+fn asks_for(tab: BrowserTab, name: Str) -> Bool {
+  tab.is_visible("Open {name} to see this") and tab.count(css("#map, .chart, table")) == 0
+}
+
+test "any text is a value, and two attributes can have the same one" {
+  tab = hidden_odd_lead()
+  tab.back()
+  expect tab.texts(css(".lead:first-child :is(.description, .count)")) == [
+    odd_lead,
+    "100 of 100 in the box",
+    "100 of 1,100 outside",
+    "0 of 500 outside in the same minutes",
+  ]
+  expect tab.texts(css(".chart-region .name")) == ["7", "US", "us"]
+  tab.click(css(".chart-version li:last-child .value"))
+  expect tab.texts(css(".showing, .filter")) == ["600 of 1,200 requests", "Only version 7"]
+}
+
+test "a reload or a link asks for the file, and the same contents restore the box and filters" {
+  first = hidden_odd_lead()
+  tab = if each(false, true) { open_tab(first.address(), browser: "colleague") } else { first }
+  tab.reload()
+  expect asks_for(tab, "shop.csv")
+  tab.press_in("Choose the file", "escape")
+  choose(tab, "bad.csv", "")
+  expect asks_for(tab, "shop.csv")
+
+  name = each("shop.csv", "50% & more #2?.csv")
+  tab.add_file(name, "text/csv", odd_shop().bytes)
+  tab.type(css(".missing-file input"), name)
+  expect tab.texts(css("[aria-selected=true], .showing, .filter, .bounds"))
+    == [name, "1,000 of 1,200 requests", "Without {odd_lead}", "14:30 to 15:00, 1 s and over"]
+  tab.reload()
+  expect asks_for(tab, name)
+}
+
+test "other contents start with no box or filter, even under the same name" {
+  tab = hidden_odd_lead()
+  if each(false, true) { tab.reload() }
+  always(
+    () => tab.count(css(".filter")) == 0 or tab.is_visible("Without {odd_lead}"),
+    () => { choose(tab, "shop.csv", shop()) },
+  )
+
+  expect tab.texts(css(".showing, .filter, .bounds")) == ["All 1,200 requests"]
+}
+
+test "the next file replaces the tab, and Back asks for the one before" {
+  tab = boxed_shop()
+  always(() => tab.count(css(".missing-file")) == 0, () => choose(tab, "untidy.csv", untidy))
+  expect tab.texts(role(:tab))[5..] == ["Mystery", "untidy.csv"]
+  tab.back()
+  expect asks_for(tab, "shop.csv")
+  expect tab.count(css("[role=tab][tabindex='0']")) == 1
+  tab.click(role(:tab, "untidy.csv"))
+  expect tab.texts(css(".showing")) == ["All 4 requests"]
+}
+
+test "Back from a file gives up a preview of a value that no incident has" {
+  tab = open_tab("/")
+  rows = List.filled_by(8, i => "2027-01-08 14:00:00,5,v{i}").join("\n")
+  choose(tab, "versions.csv", "time,ms,version\n{rows}")
+  tab.hover(css(".value", showing: "v7"))
+  expect tab.is_visible("Preview: Only version v7")
+  tab.back()
+  expect tab.texts(css(".showing")) == ["All 21,453 requests"]
+  expect not tab.is_visible("Preview: Only version v7")
+}
+
+test "an edited link's filter is dropped if the file doesn't have its value" {
+  first = boxed_shop()
+  tab = open_tab("{first.address()}only-region.3~only-region.2")
+  choose(tab, "shop.csv", shop())
+  expect tab.texts(css(".filter")) == ["Only region us"]
+}
