@@ -72,7 +72,7 @@ h2, h3 { margin: 0; font-size: 1rem }
 [role="tooltip"], [role="tooltip"]::before, [role="tooltip"]::after { pointer-events: none }
 
 @media (width < 30rem) {
-  .masthead [role="tablist"] { flex: 1 0 100%; justify-content: space-between; gap: 0.4rem }
+  .masthead [role="tablist"] { flex: 1 0 100%; flex-wrap: wrap; justify-content: space-between; gap: 0 0.4rem }
   .masthead [role="tab"] { font-size: 0.72rem }
   .map-panel > header { flex-wrap: nowrap; align-items: start; gap: 0 }
   .map-panel > header .actions { flex: none; flex-direction: column; align-items: end }

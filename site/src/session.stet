@@ -47,7 +47,11 @@ pub live shown_file: Opened? = if @file is some(opened) and asks_for(opened.id) 
 }
 
 // The name of the file that the address asks for, if it isn't open.
-pub live missing_file: Text? = if @source is :file(id) and @shown_file is none { id.name } else { none }
+pub live missing_file: Text? = if @source is :file(id) and @shown_file is none {
+  id.name
+} else {
+  none
+}
 
 pub live dataset = if @script is some(script) {
   traffic.generate(script, @seed)

@@ -5,23 +5,20 @@ import ./rules/filtering { Filter }
 import ./rules/group { Share }
 import ./rules/request { Tag }
 import ./rules/selection { Selection }
-import ./rules/timeline { Timeline, day_seconds }
+import ./rules/timeline { Timeline }
 
-// The time of day, so many seconds after the map's start.
-pub fn exact_clock(second: Int, timeline: Timeline) -> Text {
-  of_day = (timeline.start + second).floor_mod(day_seconds)
-  [of_day / 3600, of_day / 60 % 60, of_day % 60].map(part => part.zero_pad(2)).join(":")
+pub fn exact_clock(moment: Moment) -> Text {
+  time.TimeOfDay { hour, minute, second, .. } = time.time_of_day(moment)
+  [hour, minute, second].map(part => part.zero_pad(2)).join(":")
 }
 
 // When a column starts, to the minute.
 pub fn clock(column: Int, timeline: Timeline) -> Text {
-  exact_clock(timeline.first_second(column), timeline).cut_last(':').0
+  exact_clock(timeline.moment(timeline.first_second(column))).cut_last(':').0
 }
 
 // The day that the map starts on.
-pub fn date(timeline: Timeline) -> Text {
-  "{time.Date.from_day_number(timeline.start.floor_div(day_seconds))}"
-}
+pub fn date(timeline: Timeline) -> Text { "{time.date(timeline.moment(0))}" }
 
 // A duration is never rounded, so a percentile can be found again in the list of requests.
 pub fn duration(ms: Int) -> Text {
@@ -41,7 +38,7 @@ pub fn bounds(box: Selection, dataset: Dataset) -> Text {
 pub fn requests(count: Int) -> Text { count.with_noun("request", "requests") }
 
 // A file's value, such as 17, may mean nothing without its attribute.
-fn tag(named: Tag, dataset: Dataset) -> Text {
+pub fn tag(named: Tag, dataset: Dataset) -> Text {
   name = dataset.catalog.name(named)
   if dataset.is_made_up { "{name}" } else { "{named.attribute.name} {name}" }
 }

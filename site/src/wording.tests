@@ -14,7 +14,7 @@ test "every duration reads back to the millisecond" {
 
 test "a clock counts from the map's start, and goes round at midnight" {
   expect [0, 59, 60, 120].map(it => clock(it, two_hours)) == ["02:00", "02:59", "03:00", "04:00"]
-  expect [3599, 3725].map(it => exact_clock(it, two_hours)) == ["02:59:59", "03:02:05"]
+  expect [3599, 3725].map(it => exact_clock(two_hours.moment(it))) == ["02:59:59", "03:02:05"]
   late = Timeline { start: -900, column_seconds: 900 }
   expect [0, 1, 120].map(it => clock(it, late)) == ["23:45", "00:00", "05:45"]
 }

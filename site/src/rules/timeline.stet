@@ -44,3 +44,5 @@ pub fn Timeline.column_of(self, second: Size) -> Column {
 }
 
 pub fn Timeline.first_second(self, column: Int) -> Int { column * @column_seconds }
+
+pub fn Timeline.moment(self, second: Int) -> Moment { Moment.from_ms((@start + second) * 1000) }

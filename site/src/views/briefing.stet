@@ -27,7 +27,7 @@ pub view SourceTabs() {
     view label(source) {
       match source {
         :incident(incident) => "{incident.title}"
-        :file(id) => <span class="file-name">{id.name}</span>
+        :file(id) => <span class="file-name" title={id.name}>{id.name}</span>
       }
     }
   </tabs.Tabs>

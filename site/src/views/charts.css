@@ -19,9 +19,9 @@ h3 { font-size: 0.92rem }
 /* The two bars share the middle column, and each one's percentage has a column of its own. */
 .value {
   display: grid;
-  grid-template: 1fr 1fr / 5.2rem minmax(0, 1fr) auto auto;
+  grid-template: 1fr 1fr / var(--name-width, 5.2rem) minmax(0, 1fr) auto auto;
   align-items: center;
-  row-gap: 1px;
+  gap: 1px 0.45em;
   width: calc(100% + 0.8rem);
   height: 1.5rem;
   margin: 0 -0.4rem;
@@ -35,6 +35,8 @@ h3 { font-size: 0.92rem }
 .value:disabled { opacity: 0.4 }
 
 .name { grid-area: 1 / 1 / 3 }
+.long-names { --name-width: 45% }
+.long-names .name { overflow: hidden; padding-right: 0.4rem; text-overflow: ellipsis }
 .bar { display: contents }
 .bar i { grid-column: 2; min-width: 2px; height: 7px; border-radius: 0 2px 2px 0; background: currentColor }
 .bar i.none { visibility: hidden }

@@ -5,7 +5,7 @@ import ../rules/listing { Others, listing }
 import ../rules/ranking { Breakdown }
 import ../session
 import ../wording
-import ./filter_bar { FilterButton }
+import ./filter_bar { FilterButton, hover_title }
 
 pub view Charts() {
   <section class="charts" aria-label="Attributes">
@@ -27,7 +27,7 @@ pub view Charts() {
         </p>
       }
     </header>
-    <ol class="cards">
+    <ol class="cards" class.long-names={not session.dataset.is_made_up}>
       for breakdown in session.breakdowns key breakdown.attribute { <Chart breakdown={breakdown}/> }
     </ol>
   </section>
@@ -67,6 +67,7 @@ fn verdict(breakdown: Breakdown) -> Text {
 
 view Value(group: Group) {
   live has_box = session.box is not none
+  live name = "{session.dataset.catalog.name(group.description[0])}"
   live filter = Filter { mode: :only, description: group.description }
 
   <FilterButton
@@ -77,7 +78,7 @@ view Value(group: Group) {
     disabled={group.inside.count + group.outside.count == 0}
     data-tip={counts(group.inside, group.outside)}
   >
-    <span class="name">{session.dataset.catalog.name(group.description[0])}</span>
+    <span class="name" title={hover_title(@name)}>{@name}</span>
     if @has_box { <Bar share={group.inside} class="inside"/> }
     <Bar share={group.outside} class="outside"/>
   </FilterButton>

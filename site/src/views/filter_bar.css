@@ -6,6 +6,7 @@
   align-items: center;
   gap: 0.3rem;
   width: auto;
+  max-width: 100%;
   padding: 0.1rem 0.4rem 0.1rem 0.65rem;
   border-radius: 1rem;
   background: #dfe7f5;
@@ -14,6 +15,9 @@
 }
 
 .filter:hover { background: white }
+.filter > span { min-width: 0 }
+.filter > :global(svg) { flex: none }
+.tag { display: inline-block; max-width: min(100%, 28rem); overflow: hidden; text-overflow: ellipsis; vertical-align: bottom; white-space: nowrap }
 
 /* It takes only the room that's left, so that it never pushes the page down under the pointer. */
 .preview { flex: 1 1 0; overflow: hidden; font-style: italic; text-align: right; text-overflow: ellipsis; white-space: nowrap; padding-right: 2px }

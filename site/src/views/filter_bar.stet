@@ -1,6 +1,7 @@
 // The filters that are on, and the button that turns one on from anywhere on the page.
 import icons { Icon }
 import ../rules/filtering { Filter }
+import ../rules/request { Tag }
 import ../session
 import ../wording
 
@@ -19,7 +20,7 @@ pub view FilterBar() {
         aria-label="Remove filter: {wording.filter(filter, session.dataset)}"
         on.click={toggle(event, filter)}
       >
-        {wording.filter(filter, session.dataset)}
+        <span>"{filter.mode.label} "<Description tags={filter.description}/></span>
         <Icon name={icons.x}/>
       </button>
     }
@@ -30,6 +31,23 @@ pub view FilterBar() {
       <span class="preview">"Preview: {wording.filter(filter, session.dataset)}"</span>
     }
   </div>
+}
+
+// Each value is cut short by itself, so that a long one doesn't hide the next.
+pub view Description(tags: List<Tag>) {
+  for i, tag in tags key i {
+    name = wording.tag(tag, session.dataset)
+    if i > 0 { " " }
+    <span class="tag" title={hover_title(name)}>
+      if i > 0 { "+ " }
+      {name}
+    </span>
+  }
+}
+
+// A file's value may be too long for its place, so pointing at it shows all of it.
+pub fn hover_title(name: Str) -> Text? {
+  if session.dataset.is_made_up { none } else { name }
 }
 
 // Pointing at the button, or tabbing to it, shows on the map what its filter would leave.

@@ -10,7 +10,7 @@ import ../rules/search { least_gap_points }
 import ../rules/selection { Selection }
 import ../session
 import ../wording
-import ./filter_bar { FilterButton }
+import ./filter_bar { Description, FilterButton }
 
 pub view LeadList() {
   <section id="leads" class="panel leads" aria-label="Leads" tabindex="-1">
@@ -138,7 +138,7 @@ view LeadCard(lead: Lead) {
 
   <li class="lead" class.looser={lead.is_looser} class.unsure={lead.warning() is not none}>
     <FilterButton filter={Filter { mode: :only, description: group.description }} class="summary">
-      <strong class="description">{name}</strong>
+      <strong class="description"><Description tags={group.description}/></strong>
       <span class="gap">
         if lead.is_looser { "looser, " }
         "+{wording.points(group.points())}"

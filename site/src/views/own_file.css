@@ -1,10 +1,11 @@
-.opener { display: flex; align-items: center; gap: 0.6rem }
+.opener { display: flex; flex: 1 1 20rem; max-width: max-content; align-items: center; gap: 0.6rem }
 .opener :global(button) { flex: none }
 .opener small { max-width: 17.5rem; color: var(--muted-foreground); font-size: 0.72rem; line-height: 1.25 }
 .opener b { color: var(--foreground); font-weight: 600 }
 
 p { margin: 0 }
-.refusal { display: flex; align-items: center; justify-content: space-between; gap: 0.5rem; margin-bottom: 0.75rem; overflow-wrap: anywhere }
+/* A file can be dropped while the page is scrolled down. */
+.refusal { position: sticky; top: 0.5rem; z-index: 4; display: flex; align-items: center; justify-content: space-between; gap: 0.5rem; margin-bottom: 0.75rem; overflow-wrap: anywhere }
 .refusal button { flex: none }
 .brief { overflow-wrap: anywhere }
 

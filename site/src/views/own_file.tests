@@ -292,3 +292,34 @@ test "an edited link's filter is dropped if the file doesn't have its value" {
   choose(tab, "shop.csv", shop())
   expect tab.texts(css(".filter")) == ["Only region us"]
 }
+
+test "long values, a long name and a day's duration fit a phone and a laptop" {
+  set_time_limit(2m)
+  (word, words, name) = ("W".repeat(400), "many words ".repeat(40).trim(), "n".repeat(200))
+  tab = open_tab("/")
+  choose(
+    tab,
+    name,
+    shop(versions: ["4.1", word], regions: [words, "us", "ap"])
+      + "2027-01-08 14:40:00,86399999,,,,",
+  )
+  box_the_shop(tab)
+  tab.click(css(".chart-version li:first-child .value"))
+  tab.hover(css(".lead .summary"))
+  choose(tab, name, "")
+  tab.resize(each(360, 1366), 800)
+  expect tab.texts(css(".filter, .lead .description")) == ["Only version {word}", "region {words}"]
+  expect tab.attribute(css(".lead .tag"), "title") == "region {words}"
+  expect not tab.overflows_horizontally(
+    css("html, .panel, .lead, .summary, .filter, .value, [role=tablist]")
+  )
+  for part in tab.bounding_boxes(css(".filter, .description, .value, tbody tr")) {
+    expect part.height < 50.0
+  }
+
+  tab.back()
+  expect tab.texts(css(".reading.inside b")).last() == "86399.999 s"
+  expect not tab.overflows_horizontally(css("html, .panel, .lead, .summary, .comparison"))
+  tab.reload()
+  expect asks_for(tab, name) and not tab.overflows_horizontally(css("html, .panel"))
+}

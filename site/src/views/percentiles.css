@@ -1,4 +1,5 @@
 .percentiles { --label: 3.6rem; --overhang: 3.6rem }
+.long-figures { --overhang: 5.4rem }
 dl { display: grid; flex: 1; grid-template-columns: 1fr; gap: 0; margin: 0 }
 dt { color: var(--foreground); font-size: 0.82rem; font-weight: 600 }
 small { color: var(--muted-foreground); font-size: 0.76rem }

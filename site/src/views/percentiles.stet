@@ -12,7 +12,11 @@ pub view Percentiles() {
   live inside = percentiles(session.sides.inside, compared)
   live outside = percentiles(session.sides.outside, compared)
 
-  <section class="panel percentiles" aria-label="Percentiles">
+  <section
+    class="panel percentiles"
+    class.long-figures={not session.dataset.is_made_up}
+    aria-label="Percentiles"
+  >
     <header><h2>"How long they took"</h2></header>
     <dl>
       for i, percent in compared key percent {

@@ -2,14 +2,16 @@
 import fields
 import extra/data_table
 import ../rules/catalog { Catalog }
+import ../rules/dataset { Dataset }
 import ../rules/request { Attribute, Request, Tag }
 import ../session
 import ../wording
+import ./filter_bar { hover_title }
 
-// The time is a number, so that it sorts in order across midnight.
+// The time isn't text, so that it sorts in order across midnight.
 data Line {
-  id: Int,
-  time: Int,
+  id: Text,
+  time: Moment,
   ms: Int,
   version: Text,
   region: Text,
@@ -19,15 +21,15 @@ data Line {
 
 Line is fields.Fields
 
-fn lines_for(requests: [Request], catalog: Catalog) -> List<Line> {
+fn lines_for(requests: [Request], dataset: Dataset) -> List<Line> {
   requests.map(request => Line {
-    id: request.id,
-    time: request.second,
+    id: "#{request.id.zero_pad(5)}",
+    time: dataset.timeline.moment(request.second),
     ms: request.ms,
-    version: name(request, :version, catalog),
-    region: name(request, :region, catalog),
-    customer: name(request, :customer, catalog),
-    endpoint: name(request, :endpoint, catalog),
+    version: name(request, :version, dataset.catalog),
+    region: name(request, :region, dataset.catalog),
+    customer: name(request, :customer, dataset.catalog),
+    endpoint: name(request, :endpoint, dataset.catalog),
   })
 }
 
@@ -35,12 +37,10 @@ fn name(request: Request, attribute: Attribute, catalog: Catalog) -> Text {
   catalog.name(Tag { attribute, value: request.value(attribute) })
 }
 
-fn number(line: Line) -> Text { "#{line.id.zero_pad(5)}" }
-
 pub view RequestTable() {
   var query = data_table.Query { page_size: 10 }
   live requests = if session.box is none { session.shown } else { session.sides.inside }
-  live lines = lines_for(@requests, session.dataset.catalog)
+  live lines = lines_for(@requests, session.dataset)
   live columns = [
     data_table.column("id", "Request"),
     data_table.column("time", "Time"),
@@ -52,7 +52,7 @@ pub view RequestTable() {
   ]
   live table = data_table.table(
     @lines,
-    line => number(line),
+    line => line.id,
     @columns,
     @query,
     default_sort: "-ms",
@@ -80,10 +80,12 @@ pub view RequestTable() {
     >
       view cell(line, field) {
         match field {
-          "id" => "{number(line)}"
-          "time" => "{wording.exact_clock(line.time, session.dataset.timeline)}"
+          "time" => "{wording.exact_clock(line.time)}"
           "ms" => "{wording.duration(line.ms)}"
-          else => "{@table.cell_text(line, field)}"
+          else => {
+            text = @table.cell_text(line, field)
+            <span class="cell" title={hover_title(text)}>{text}</span>
+          }
         }
       }
     </data_table.Table>

@@ -1,15 +1,17 @@
 import test_tabs { css, open_tab }
 import ../reading { first_cells, first_traffic, is_in_smear, slowest_ids, smear_address }
+import ../rules/dataset { Dataset }
 import ../rules/samples { sample }
+import ../traffic/traffic { two_hours }
 import ../traffic/values { made_up_catalog, Customer, Endpoint }
 
 with test_tabs
 
 test "a line has each of a request's values in its own column" {
-  expect lines_for([sample(second: 3725, ms: 88)], made_up_catalog) == [
+  expect lines_for([sample(second: 3725, ms: 88)], Dataset([], made_up_catalog, two_hours)) == [
     Line {
-      id: 0,
-      time: 3725,
+      id: "#00000",
+      time: Moment.from_ms(10_925_000),
       ms: 88,
       version: "v4.12",
       region: "us-east",

@@ -1,0 +1,1 @@
+.file-name { display: block; max-width: 9rem; overflow: hidden; text-overflow: ellipsis }
