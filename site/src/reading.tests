@@ -55,7 +55,7 @@ pub fn drawn(tab: BrowserTab, layer: Str) -> Map<Text, Int> {
 pub fn shades_for(requests: [Request]) -> Map<Text, Int> {
   var shades = Map<Text, Int>()
   for place, found in requests.group_by(
-    it => "{it.second / 60} {row_edges.count(edge => edge > it.ms) - 1}"
+    it => "{it.second / 60} {row_edges[1..35].count(edge => edge > it.ms)}"
   ) {
     shades[place] = [2, 4, 8, 16, 24, 32].count(floor => found.size >= floor)
   }

@@ -2,12 +2,13 @@
 // wrong requests is noticed, whatever the box and the filters are.
 import random { Rng }
 import test_tabs { BrowserTab, css, open_tab }
-import ./reading { drawn, first_cells, percentile_figures, shades_for, slowest_ids }
+import ./files/examples { after_two, full_header }
+import ./reading { drag_between, drawn, first_cells, percentile_figures, shades_for, slowest_ids }
 import ./rules/filtering { Mode }
 import ./rules/grid { row_edges }
 import ./rules/group { Share }
-import ./rules/model { Model, ModelChart, Tally, values_of }
-import ./rules/request { Request }
+import ./rules/model { Labels, Model, ModelChart, Tally, made_up_labels, values_of }
+import ./rules/request { Attribute, Request, Tag }
 import ./wording
 import ./traffic/incidents { Script }
 import ./traffic/values { all_suspects, made_up_catalog, tags_of }
@@ -17,7 +18,7 @@ with test_tabs
 fn is_boxed(request: Request, box: Selection?) -> Bool {
   edges = box else return false
   edges.left <= request.second / 60 <= edges.right
-    and row_edges[edges.bottom] <= request.ms < row_edges[edges.top + 1]
+    and row_edges[edges.bottom] <= request.ms.clamp(10, 31_999) < row_edges[edges.top + 1]
 }
 
 fn is_above_or_below(request: Request, box: Selection?) -> Bool {
@@ -25,9 +26,10 @@ fn is_above_or_below(request: Request, box: Selection?) -> Bool {
   edges.left <= request.second / 60 <= edges.right and not is_boxed(request, box)
 }
 
-fn is_kept(request: Request, filter: Filter) -> Bool {
-  filter.description.all(tag => values_of(request).has(made_up_catalog.name(tag)))
-    == (filter.mode == :only)
+fn is_kept(request: Request, filter: Filter, labels: Labels) -> Bool {
+  filter.description.all(
+    tag => values_of(request, labels).has(labels[Int(tag.attribute)][tag.value])
+  ) == (filter.mode == :only)
 }
 
 fn share(count: Int, total: Int) -> Text { "{count.with_commas()} of {total.with_commas()}" }
@@ -42,7 +44,7 @@ fn check_leads(tab: BrowserTab, model: Model, same_minutes: [Request]) {
     gap = "{looser}+{lead.tally.in_points(lead.tally.gap())} points"
     boxed = "{share(inside, inside_total)} in the box {percent(inside, inside_total)}"
     rest = "{share(outside, outside_total)} outside {percent(outside, outside_total)}"
-    timed = lead.tally.against(same_minutes)
+    timed = lead.tally.against(same_minutes, labels: model.labels)
     (then, then_total) = (timed.outside, timed.outside_total)
     third = "{share(then, then_total)} outside in the same minutes {percent(then, then_total)}"
     warning = timed.warning().map(it => " {it}") else ""
@@ -83,26 +85,48 @@ fn verdict(chart: ModelChart) -> Text {
   "{points}, could be chance"
 }
 
+// A chart's rows, which leave a value's attribute to the title.
+fn rows_of(chart: ModelChart) -> List<Tally> {
+  var rows = chart.tallies.first_items(8)
+    .map(it => Tally { ..it, values: [it.values[0].trim_prefix("{chart.title.lower_ascii()} ")] })
+
+  others = chart.tallies[rows.size..]
+  if others.is_empty() { return rows }
+  rows + [
+    Tally {
+      ..others[0],
+      values: [others.size.with_noun("other value", "other values")],
+      inside: others.sum(it => it.inside),
+      outside: others.sum(it => it.outside),
+    },
+  ]
+}
+
 fn check_charts(tab: BrowserTab, model: Model, has_box: Bool) {
   charts = model.charts()
   expect tab.texts(css(".chart header"))
     == charts.map(it => if has_box { "{it.title} {verdict(it)}" } else { it.title })
   expect tab.texts(css(".verdict.clear")) == charts.filter(it => it.is_beyond_chance).map(verdict)
-  tallies = charts.flat_map(chart => chart.tallies)
+  tallies = charts.flat_map(rows_of)
+  values = tallies.filter(it => not it.values[0].contains("other value"))
   expect tab.texts(css(".chart .name")) == tallies.flat_map(it => it.values)
   expect tab.texts(css(".chart .tiny .name"))
-    == tallies.filter(it => has_box and it.is_tiny()).flat_map(it => it.values)
+    == values.filter(it => has_box and it.is_tiny()).flat_map(it => it.values)
   expect tab.texts(css(".chart [disabled] .name"))
-    == tallies.filter(it => it.inside == 0 and it.outside == 0).flat_map(it => it.values)
+    == values.filter(it => it.inside == 0 and it.outside == 0).flat_map(it => it.values)
   expect tab.texts(css(".chart .inside b"))
     == tallies.filter(_ => has_box).map(it => percent(it.inside, it.inside_total))
   expect tab.texts(css(".chart .outside b"))
     == tallies.map(it => percent(it.outside, it.outside_total))
-  for tally in tallies {
-    (boxed, rest) =
-      (share(tally.inside, tally.inside_total), share(tally.outside, tally.outside_total))
-    expect tab.attribute(css(".value", showing: tally.values[0]), "data-tip")
-      == if has_box { "{boxed} in the box, {rest} outside" } else { rest }
+  for i, chart in charts {
+    for j, tally in rows_of(chart) {
+      (boxed, rest) =
+        (share(tally.inside, tally.inside_total), share(tally.outside, tally.outside_total))
+      expect tab.attribute(
+        css(".chart:nth-child({i + 1}) li:nth-child({j + 1}) .value"),
+        "data-tip",
+      ) == if has_box { "{boxed} in the box, {rest} outside" } else { rest }
+    }
   }
 }
 
@@ -112,8 +136,11 @@ fn script_of(asked: Inquiry) -> Script {
 }
 
 fn check_page(tab: BrowserTab, asked: Inquiry) {
-  all = traffic.generate(script_of(asked), asked.seed).requests
-  kept = all.filter(request => asked.filters.all(filter => is_kept(request, filter)))
+  check_panels(tab, asked, traffic.generate(script_of(asked), asked.seed).requests, made_up_labels)
+}
+
+fn check_panels(tab: BrowserTab, asked: Inquiry, all: [Request], labels: Labels) {
+  kept = all.filter(request => asked.filters.all(filter => is_kept(request, filter, labels)))
   inside = kept.filter(it => is_boxed(it, asked.box))
   outside = kept.filter(it => not is_boxed(it, asked.box))
   has_box = asked.box is not none
@@ -142,7 +169,7 @@ fn check_page(tab: BrowserTab, asked: Inquiry) {
   listed = slowest_ids(if has_box { inside } else { kept }).first_items(10).list()
   expect tab.texts(css(first_cells)) == listed
 
-  model = Model(inside, outside)
+  model = Model(inside, outside, labels: labels)
   check_leads(tab, model, kept.filter(it => is_above_or_below(it, asked.box)))
   check_reason(tab, model)
   check_charts(tab, model, has_box)
@@ -240,4 +267,67 @@ test "every panel follows each click, and goes back with Back" {
 
   for _ in 0..3 { tab.back() }
   check_page(tab, history[3])
+}
+
+data MadeFile { text: Text, requests: List<Request>, labels: Labels }
+
+// Two hours of rows in no order, with values that all the attributes share, and durations off both
+// ends of the scale. In the second hour, one version is slow in one region.
+fn random_file(edit rng: Rng) -> MadeFile {
+  var text: Text = full_header, rows = List<(Size, Int, List<Text>)>()
+  for i in 0..1500 {
+    second = if i == 0 { 0 } else { rng.below(7200) }
+    cells = [3, 9, 40, 12].map(count => "{rng.below(rng.between(1, count))}")
+    is_slow = second >= 3600 and cells[..2] == ["0", "1"]
+    ms = rng.below(if is_slow or rng.chance(0.02) { 90_000 } else { 200 })
+    text.add("{after_two(second)},{ms},{cells.join(",")}\n")
+    rows.push((second, ms, cells))
+  }
+
+  names = [0, 1, 2, 3].map(at => {
+    found = rows.group_by(row => row.2[at])
+    found.keys().sorted().sorted_by(name => -found[name].size)
+  })
+
+  requests = List.filled_by(rows.size, i => {
+    (second, ms, cells) = rows[i]
+    values = [0, 1, 2, 3].filter_map(at => names[at].find(cells[at]))
+    Request {
+      id: i + 2,
+      second,
+      column: second / 60,
+      ms,
+      version: values[0],
+      region: values[1],
+      customer: values[2],
+      endpoint: values[3],
+    }
+  })
+
+  labels =
+    Attribute.all.map(attribute => names[Int(attribute)].map(name => "{attribute.name} {name}"))
+  MadeFile { text, requests, labels }
+}
+
+test "every panel of a file agrees with the model, through a box, a filter and Back" {
+  set_time_limit(3m)
+  (left, right, bottom, top) =
+    each((60, 119, 20, 34), (0, 119, 0, 0), (30, 119, 0, 34), (0, 119, 34, 34))
+  var rng = random.new(left + top)
+  MadeFile { text, requests, labels } = random_file(edit rng)
+  tab = open_tab("/")
+  examples.choose(tab, "random.csv", text)
+  check_panels(tab, Inquiry {}, requests, labels)
+
+  boxed = Inquiry { box: Selection { left, right, bottom, top } }
+  drag_between(tab, (left, bottom), (right, top))
+  check_panels(tab, boxed, requests, labels)
+
+  value = labels[1].find("region 1") else panic("the file has that region")
+  tab.click(css(".chart-region .value:has([title='1'])"))
+  tab.hover(css("h1"))
+  only = Filter { mode: :only, description: [Tag { attribute: :region, value }] }
+  check_panels(tab, Inquiry { ..boxed, filters: [only] }, requests, labels)
+  tab.back()
+  check_panels(tab, boxed, requests, labels)
 }

@@ -2,7 +2,7 @@ import random
 import ./group { count_group }
 import ./model { Model }
 import ./request { Attribute, Request }
-import ./samples { batches, sample }
+import ./samples { batches, crowd, many_labels, sample }
 import ./selection { Selection, divide }
 import ../traffic/values { Customer, Endpoint, Region, Version, made_up_catalog, tags_of }
 
@@ -201,4 +201,27 @@ test "the same minutes give the model's counts and warnings, and change no lead"
     expect lead.same_minutes == Share { count: timed.outside, total: timed.outside_total }
     expect lead.warning().map(it => "{it.label}") == timed.warning()
   }
+}
+
+test "the leads are the plain model's best four, however many values there are" (seed: Int) {
+  var rng = random.new(seed)
+  (inside, outside) = (crowd(edit rng), crowd(edit rng))
+  found = find_leads(Sides(inside, outside))
+  worthy = Model(inside, outside, labels: many_labels).leads()
+  expect found.map(it => (it.is_looser, it.group.excess()))
+    == worthy.first_items(4).map(it => (it.is_looser, it.tally.gap()))
+  for lead in found {
+    Group { description, inside: boxed, outside: rest } = lead.group
+    values = description.map(tag => "{tag.attribute.name} {tag.value}")
+    expect worthy.any(
+      it => (it.tally.values, it.tally.inside, it.tally.outside)
+        == (values, boxed.count, rest.count)
+    )
+  }
+}
+
+test "leads that tie are in their values' usual order, wherever their requests are" {
+  inside = [sample(customer: :gale), sample(customer: :ember), sample(customer: :dune)].repeat(30)
+  expect leads_between(inside, thousand())
+    == ["Dune Foods: 30, 0", "Ember: 30, 0", "Gale Games: 30, 0"]
 }

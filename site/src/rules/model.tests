@@ -1,7 +1,7 @@
 // A slow, plain version of README.md's "How it ranks", for tests to compare with. It calls none of
 // the rules, and has no census, no shortcuts in its search and no floats.
 import ./request { Request }
-import ../traffic/values { Customer, Endpoint, Region, Version, made_up_catalog }
+import ../traffic/values { Customer, Endpoint, Region, Version }
 
 // How many requests have all of some values, which are named by their labels.
 pub data Tally {
@@ -31,12 +31,22 @@ pub fn Tally.is_uneven(self) -> Bool {
 
 fn Tally.passes_z_test(self) -> Bool { @gap() > 0 and @is_uneven() }
 
-pub fn values_of(request: Request) -> List<Text> {
+// For each attribute, what a lead calls its values, in their usual order. No two are alike.
+pub type Labels = List<List<Text>>
+
+pub const made_up_labels: Labels = [
+  Version.all.map(it => "{it.label}"),
+  Region.all.map(it => "{it.label}"),
+  Customer.all.map(it => "{it.label}"),
+  Endpoint.all.map(it => "{it.label}"),
+]
+
+pub fn values_of(request: Request, labels: Labels) -> List<Text> {
   [
-    made_up_catalog.names[0][request.version],
-    made_up_catalog.names[1][request.region],
-    made_up_catalog.names[2][request.customer],
-    made_up_catalog.names[3][request.endpoint],
+    labels[0][request.version],
+    labels[1][request.region],
+    labels[2][request.customer],
+    labels[3][request.endpoint],
   ]
 }
 
@@ -49,19 +59,23 @@ fn parts_of(values: [Text]) -> List<List<Text>> {
 }
 
 // How many requests match each description of up to three values.
-fn count_descriptions(requests: [Request]) -> Map<List<Text>, Int> {
+fn count_descriptions(requests: [Request], labels: Labels) -> Map<List<Text>, Int> {
   var counts = Map<List<Text>, Int>()
-  for values, alike in requests.group_by(values_of) {
+  for values, alike in requests.group_by(it => values_of(it, labels)) {
     for part in parts_of(values) { counts.get_or_insert(part, 0) += alike.size }
   }
 
   counts
 }
 
-pub type Model { inside: Map<List<Text>, Int>, outside: Map<List<Text>, Int> }
+pub type Model { inside: Map<List<Text>, Int>, outside: Map<List<Text>, Int>, pub labels: Labels }
 
-pub fn Model.new(inside: [Request], outside: [Request]) -> Model {
-  Model { inside: count_descriptions(inside), outside: count_descriptions(outside) }
+pub fn Model.new(inside: [Request], outside: [Request], labels: Labels = made_up_labels) -> Model {
+  Model {
+    inside: count_descriptions(inside, labels),
+    outside: count_descriptions(outside, labels),
+    labels,
+  }
 }
 
 fn Model.tally(self, values: List<Text>) -> Tally {
@@ -107,10 +121,12 @@ pub fn Model.leads(self) -> List<ModelLead> {
 }
 
 // The same values, with just the requests in the box's own minutes as the rest.
-pub fn Tally.against(self, same_minutes: [Request]) -> Tally {
+pub fn Tally.against(self, same_minutes: [Request], labels: Labels = made_up_labels) -> Tally {
   Tally {
     ..self,
-    outside: same_minutes.count(request => @values.all(value => values_of(request).has(value))),
+    outside: same_minutes.count(
+      request => @values.all(value => values_of(request, labels).has(value))
+    ),
     outside_total: same_minutes.size,
   }
 }
@@ -129,7 +145,7 @@ pub data ModelChart { title: Text, tallies: List<Tally>, gap: Int, is_beyond_cha
 
 pub fn ModelChart.points(self) -> Int { @tallies[0].in_points(@gap) }
 
-fn Model.chart(self, title: Str, values: [Str]) -> ModelChart {
+fn Model.chart(self, title: Str, values: [Text]) -> ModelChart {
   tallies = values.map(value => @tally([value]))
   ranked = tallies.filter(it => not it.is_tiny()).sorted_by(it => -it.gap())
   ModelChart {
@@ -142,9 +158,9 @@ fn Model.chart(self, title: Str, values: [Str]) -> ModelChart {
 
 pub fn Model.charts(self) -> List<ModelChart> {
   [
-    @chart("Version", Version.all.map(it => it.label)),
-    @chart("Region", Region.all.map(it => it.label)),
-    @chart("Customer", Customer.all.map(it => it.label)),
-    @chart("Endpoint", Endpoint.all.map(it => it.label)),
+    @chart("Version", @labels[0]),
+    @chart("Region", @labels[1]),
+    @chart("Customer", @labels[2]),
+    @chart("Endpoint", @labels[3]),
   ].sorted_by(chart => (chart.tallies[0].is_tiny(), -chart.gap))
 }
