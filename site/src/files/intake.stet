@@ -39,7 +39,16 @@ pub fn take_in(sheet: Sheet) -> Intake {
   }
 
   var entries = List<Entry>(), skipped = List<Skip>()
-  for row in sheet.rows {
+  for done, row in sheet.rows {
+    invariant entries.map(it => it.line)
+      == sheet.rows[..done].filter(it => is_usable(it, sheet.header)).map(it => it.line)
+    invariant skipped.map(it => it.line)
+      == sheet.rows[..done].filter(it => not is_usable(it, sheet.header)).map(it => it.line)
+    invariant is_permutation(
+      entries.map(it => it.line) + skipped.map(it => it.line),
+      sheet.rows[..done].map(it => it.line),
+    )
+
     match read_row(row, sheet.header) {
       :usable(entry) => entries.push(entry)
       :skipped(skip) => skipped.push(skip)
@@ -50,7 +59,9 @@ pub fn take_in(sheet: Sheet) -> Intake {
     fail Refusal.no_usable_row(skipped.first() else fail Refusal.no_rows)
   }
 
-  Intake { dataset: dataset_of(entries), skipped }
+  dataset = dataset_of(entries)
+  prove dataset.requests.map(it => it.id) == entries.map(it => it.line)
+  Intake { dataset, skipped }
 }
 
 fn read_row(row: Row, header: Header) -> Outcome {

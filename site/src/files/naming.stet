@@ -10,9 +10,18 @@ pub spec fn names_each(named: Named, cells: [Text]) -> Bool {
   }
 }
 
+// The most common come first, and those that tie go by character code.
+spec fn is_usual_order(names: [Text], cells: [Text]) -> Bool {
+  every i in 1..names.size {
+    (one, next) = (cells.count(it => it == names[i - 1]), cells.count(it => it == names[i]))
+    one > next or (one == next and names[i - 1] <= names[i])
+  }
+}
+
 pub fn name_values(cells: [Text]) -> Named {
   // Two cells get the same value just when they have the same text.
   claim names_each(result, cells) and result.names.all_distinct(name => name)
+  claim is_usual_order(result.names, cells)
 
   names = usual_order(cells)
   places = Set.of(names)
@@ -22,14 +31,21 @@ pub fn name_values(cells: [Text]) -> Named {
   }
 }
 
-// The most common come first, and those that tie go by character code.
 fn usual_order(cells: [Text]) -> List<Text> {
-  claim result.all_distinct(name => name)
+  claim result.all_distinct(name => name) and is_usual_order(result, cells)
 
   var counts = Map<Text, Int>()
-  for cell in cells { counts.increment(cell) }
+  for done, cell in cells {
+    invariant every name: Text {
+      (counts.get(name) else 0) == cells[..done].count(it => it == name)
+    }
 
-  counts.keys().sorted_by(name => (-counts[name], name))
+    counts.increment(cell)
+  }
+
+  var ranked = counts.map((name, count) => (-count, name))
+  ranked.sort()
+  ranked.map(it => it.1)
 }
 
 expect name_values(["b", "é", "10", "é", "B", "9"])

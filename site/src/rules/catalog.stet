@@ -18,7 +18,12 @@ pub fn Catalog.tags(self, attribute: Attribute) -> List<Tag> {
 
   claim result.all_distinct(tag => tag) and result.size > 0
 
-  List.filled_by(@value_count(attribute), value => Tag { attribute, value })
+  tags = List.filled_by(@value_count(attribute), value => Tag { attribute, value })
+  prove every tag: Tag {
+    if tag.attribute == attribute and @has(tag) { tags[tag.value] == tag }
+  }
+
+  tags
 }
 
 pub spec fn has_values_of(catalog: Catalog, request: Request) -> Bool {

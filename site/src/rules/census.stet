@@ -42,10 +42,27 @@ pub fn Census.frequent_tags(self, enough: Int) -> List<Tag> {
   claim result.all_distinct(tag => tag) and result.is_sorted_by(tag => Int(tag.attribute))
 
   var tags = List<Tag>()
-  for attribute in Attribute.all {
-    values = @by_attribute[Int(attribute)].keys().sorted()
-    tags += values.map(value => Tag { attribute, value }).filter(it => @having(it).size >= enough)
+  for done, attribute in Attribute.all {
+    invariant every tag: Tag {
+      tags.has(tag) == (Int(tag.attribute) < done and @having(tag).size >= enough)
+    }
+
+    invariant tags.all_distinct(tag => tag) and tags.is_sorted_by(tag => Int(tag.attribute))
+
+    tags += @frequent_values(attribute, enough)
   }
 
   tags
+}
+
+fn Census.frequent_values(self, attribute: Attribute, enough: Int) -> List<Tag> {
+  require enough > 0
+  claim every tag: Tag {
+    result.has(tag) == (tag.attribute == attribute and @having(tag).size >= enough)
+  }
+
+  claim result.all_distinct(tag => tag)
+
+  values = @by_attribute[Int(attribute)].keys().sorted()
+  values.map(value => Tag { attribute, value }).filter(it => @having(it).size >= enough)
 }

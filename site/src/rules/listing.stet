@@ -1,6 +1,6 @@
 // Which of a chart's values get a row of their own, and the one row for all the others.
-import ./group { Group, Share, is_exact }
-import ./ranking { Breakdown }
+import ./group { Group, Share }
+import ./ranking { Breakdown, are_values }
 import ./request { Attribute, Request }
 import ./selection { Sides }
 
@@ -15,13 +15,32 @@ spec fn left_over(requests: [Request], groups: [Group]) -> Int {
   requests.count(request => not groups.any(group => request.matches(group.description)))
 }
 
-// Each group is a different value of the attribute, and has been counted.
-pub spec fn are_values(groups: [Group], attribute: Attribute, sides: Sides) -> Bool {
-  groups.all_distinct(group => group.description) and every group in groups {
-    is_exact(group, sides)
-      and group.description.size == 1
-      and group.description[0].attribute == attribute
+// Different values of one attribute have no request in common, so their counts add up.
+proof fn counts_add_up(requests: [Request], groups: [Group], attribute: Attribute) {
+  require groups.all_distinct(group => group.description)
+  require every group in groups {
+    group.description.size == 1 and group.description[0].attribute == attribute
   }
+
+  claim left_over(requests, groups)
+    == requests.size - groups.sum(group => requests.count(it => it.matches(group.description)))
+
+  if groups.size > 0 {
+    counts_add_up(requests, groups[..groups.size - 1], attribute)
+    one_more(requests, groups[..groups.size - 1], groups[groups.size - 1])
+  }
+}
+
+proof fn one_more(requests: [Request], groups: [Group], next: Group) {
+  require every request in requests {
+    not (request.matches(next.description)
+      and groups.any(group => request.matches(group.description)))
+  }
+
+  claim left_over(requests, groups + [next])
+    == left_over(requests, groups) - requests.count(it => it.matches(next.description))
+
+  if requests.size > 0 { one_more(requests[..requests.size - 1], groups, next) }
 }
 
 pub fn listing(chart: Breakdown) -> Listing {
@@ -41,6 +60,17 @@ pub fn listing(chart: Breakdown) -> Listing {
 
   if chart.groups.size <= most_listed { return Listing { groups: chart.groups, others: none } }
   groups = chart.groups[..most_listed]
+  prove every sides: Sides {
+    if are_values(chart.groups, chart.attribute, sides) {
+      left_over(sides.inside, groups) == sides.inside.size - groups.sum(group => group.inside.count)
+        and left_over(sides.outside, groups)
+          == sides.outside.size - groups.sum(group => group.outside.count)
+    }
+  } by {
+    counts_add_up(sides.inside, groups, chart.attribute)
+    counts_add_up(sides.outside, groups, chart.attribute)
+  }
+
   (inside, outside) = (groups[0].inside.total, groups[0].outside.total)
   others = Others {
     value_count: chart.groups.size - most_listed,

@@ -122,6 +122,15 @@ spec fn is_whole(groups: [Group], attribute: Attribute, catalog: Catalog) -> Boo
   has_each and has_no_other and groups.all_distinct(group => group.description)
 }
 
+// Each group is a different value of the attribute, and has been counted.
+pub spec fn are_values(groups: [Group], attribute: Attribute, sides: Sides) -> Bool {
+  groups.all_distinct(group => group.description) and every group in groups {
+    is_exact(group, sides)
+      and group.description.size == 1
+      and group.description[0].attribute == attribute
+  }
+}
+
 fn count_values(sides: Sides, attribute: Attribute, catalog: Catalog) -> List<Group> {
   claim is_whole(result, attribute, catalog) and result.size > 0
   claim every group in result { is_exact(group, sides) }
@@ -175,6 +184,7 @@ pub fn rank(sides: Sides, catalog: Catalog) -> List<Breakdown> {
 
   claim every i in 1..result.size { result[i - 1].difference() >= result[i].difference() }
   claim every breakdown in result { is_whole(breakdown.groups, breakdown.attribute, catalog) }
+  claim every breakdown in result { are_values(breakdown.groups, breakdown.attribute, sides) }
   claim every breakdown in result { is_in_order(breakdown.groups) }
   claim every breakdown in result {
     every group in breakdown.groups { is_exact(group, sides) }

@@ -1,6 +1,6 @@
 // Makes up two hours of requests that follow a script. The same seed gives the same requests.
 import random { Rng }
-import ../rules/dataset { Dataset }
+import ../rules/dataset { Dataset, belongs }
 import ../rules/request { Milliseconds, Request }
 import ../rules/timeline { Timeline }
 import ./incidents { Fault, Script }
@@ -12,6 +12,8 @@ const span_seconds = 7200
 
 pub const fastest_ms = 10
 pub const timeout_ms = 30_000
+
+spec fn is_made_up(request: Request) -> Bool { belongs(request, made_up_catalog, two_hours) }
 
 const rollout_seconds = 600.0
 const rolled_out_share = 0.35
@@ -25,9 +27,15 @@ pub fn generate(script: Script, seed: Int) -> Dataset {
   var rng = random.new(seed)
   var requests = List<Request>()
   for second in 0..span_seconds {
+    invariant requests.all(is_made_up)
+
     for _ in 0..rng.between(1, 5) {
+      invariant requests.all(is_made_up)
+
       healthy = healthy_request(edit rng, second, script.deploy_minute)
       for request in outcome(edit rng, healthy, script) {
+        invariant requests.all(is_made_up)
+
         requests.push(Request { ..request, id: requests.size + 1 })
       }
     }
@@ -37,6 +45,8 @@ pub fn generate(script: Script, seed: Int) -> Dataset {
 }
 
 fn healthy_request(edit rng: Rng, second: Size, deploy_minute: Int) -> Request {
+  claim is_made_up(result)
+
   rollout = (F64(second - deploy_minute * 60) / rollout_seconds).clamp(0.0, 1.0)
   version = if rng.chance(rollout * rolled_out_share) {
     Version.v413
@@ -73,6 +83,9 @@ fn usual_spread(edit rng: Rng) -> F64 {
 // What becomes of a request. If a fault hits it, that may be several, which have only the fault's
 // tags in common. Exact copies would make their other tags look significant too.
 fn outcome(edit rng: Rng, healthy: Request, script: Script) -> List<Request> {
+  proved require is_made_up(healthy)
+  claim result.all(is_made_up)
+
   fault = script.faults.first_where(it => is_exposed(healthy, it)) else return [healthy]
   if not rng.chance(fault.chance) { return [healthy] }
   List.filled_by(fault.surge, _ => {
@@ -84,8 +97,13 @@ fn outcome(edit rng: Rng, healthy: Request, script: Script) -> List<Request> {
 // If any code assigned to a Request's field, the page would copy requests where it now shares them,
 // and a drag would take half as long again.
 fn afflicted(edit rng: Rng, victim: Request, fault: Fault) -> Request {
+  proved require is_made_up(victim)
+  claim is_made_up(result)
+
   var request = victim
   for suspect in fault.description {
+    invariant is_made_up(request)
+
     request = match suspect {
       :version(version) => Request { ..request, version: Int(version) }
       :region(region) => Request { ..request, region: Int(region) }
