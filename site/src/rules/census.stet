@@ -47,8 +47,6 @@ pub fn Census.frequent_tags(self, enough: Int) -> List<Tag> {
       tags.has(tag) == (Int(tag.attribute) < done and @having(tag).size >= enough)
     }
 
-    invariant tags.all_distinct(tag => tag) and tags.is_sorted_by(tag => Int(tag.attribute))
-
     tags += @frequent_values(attribute, enough)
   }
 

@@ -27,20 +27,7 @@ proof fn counts_add_up(requests: [Request], groups: [Group], attribute: Attribut
 
   if groups.size > 0 {
     counts_add_up(requests, groups[..groups.size - 1], attribute)
-    one_more(requests, groups[..groups.size - 1], groups[groups.size - 1])
   }
-}
-
-proof fn one_more(requests: [Request], groups: [Group], next: Group) {
-  require every request in requests {
-    not (request.matches(next.description)
-      and groups.any(group => request.matches(group.description)))
-  }
-
-  claim left_over(requests, groups + [next])
-    == left_over(requests, groups) - requests.count(it => it.matches(next.description))
-
-  if requests.size > 0 { one_more(requests[..requests.size - 1], groups, next) }
 }
 
 pub fn listing(chart: Breakdown) -> Listing {

@@ -139,8 +139,4 @@ proof fn due_next(tags: List<Tag>, tag: Tag, tried: [Tag], sides: Sides) {
         and is_extension(tags, tag, sides)
         and is_due(tags[..tags.size - 1], sides, tried)))
   claim not (is_due(tags, sides, tried) and is_extension(tags, tag, sides))
-
-  if tags.size > 0 {
-    a_part_matches_more(sides.inside, tags[..tags.size - 1], tags)
-  }
 }

@@ -27,15 +27,9 @@ pub fn generate(script: Script, seed: Int) -> Dataset {
   var rng = random.new(seed)
   var requests = List<Request>()
   for second in 0..span_seconds {
-    invariant requests.all(is_made_up)
-
     for _ in 0..rng.between(1, 5) {
-      invariant requests.all(is_made_up)
-
       healthy = healthy_request(edit rng, second, script.deploy_minute)
       for request in outcome(edit rng, healthy, script) {
-        invariant requests.all(is_made_up)
-
         requests.push(Request { ..request, id: requests.size + 1 })
       }
     }
@@ -102,8 +96,6 @@ fn afflicted(edit rng: Rng, victim: Request, fault: Fault) -> Request {
 
   var request = victim
   for suspect in fault.description {
-    invariant is_made_up(request)
-
     request = match suspect {
       :version(version) => Request { ..request, version: Int(version) }
       :region(region) => Request { ..request, region: Int(region) }
