@@ -50,6 +50,8 @@ fn common_descriptions(sides: Sides) -> List<List<Tag>> {
 
   // However many values there are, no more than ten of an attribute's can be common.
   common = sides.inside_census.frequent_tags(enough_matches(sides))
+  prove every tag: Tag { common.has(tag) == is_common([tag], sides) }
+
   var found: List<List<Tag>> = [[]]
   for done, tag in common {
     invariant has_just_the_due(found, sides, common[..done])
