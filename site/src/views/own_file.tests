@@ -1,6 +1,6 @@
 import test_tabs { BrowserTab, css, open_tab, role }
 import ../files/examples { box_the_shop, choose, shop }
-import ../reading { drag_between, drawn, first_cells }
+import ../reading { drag_between, drawn, first_cells, point_at_cell }
 
 with test_tabs
 
@@ -322,4 +322,27 @@ test "long values, a long name and a day's duration fit a phone and a laptop" {
   expect not tab.overflows_horizontally(css("html, .panel, .lead, .summary, .comparison"))
   tab.reload()
   expect asks_for(tab, name) and not tab.overflows_horizontally(css("html, .panel"))
+}
+
+test "of files that are dropped together, just the first is opened" {
+  tab = open_tab("/")
+  tab.add_file("untidy.csv", "text/csv", untidy.bytes)
+  tab.add_file("shop.csv", "text/csv", shop().bytes)
+  tab.drop_files(css("#map"), ["untidy.csv", "shop.csv"])
+  expect tab.texts(css("[aria-selected=true], .showing")) == ["untidy.csv", "All 4 requests"]
+}
+
+test "a file that arrives in the middle of a drag doesn't get its box" {
+  tab = open_tab("/")
+  point_at_cell(tab, 0, 0)
+  tab.pointer_down()
+  point_at_cell(tab, 9, 9)
+  choose(tab, "untidy.csv", untidy)
+  tab.pointer_up()
+  expect tab.texts(css(".showing, .bounds")) == ["All 4 requests"]
+}
+
+test "a file's page survives being used at random" {
+  set_time_limit(3m)
+  hidden_odd_lead().run_random_steps(60)
 }
