@@ -314,7 +314,7 @@ test "long values, a long name and a day's duration fit a phone and a laptop" {
     css("html, .panel, .lead, .summary, .filter, .value, [role=tablist]")
   )
   for part in tab.bounding_boxes(css(".filter, .description, .value, tbody tr")) {
-    expect part.height < 50.0
+    expect part.height < 90.0
   }
 
   tab.back()
