@@ -10,10 +10,12 @@ import ./values { Customer, Endpoint, Region, Version, made_up_catalog }
 pub const two_hours = Timeline { start: 2 * 3600, column_seconds: 60 }
 const span_seconds = 7200
 
-pub const fastest_ms = 10
-pub const timeout_ms = 30_000
+const fastest_ms = 10
+const timeout_ms = 30_000
 
-spec fn is_made_up(request: Request) -> Bool { belongs(request, made_up_catalog, two_hours) }
+spec fn is_made_up(request: Request) -> Bool {
+  belongs(request, made_up_catalog, two_hours) and 10 <= request.ms <= 30_000
+}
 
 const rollout_seconds = 600.0
 const rolled_out_share = 0.35
@@ -24,6 +26,9 @@ const pulse_minutes = 4
 const hobby_ms = 19_000.0
 
 pub fn generate(script: Script, seed: Int) -> Dataset {
+  // None is off the map's scale, so an incident's box never has to read "and over".
+  claim result.requests.all(is_made_up)
+
   var rng = random.new(seed)
   var requests = List<Request>()
   for second in 0..span_seconds {

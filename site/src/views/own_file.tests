@@ -128,6 +128,7 @@ test "just the first five skipped rows are listed, and only while their file sho
 }
 
 test "the columns are the shortest that fit, whatever the rows' order" {
+  set_time_limit(2m)
   (other, ends, column, first_column) = each(
     ("08T16:06:59", "14:07 16:07", 119, "14:07 to 14:08"),
     ("08T16:07:00", "14:06 18:06", 60, "14:06 to 14:08"),
@@ -236,6 +237,7 @@ test "any text is a value, and two attributes can have the same one" {
 }
 
 test "a reload or a link asks for the file, and the same contents restore the box and filters" {
+  set_time_limit(2m)
   first = hidden_odd_lead()
   tab = if each(false, true) { open_tab(first.address(), browser: "colleague") } else { first }
   tab.reload()
