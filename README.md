@@ -7,6 +7,12 @@ A heat map of requests, plotted by time and duration. They're made up, or come f
 
 It's written in Stet. Stet's pages are experimental, and this one has been tried only in Chromium.
 
+## Questions for the owner
+
+1. **Is case 7's "630 ms to 10 s" a slip?** The smear's box 45-100-20-29 has always read "1 s to 10 s", with 857 of 863. It's 45-100-18-29 that reads "630 ms to 10 s", with 859 of 907. Incidents have to give the same answers as before, so both are unchanged.
+2. **Should a time after midnight say that it's the next day?** It doesn't. The map and Copy give the starting date, and a box may read "23:50 to 00:10".
+3. **Should the file's tab remember its box and filters?** It starts afresh, as an incident's does. Back returns to them.
+
 ## Using it
 
 - **Drag on the map** to draw a box, and drag the box or its edges to adjust it. While the map has the focus, the arrow keys move the box and Shift with an arrow resizes it. Escape clears it. A line under the map says so once you tab to it.
@@ -22,16 +28,17 @@ Press "Open a file", or drop one on the page. It's read in the browser, and is n
 **The file** is UTF-8 CSV. Its header names `time` and `ms`, and any of `version`, `region`, `customer` and `endpoint`, in any order or case. Other columns, empty lines and spaces around a cell's text are ignored.
 
 - `time` is like `2027-01-08T14:03:27Z`. It may have a space for the T, a fraction, which is dropped, and an offset like `+01:00`. No zone means UTC.
-- `ms` is a decimal number from 0 to 86,400,000. It's rounded to a whole one, and a half goes up.
-- A value is any text, and case matters. An empty or missing one is "(none)".
+- `ms` is a decimal number from 0 to 86,400,000, with no sign or exponent. It's rounded to a whole one, and a half goes up.
+- A value is any text, and case matters. An empty or missing one is "(none)", and is the same value as a cell that says so.
 - A row with a bad `time` or `ms`, or the wrong number of cells, is skipped. The page says how many were, with the line and reason for the first five. Every other row is one request, whose number is the line where its row starts.
-- A file is refused if it isn't UTF-8 CSV, lacks `time` or `ms`, names one of the six twice, or has no usable row, over 100,000 rows, or requests over 24 hours apart. The page says which, and nothing else changes.
+- A file is refused if it isn't UTF-8 CSV, lacks `time` or `ms`, names one of the six twice, or has no usable row, over 100,000 rows, or requests over 24 hours apart. The page says which, until that's dismissed or another file opens, and nothing else changes. A misplaced quote makes the whole file invalid CSV. Skipped rows count toward the 100,000.
+- Of several files that are dropped together, the first is opened.
 
 **The map** has 120 columns, each the shortest of 1, 2, 5, 10 or 15 minutes that fits every request. The first holds the earliest request, and starts a whole number of columns after midnight. Times are in UTC, and the percentile lines step every five columns. The bottom row also has what took under 10 ms, and the top row what took 32 s or more, so a file's box that reaches them reads "0 ms to" or "and over". The table and percentiles keep the real duration.
 
-**Leads and charts** follow "How it ranks", over all of the file's values. Leads, chips and Copy name a value with its attribute, as in `version 4.2 + customer 17`. Values' usual order is most requests in the file first, and then by character code. A chart shows its first eight values, and then one row for all the others, which can't be clicked and never affects a rank or a lead.
+**Leads and charts** follow "How it ranks", over all of the file's values. Leads, chips and Copy name a value with its attribute, as in `version 4.2 + customer 17`. Values' usual order is most requests in the file first, and then by character code. A chart shows its first eight values, and then one row for all the others, which can't be clicked and never affects a rank or a lead. A long value is cut short, and pointing at it shows it all.
 
-**The file has a tab,** which the next file replaces. When a link, a reload or Back leads to a file that isn't open, the page asks for it by name. Opening one with the same contents restores the box and filters, and any other starts with neither.
+**The file has a tab,** which the next file replaces. When a link, a reload or Back leads to a file that isn't open, the page asks for it by name. Opening one with the same contents restores the box and filters, and any other starts with neither. The address has the file's name, a fingerprint of its contents and the numbers of its filters' values, so the site sees those on a reload. It has none of the file's text.
 
 ## How it ranks
 
@@ -58,10 +65,14 @@ A lead with a warning looks less sure, and while any has one, a sentence under t
 
 ## The rules, and how they're checked
 
-The rules are in site/src/rules, which has no state or views. The proofs cover calls that return, and don't rule out a panic. They stop at that folder: which requests session.stet gives to a rule, and what a view does with the answer, are only tested.
+The rules are in site/src/rules and site/src/files, which have no state or views. An incident and a file go through the same ones, which are proved for any values. The proofs cover calls that return, and don't rule out a panic. They stop at those folders: which requests session.stet gives to a rule, and what a view does with the answer, are only tested.
 
 | Rule | Proved | Only tested |
 |-|-|-|
+| Every row of a file is one request or is skipped, never both. | If a file opens, its requests' numbers are the lines of its usable rows, and its skipped rows are all the others. Each request keeps the time, duration and values that were read from its row. | Splitting the text into rows, each with a line of its own. Reading a time, a duration or a value, and so which rows are usable. The reason for a skip, and what the page says. Which files are refused. |
+| Every request is on the map, at its own time. | Its column covers its time. Given the earliest and latest times, the columns are the shortest that fit both, and start as above. | That they're given the right two times. The labels, and a box's wording. |
+| A file's values keep their names and order. | Two cells get the same value just when they're read as the same text, and values are numbered in their usual order. | That leads, chips, charts and links name the right one. |
+| A chart's last row has all its other values. | It's there just when there are over eight. Its counts are exactly the requests that are in none of the first eight rows. | That the page shows it, can't click it, and ranks without it. |
 | Every request is in the box or in the comparison group, never both. | The two sides are exactly the requests that were divided, with none on both. A request is boxed just when its cell is. | That each part of the page shows the right side. |
 | Clicking a description filters everything. | Filters keep just the requests that they describe. | That a click or Hide adds the right filter, and every part of the page follows, with or without a box. That a preview adds to the filters that are on, and changes only the map. |
 | The page proposes short descriptions of the box. | Each lead has one to three values, and all that a lead needs above. None is repeated, and a description that qualifies is left out only for four that are at least as good. Which leads are looser, and their order. | That these thresholds find the planted causes and pass over noise. That the claims' formula, which is in whole numbers, is the textbook's z-test. |
@@ -69,25 +80,29 @@ The rules are in site/src/rules, which has no state or views. The proofs cover c
 | A lead's third count is exact, and none of its requests is in the box. | The same minutes are exactly the divided requests that are above or below the box. Each is in the comparison group, and none is in the box. A lead's third count and total equal those from counting them one by one. | That the card and the copied text show that count, and that it follows the box, the filters and Back. Its percentage and bar. |
 | A lead has no warning just when it also stands out in the same minutes. | It has none just when the same minutes have 20 requests or more, and its gap against them is at least 10 points and passes the z-test. Its warning is "too few" just when they have fewer than 20. | That the card and the copied text show that warning, and its wording. Which cards are marked as less sure, and when the sentence about timing shows. |
 | The charts are sorted by how much they differ. | There's one chart for each attribute, and it has each of its values once, with the widest gap first. Its points are its difference, rounded, and no chart differs more or has more points than the one before it. Which verdict it gets. | The order of charts that tie, and the wording of each verdict. That only "Differs by" is marked for amber. |
-| Percentiles come from the requests themselves. | Each is the duration of one of the requests, and the least that enough of them finished in. There's one whenever there are requests. | That each side, and each five minutes of the lines, uses its own requests. That a duration is written without rounding, which is tried on every one. |
+| Percentiles come from the requests themselves. | Each is the duration of one of the requests, and the least that enough of them finished in. There's one whenever there are requests. | That each side, and each five columns of the lines, uses its own requests. That a duration is written without rounding, which is tried on every one in the first and last minute of the range. |
 | Tiny groups never lead the ranking. | No lead is tiny, and none of its values is judged against fewer than 20 requests outside. A tiny group's own gap adds nothing to its chart's rank or points, and never earns it "Differs by". Its requests do still count in the totals (see "Limits"). It comes after every other group in its chart. None heads the first chart, unless every group in every chart is tiny. | That a chart of only tiny groups comes last, and keeps its values' usual order. |
 
 It's also proved that each cell of the heat map counts just its own requests, that moving the box never resizes it, and that resizing it by a key never moves its bottom left corner. A held edge is proved to go as far as it's pulled, or to the map's end. A cell's shade, what a press takes hold of, and how far a pointer has pulled are only tested.
 
-A few things are checked at run time wherever they aren't proved, and would panic: that a count is at most its total, that a box is on the map and not inside out, that a chart has values, and that a gap that's turned into points isn't negative.
+A few things are checked at run time wherever they aren't proved, and would panic: that a count is at most its total, that a box is on the map and not inside out, that a chart has values, that a value has a name, and that a gap that's turned into points isn't negative.
 
-rules/model.tests is a slow, plain version of "How it ranks", which shares no logic with the rules. The leads, their warnings and the charts are compared with it on generated requests. session.tests reads back the map's cells, the leads, charts, percentiles and table together, and compares them with that model and plain counts, on odd boxes and after random clicks in each incident. Other page tests try interrupted drags, double clicks, held keys, the focus, the hint of the keys, Back, narrow screens and random use. A test can't read a color, so the colors themselves were only looked at. Reading damaged links and making up the traffic are only tested too.
+package.stet forbids the page's code to use HTTP or storage, which the compiler checks. test/largest_file.mjs opens 100,000 rows in Chromium, checks the limits of ten seconds and one, and watches that nothing is sent or saved. It takes about 1.5 s to open them, and 0.3 s for a box. If all four attributes have a different value in every row, a box takes about a second.
+
+rules/model.tests is a slow, plain version of "How it ranks", which shares no logic with the rules. The leads, their warnings and the charts are compared with it on generated requests. session.tests reads back the map's cells, the leads, charts, percentiles and table together, and compares them with that model and plain counts, on odd boxes, after random clicks in each incident, and on generated files. Other page tests try interrupted drags, double clicks, held keys, the focus, the hint of the keys, Back, narrow screens and random use. A test can't read a color, so the colors themselves were only looked at. Reading damaged links, restoring a file's box and filters, and making up the traffic are only tested too.
 
     stet prove --thorough
-    stet test --thorough --scripts    # needs Chromium
+    stet test --thorough --scripts    # needs Chromium and node
 
 ## The code
 
-In site/src, rules/ has the analysis, traffic/ makes up the incidents, session.stet has the state, inquiry.stet reads and writes the address, and views/ draws the page. rules/worth.stet defines a lead and its check of timing for the proofs, so a change to either goes there and in the model, as well as in the code.
+In site/src, rules/ has the analysis, traffic/ makes up the incidents, files/ reads a file, session.stet has the state, inquiry.stet reads and writes the address, and views/ draws the page. rules/worth.stet defines a lead and its check of timing for the proofs, so a change to either goes there and in the model, as well as in the code. To the rules a value is just a number, and rules/catalog.stet has its name.
 
-It uses Stet's look, icons, tabs, dialog, tooltips, toasts and extra/data_table. These parts might have fitted, and were left:
+It uses Stet's look, icons, tabs, dialog, tooltips, toasts, uploads and extra/data_table. These parts might have fitted, and were left:
 
 - extra/zoomable and extra/gestures turn a drag into a pan, and here a drag draws the box.
+- A refusal isn't a toast, since it has to stay until it's read, and go when the next file opens. uploads' queue is for sending, so only its button and drop zone are used.
+- A long value is shown in full by the browser's own `title`, since a chart's row already has a tooltip for its counts.
 - extra/undo isn't needed, since the browser's history does that job.
 - widgets/shortcuts is for a list of commands that work anywhere. The arrows here belong to the map, and the only other key is Escape. Its key caps each show one whole shortcut, where the map's hint covers eight in a sentence. That hint isn't a tooltip either, since one would also show for a mouse, and could cover the cells.
 - widgets/combobox's MultiSelect has chips that are picked by typing. The filters' chips come from clicking a lead or a chart.
