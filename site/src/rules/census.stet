@@ -114,10 +114,6 @@ fn Census.frequent_values(self, attribute: Attribute, enough: Int) -> List<Tag> 
   values = @by_attribute[Int(attribute)].keys().sorted()
   prove every tag: Tag {
     if tag.attribute == attribute and matching(@kinds, [tag]) >= enough { values.has(tag.value) }
-  } by {
-    count_range(@kinds, kind => kind.example.has(tag))
-    prove any kind in @kinds { kind.example.has(tag) }
-    prove filed_under(@by_attribute, tag).size > 0
   }
 
   tags = values.map(value => Tag { attribute, value })

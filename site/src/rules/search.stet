@@ -91,6 +91,7 @@ fn extensions(found: [List<Tag>], tag: Tag, sides: Sides) -> List<List<Tag>> {
   }
 
   longer = found.filter(tags => has_room(tags, tag)).map(tags => tags + [tag])
+  prove longer.all_distinct(tags => tags)
   longer.filter(tags => sides.inside_census.count(tags) >= enough_matches(sides))
 }
 
