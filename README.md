@@ -7,18 +7,12 @@ A heat map of requests, plotted by time and duration. They're made up, or come f
 
 It's written in Stet. Stet's pages are experimental, and this one has been tried only in Chromium.
 
-## Questions for the owner
-
-1. **Is case 7's "630 ms to 10 s" a slip?** The smear's box 45-100-20-29 has always read "1 s to 10 s", with 857 of 863. It's 45-100-18-29 that reads "630 ms to 10 s", with 859 of 907. Incidents have to give the same answers as before, so both are unchanged.
-2. **Should a time after midnight say that it's the next day?** It doesn't. The map and Copy give the starting date, and a box may read "23:50 to 00:10".
-3. **Should the file's tab remember its box and filters?** It starts afresh, as an incident's does. Back returns to them.
-
 ## Using it
 
 - **Drag on the map** to draw a box, and drag the box or its edges to adjust it. While the map has the focus, the arrow keys move the box and Shift with an arrow resizes it. Escape clears it. A line under the map says so once you tab to it.
 - **Read the leads.** Each is a description of up to three values, such as `v4.13 + eu-west`. Amber is always the box, and blue is the rest. A lead's third row counts just the rest in the box's own minutes, and the lead has a warning if it may be just timing. Below are a chart for each attribute, percentiles, and the requests themselves.
 - **Point at a lead or a chart's value** to see its requests on the map, and click to filter everything to them. **Hide** does the opposite. If that leaves much in the box, the lead isn't the whole cause.
-- **Back undoes a step,** since the box and the filters are in the address. **Copy** writes up the main leads, with their three counts, any warning in brackets, and a link.
+- **Back undoes a step,** since the box, the filters and the pins are in the address. **Copy** writes up the main leads, with their three counts, any warning in brackets, and a link.
 - **There are six incidents.** One has two causes, one has an innocent suspect, and Mystery picks its cause at random. "Reveal the cause" gives the answer.
 
 ## Your own requests
@@ -34,11 +28,18 @@ Press "Open a file", or drop one on the page. It's read in the browser, and is n
 - A file is refused if it isn't UTF-8 CSV, lacks `time` or `ms`, names one of the six twice, or has no usable row, over 100,000 rows, or requests over 24 hours apart. The page says which, until that's dismissed or another file opens, and nothing else changes. A misplaced quote makes the whole file invalid CSV. Skipped rows count toward the 100,000.
 - Of several files that are dropped together, the first is opened.
 
-**The map** has 120 columns, each the shortest of 1, 2, 5, 10 or 15 minutes that fits every request. The first holds the earliest request, and starts a whole number of columns after midnight. Times are in UTC, and the percentile lines step every five columns. The bottom row also has what took under 10 ms, and the top row what took 32 s or more, so a file's box that reaches them reads "0 ms to" or "and over". The table and percentiles keep the real duration.
+**The map** has 120 columns, each the shortest of 1, 2, 5, 10 or 15 minutes that fits every request. The first holds the earliest request, and starts a whole number of columns after midnight. Times are in UTC, and the percentile lines step every five columns. The bottom row also has what took under 10 ms, and the top row what took 32 s or more, so a file's box that reaches them reads "0 ms to" or "and over". The table and percentiles keep the real duration. The heading has the date on which the map starts, and Copy has the one on which the box starts. Nothing else says that a time is on the next day.
 
-**Leads and charts** follow "How it ranks", over all of the file's values. Leads, chips and Copy name a value with its attribute, as in `version 4.2 + customer 17`. Values' usual order is most requests in the file first, and then by character code. A chart shows its first eight values, and then one row for all the others, which can't be clicked and never affects a rank or a lead. A long value is cut short, and pointing at it shows it all.
+**Leads and charts** follow "How it ranks", over all of the file's values. Leads, chips and Copy name a value with its attribute, as in `version 4.2 + customer 17`. Values' usual order is most requests in the file first, and then by character code. A chart shows its first eight values, and then one row for all the others, which can't be clicked and never affects a rank or a lead. A name in a chart has up to two lines. A longer one is cut short, and pointing at it shows it all.
 
-**The file has a tab,** which the next file replaces. When a link, a reload or Back leads to a file that isn't open, the page asks for it by name. Opening one with the same contents restores the box and filters, and any other starts with neither. The address has the file's name, a fingerprint of its contents and the numbers of its filters' values, so the site sees those on a reload. It has none of the file's text.
+**Pin a value** to keep it in sight. A chart that has over eight values has a field for that, such as "Pin a customer". Type a value's whole name, and press Enter. Case matters, and spaces around it don't.
+
+- The value goes to the top of its chart's panel, marked "Pinned", with its bars and its counts. The first eight of the remaining values follow, and then the row for any others. So the rows still count each request that the filters keep exactly once.
+- A chart has one pin at most. A new one replaces it, and "Unpin" removes it. It stays as the box and filters change, even if they leave it no requests.
+- A pin is set apart from the ranking, and is no part of it. It changes no lead, no chart's points, verdict or place, and nothing on the map. A tiny group can be pinned, and keeps its hollow bars.
+- If the file has no such value, the chart says so until the text or the pin changes, and nothing else happens. Enter in a blank field does nothing, so type `(none)` for the empty value. Escape empties the field, and only clears the box if the field was empty already.
+
+**The file has a tab,** which the next file replaces. Choosing any tab starts afresh, with no box, filter or pin. When a link, a reload or Back leads to a file that isn't open, the page asks for it by name. Opening one with the same contents restores the box, filters and pins, and any other starts with none. The address has the file's name, a fingerprint of its contents and the numbers of the values that are in a filter or pinned, so the site sees those on a reload. It has none of the file's text.
 
 ## How it ranks
 
