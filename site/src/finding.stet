@@ -15,7 +15,7 @@ pub fn write_up(
 ) -> Text {
   var lines = List<Text>()
   if file_name is some(name) {
-    lines.push("File: {name}, {wording.date(dataset.timeline)} UTC")
+    lines.push("File: {name}, {wording.date(box.left, dataset.timeline)} UTC")
   }
 
   lines.push("Box: {wording.bounds(box, dataset)}")

@@ -17,8 +17,10 @@ pub fn clock(column: Int, timeline: Timeline) -> Text {
   exact_clock(timeline.moment(timeline.first_second(column))).cut_last(':').0
 }
 
-// The day that the map starts on.
-pub fn date(timeline: Timeline) -> Text { "{time.date(timeline.moment(0))}" }
+// The day that a column starts on.
+pub fn date(column: Int, timeline: Timeline) -> Text {
+  "{time.date(timeline.moment(timeline.first_second(column)))}"
+}
 
 // A duration is never rounded, so a percentile can be found again in the list of requests.
 pub fn duration(ms: Int) -> Text {

@@ -19,6 +19,12 @@ test "a clock counts from the map's start, and goes round at midnight" {
   expect [0, 1, 120].map(it => clock(it, late)) == ["23:45", "00:00", "05:45"]
 }
 
+test "a column's date turns at midnight, and can be two days after the map's" {
+  late = Timeline { start: -900, column_seconds: 900 }
+  expect [0, 1, 96, 97].map(it => date(it, late))
+    == ["1969-12-31", "1970-01-01", "1970-01-01", "1970-01-02"]
+}
+
 fn no_requests(is_made_up: Bool) -> Dataset {
   Dataset([], made_up_catalog, two_hours, is_made_up: is_made_up)
 }

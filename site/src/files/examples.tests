@@ -1,5 +1,5 @@
 // Files for the page's tests, and how to open one.
-import test_tabs { BrowserTab, css }
+import test_tabs { BrowserTab, css, open_tab }
 import ../reading { drag_between }
 
 pub const full_header = "time,ms,version,region,customer,endpoint\n"
@@ -18,9 +18,29 @@ pub fn shop(versions: [Str] = ["4.1", "4.2"], regions: [Str] = ["eu", "us", "ap"
       .join("")
 }
 
+// From 23:30, with twelve customers and nine endpoints. From 00:20, c3 is slow.
+pub fn accounts(rows: Int = 6000) -> Text {
+  full_header
+    + List
+      .filled_by(rows, i => {
+        ms = if i >= 3000 and (i % 12 == 3 or i % 5 == 0) { 2000 } else { 100 }
+        "{after_two(34_200 + i)},{ms},4.2,eu,c{i % 12},{export(i / 12 % 9)}\n"
+      })
+      .join("")
+}
+
+pub fn export(number: Int) -> Text { "GET /api/v2/reports/export/{number}" }
+
 pub fn choose(tab: BrowserTab, name: Str, contents: [u8]) {
   tab.add_file(name, "text/csv", contents)
   tab.type(css(".opener input[type=file]"), name)
 }
 
 pub fn box_the_shop(tab: BrowserTab) { drag_between(tab, (30, 20), (59, 34)) }
+
+pub fn boxed_accounts(left: Int = 50) -> BrowserTab {
+  tab = open_tab("/")
+  choose(tab, "accounts.csv", accounts())
+  drag_between(tab, (left, 20), (99, 34))
+  tab
+}

@@ -65,7 +65,7 @@ pub view FileBriefing(file: Opened) {
   rows = file.dataset.requests.size + file.skipped.size
 
   <header>
-    <h2 class="brief">"{file.id.name}, from {wording.date(timeline)} {from} to {to} UTC"</h2>
+    <h2 class="brief">"{file.id.name}, from {wording.date(0, timeline)} {from} to {to} UTC"</h2>
   </header>
   if not file.skipped.is_empty() {
     <div class="skipped">

@@ -1,5 +1,5 @@
 import test_tabs { BrowserTab, css, open_tab, role }
-import ../files/examples { box_the_shop, choose, shop }
+import ../files/examples { box_the_shop, boxed_accounts, choose, shop }
 import ../reading { drag_between, drawn, first_cells, point_at_cell }
 
 with test_tabs
@@ -53,6 +53,15 @@ test "a file's box has leads, requests and percentiles, and Copy names the file"
     "version 4.2 + region eu: 100 of 100 in the box, 100 of 1,100 outside, 0 of 500 outside in the same minutes",
   ]
   expect text.lines().size == 4 and text.ends_with(tab.address())
+}
+
+test "Copy has the date on which the box starts, and the heading has the map's" {
+  (left, date, from) = each((50, "2027-01-09", "00:20"), (0, "2027-01-08", "23:30"))
+  tab = boxed_accounts(left: left)
+  tab.click("Copy")
+  expect (tab.copied() else "").lines()[..2]
+    == ["File: accounts.csv, {date} UTC", "Box: {from} to 01:10, 1 s and over"]
+  expect tab.texts(css(".brief")) == ["accounts.csv, from 2027-01-08 23:30 to 01:30 UTC"]
 }
 
 test "hiding a file's lead empties its box, until Back" {
