@@ -11,7 +11,7 @@ ol, ul { padding: 0 }
 .key span::before { content: ""; display: inline-block; width: 0.9rem; height: 0.45rem; margin-right: 0.35rem; border-radius: 2px; background: currentColor }
 
 .cards { display: grid; grid-template-columns: repeat(4, minmax(0, 1fr)); gap: 0.75rem }
-.chart { gap: 0.35rem }
+.chart { --row-height: 1.5rem; gap: 0.35rem }
 h3 { font-size: 0.92rem }
 .verdict { color: var(--muted-foreground); font-size: 0.78rem }
 .verdict.clear { color: var(--inside); font-weight: 600 }
@@ -23,7 +23,7 @@ h3 { font-size: 0.92rem }
   align-items: center;
   gap: 1px 0.45em;
   width: calc(100% + 0.8rem);
-  height: 1.5rem;
+  height: var(--row-height);
   margin: 0 -0.4rem;
   padding: 0 0.4rem;
   border-radius: 0.3rem;
@@ -36,7 +36,10 @@ h3 { font-size: 0.92rem }
 
 .name { grid-area: 1 / 1 / 3 }
 .long-names { --name-width: 45% }
-.long-names .name { overflow: hidden; padding-right: 0.4rem; text-overflow: ellipsis }
+.long-names .value { height: auto; min-height: var(--row-height); padding-block: 0.25rem }
+.long-names .name { display: -webkit-box; -webkit-box-orient: vertical; -webkit-line-clamp: 2; overflow: hidden; padding-right: 0.4rem; line-height: 1.15; white-space: normal }
+/* Breaking only between words would leave "GET" a line to itself, and cut its path short. */
+.long-names .name > span { line-break: anywhere }
 .bar { display: contents }
 .bar i { grid-column: 2; min-width: 2px; height: 7px; border-radius: 0 2px 2px 0; background: currentColor }
 .bar i.none { visibility: hidden }
@@ -54,4 +57,4 @@ h3 { font-size: 0.92rem }
 
 @media (width < 68rem) { .cards { grid-template-columns: repeat(2, minmax(0, 1fr)) } }
 @media (width < 36rem) { .cards { grid-template-columns: minmax(0, 1fr) } }
-@media (pointer: coarse) { .value { height: 2rem } }
+@media (pointer: coarse) { .chart { --row-height: 2rem } }

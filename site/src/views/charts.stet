@@ -78,7 +78,7 @@ view Value(group: Group) {
     disabled={group.inside.count + group.outside.count == 0}
     data-tip={counts(group.inside, group.outside)}
   >
-    <span class="name" title={hover_title(@name)}>{@name}</span>
+    <span class="name" title={hover_title(@name)}><span>{@name}</span></span>
     if @has_box { <Bar share={group.inside} class="inside"/> }
     <Bar share={group.outside} class="outside"/>
   </FilterButton>

@@ -1,5 +1,5 @@
-import test_tabs { css, open_tab, role, wait }
-import ../files/examples { box_the_shop, choose, shop }
+import test_tabs { BrowserTab, css, open_tab, role, wait }
+import ../files/examples { box_the_shop, boxed_accounts, choose, shop }
 import ../reading {
   box_the_smear, drag_between, first_traffic, is_in_smear, percent_of, smear_address,
 }
@@ -147,4 +147,29 @@ test "a ninth value is one other, and ties go by the most requests and then by c
   shown = tab.texts(css(".chart-region .name"))
   expect shown[..8] == ["z", "10", "9", "B", "b", "é", "～", "😀"]
   expect shown[8..] == if names.size == 9 { [] } else { ["1 other value"] }
+}
+
+// For each of a chart's names, whether all of its text is within the lines that show.
+fn are_whole(tab: BrowserTab, chart: Str) -> List<Bool> {
+  places = tab.bounding_boxes(css("{chart} .name[title]"))
+  texts = tab.bounding_boxes(css("{chart} .name > span"))
+  List.filled_by(places.size, i => {
+    texts[i].width <= places[i].width and texts[i].height < places[i].height + 4.0
+  })
+}
+
+test "a file's endpoints can be read to their last digit, on a laptop and a phone" {
+  tab = boxed_accounts()
+  tab.resize(each(1366, 390), 800)
+  expect are_whole(tab, ".chart-endpoint") == List.filled(8, true)
+  expect not tab.overflows_horizontally(css("html, .chart .name"))
+}
+
+test "a name that needs over two lines is cut short, and stays in its row" {
+  tab = open_tab("/")
+  choose(tab, "shop.csv", shop(versions: ["4.1", "W".repeat(60)]))
+  expect are_whole(tab, ".chart-version") == [true, false]
+  [one_line, cut] = tab.bounding_boxes(css(".chart-version .name")) else panic("two versions")
+  expect cut.height.is_near(one_line.height * 2.0, 1.0)
+  expect cut.height <= tab.bounding_box(css(".chart-version li:last-child")).height
 }
