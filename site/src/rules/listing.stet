@@ -1,18 +1,30 @@
 // Which of a chart's values get a row of their own, and the one row for all the others.
 import ./group { Group, Share }
 import ./ranking { Breakdown, are_values }
-import ./request { Attribute, Request }
+import ./request { Attribute, Request, Tag, Value }
 import ./selection { Sides }
 
 const most_listed = 8
 
 pub data Others { value_count: Int, inside: Share, outside: Share }
 
-pub data Listing { groups: List<Group>, others: Others? }
+// The pinned value stands apart from `groups`, which are in the order of their rank.
+pub data Listing { pinned: Group?, groups: List<Group>, others: Others? }
+
+spec fn named_rows(listed: Listing) -> [Group] {
+  if listed.pinned is some(group) { [group] + listed.groups } else { listed.groups }
+}
 
 // How many of the requests are in none of the groups.
 spec fn left_over(requests: [Request], groups: [Group]) -> Int {
   requests.count(request => not groups.any(group => request.matches(group.description)))
+}
+
+spec fn has_the_rest(others: Others, rows: [Group], sides: Sides) -> Bool {
+  others.inside.count == left_over(sides.inside, rows)
+    and others.outside.count == left_over(sides.outside, rows)
+    and others.inside.total == sides.inside.size
+    and others.outside.total == sides.outside.size
 }
 
 // Different values of one attribute have no request in common, so their counts add up.
@@ -30,40 +42,69 @@ proof fn counts_add_up(requests: [Request], groups: [Group], attribute: Attribut
   }
 }
 
-pub fn listing(chart: Breakdown) -> Listing {
-  claim result.groups == chart.groups[..min(chart.groups.size, 8)]
-  claim (result.others is none) == (chart.groups.size <= 8)
-  claim if result.others is some(others) { others.value_count == chart.groups.size - 8 }
+// A chart that already shows all of its values has no use for a pin.
+pub fn takes_pin(chart: Breakdown) -> Bool { chart.groups.size > most_listed }
+
+pub fn listing(chart: Breakdown, pin: Value?) -> Listing {
+  spec place = if chart.groups.size > 8 { place_of(pin, chart) } else { none }
+  spec rest = if place is some(at) {
+    chart.groups[..at] + chart.groups[at + 1..]
+  } else {
+    chart.groups
+  }
+
+  claim result.pinned == place.map(at => chart.groups[at])
+  claim result.groups == rest[..min(rest.size, 8)]
+  claim (result.others is none) == (rest.size <= 8)
+  claim if result.others is some(others) { others.value_count == rest.size - 8 }
 
   // The last row has just the requests that no other row has.
   claim every sides: Sides {
     if are_values(chart.groups, chart.attribute, sides) and result.others is some(others) {
-      others.inside.count == left_over(sides.inside, result.groups)
-        and others.outside.count == left_over(sides.outside, result.groups)
-        and others.inside.total == sides.inside.size
-        and others.outside.total == sides.outside.size
+      has_the_rest(others, named_rows(result), sides)
     }
   }
 
-  if chart.groups.size <= most_listed { return Listing { groups: chart.groups, others: none } }
-  groups = chart.groups[..most_listed]
+  if not takes_pin(chart) {
+    return Listing { pinned: none, groups: chart.groups, others: none }
+  }
+
+  found = place_of(pin, chart)
+  var groups: List<Group> = chart.groups[..=most_listed]
+  _ = groups.remove(min(found else most_listed, most_listed))
+  pinned = found.map(at => chart.groups[at])
+  rows = if pinned is some(group) { [group] + groups } else { groups }
+  Listing { pinned, groups, others: others_beside(rows, chart) }
+}
+
+fn place_of(pin: Value?, chart: Breakdown) -> Size? {
+  tag = Tag { attribute: chart.attribute, value: try pin }
+  chart.groups.find_where(group => group.description == [tag])
+}
+
+fn others_beside(rows: [Group], chart: Breakdown) -> Others? {
+  claim every sides: Sides {
+    if are_values(rows, chart.attribute, sides) and result is some(others) {
+      has_the_rest(others, rows, sides)
+    }
+  }
+
+  if rows.size == chart.groups.size { return none }
   prove every sides: Sides {
-    if are_values(chart.groups, chart.attribute, sides) {
-      left_over(sides.inside, groups) == sides.inside.size - groups.sum(group => group.inside.count)
-        and left_over(sides.outside, groups)
-          == sides.outside.size - groups.sum(group => group.outside.count)
+    if are_values(rows, chart.attribute, sides) {
+      left_over(sides.inside, rows) == sides.inside.size - rows.sum(group => group.inside.count)
+        and left_over(sides.outside, rows)
+          == sides.outside.size - rows.sum(group => group.outside.count)
     }
   } by {
-    counts_add_up(sides.inside, groups, chart.attribute)
-    counts_add_up(sides.outside, groups, chart.attribute)
+    counts_add_up(sides.inside, rows, chart.attribute)
+    counts_add_up(sides.outside, rows, chart.attribute)
   }
 
-  (inside, outside) = (groups[0].inside.total, groups[0].outside.total)
-  others = Others {
-    value_count: chart.groups.size - most_listed,
-    inside: Share { count: inside - groups.sum(group => group.inside.count), total: inside },
-    outside: Share { count: outside - groups.sum(group => group.outside.count), total: outside },
+  (inside, outside) = (rows[0].inside.total, rows[0].outside.total)
+  Others {
+    value_count: chart.groups.size - rows.size,
+    inside: Share { count: inside - rows.sum(group => group.inside.count), total: inside },
+    outside: Share { count: outside - rows.sum(group => group.outside.count), total: outside },
   }
-
-  Listing { groups, others }
 }

@@ -145,6 +145,12 @@ pub data ModelChart { title: Text, tallies: List<Tally>, gap: Int, is_beyond_cha
 
 pub fn ModelChart.points(self) -> Int { @tallies[0].in_points(@gap) }
 
+// The values that get a row: the one that's pinned, and then the first eight of the rest.
+pub fn ModelChart.listed(self, pinned: [Text]) -> List<Tally> {
+  @tallies.filter(it => pinned.has(it.values[0]))
+    + @tallies.filter(it => not pinned.has(it.values[0])).first_items(8)
+}
+
 fn Model.chart(self, title: Str, values: [Text]) -> ModelChart {
   tallies = values.map(value => @tally([value]))
   ranked = tallies.filter(it => not it.is_tiny()).sorted_by(it => -it.gap())

@@ -34,7 +34,7 @@ pub view Charts() {
 }
 
 view Chart(breakdown: Breakdown) {
-  live listed = listing(breakdown)
+  live listed = listing(breakdown, none)
 
   <li class="panel chart chart-{breakdown.attribute.name}">
     <header>
