@@ -16,6 +16,7 @@ pub data Inquiry {
   seed: Int = 1,
   box: Selection? = none,
   filters: List<Filter> = [],
+  pins: Map<Attribute, Value> = Map(),  // Only a file has charts that are long enough.
 }
 
 // An inquiry as the parameters of an address.
@@ -26,6 +27,7 @@ pub data Parameters {
   contents: Text = "",
   box: Text = "",
   filters: Text = "",
+  pins: Text = "",
 }
 
 pub fn Inquiry.parameters(self) -> Parameters {
@@ -36,7 +38,12 @@ pub fn Inquiry.parameters(self) -> Parameters {
 
   match @source {
     :incident(incident) => Parameters { ..common, incident: incident.name, seed: "{@seed}" }
-    :file(id) => Parameters { ..common, file: id.name, contents: id.fingerprint }
+    :file(id) => Parameters {
+      ..common,
+      file: id.name,
+      contents: id.fingerprint,
+      pins: @pins.map((attribute, value) => write_tag(Tag { attribute, value }, @source)).join("~"),
+    }
   }
 }
 
@@ -44,7 +51,8 @@ pub fn Inquiry.address(self) -> Href {
   to = @parameters()
   match @source {
     :incident(_) => "?incident={to.incident}&seed={to.seed}&box={to.box}&filters={to.filters}"
-    :file(_) => "?file={to.file}&contents={to.contents}&box={to.box}&filters={to.filters}"
+    :file(_) =>
+      "?file={to.file}&contents={to.contents}&box={to.box}&pins={to.pins}&filters={to.filters}"
   }
 }
 
@@ -63,7 +71,14 @@ pub fn Parameters.inquiry(self) -> Inquiry {
     }
   }
 
-  Inquiry { source, seed: @seed.to_int() else 1, box: read_box(@box), filters }
+  var pins = Map<Attribute, Value>()
+  for slug in @pins.split('~') {
+    if source is :file(_) and read_tag(slug, source) is some(tag) {
+      pins[tag.attribute] = tag.value
+    }
+  }
+
+  Inquiry { source, seed: @seed.to_int() else 1, box: read_box(@box), filters, pins }
 }
 
 fn read_box(text: Str) -> Selection? {

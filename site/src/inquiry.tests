@@ -37,11 +37,13 @@ test "a file's inquiry reads back as it was written" (
   box: Selection?,
   tag: Tag,
   more: List<Tag>,
+  pinned: List<Tag>,
 ) {
   written = Inquiry {
     source: :file(FileId { name: "{name}.csv", fingerprint: "0f" }),
     box,
     filters: [Filter { mode: :without, description: more + [tag] }],
+    pins: Map.of(pinned, it => (it.attribute, it.value)),
   }
 
   expect written.parameters().inquiry() == written
@@ -51,4 +53,10 @@ test "a file's filters and an incident's aren't taken for each other" {
   filters = "only-cart~only-region.2~only-region.-1~only-host.2~only-region."
   expect Parameters { filters }.inquiry().parameters().filters == "only-cart"
   expect Parameters { file: "a.csv", filters }.inquiry().parameters().filters == "only-region.2"
+}
+
+test "a link has one pin for a chart at most, and none that's malformed or an incident's" {
+  pins = "region.1~cart~host.2~customer.-1~endpoint.~region.2~version.0"
+  expect Parameters { file: "a.csv", pins }.inquiry().parameters().pins == "region.2~version.0"
+  expect Parameters { pins }.inquiry() == Inquiry {}
 }

@@ -8,6 +8,7 @@ import ./rules/dragging { Drag, Grip, Point }
 import ./rules/filtering { Filter, apply_filters }
 import ./rules/leads { find_leads }
 import ./rules/ranking
+import ./rules/request { Attribute }
 import ./rules/selection { Selection, divide }
 import ./traffic/incidents { Incident, script_for }
 import ./traffic/traffic
@@ -24,6 +25,7 @@ live chosen = Parameters {
   contents: router.query("contents") else "",
   box: router.query("box") else "",
   filters: router.query("filters") else "",
+  pins: router.query("pins") else "",
 }.inquiry()
 
 // The last file that was opened, whether or not it's showing.
@@ -69,6 +71,9 @@ pub live is_dragging = @drag is not none
 pub live sides = divide(@shown, @box)
 pub live breakdowns = ranking.rank(@sides, @dataset.catalog)
 pub live leads = find_leads(@sides)
+
+// Nothing above depends on these. They only change which rows a chart shows.
+pub live pins = @chosen.pins
 
 // What the map draws.
 pub live mapped = if @preview is some(filter) {
@@ -117,7 +122,7 @@ pub action open_file(given: File) {
   text = await Files.read_text(given) else return refuse(name, :not_utf8)
   opened = Opened.read(name, text) catch refused { return refuse(name, refused) }
   if asks_for(opened.id) {
-    // The box and the filters stay, though the file may have been renamed.
+    // The box, the filters and the pins stay, though the file may have been renamed.
     router.replace(Inquiry { ..@chosen, source: :file(opened.id) }.address())
   } else {
     open(:file(opened.id))
@@ -167,6 +172,12 @@ pub fn toggle_filter(filter: Filter) {
 }
 
 pub fn clear_filters() { choose(Inquiry { ..@chosen, filters: [] }) }
+
+pub fn unpin(attribute: Attribute) {
+  var next = copy @chosen
+  next.pins.retain((pinned, _) => pinned != attribute)
+  choose(next)
+}
 
 pub fn show_preview(filter: Filter) {
   if not @filters.has(filter) and @preview != filter { @preview = filter }

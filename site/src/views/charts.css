@@ -11,7 +11,7 @@ ol, ul { padding: 0 }
 .key span::before { content: ""; display: inline-block; width: 0.9rem; height: 0.45rem; margin-right: 0.35rem; border-radius: 2px; background: currentColor }
 
 .cards { display: grid; grid-template-columns: repeat(4, minmax(0, 1fr)); gap: 0.75rem }
-.chart { --row-height: 1.5rem; gap: 0.35rem }
+.chart { --row-height: 1.5rem; gap: 0.35rem; outline: none }
 h3 { font-size: 0.92rem }
 .verdict { color: var(--muted-foreground); font-size: 0.78rem }
 .verdict.clear { color: var(--inside); font-weight: 600 }
@@ -54,6 +54,13 @@ h3 { font-size: 0.92rem }
 .others i { opacity: 0.45 }
 .tiny .name { color: var(--muted-foreground) }
 .tiny i { background: none; box-shadow: inset 0 0 0 1px currentColor; opacity: 0.7 }
+
+/* A pinned value is boxed off, so that it isn't taken for the head of the ranking. */
+.pinned { margin: 0 -0.5rem; padding: 0.15rem 0.5rem 0.4rem; border-radius: 0.5rem; background: var(--raised) }
+.pin-heading { display: flex; align-items: center; gap: 0.3rem; color: var(--muted-foreground); font-size: 0.75rem }
+.pin-heading :global(svg) { width: 0.8rem; height: 0.8rem }
+.pin-heading button { margin: 0 -0.4rem 0 auto }
+.counts { margin: 0; font-size: 0.75rem }
 
 @media (width < 68rem) { .cards { grid-template-columns: repeat(2, minmax(0, 1fr)) } }
 @media (width < 36rem) { .cards { grid-template-columns: minmax(0, 1fr) } }

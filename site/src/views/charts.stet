@@ -1,7 +1,8 @@
 // A small chart for each attribute, which compares the box with the rest.
+import icons { Icon }
 import ../rules/filtering { Filter }
 import ../rules/group { Group, Share, smallest_group }
-import ../rules/listing { Others, listing }
+import ../rules/listing { Others, listing, takes_pin }
 import ../rules/ranking { Breakdown }
 import ../session
 import ../wording
@@ -34,9 +35,13 @@ pub view Charts() {
 }
 
 view Chart(breakdown: Breakdown) {
-  live listed = listing(breakdown, none)
+  live listed = listing(breakdown, session.pins.get(breakdown.attribute))
 
-  <li class="panel chart chart-{breakdown.attribute.name}">
+  // The chart takes the focus when its Unpin goes.
+  <li
+    class="panel chart chart-{breakdown.attribute.name}"
+    tabindex={if takes_pin(breakdown) { "-1" } else { none }}
+  >
     <header>
       <h3>{breakdown.attribute.label}</h3>
       if session.box is not none {
@@ -45,6 +50,7 @@ view Chart(breakdown: Breakdown) {
         </span>
       }
     </header>
+    if @listed.pinned is some(group) { <Pinned group={group}/> }
     <ul>
       for group in @listed.groups key group.description[0].value {
         <li><Value group={group}/></li>
@@ -63,6 +69,26 @@ fn verdict(breakdown: Breakdown) -> Text {
     :no_suspect => "{points}, no clear suspect"
     :differs => "Differs by {points}"
   }
+}
+
+view Pinned(group: Group) {
+  live attribute = group.description[0].attribute
+
+  <div class="pinned">
+    <div class="pin-heading">
+      <Icon name={icons.pin}/>
+      <strong>"Pinned"</strong>
+      // A click on a value can move this under the second click of a double one.
+      <button
+        class="small ghost"
+        on.click={if event.click_count <= 1 { session.unpin(@attribute) }}
+      >
+        "Unpin"
+      </button>
+    </div>
+    <Value group={group}/>
+    <p class="counts">{counts(group.inside, group.outside)}</p>
+  </div>
 }
 
 view Value(group: Group) {

@@ -1,5 +1,5 @@
 import test_tabs { BrowserTab, css, open_tab, role, wait }
-import ../files/examples { box_the_shop, boxed_accounts, choose, shop }
+import ../files/examples { accounts, box_the_shop, boxed_accounts, choose, shop }
 import ../reading {
   box_the_smear, drag_between, first_traffic, is_in_smear, percent_of, smear_address,
 }
@@ -172,4 +172,16 @@ test "a name that needs over two lines is cut short, and stays in its row" {
   [one_line, cut] = tab.bounding_boxes(css(".chart-version .name")) else panic("two versions")
   expect cut.height.is_near(one_line.height * 2.0, 1.0)
   expect cut.height <= tab.bounding_box(css(".chart-version li:last-child")).height
+}
+
+// Every customer has 500 requests, so c9 is the last by character code.
+test "a link's pin is shown if the chart takes one and has its value, and Unpin removes it" {
+  first = boxed_accounts()
+  tab = open_tab(first.address().replace("pins=", "pins=customer.11~endpoint.9~region.0"))
+  choose(tab, "accounts.csv", accounts())
+  expect tab.texts(css(".pinned"))
+    == ["Pinned Unpin c9 6% 9% 50 of 800 in the box, 450 of 5,200 outside"]
+  tab.press_in("Unpin", "enter")
+  expect tab.texts(css(".chart")) == first.texts(css(".chart"))
+  expect tab.is_focused(css(".chart-customer"))
 }

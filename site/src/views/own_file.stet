@@ -46,7 +46,7 @@ pub view MissingFile(name: Str) {
     <Icon name={icons.file_search}/>
     <h2>"Open {name} to see this"</h2>
     <p>
-      "A file isn't saved, and a link can't carry it. Open the same one, or drop it here, and its box and filters will be back."
+      "A file isn't saved, and a link can't carry it. Open the same one, or drop it here, and its box, filters and pins will be back."
     </p>
     <uploads.FileButton
       class="primary"
