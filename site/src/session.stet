@@ -173,6 +173,14 @@ pub fn toggle_filter(filter: Filter) {
 
 pub fn clear_filters() { choose(Inquiry { ..@chosen, filters: [] }) }
 
+// Returns false if there's no such value.
+pub fn pin(attribute: Attribute, name: Str) -> Bool {
+  var next = copy @chosen
+  next.pins[attribute] = @dataset.catalog.find(attribute, name) else return false
+  choose(next)
+  true
+}
+
 pub fn unpin(attribute: Attribute) {
   var next = copy @chosen
   next.pins.retain((pinned, _) => pinned != attribute)

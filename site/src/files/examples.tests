@@ -44,3 +44,14 @@ pub fn boxed_accounts(left: Int = 50) -> BrowserTab {
   drag_between(tab, (left, 20), (99, 34))
   tab
 }
+
+pub fn pin(tab: BrowserTab, field: Str, name: Str) {
+  tab.type(field, name)
+  tab.press_in(field, "enter")
+}
+
+pub fn pinned_accounts() -> BrowserTab {
+  tab = boxed_accounts()
+  pin(tab, "Pin a customer", "c9")
+  tab
+}

@@ -7,6 +7,7 @@ import ../rules/ranking { Breakdown }
 import ../session
 import ../wording
 import ./filter_bar { FilterButton, hover_title }
+import ./pin_field { PinField }
 
 pub view Charts() {
   <section class="charts" aria-label="Attributes">
@@ -57,6 +58,7 @@ view Chart(breakdown: Breakdown) {
       }
       if @listed.others is some(others) { <li><OtherValues others={others}/></li> }
     </ul>
+    if takes_pin(breakdown) { <PinField attribute={breakdown.attribute}/> }
   </li>
 }
 
