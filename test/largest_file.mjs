@@ -96,6 +96,16 @@ async function drawBox(left, right, bottom, top, count) {
   })
 }
 
+async function pinCustomer(name, counts) {
+  await evaluate('document.querySelector(".chart-customer input").focus()')
+  await send('Input.insertText', { text: name })
+  await within(1000, `Pinning ${name}`, async () => {
+    await send('Input.dispatchKeyEvent', { type: 'keyDown', key: 'Enter', text: '\r' })
+    await until('.pinned .counts', counts)
+  })
+  await evaluate('scrollTo(0, 0)')
+}
+
 try {
   const { targetId } = await send('Target.createTarget', { url: origin })
   sessionId = (await send('Target.attachToTarget', { targetId, flatten: true })).sessionId
@@ -108,6 +118,17 @@ try {
     await until('.showing', 'All 100,000 requests')
   })
 
+  await pinCustomer('c4998', '20 of 100,000')
+  assert.deepEqual(await texts('.chart-customer .name'), [
+    'c4998', 'big', 'c0', 'c1', 'c10', 'c1020', 'c1021', 'c1022', 'c1023', '4,991 other values',
+  ])
+  assert.equal(
+    await evaluate('document.querySelector(".chart-customer .others").dataset.tip'),
+    '97,840 of 100,000',
+  )
+  await evaluate('document.querySelector(".pin-heading button").click()')
+  await until('.others .name', '4,992 other values')
+
   await drawBox(59, 119, 20, 34, '500')
   assert.deepEqual(await texts('.lead :is(.description, .gap, .count)'), [
     'customer big', '+98 points', '500 of 500 in the box', '1,500 of 99,500 outside',
@@ -118,7 +139,9 @@ try {
     ['Customer', '4,992 other values'],
   )
 
+  await pinCustomer('big', '500 of 500 in the box, 1,500 of 99,500 outside')
   await drawBox(0, 117, 0, 15, '98,628')
+  assert.doesNotMatch(await evaluate('location.search'), /big/)
 
   // The browser asks for the icon again when the address changes.
   assert.deepEqual(sent.filter(url => !/^[^?]*\/(|icon\.svg|assets\/[\w-]+\.js)$/.test(url)), [])

@@ -86,11 +86,14 @@ fn verdict(chart: ModelChart) -> Text {
 }
 
 // A chart's rows, which leave a value's attribute to the title.
-fn rows_of(chart: ModelChart) -> List<Tally> {
-  var rows = chart.tallies.first_items(8)
-    .map(it => Tally { ..it, values: [it.values[0].trim_prefix("{chart.title.lower_ascii()} ")] })
+fn rows_of(chart: ModelChart, pinned: [Text]) -> List<Tally> {
+  listed = chart.listed(pinned)
+  rows = listed.map(it => Tally {
+    ..it,
+    values: [it.values[0].trim_prefix("{chart.title.lower_ascii()} ")],
+  })
 
-  others = chart.tallies[rows.size..]
+  others = chart.tallies.filter(it => not listed.has(it))
   if others.is_empty() { return rows }
   rows + [
     Tally {
@@ -102,12 +105,12 @@ fn rows_of(chart: ModelChart) -> List<Tally> {
   ]
 }
 
-fn check_charts(tab: BrowserTab, model: Model, has_box: Bool) {
+fn check_charts(tab: BrowserTab, model: Model, has_box: Bool, pinned: [Text]) {
   charts = model.charts()
   expect tab.texts(css(".chart header"))
     == charts.map(it => if has_box { "{it.title} {verdict(it)}" } else { it.title })
   expect tab.texts(css(".verdict.clear")) == charts.filter(it => it.is_beyond_chance).map(verdict)
-  tallies = charts.flat_map(rows_of)
+  tallies = charts.flat_map(chart => rows_of(chart, pinned))
   values = tallies.filter(it => not it.values[0].contains("other value"))
   expect tab.texts(css(".chart .name")) == tallies.flat_map(it => it.values)
   expect tab.texts(css(".chart .tiny .name"))
@@ -119,13 +122,16 @@ fn check_charts(tab: BrowserTab, model: Model, has_box: Bool) {
   expect tab.texts(css(".chart .outside b"))
     == tallies.map(it => percent(it.outside, it.outside_total))
   for i, chart in charts {
-    for j, tally in rows_of(chart) {
+    panel = ".chart:nth-child({i + 1})"
+    pin_count = chart.tallies.count(it => pinned.has(it.values[0]))
+    expect tab.count(css("{panel} .pinned")) == pin_count
+    for j, tally in rows_of(chart, pinned) {
       (boxed, rest) =
         (share(tally.inside, tally.inside_total), share(tally.outside, tally.outside_total))
-      expect tab.attribute(
-        css(".chart:nth-child({i + 1}) li:nth-child({j + 1}) .value"),
-        "data-tip",
-      ) == if has_box { "{boxed} in the box, {rest} outside" } else { rest }
+      counts: Text = if has_box { "{boxed} in the box, {rest} outside" } else { rest }
+      row: Text = if j < pin_count { ".pinned" } else { "li:nth-child({j + 1 - pin_count})" }
+      expect tab.attribute(css("{panel} {row} .value"), "data-tip") == counts
+      if j < pin_count { expect tab.texts(css("{panel} .counts")) == [counts] }
     }
   }
 }
@@ -172,7 +178,12 @@ fn check_panels(tab: BrowserTab, asked: Inquiry, all: [Request], labels: Labels)
   model = Model(inside, outside, labels: labels)
   check_leads(tab, model, kept.filter(it => is_above_or_below(it, asked.box)))
   check_reason(tab, model)
-  check_charts(tab, model, has_box)
+  check_charts(
+    tab,
+    model,
+    has_box,
+    asked.pins.map((attribute, value) => labels[Int(attribute)][value]),
+  )
 }
 
 fn open_inquiry(asked: Inquiry) -> BrowserTab {
@@ -330,4 +341,35 @@ test "every panel of a file agrees with the model, through a box, a filter and B
   check_panels(tab, Inquiry { ..boxed, filters: [only] }, requests, labels)
   tab.back()
   check_panels(tab, boxed, requests, labels)
+}
+
+// The pins are the region that's the cause, and the rarest customer, which is a tiny group.
+test "every panel agrees with the model while values are pinned, even if they're filtered out" {
+  set_time_limit(3m)
+  var rng = random.new(each(1, 2))
+  MadeFile { text, requests, labels } = random_file(edit rng)
+  tab = open_tab("/")
+  examples.choose(tab, "random.csv", text)
+  (region, customer) = (labels[1].find("region 1") else panic("no region 1"), labels[2].size - 1)
+  examples.pin(tab, "Pin a region", "1")
+  examples.pin(tab, "Pin a customer", labels[2][customer].trim_prefix("customer "))
+  var asked = Inquiry {}
+  asked.pins[:region] = region
+  asked.pins[:customer] = customer
+  check_panels(tab, asked, requests, labels)
+
+  drag_between(tab, (60, 20), (119, 34))
+  asked.box = Selection { left: 60, right: 119, bottom: 20, top: 34 }
+  check_panels(tab, asked, requests, labels)
+
+  value = labels[1].find("region 0") else panic("no region 0")
+  tab.click(css(".chart-region .value:has([title='0'])"))
+  tab.hover(css("h1"))
+  asked.filters = [Filter { mode: :only, description: [Tag { attribute: :region, value }] }]
+  check_panels(tab, asked, requests, labels)
+
+  tab.click(css(".chart-region .pin-heading button"))
+  tab.hover(css("h1"))
+  asked.pins.retain((attribute, _) => attribute == :customer)
+  check_panels(tab, asked, requests, labels)
 }

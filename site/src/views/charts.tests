@@ -1,5 +1,7 @@
 import test_tabs { BrowserTab, css, open_tab, role, wait }
-import ../files/examples { accounts, box_the_shop, boxed_accounts, choose, shop }
+import ../files/examples {
+  accounts, box_the_shop, boxed_accounts, choose, export, pin, pinned_accounts, shop,
+}
 import ../reading {
   box_the_smear, drag_between, first_traffic, is_in_smear, percent_of, smear_address,
 }
@@ -159,10 +161,14 @@ fn are_whole(tab: BrowserTab, chart: Str) -> List<Bool> {
 }
 
 test "a file's endpoints can be read to their last digit, on a laptop and a phone" {
-  tab = boxed_accounts()
-  tab.resize(each(1366, 390), 800)
-  expect are_whole(tab, ".chart-endpoint") == List.filled(8, true)
-  expect not tab.overflows_horizontally(css("html, .chart .name"))
+  set_time_limit(2m)
+  tab = pinned_accounts()
+  pin(tab, "Pin an endpoint", export(8))
+  for width in [1366, 390] {
+    tab.resize(width, 800)
+    expect are_whole(tab, ".chart-endpoint") == List.filled(9, true)
+    expect not tab.overflows_horizontally(css("html, .chart, .chart .name"))
+  }
 }
 
 test "a name that needs over two lines is cut short, and stays in its row" {
@@ -176,6 +182,7 @@ test "a name that needs over two lines is cut short, and stays in its row" {
 
 // Every customer has 500 requests, so c9 is the last by character code.
 test "a link's pin is shown if the chart takes one and has its value, and Unpin removes it" {
+  set_time_limit(2m)
   first = boxed_accounts()
   tab = open_tab(first.address().replace("pins=", "pins=customer.11~endpoint.9~region.0"))
   choose(tab, "accounts.csv", accounts())

@@ -56,6 +56,7 @@ test "a file's box has leads, requests and percentiles, and Copy names the file"
 }
 
 test "Copy has the date on which the box starts, and the heading has the map's" {
+  set_time_limit(2m)
   (left, date, from) = each((50, "2027-01-09", "00:20"), (0, "2027-01-08", "23:30"))
   tab = boxed_accounts(left: left)
   tab.click("Copy")

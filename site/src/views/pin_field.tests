@@ -147,3 +147,28 @@ test "any text can be pinned, and a blank field isn't the empty value" {
     expect tab.attribute(css(".pinned .name"), "title") == name
   }
 }
+
+test "Copy is the same with a pin, apart from its link" {
+  set_time_limit(2m)
+  tab = if each(false, true) { pinned_accounts() } else { boxed_accounts() }
+  tab.click("Copy")
+  text = tab.copied() else ""
+  expect text.lines()[..3] == [
+    "File: accounts.csv, 2027-01-09 UTC",
+    "Box: 00:20 to 01:10, 1 s and over",
+    "customer c3: 250 of 800 in the box, 250 of 5,200 outside, 0 of 2,200 outside in the same minutes",
+  ]
+  expect text.lines().size == 4 and text.ends_with(tab.address())
+}
+
+test "a double click on Unpin doesn't filter by the value that takes its place" {
+  set_time_limit(2m)
+  tab = pinned_accounts()
+  tab.double_click("Unpin")
+  expect tab.count(css(".pinned, .filter")) == 0
+}
+
+test "a page with pins survives being used at random" {
+  set_time_limit(3m)
+  pinned_accounts().run_random_steps(40)
+}
