@@ -1,6 +1,7 @@
 // Which of a chart's values get a row of their own, and the one row for all the others.
+import ./catalog { Catalog, has_values_of }
 import ./group { Group, Share }
-import ./ranking { Breakdown, are_values }
+import ./ranking { Breakdown, are_values, is_whole }
 import ./request { Attribute, Request, Tag, Value }
 import ./selection { Sides }
 
@@ -58,6 +59,18 @@ pub fn listing(chart: Breakdown, pin: Value?) -> Listing {
   claim (result.others is none) == (rest.size <= 8)
   claim if result.others is some(others) { others.value_count == rest.size - 8 }
 
+  // With no last row, every value has a row of its own.
+  claim if result.others is none {
+    every group in chart.groups { named_rows(result).has(group) }
+  }
+
+  // No value has two rows, and each row's counts are its own.
+  claim every sides: Sides {
+    if are_values(chart.groups, chart.attribute, sides) {
+      are_values(named_rows(result), chart.attribute, sides)
+    }
+  }
+
   // The last row has just the requests that no other row has.
   claim every sides: Sides {
     if are_values(chart.groups, chart.attribute, sides) and result.others is some(others) {
@@ -78,6 +91,18 @@ pub fn listing(chart: Breakdown, pin: Value?) -> Listing {
 }
 
 fn place_of(pin: Value?, chart: Breakdown) -> Size? {
+  claim if result is some(at) {
+    at < chart.groups.size
+      and pin is some(value)
+      and chart.groups[at].description == [Tag { attribute: chart.attribute, value }]
+  }
+
+  claim if result is none and pin is some(value) {
+    every group in chart.groups {
+      group.description != [Tag { attribute: chart.attribute, value }]
+    }
+  }
+
   tag = Tag { attribute: chart.attribute, value: try pin }
   chart.groups.find_where(group => group.description == [tag])
 }
@@ -106,5 +131,45 @@ fn others_beside(rows: [Group], chart: Breakdown) -> Others? {
     value_count: chart.groups.size - rows.size,
     inside: Share { count: inside - rows.sum(group => group.inside.count), total: inside },
     outside: Share { count: outside - rows.sum(group => group.outside.count), total: outside },
+  }
+}
+
+// The chart has a group for each request's value, so rows that name all its groups leave none over.
+proof fn none_left_over(requests: [Request], rows: [Group], chart: Breakdown, catalog: Catalog) {
+  require is_whole(chart.groups, chart.attribute, catalog)
+  require every request in requests { has_values_of(catalog, request) }
+  require every group in chart.groups { rows.has(group) }
+  claim left_over(requests, rows) == 0
+
+  prove every request in requests { rows.any(group => request.matches(group.description)) } by {
+    tag = Tag { attribute: chart.attribute, value: request.value(chart.attribute) }
+    prove catalog.has(tag) and request.matches([tag])
+    prove any group in chart.groups { group.description == [tag] }
+  }
+}
+
+// Whatever is pinned, a chart's rows add up to all the requests on each side. `rank` claims that
+// its charts are whole and counted, and a Dataset that its requests' values are in its catalog.
+pub proof fn rows_add_up(sides: Sides, catalog: Catalog, chart: Breakdown, pin: Value?) {
+  require is_whole(chart.groups, chart.attribute, catalog)
+  require are_values(chart.groups, chart.attribute, sides)
+  require every request in sides.inside { has_values_of(catalog, request) }
+  require every request in sides.outside { has_values_of(catalog, request) }
+  claim if listing(chart, pin) returns listed {
+    named_rows(listed).sum(group => group.inside.count) + (listed.others?.inside.count else 0)
+        == sides.inside.size
+      and named_rows(listed).sum(group => group.outside.count)
+          + (listed.others?.outside.count else 0)
+        == sides.outside.size
+  }
+
+  if listing(chart, pin) returns listed {
+    rows = named_rows(listed)
+    counts_add_up(sides.inside, rows, chart.attribute)
+    counts_add_up(sides.outside, rows, chart.attribute)
+    if listed.others is none {
+      none_left_over(sides.inside, rows, chart, catalog)
+      none_left_over(sides.outside, rows, chart, catalog)
+    }
   }
 }

@@ -104,7 +104,7 @@ spec fn is_in_order(groups: [Group]) -> Bool {
 }
 
 // The chart has each of its attribute's values once, and nothing else.
-spec fn is_whole(groups: [Group], attribute: Attribute, catalog: Catalog) -> Bool {
+pub spec fn is_whole(groups: [Group], attribute: Attribute, catalog: Catalog) -> Bool {
   opaque
 
   has_each = every tag: Tag {
