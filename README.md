@@ -32,7 +32,7 @@ Press "Open a file", or drop one on the page. It's read in the browser, and is n
 
 **Leads and charts** follow "How it ranks", over all of the file's values. Leads, chips and Copy name a value with its attribute, as in `version 4.2 + customer 17`. Values' usual order is most requests in the file first, and then by character code. A chart shows its first eight values, and then one row for all the others, which can't be clicked and never affects a rank or a lead. A name in a chart has up to two lines. A longer one is cut short, and pointing at it shows it all.
 
-**Pin a value** to keep it in sight. A chart that has over eight values has a field for that, such as "Pin a customer". Type a value's whole name, and press Enter. Case matters, and spaces around it don't.
+**Pin a value** to keep it in sight. A chart that has over eight values has a field for that, such as "Pin a customer". Type a value's whole name, and press Enter. Case matters, and spaces around it don't. The field has one line, so a value with a line break in it can't be pinned.
 
 - The value goes to the top of its chart's panel, marked "Pinned", with its bars and its counts. The first eight of the remaining values follow, and then the row for any others. So the rows still count each request that the filters keep exactly once.
 - A chart has one pin at most. A new one replaces it, and "Unpin" removes it. It stays as the box and filters change, even if they leave it no requests.
@@ -73,7 +73,8 @@ The rules are in site/src/rules and site/src/files, which have no state or views
 | Every row of a file is one request or is skipped, never both. | If a file opens, its requests' numbers are the lines of its usable rows, and its skipped rows are all the others. Each request keeps the time, duration and values that were read from its row. | Splitting the text into rows, each with a line of its own. Reading a time, a duration or a value, and so which rows are usable. The reason for a skip, and what the page says. Which files are refused. |
 | Every request is on the map, at its own time. | Its column covers its time. Given the earliest and latest times, the columns are the shortest that fit both, and start as above. | That they're given the right two times. The labels, and a box's wording. |
 | A file's values keep their names and order. | Two cells get the same value just when they're read as the same text, and values are numbered in their usual order. | That leads, chips, charts and links name the right one. |
-| A chart's last row has all its other values. | It's there just when there are over eight. Its counts are exactly the requests that are in none of the first eight rows. | That the page shows it, can't click it, and ranks without it. |
+| A chart's rows, pinned or not, count each request that the filters keep exactly once. | No value has two rows, and each row has its value's exact counts. The last row is there just when over eight values aren't pinned, and has exactly the requests that no other row has. On each side, the rows add up to all of its requests. | That the chart is given the requests that the filters keep. That the page shows those rows, can't click the last, and ranks without it. |
+| A pin shows the value that was named, and changes nothing else. | A name is found just when its attribute has a value with exactly that text. A chart sets that value apart just when it has over eight, and then lists the first eight of the rest, in their order. | Dropping the spaces around a name. That each chart gets its own pin, and keeps it through boxes, filters, Back and links. That the leads, the map and the charts' points, verdicts and places don't change, since none of their rules is given a pin. |
 | Every request is in the box or in the comparison group, never both. | The two sides are exactly the requests that were divided, with none on both. A request is boxed just when its cell is. | That each part of the page shows the right side. |
 | Clicking a description filters everything. | Filters keep just the requests that they describe. | That a click or Hide adds the right filter, and every part of the page follows, with or without a box. That a preview adds to the filters that are on, and changes only the map. |
 | The page proposes short descriptions of the box. | Each lead has one to three values, and all that a lead needs above. None is repeated, and a description that qualifies is left out only for four that are at least as good. Which leads are looser, and their order. | That these thresholds find the planted causes and pass over noise. That the claims' formula, which is in whole numbers, is the textbook's z-test. |
@@ -82,15 +83,15 @@ The rules are in site/src/rules and site/src/files, which have no state or views
 | A lead has no warning just when it also stands out in the same minutes. | It has none just when the same minutes have 20 requests or more, and its gap against them is at least 10 points and passes the z-test. Its warning is "too few" just when they have fewer than 20. | That the card and the copied text show that warning, and its wording. Which cards are marked as less sure, and when the sentence about timing shows. |
 | The charts are sorted by how much they differ. | There's one chart for each attribute, and it has each of its values once, with the widest gap first. Its points are its difference, rounded, and no chart differs more or has more points than the one before it. Which verdict it gets. | The order of charts that tie, and the wording of each verdict. That only "Differs by" is marked for amber. |
 | Percentiles come from the requests themselves. | Each is the duration of one of the requests, and the least that enough of them finished in. There's one whenever there are requests. | That each side, and each five columns of the lines, uses its own requests. That a duration is written without rounding, which is tried on every one in the first and last minute of the range. |
-| Tiny groups never lead the ranking. | No lead is tiny, and none of its values is judged against fewer than 20 requests outside. A tiny group's own gap adds nothing to its chart's rank or points, and never earns it "Differs by". Its requests do still count in the totals (see "Limits"). It comes after every other group in its chart. None heads the first chart, unless every group in every chart is tiny. | That a chart of only tiny groups comes last, and keeps its values' usual order. |
+| Tiny groups never lead the ranking. | No lead is tiny, and none of its values is judged against fewer than 20 requests outside. A tiny group's own gap adds nothing to its chart's rank or points, and never earns it "Differs by". Its requests do still count in the totals (see "Limits"). It comes after every other group in its chart's ranking. None heads the first chart's ranking, unless every group in every chart is tiny. | That a chart of only tiny groups comes last, and keeps its values' usual order. That a tiny group that's pinned, and so shown above the ranking, is still marked as tiny. |
 
 It's also proved that each cell of the heat map counts just its own requests, that moving the box never resizes it, and that resizing it by a key never moves its bottom left corner. A held edge is proved to go as far as it's pulled, or to the map's end. A cell's shade, what a press takes hold of, and how far a pointer has pulled are only tested.
 
 A few things are checked at run time wherever they aren't proved, and would panic: that a count is at most its total, that a box is on the map and not inside out, that a chart has values, that a value has a name, and that a gap that's turned into points isn't negative.
 
-package.stet forbids the page's code to use HTTP or storage, which the compiler checks. test/largest_file.mjs opens 100,000 rows in Chromium, checks the limits of ten seconds and one, and watches that nothing is sent or saved. It takes about 1.5 s to open them, and 0.3 s for a box. If all four attributes have a different value in every row, a box takes about a second.
+package.stet forbids the page's code to use HTTP or storage, which the compiler checks. test/largest_file.mjs opens 100,000 rows in Chromium, checks the limits of ten seconds and one, and watches that nothing is sent or saved. It takes about 1.5 s to open them, 0.3 s for a box, and under 0.1 s for a pin. If all four attributes have a different value in every row, a box takes about a second.
 
-rules/model.tests is a slow, plain version of "How it ranks", which shares no logic with the rules. The leads, their warnings and the charts are compared with it on generated requests. session.tests reads back the map's cells, the leads, charts, percentiles and table together, and compares them with that model and plain counts, on odd boxes, after random clicks in each incident, and on generated files. Other page tests try interrupted drags, double clicks, held keys, the focus, the hint of the keys, Back, narrow screens and random use. A test can't read a color, so the colors themselves were only looked at. Reading damaged links, restoring a file's box and filters, and making up the traffic are only tested too.
+rules/model.tests is a slow, plain version of "How it ranks", which shares no logic with the rules. The leads, their warnings and the charts are compared with it on generated requests. session.tests reads back the map's cells, the leads, charts, percentiles and table together, and compares them with that model and plain counts, on odd boxes, after random clicks in each incident, and on generated files, with and without pins. Other page tests try interrupted drags, double clicks, held keys, the focus, the hint of the keys, Back, narrow screens and random use. A test can't read a color, so the colors themselves were only looked at. Reading damaged links, restoring a file's box, filters and pins, Copy's date, and making up the traffic are only tested too.
 
     stet prove --thorough
     stet test --thorough --scripts    # needs Chromium and node
@@ -106,6 +107,7 @@ It uses Stet's look, icons, tabs, dialog, tooltips, toasts, uploads and extra/da
 - A long value is shown in full by the browser's own `title`, since a chart's row already has a tooltip for its counts.
 - extra/undo isn't needed, since the browser's history does that job.
 - widgets/shortcuts is for a list of commands that work anywhere. The arrows here belong to the map, and the only other key is Escape. Its key caps each show one whole shortcut, where the map's hint covers eight in a sentence. That hint isn't a tooltip either, since one would also show for a mouse, and could cover the cells.
+- widgets/combobox suggests values as they're typed. A pin's field takes a whole name and Enter, so it's a plain one.
 - widgets/combobox's MultiSelect has chips that are picked by typing. The filters' chips come from clicking a lead or a chart.
 - widgets/range_slider would set the box one axis at a time, where the map's own handles and keys do both.
 - extra/panes fills a fixed frame, and this page scrolls and reflows.
