@@ -45,7 +45,11 @@ Press "Open a file", or drop one on the page. It's read in the browser, and is n
 
 A *group* is the requests that match a description. Its *gap* is its share of the box less its share of the rest, in percentage points. A group is *tiny* if it has fewer than 20 requests in the box, or if there are fewer than 20 requests of any kind outside.
 
-An attribute's difference is the sum of its values' positive gaps, leaving out tiny groups. The charts are in order of their differences, and one with only tiny groups comes after the others. A lead needs a gap of 10 points, and each of its values has to widen the gap and pass a z-test at four standard errors. That test is among the requests that match the rest of the lead, and needs 20 of them outside. A lead that says just a part of a better one is marked "looser", and comes after the others. Otherwise the widest gap comes first, and the best four are shown. Points are rounded to the nearest whole one, and a half goes up.
+An attribute's difference is the sum of its values' positive gaps, leaving out tiny groups. The charts are in order of their differences, and one with only tiny groups comes after the others. Points are rounded to the nearest whole one, and a half goes up.
+
+A lead is a group that isn't tiny, has a gap of 10 points, and passes a z-test at four standard errors. It also has to beat every shorter description that's made of its values, so a lead of three has to beat each pair and each one alone. To beat one, it needs a wider gap, and has to pass the z-test among that description's requests, of which at least 20 must be outside the box.
+
+A lead that says just a part of a better one is marked "looser", and comes after the others. Otherwise the widest gap comes first, and the best four are shown.
 
 A chart says "Differs by" if a group that isn't tiny passes that z-test. It says "could be chance" if no value is that far out in either direction, and otherwise "no clear suspect", as when a version is missing from the box.
 
@@ -66,30 +70,33 @@ A lead with a warning looks less sure, and while any has one, a sentence under t
 
 ## The rules, and how they're checked
 
-The rules are in site/src/rules and site/src/files, which have no state or views. An incident and a file go through the same ones, which are proved for any values. The proofs cover calls that return, and don't rule out a panic. They stop at those folders: which requests session.stet gives to a rule, and what a view does with the answer, are only tested.
+The rules are in site/src/rules and site/src/files, and an incident and a file go through the same ones. Two gaps apply to every rule below:
 
-| Rule | Proved | Only tested |
+- **The proofs cover the calculations, and not what the page shows.** It's only tested that each rule is given the right requests, that the page and Copy show its answer with the right names, percentages and bars, and that they follow the box, the filters and Back.
+- **The proofs don't rule out a panic.** They say that an answer is right if there is one.
+
+| Rule | Proved | Also only tested |
 |-|-|-|
-| Every row of a file is one request or is skipped, never both. | If a file opens, its requests' numbers are the lines of its usable rows, and its skipped rows are all the others. Each request keeps the time, duration and values that were read from its row. | Splitting the text into rows, each with a line of its own. Reading a time, a duration or a value, and so which rows are usable. The reason for a skip, and what the page says. Which files are refused. |
-| Every request is on the map, at its own time. | Its column covers its time. Given the earliest and latest times, the columns are the shortest that fit both, and start as above. | That they're given the right two times. The labels, and a box's wording. |
-| A file's values keep their names and order. | Two cells get the same value just when they're read as the same text, and values are numbered in their usual order. | That leads, chips, charts and links name the right one. |
-| A chart's rows, pinned or not, count each request that the filters keep exactly once. | No value has two rows, and each row has its value's exact counts. The last row is there just when over eight values aren't pinned, and has exactly the requests that no other row has. On each side, the rows add up to all of its requests. | That the chart is given the requests that the filters keep. That the page shows those rows, can't click the last, and ranks without it. |
-| A pin shows the value that was named, and changes nothing else. | A name is found just when its attribute has a value with exactly that text. A chart sets that value apart just when it has over eight, and then lists the first eight of the rest, in their order. | Dropping the spaces around a name. That each chart gets its own pin, and keeps it through boxes, filters, Back and links. That the leads, the map and the charts' points, verdicts and places don't change, since none of their rules is given a pin. |
-| Every request is in the box or in the comparison group, never both. | The two sides are exactly the requests that were divided, with none on both. A request is boxed just when its cell is. | That each part of the page shows the right side. |
-| Clicking a description filters everything. | Filters keep just the requests that they describe. | That a click or Hide adds the right filter, and every part of the page follows, with or without a box. That a preview adds to the filters that are on, and changes only the map. |
-| The page proposes short descriptions of the box. | Each lead has one to three values, and all that a lead needs above. None is repeated, and a description that qualifies is left out only for four that are at least as good. Which leads are looser, and their order. | That these thresholds find the planted causes and pass over noise. That the claims' formula, which is in whole numbers, is the textbook's z-test. |
-| Each proposed description shows exactly how many it matches on both sides. | The counts and totals of each lead and chart value equal those from counting one by one. A lead's points are its gap, rounded. | That the cards, tooltips and copied text show those counts. The percentages and bars. |
-| A lead's third count is exact, and none of its requests is in the box. | The same minutes are exactly the divided requests that are above or below the box. Each is in the comparison group, and none is in the box. A lead's third count and total equal those from counting them one by one. | That the card and the copied text show that count, and that it follows the box, the filters and Back. Its percentage and bar. |
-| A lead has no warning just when it also stands out in the same minutes. | It has none just when the same minutes have 20 requests or more, and its gap against them is at least 10 points and passes the z-test. Its warning is "too few" just when they have fewer than 20. | That the card and the copied text show that warning, and its wording. Which cards are marked as less sure, and when the sentence about timing shows. |
-| The charts are sorted by how much they differ. | There's one chart for each attribute, and it has each of its values once, with the widest gap first. Its points are its difference, rounded, and no chart differs more or has more points than the one before it. Which verdict it gets. | The order of charts that tie, and the wording of each verdict. That only "Differs by" is marked for amber. |
-| Percentiles come from the requests themselves. | Each is the duration of one of the requests, and the least that enough of them finished in. There's one whenever there are requests. | That each side, and each five columns of the lines, uses its own requests. That a duration is written without rounding, which is tried on every one in the first and last minute of the range. |
-| Tiny groups never lead the ranking. | No lead is tiny, and none of its values is judged against fewer than 20 requests outside. A tiny group's own gap adds nothing to its chart's rank or points, and never earns it "Differs by". Its requests do still count in the totals (see "Limits"). It comes after every other group in its chart's ranking. None heads the first chart's ranking, unless every group in every chart is tiny. | That a chart of only tiny groups comes last, and keeps its values' usual order. That a tiny group that's pinned, and so shown above the ranking, is still marked as tiny. |
+| Every row of a file is one request or is skipped, never both. | If a file opens, each usable row is one request, numbered by its line, and every other row is skipped. | Splitting the text into rows, and numbering their lines. Reading each cell from the right column, and so which rows are usable, and that a request has its own row's time, duration and values. The reason for a skip. Which files are refused, and why. |
+| Every request is on the map, at its own time. | Its column covers its time. Given the earliest and latest times, the columns are the shortest that fit both, and start as "The map" says. | That those are the file's earliest and latest times. The labels, and a box's wording. |
+| A file's values keep their names and order. | Two cells are the same value just when they're read as the same text, and values are put in their usual order. | That a link names the right value. |
+| A chart's rows, pinned or not, count each request that the filters keep exactly once. | No value has two rows, and each row has its value's exact counts. The row for other values is there just when over eight values aren't pinned, and has exactly the requests that no other row has. On each side of the box, the rows add up to all the requests. | That the row for other values can't be clicked, and affects no rank. |
+| A pin shows the value that was named, and changes nothing else. | A name is found just when a value has exactly that text. A chart of over eight values sets that value apart, and then lists the first eight of the rest. A shorter chart ignores a pin. | That a pin changes nothing else. Dropping the spaces around a name. That each chart keeps its own pin, in a link too. |
+| Every request is in the box or in the comparison group, never both. | Each request is on exactly one side. It's in the box just when its cell on the map is. | |
+| Clicking a description filters everything. | "Only" keeps just the requests that match a description, and "Without" keeps just the others. | That a click or Hide adds the right filter, and that the whole page follows. That a preview adds to the filters, and changes only the map. |
+| The page proposes short descriptions of the box. | Each lead has one to three values, and meets the conditions in "How it ranks". None is repeated, and a description that meets them is left out only for four that rank at least as high. Which leads are looser, and the order of those that don't tie. | That those conditions find the planted causes and pass over noise. That the formula in the proofs is the textbook's z-test. |
+| Each proposed description shows exactly how many it matches on both sides. | The counts and totals of each lead and chart value equal those from counting one by one. A lead's points are its gap, rounded. | |
+| A lead's third count is exact, and none of its requests is in the box. | The same minutes are exactly the requests above or below the box, and all are in the comparison group. A lead's third count and total equal those from counting them one by one. | |
+| A lead has no warning just when it also stands out in the same minutes. | Each lead gets the warning that "Timing" gives it, or none. | Which cards look less sure, and when the sentence about timing shows. |
+| The charts are sorted by how much they differ. | Each attribute has one chart, and no chart differs more than the one before it. Its points are its difference, rounded. Its values are ranked by their gaps, apart from tiny groups. Which verdict it gets. | The order of charts or values that tie. That only "Differs by" is marked for amber. |
+| Percentiles come from the requests themselves. | Each is the duration of one of the requests: the shortest that covers that percentage of them. There's one whenever there are requests. | That each step of the lines on the map uses its own five columns. That a duration is written without rounding. |
+| Tiny groups never lead the ranking. | No lead is tiny. A tiny group's own gap adds nothing to its chart's rank or points, and never earns it "Differs by", though its requests still count in the totals (see "Limits"). In a chart, it ranks below every group that isn't tiny. It heads the first chart only if every group in every chart is tiny. | That a chart of only tiny groups comes last, with its values in their usual order. That a tiny group that's pinned, and so shown above the ranking, is still marked as tiny. |
 
 It's also proved that each cell of the heat map counts just its own requests, that moving the box never resizes it, and that resizing it by a key never moves its bottom left corner. A held edge is proved to go as far as it's pulled, or to the map's end. A cell's shade, what a press takes hold of, and how far a pointer has pulled are only tested.
 
 A few things are checked at run time wherever they aren't proved, and would panic: that a count is at most its total, that a box is on the map and not inside out, that a chart has values, that a value has a name, and that a gap that's turned into points isn't negative.
 
-package.stet forbids the page's code to use HTTP or storage, which the compiler checks. test/largest_file.mjs opens 100,000 rows in Chromium, checks the limits of ten seconds and one, and watches that nothing is sent or saved. It takes about 1.5 s to open them, 0.3 s for a box, and under 0.1 s for a pin. If all four attributes have a different value in every row, a box takes about a second.
+package.stet forbids the page's code to use HTTP or storage, which the compiler checks. test/largest_file.mjs opens 100,000 rows in Chromium, and watches that nothing is sent or saved. It allows ten seconds to open them, and one second for a box or a pin. Those take about 1.5 s, 0.3 s and under 0.1 s. If all four attributes have a different value in every row, a box takes about a second.
 
 rules/model.tests is a slow, plain version of "How it ranks", which shares no logic with the rules. The leads, their warnings and the charts are compared with it on generated requests. session.tests reads back the map's cells, the leads, charts, percentiles and table together, and compares them with that model and plain counts, on odd boxes, after random clicks in each incident, and on generated files, with and without pins. Other page tests try interrupted drags, double clicks, held keys, the focus, the hint of the keys, Back, narrow screens and random use. A test can't read a color, so the colors themselves were only looked at. Reading damaged links, restoring a file's box, filters and pins, Copy's date, and making up the traffic are only tested too.
 
