@@ -1,5 +1,46 @@
 # Reviews
 
+## 2027-01-08, second review, at a3693de
+
+This one looked where the first, below, didn't. It found two small bugs, and no wrong count, lead, chart or percentile. The code hasn't changed, so the first review's bug and questions are still open.
+
+### Bug 1: on a large file, the box runs on for seconds after an arrow key is let go
+
+Open the 100,000 rows that test/largest_file.mjs makes, and draw box 0-19-5-34. Hold Shift and Right for three seconds, which is 90 presses at 30 a second, and let go.
+
+- **The right answer** is that the page has caught up within a second. The ticket "Open my own requests from a file" asks that for this very file, and README.md allows "one second for a box".
+- **The page** took another 5.5 to 7 s, in four tries, so she can't stop the box where she wants it. Holding Right alone took another 3.9 s. With an endpoint such as `/orders/123` that differs in every row, Shift and Right took another 14 s, and with all four attributes like that, 40 s.
+- The box does end where 90 presses should put it. One press takes 0.15 s, a long drag catches up in 0.3 s, and The smear keeps up with a held key. The keys were sent through Chromium's DevTools protocol, and not from a keyboard.
+
+### Bug 2: line numbers fall behind in a file whose lines end in CR alone
+
+    printf 'time,ms,note\r2027-01-08T14:00:00Z,100,"one\rtwo"\r2027-01-08T14:00:01Z,200,\r2027-01-08T14:00:02Z,oops,\r' > mac.csv
+
+- **The right answer** is that the request of 200 ms is #00004, and that line 5 is skipped. README.md says that a request's number is the line where its row starts, and the quoted note takes two lines. The page does say that when each CR is made LF or CR LF.
+- **The page** calls it #00003, and says "Line 4: its ms isn't a number from 0 to 86,400,000.", though line 4 is a good row. Each such break in a cell puts all later numbers out by one more. Only old Mac formats end their lines this way, and no count is affected.
+
+### For the owner to decide
+
+Each of these follows today's rules, and could still hurt a user. The first matters most.
+
+1. **Should a loosely drawn box lose its warning about timing?** At `?incident=blip&box=63-78-22-29`, the innocent v4.13 says "May be just timing". Pull the left edge back eight minutes, to `box=55-78-22-29`. That adds just two requests to the box's 471, but the warning goes, and v4.13 is a sure lead at +20 points. The same happens with the left edge at 50 or 40, or a box as wide as the map, and Copy then has no warning either. The added minutes are from before v4.13 was common, and they count as the same minutes though the box has almost nothing in them. README.md's "Limits" doesn't mention this.
+2. **Should a chart that "could be chance" come before one that really differs?** Take 100,000 rows with 1,500 random customers and four versions, where 36% of one version's requests are slow and 28% of the others'. Box the slow ones. In 12 such files of 12, Customer was first, with "10 points, could be chance", ahead of Version's "Differs by 7 points" (once 6).
+3. **Should a chart say "Differs by 0 points", in amber?** It does when a version has 30 of 10,000 in the box and 0 of 10,000 outside.
+4. **Should the map fit a busy or a fast service?** 100,000 rows from five minutes fill just five columns, and most of their cells have the top shade, "32+". If a version slows from 0.8 ms to 6 ms, the whole file is in the bottom row, so the slow requests can't be seen or boxed.
+5. **Should Copy keep a lead on one line?** A customer with a line break between `Acme` and `Inc` gives the line "customer Acme", and then "Inc: 100 of 100 in the box, …".
+6. **Should the page work in high contrast mode?** With forced colors, every bar and the legend's shades vanish. A chart's two percentages, and a percentile's two figures, then have no color or label to say which is the box.
+
+### What was tried
+
+All of it was in the built site, in Chromium.
+
+- **900 files built from known rows,** with quotes, line breaks in cells, offsets, long fractions and bad cells, in a browser whose zone was UTC+5:45. Every time, duration, value and skip was right, apart from bug 2's numbers.
+- **405 mysteries,** including the seeds 0, -1 and 2^63 - 1. With "Draw one for me", the first lead was always the revealed cause, with no warning.
+- **The table:** 128 sorts, each read through all its pages, at every page size and across midnight. No row was lost or repeated, and numbers, times and durations were in order. Sorting 100,000 rows took at most 0.3 s.
+- **Copy's link,** from the real clipboard, for file names with `&`, `#`, `%`, a line break or 244 characters. Each brought back its box.
+- **Other ways in:** the site in a subfolder and on plain HTTP, touch on a phone's screen, scrolling during a drag, and keys after Back and Forward. Tooltips never kept an old count, and opening the largest file 15 times didn't grow the heap.
+- **Not counted as a bug:** pasting a name into a pin's field works, unless the clipboard has a picture with it and no HTML. The page then tries to open "image.png", and refuses it.
+
 ## 2027-01-08, at 71e9071
 
 One bug, which is only in the reason for a refusal. No wrong count, lead, chart or percentile was found.
