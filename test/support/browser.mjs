@@ -94,6 +94,7 @@ export async function onPage(steps) {
     const { targetId } = await send('Target.createTarget', { url: origin })
     sessionId = (await send('Target.attachToTarget', { targetId, flatten: true })).sessionId
     await send('Network.enable')
+    await send('Browser.grantPermissions', { permissions: ['clipboardReadWrite', 'clipboardSanitizedWrite'] })
     await until('.showing', 'All 21,453 requests')
     await steps()
   } finally {
