@@ -48,6 +48,75 @@ async function copyAfter(before) {
   }
 }
 
+const edges = [
+  10, 13, 16, 20, 25, 32, 40, 50, 63, 80, 100, 125, 160, 200, 250, 320, 400, 500, 630, 800, 1000, 1250, 1600,
+  2000, 2500, 3200, 4000, 5000, 6300, 8000, 10_000, 12_500, 16_000, 20_000, 25_000, Infinity,
+]
+const requests = largest().split('\n').slice(1).map(row => row.split(','))
+  .map(([time, ms]) => [(Date.parse(time) - Date.UTC(2027, 0, 8, 14)) / 60_000, Number(ms)])
+const clock = column => new Date(Date.UTC(2027, 0, 8, 14, column)).toISOString().slice(11, 16)
+const duration = ms => ms < 1000 ? `${ms} ms` : `${ms / 1000} s`
+
+// These two say what's right for a box that's clear of the map's bottom and top.
+const wordsFor = ([left, right, bottom, top]) =>
+  `${clock(left)} to ${clock(right + 1)}, ${duration(edges[bottom])} to ${duration(edges[top + 1])}`
+const countFor = ([left, right, bottom, top]) => requests
+  .filter(([minute, ms]) => left <= minute && minute < right + 1 && edges[bottom] <= ms && ms < edges[top + 1])
+  .length.toLocaleString('en')
+
+// Notes where each frame draws the box, and what it says of it.
+const watchFrames = () => evaluate(`seen = []; (function look() {
+  const { left, width, bottom, height } = document.querySelector('.outline').style
+  const [x, w, y, h] = [[left, 120], [width, 120], [bottom, 35], [height, 35]]
+    .map(([percent, cells]) => Math.round(parseFloat(percent) * cells / 100))
+  const said = [...document.querySelectorAll('.outline span, .bounds, .key .inside')].map(it => it.textContent)
+  seen.push({ box: [x, x + w - 1, y, y + h - 1], said })
+  watching = requestAnimationFrame(look)
+})()`)
+
+// The box follows each of the keys in time, and every frame on the way describes the box it draws.
+async function holdEachArrow() {
+  const start = [45, 74, 9, 24]
+  await drawBox(...start, wordsFor(start))
+  for (const [key, modifiers, presses, end] of [
+    ['ArrowLeft', 0, 60, [0, 29, 9, 24]],
+    ['ArrowRight', 0, 44, [89, 118, 9, 24]],
+    ['ArrowUp', 0, 9, [45, 74, 18, 33]],
+    ['ArrowDown', 0, 8, [45, 74, 1, 16]],
+    ['ArrowLeft', shift, 40, [45, 45, 9, 24]],
+    ['ArrowRight', shift, 60, [45, 119, 9, 24]],
+    ['ArrowUp', shift, 9, [45, 74, 9, 33]],
+    ['ArrowDown', shift, 30, [45, 74, 9, 9]],
+  ]) {
+    await watchFrames()
+    await hold(key, presses, modifiers)
+    await within(1000, `Catching up with ${presses} of ${key}`, () => until('.bounds', wordsFor(end)))
+    assert.equal(await linkedBox(), end.join('-'))
+    const seen = await evaluate('cancelAnimationFrame(watching), seen')
+    for (const { box, said } of seen) {
+      assert.deepEqual(said, [`${countFor(box)} requests`, wordsFor(box), `${countFor(box)} in the box`])
+    }
+    if (presses >= 40) assert(new Set(seen.map(it => `${it.box}`)).size > 3, 'the box should be seen to move')
+    await back(wordsFor(start))
+  }
+
+  // Back doesn't have to wait for the page either.
+  await hold('ArrowRight', 20)
+  await back(wordsFor(start))
+  assert.equal(await linkedBox(), start.join('-'))
+}
+
+// There are seven tabs, and the last is the file's.
+async function holdArrowOnTabs() {
+  await evaluate('document.querySelector("[role=tab][aria-selected=true]").focus()')
+  await hold('ArrowRight', 7 * 12 + 1)
+  await within(1000, 'Catching up with the tabs', async () => {
+    await send('Input.dispatchKeyEvent', { type: 'keyUp', key: 'Shift' })
+    await until('.showing', 'All 21,453 requests')
+  })
+  assert.deepEqual(await texts('[role=tab]:is([aria-selected=true], :focus)'), ['The smear'])
+}
+
 await onPage(async () => {
   await choose(save('largest.csv', largest()))
   await until('.showing', 'All 100,000 requests')
@@ -81,4 +150,7 @@ await onPage(async () => {
   await evaluate('document.querySelector("#brush").focus()')
   assert.deepEqual(await copyAfter(() => hold('ArrowRight', 40, shift)), copied)
   await back('14:59 to 15:10, 1 s and over')
+
+  await holdEachArrow()
+  await holdArrowOnTabs()
 })

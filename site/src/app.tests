@@ -23,6 +23,55 @@ test "Back undoes a filter, and then a whole run of key presses" {
   expect tab.texts(css(".bounds")) == ["02:45 to 03:41, 1 s to 10 s"]
 }
 
+// The key isn't let go, and no time passes.
+test "whatever follows a held key's last press acts on that box, and is a step of its own" {
+  set_time_limit(2m)
+  tab = open_tab("/?box=45-100-20-29")
+  tab.focus(css("#brush"))
+  tab.key_down("left")
+  for _ in 0..2 { tab.key_repeat("left") }
+  (step, address) = each(
+    ("Hide v4.13", "box=42-97-20-29&filters=without-v413"),
+    ("Clear the box", "box=&filters="),
+    ("The pulse", "pulse&seed=1&box=&filters="),
+  )
+
+  tab.click(step)
+  wait(1s)
+  expect tab.address().ends_with(address)
+  tab.back()
+  expect tab.texts(css(".filter, .bounds")) == ["02:42 to 03:38, 1 s to 10 s"]
+  tab.back()
+  expect tab.texts(css(".bounds")) == ["02:45 to 03:41, 1 s to 10 s"]
+}
+
+test "the address gets a held key's box, even if the page never hears that it was let go" {
+  tab = open_tab("/?box=45-100-20-29")
+  tab.focus(css("#brush"))
+  tab.key_down("left")
+  for _ in 0..2 { tab.key_repeat("left") }
+  wait(500ms)
+  expect tab.address().contains("box=42-97-20-29")
+}
+
+test "Copy's link is to the box that it describes, while a key or the pointer is still moving it" {
+  tab = open_tab("/?box=45-100-20-29")
+  if each(false, true) {
+    tab.focus(css("#brush"))
+    tab.key_down("left")
+    for _ in 0..2 { tab.key_repeat("left") }
+  } else {
+    point_at_cell(tab, 70, 24)
+    tab.pointer_down()
+    point_at_cell(tab, 67, 24)
+  }
+
+  tab.press_in("Copy", "enter")
+  text = tab.copied() else ""
+  expect text.starts_with("Box: 02:42 to 03:38, 1 s to 10 s\n")
+  expect text.ends_with("box=42-97-20-29&filters=")
+}
+
 test "Back in the middle of a drag gives it up" {
   tab = open_tab("/")
   box_the_smear(tab)

@@ -60,7 +60,12 @@ export const texts = selector =>
 const nextFrame = () => evaluate('new Promise(done => requestAnimationFrame(() => setTimeout(done)))')
 
 export async function until(selector, text) {
-  do await nextFrame(); while (!(await texts(selector))?.includes(text))
+  for (const start = performance.now(); ;) {
+    await nextFrame()
+    const found = await texts(selector)
+    if (found?.includes(text)) return
+    assert(performance.now() - start < 60_000, `${selector} should read "${text}", and has "${found}"`)
+  }
 }
 
 export async function within(limit, what, work) {
