@@ -9,7 +9,7 @@ It's written in Stet. Stet's pages are experimental, and this one has been tried
 
 ## Using it
 
-- **Drag on the map** to draw a box, and drag the box or its edges to adjust it. While the map has the focus, the arrow keys move the box and Shift with an arrow resizes it. Escape clears it. A line under the map says so once you tab to it.
+- **Drag on the map** to draw a box, and drag the box or its edges to adjust it. While the map has the focus, the arrow keys move the box and Shift with an arrow resizes it. Escape clears it. A line under the map says so once you tab to it. Every press of a held key counts, and one Back undoes the run. On a large file the box may move several cells at a time, and the page and Copy always describe the box that's drawn.
 - **Read the leads.** Each is a description of up to three values, such as `v4.13 + eu-west`. Amber is always the box, and blue is the rest. A lead's third row counts just the rest in the box's own minutes, and the lead has a warning if it may be just timing. Below are a chart for each attribute, percentiles, and the requests themselves.
 - **Point at a lead or a chart's value** to see its requests on the map, and click to filter everything to them. **Hide** does the opposite. If that leaves much in the box, the lead isn't the whole cause.
 - **Back undoes a step,** since the box, the filters and the pins are in the address. **Copy** writes up the main leads, with their three counts, any warning in brackets, and a link.
@@ -96,7 +96,7 @@ It's also proved that each cell of the heat map counts just its own requests, th
 
 A few things are checked at run time wherever they aren't proved, and would panic: that a count is at most its total, that a box is on the map and not inside out, that a chart has values, that a value has a name, and that a gap that's turned into points isn't negative.
 
-package.stet forbids the page's code to use HTTP or storage, which the compiler checks. test/largest_file.mjs opens 100,000 rows in Chromium, and watches that nothing is sent or saved. It allows ten seconds to open them, and one second for a box or a pin. Those take about 1.5 s, 0.3 s and under 0.1 s. If all four attributes have a different value in every row, a box takes about a second.
+package.stet forbids the page's code to use HTTP or storage, which the compiler checks. test/largest_file.mjs opens 100,000 rows in Chromium, and watches that nothing is sent or saved. It allows ten seconds to open them, and one second for a box or a pin. Those take about 1.5 s, 0.3 s and under 0.1 s. test/held_keys.mjs holds each arrow on that file, allows a second to catch up, and checks every frame's words and count against the box that it draws. Catching up takes about 0.3 s. If all four attributes have a different value in every row, a box takes about a second, and catching up takes two.
 
 rules/model.tests is a slow, plain version of "How it ranks", which shares no logic with the rules. The leads, their warnings and the charts are compared with it on generated requests. session.tests reads back the map's cells, the leads, charts, percentiles and table together, and compares them with that model and plain counts, on odd boxes, after random clicks in each incident, and on generated files, with and without pins. Other page tests try interrupted drags, double clicks, held keys, the focus, the hint of the keys, Back, narrow screens and random use. A test can't read a color, so the colors themselves were only looked at. Reading damaged links, restoring a file's box, filters and pins, Copy's date, and making up the traffic are only tested too.
 

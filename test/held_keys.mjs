@@ -7,18 +7,27 @@ import { largest } from './support/files.mjs'
 
 const shift = 8
 
+// Some systems report that a held key is let go after each of its presses.
+let isLetGoEachTime = false
+
 // Presses 30 times a second, and returns straight after the last press.
 async function hold(key, presses, modifiers = 0) {
   const start = performance.now()
   for (let i = 0; i < presses; i++) {
     await sleep(Math.max(0, start + i * 1000 / 30 - performance.now()))
-    send('Input.dispatchKeyEvent', { type: 'rawKeyDown', key, modifiers, autoRepeat: i > 0 })
+    send('Input.dispatchKeyEvent', { type: 'rawKeyDown', key, modifiers, autoRepeat: i > 0 && !isLetGoEachTime })
+    if (isLetGoEachTime || i === presses - 1) send('Input.dispatchKeyEvent', { type: 'keyUp', key, modifiers })
   }
-  send('Input.dispatchKeyEvent', { type: 'keyUp', key, modifiers })
 }
 
 const boxIn = address => new URL(address).searchParams.get('box')
 const linkedBox = async () => boxIn(await evaluate('location.href'))
+
+// Within a second, the page describes the box and the address has it.
+const catchUp = (words, box) => within(1000, `Catching up with ${box}`, async () => {
+  await until('.bounds', words)
+  while (await linkedBox() !== box) await sleep(10)
+})
 
 async function drawBox(left, right, bottom, top, words) {
   await evaluate('document.querySelector(".bounds + button")?.click()')
@@ -90,8 +99,7 @@ async function holdEachArrow() {
   ]) {
     await watchFrames()
     await hold(key, presses, modifiers)
-    await within(1000, `Catching up with ${presses} of ${key}`, () => until('.bounds', wordsFor(end)))
-    assert.equal(await linkedBox(), end.join('-'))
+    await catchUp(wordsFor(end), end.join('-'))
     const seen = await evaluate('cancelAnimationFrame(watching), seen')
     for (const { box, said } of seen) {
       assert.deepEqual(said, [`${countFor(box)} requests`, wordsFor(box), `${countFor(box)} in the box`])
@@ -117,26 +125,21 @@ async function holdArrowOnTabs() {
   assert.deepEqual(await texts('[role=tab]:is([aria-selected=true], :focus)'), ['The smear'])
 }
 
-await onPage(async () => {
-  await choose(save('largest.csv', largest()))
-  await until('.showing', 'All 100,000 requests')
-
+async function holdRight() {
   await drawBox(0, 19, 5, 34, '14:00 to 14:20, 32 ms and over')
   await hold('ArrowRight', 90, shift)
-  await within(1000, 'Catching up with Shift and Right', () => until('.bounds', '14:00 to 15:50, 32 ms and over'))
+  await catchUp('14:00 to 15:50, 32 ms and over', '0-109-5-34')
   assert.deepEqual(await texts('.outline span, .lead'), ['92,400 requests'])
-  assert.equal(await linkedBox(), '0-109-5-34')
   await back('14:00 to 14:20, 32 ms and over')
   assert.equal(await linkedBox(), '0-19-5-34')
 
   await hold('ArrowRight', 90)
-  await within(1000, 'Catching up with Right', () => until('.bounds', '15:30 to 15:50, 32 ms and over'))
+  await catchUp('15:30 to 15:50, 32 ms and over', '90-109-5-34')
   assert.deepEqual(await texts('.outline span'), ['16,800 requests'])
-  assert.equal(await linkedBox(), '90-109-5-34')
 
   await drawBox(59, 69, 20, 34, '14:59 to 15:10, 1 s and over')
   await hold('ArrowRight', 40, shift)
-  await within(1000, 'Catching up with a lead', () => until('.bounds', '14:59 to 15:50, 1 s and over'))
+  await catchUp('14:59 to 15:50, 1 s and over', '59-109-20-34')
   assert.deepEqual(await texts('.lead :is(.description, .gap)'), ['customer big', '+98 points'])
   const copied = await copyAfter(() => {})
   assert.deepEqual(copied.with(3, boxIn(copied[3])), [
@@ -150,7 +153,13 @@ await onPage(async () => {
   await evaluate('document.querySelector("#brush").focus()')
   assert.deepEqual(await copyAfter(() => hold('ArrowRight', 40, shift)), copied)
   await back('14:59 to 15:10, 1 s and over')
+}
 
+await onPage(async () => {
+  await choose(save('largest.csv', largest()))
+  await until('.showing', 'All 100,000 requests')
+
+  for (isLetGoEachTime of [true, false]) await holdRight()
   await holdEachArrow()
   await holdArrowOnTabs()
 })

@@ -45,6 +45,23 @@ test "whatever follows a held key's last press acts on that box, and is a step o
   expect tab.texts(css(".bounds")) == ["02:45 to 03:41, 1 s to 10 s"]
 }
 
+test "one Back undoes several keys that were held in turn, and Forward has their last press" {
+  pause = each(0s, 1s)
+  tab = open_tab("/?box=45-100-20-29")
+  tab.focus(css("#brush"))
+  for key in ["left", "up", "left"] {
+    tab.key_down(key)
+    for _ in 0..2 { tab.key_repeat(key) }
+    tab.key_up(key)
+    if key == "left" { wait(pause) }
+  }
+
+  tab.back()
+  expect tab.texts(css(".bounds")) == ["02:45 to 03:41, 1 s to 10 s"]
+  tab.forward()
+  expect tab.texts(css(".bounds")) == ["02:39 to 03:35, 2 s to 20 s"]
+}
+
 test "the address gets a held key's box, even if the page never hears that it was let go" {
   tab = open_tab("/?box=45-100-20-29")
   tab.focus(css("#brush"))

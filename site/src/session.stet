@@ -15,10 +15,18 @@ import ./traffic/traffic
 
 var drag: Drag? = none
 
+// A run of arrow keys. Its first press made the step at `address`, and `box` is after its latest.
+data Run { address: Text, box: Selection }
+
+var last_run: Run? = none
+
+// The box that the page goes on showing until its next frame, while the keys move on from it.
+var held_box: Selection? = none
+
 // A filter that only the map shows, while the person considers it.
 pub var preview: Filter? = none
 
-live chosen = Parameters {
+live addressed = Parameters {
   incident: router.query("incident") else "",
   seed: router.query("seed") else "",
   file: router.query("file") else "",
@@ -27,6 +35,10 @@ live chosen = Parameters {
   filters: router.query("filters") else "",
   pins: router.query("pins") else "",
 }.inquiry()
+
+// Back leaves a run behind, along with its address.
+live is_in_run = @last_run?.address == router.url
+live chosen = if @is_in_run { Inquiry { ..@addressed, box: @last_run?.box } } else { @addressed }
 
 // The last file that was opened, whether or not it's showing.
 pub var file: Opened? = none
@@ -65,8 +77,11 @@ pub live dataset = if @script is some(script) {
 pub live filters = @chosen.filters.filter(filter => is_known(filter))
 pub live shown = apply_filters(@dataset.requests, @filters)
 
-// The whole page follows the box while it's being dragged.
-pub live box: Selection? = if @drag?.box is some(dragged) { dragged } else { @chosen.box }
+// The box after every move and press so far, which is what the next one acts on.
+pub live latest_box: Selection? = if @drag?.box is some(dragged) { dragged } else { @chosen.box }
+
+// The whole page follows this one box, so its parts never disagree.
+pub live box: Selection? = if @held_box is some(held) { held } else { @latest_box }
 pub live is_dragging = @drag is not none
 pub live sides = divide(@shown, @box)
 pub live breakdowns = ranking.rank(@sides, @dataset.catalog)
@@ -104,6 +119,8 @@ fn drop_gestures() {
 // A run of changes that have the same `step` is undone all at once.
 fn choose(next: Inquiry, step: Str = "") {
   drop_gestures()
+  finish_run()
+  @held_box = none
   if next == @chosen { return }
   router.step(next.address(), name: step)
 }
@@ -140,7 +157,43 @@ pub fn dismiss_refusal() { @refusal_notice = none }
 
 pub fn set_box(next: Selection?) { choose(Inquiry { ..@chosen, box: next }) }
 
-pub fn nudge_box(next: Selection) { choose(Inquiry { ..@chosen, box: next }, step: "nudge") }
+// A held key repeats faster than a large file's box can be worked out, so the page takes in all of
+// a frame's presses at once. It's also too fast for the address, which would fall behind and merge
+// steps, so that has just a run's first press until the keys pause.
+pub fn nudge_box(next: Selection) {
+  if @chosen.box == next { return drop_gestures() }
+  showing = @box
+  if not @is_in_run { choose(Inquiry { ..@chosen, box: next }, step: "nudge") }
+  @last_run = Run { address: router.url, box: next }
+  @held_box = showing
+}
+
+task catch_up_at_next_frame {
+  run while @held_box is not none
+
+  _ = await Window.next_frame()
+  @held_box = none
+}
+
+// It doesn't go by the key being let go, which some systems report after every repeat.
+task finish_run_at_pause {
+  run while @is_in_run
+  restart on @last_run
+
+  await sleep(100ms)
+  finish_run()
+}
+
+fn finish_run() {
+  if @chosen != @addressed { router.step(@chosen.address(), name: "nudge") }
+  @last_run = none
+}
+
+// A press of the pointer ends the router's step, so `finish_run` would then make a second one.
+pub fn interrupt_run() {
+  if @chosen != @addressed { router.replace(@chosen.address()) }
+  @last_run = none
+}
 
 pub fn start_drag(from: Point, grip: Grip?) {
   @preview = none
@@ -151,7 +204,8 @@ pub fn continue_drag(to: Point) {
   if edit @drag is some(current) { current.move_to(to) }
 }
 
-pub fn finish_drag() { set_box(@box) }
+// Ends any drag or run of keys, so that the page and its address both have the latest box.
+pub fn settle_box() { set_box(@latest_box) }
 
 pub fn cancel_drag() { @drag = none }
 

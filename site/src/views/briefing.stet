@@ -8,6 +8,7 @@ import ../session
 import ../traffic/incidents { Incident, Script }
 
 pub view SourceTabs() {
+  var picked: Source? = none
   live sources = Incident.all.map(it => Source.incident(it))
     + if session.file is some(opened) { [Source.file(opened.id)] } else { [] }
 
@@ -17,12 +18,20 @@ pub view SourceTabs() {
     session.source
   }
 
+  // A held arrow passes over the tabs faster than they can be opened, so one is opened in a frame.
+  task open_picked {
+    run while @picked is not none
+
+    _ = await Window.next_frame()
+    if @picked.take() is some(source) and source != @selected { session.open(source) }
+  }
+
   <tabs.Tabs
     id="incidents"
     aria-label="Incidents"
     items={@sources}
-    selected={@selected}
-    on.select={if value != @selected { session.open(value) }}
+    selected={@picked else @selected}
+    on.select={@picked = value}
   >
     view label(source) {
       match source {

@@ -40,7 +40,7 @@ pub view Brush(children: view()) {
     style.cursor={if @grip is some(held) { cursor(held.across, held.up) } else { "crosshair" }}
     on.pointerdown={press(event)}
     on.pointermove={move(event)}
-    on.pointerup={if event.id == @pointer_id { session.finish_drag() }}
+    on.pointerup={if event.id == @pointer_id { session.settle_box() }}
     on.pointercancel={if event.id == @pointer_id { session.cancel_drag() }}
     on.keydown={nudge(event)}
   >
@@ -72,7 +72,7 @@ fn in_cells(event: PointerEvent, pixels_across: F64, pixels_up: F64) -> Point {
 
 fn grip_under(event: PointerEvent) -> Grip? {
   reach = if event.touch { finger_reach } else { mouse_reach }
-  grip_at(try session.box, point_of(event), in_cells(event, reach, reach))
+  grip_at(try session.latest_box, point_of(event), in_cells(event, reach, reach))
 }
 
 table cursor(across: Hold, up: Hold) -> Literal {
@@ -96,7 +96,7 @@ fn nudge(event: KeyEvent) {
   }
 
   event.prevent_default()
-  session.nudge_box(match session.box {
+  session.nudge_box(match session.latest_box {
     none => starting_box
     some(box) if event.shift => resized(box, across, up)
     some(box) => pulled(box, whole_box, across, up)

@@ -1,6 +1,7 @@
 // The proposed descriptions of the box, or the reason that there are none.
 import browser
 import icons { Icon }
+import router
 import widgets/toasts
 import ../finding
 import ../rules/filtering { Filter }
@@ -55,6 +56,7 @@ pub view LeadList() {
 }
 
 fn copy_finding() {
+  session.settle_box()
   box = session.box else return
   text = finding.write_up(
     session.shown_file?.id.name,
@@ -62,7 +64,7 @@ fn copy_finding() {
     box,
     session.filters,
     session.leads,
-    window.location.href,
+    "{window.origin}{router.url}",
   )
   if await Clipboard.write(text) {
     toasts.show("Copied, with a link to this view.", kind: :success)
