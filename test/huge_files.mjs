@@ -29,10 +29,44 @@ function padded(file, size) {
   return file
 }
 
+// Whatever its rows are like, a file is refused in about the time that its start takes to open.
+async function refuseEachKind() {
+  const kinds = [
+    [row, '\r'],
+    [row.replace('acme', 'Café €'), '\r\n'],
+    [row.replace('acme', ' "two\nlines" '), '\n\n'],
+  ]
+  for (const [i, [written, ending]] of kinds.entries()) {
+    const line = Buffer.from(written + ending)
+    const text = Buffer.alloc(200_000_000 - 200_000_000 % line.length - 100 * line.length, line)
+    const file = (name, rows) => save(name, Buffer.concat([Buffer.from(header + ending), ...rows]))
+    const opened = file(`${i}.csv`, [text.subarray(0, 100_000 * line.length)])
+    const ms = await within(10_000, 'Opening', async () => {
+      await choose(opened)
+      await until('[aria-selected=true]', `${i}.csv`)
+    })
+
+    // Every byte still has to be read, in case one isn't UTF-8.
+    const limit = 2 * ms + 3000
+    await refuse(file('huge.csv', [text]), tooLong, limit)
+    await refuse(file('huge.csv', [text, Buffer.of(0xff)]), "It can't be read as UTF-8 text.", limit)
+    await refuse(
+      file('huge.csv', [Buffer.from(`15" laptop${ending}`), text]),
+      "It isn't valid CSV: on line 2, an unquoted cell contains a quote.",
+      limit,
+    )
+  }
+}
+
 await onPage(async () => {
   await refuse(padded(huge(100_001), header.length + 1 + 47 * 12_000_000), tooLarge, 1000)
   await refuse(huge(4_255_319), tooLarge, 1000)
   await refuse(huge(4_255_318), tooLong, 10_000)
   await refuse(huge(2_000_000), tooLong, 5000)
   await refuse(save('huge.csv', ''), "It's empty.", 1000)
+
+  // The size comes before any other reason, and starts just past the limit.
+  await refuse(padded(save('huge.csv', Buffer.of(0xff)), 200_000_001), tooLarge, 1000)
+  await refuse(padded(huge(100_001), 200_000_000), tooLong, 10_000)
+  await refuseEachKind()
 })

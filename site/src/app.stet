@@ -16,6 +16,11 @@ import ./wording
 
 const config = site.Config { base: "./" }
 
+// A file of over 200 MB is never read, since that can freeze the page or give the wrong contents.
+claim before Files.read_text(file) {
+  any Files.size(measured) returned size { measured == file and size <= 200_000_000 }
+}
+
 view Page() {
   <uploads.DropZone class="window dark" on.files={open_first(value)}><Frame/></uploads.DropZone>
 }

@@ -74,6 +74,7 @@ export async function within(limit, what, work) {
   const ms = Math.round(performance.now() - start)
   console.log(`${what} took ${ms} ms`)
   assert(ms < limit, `${what} should take under ${limit} ms`)
+  return ms
 }
 
 export async function mouse(type, column, row) {
