@@ -25,7 +25,7 @@ Press "Open a file", or drop one on the page. It's read in the browser, and is n
 - `ms` is a decimal number from 0 to 86,400,000, with no sign or exponent. It's rounded to a whole one, and a half goes up.
 - A value is any text, and case matters. An empty or missing one is "(none)", and is the same value as a cell that says so.
 - A row with a bad `time` or `ms`, or the wrong number of cells, is skipped. The page says how many were, with the line and reason for the first five. Every other row is one request, whose number is the line where its row starts.
-- A file is refused if it isn't UTF-8 CSV, lacks `time` or `ms`, names one of the six twice, or has no usable row, over 100,000 rows, or requests over 24 hours apart. The page says which, until that's dismissed or another file opens, and nothing else changes. A misplaced quote makes the whole file invalid CSV. Skipped rows count toward the 100,000.
+- A file of over 200,000,000 bytes is refused unread. A smaller one is refused if it isn't UTF-8 CSV, lacks `time` or `ms`, names one of the six twice, or has no usable row, over 100,000 rows, or requests over 24 hours apart. The page says which, until that's dismissed or another file opens, and nothing else changes. A misplaced quote makes the whole file invalid CSV. Skipped rows count toward the 100,000.
 - Of several files that are dropped together, the first is opened.
 
 **The map** has 120 columns, each the shortest of 1, 2, 5, 10 or 15 minutes that fits every request. The first holds the earliest request, and starts a whole number of columns after midnight. Times are in UTC, and the percentile lines step every five columns. The bottom row also has what took under 10 ms, and the top row what took 32 s or more, so a file's box that reaches them reads "0 ms to" or "and over". The table and percentiles keep the real duration. The heading has the date on which the map starts, and Copy has the one on which the box starts. Nothing else says that a time is on the next day.
@@ -97,6 +97,8 @@ It's also proved that each cell of the heat map counts just its own requests, th
 A few things are checked at run time wherever they aren't proved, and would panic: that a count is at most its total, that a box is on the map and not inside out, that a chart has values, that a value has a name, and that a gap that's turned into points isn't negative.
 
 package.stet forbids the page's code to use HTTP or storage, which the compiler checks. test/largest_file.mjs opens 100,000 rows in Chromium, and watches that nothing is sent or saved. It allows ten seconds to open them, and one second for a box or a pin. Those take about 1.5 s, 0.3 s and under 0.1 s. test/held_keys.mjs holds each arrow on that file, allows a second to catch up, and checks every frame's words and count against the box that it draws. Catching up takes about 0.3 s. If all four attributes have a different value in every row, a box takes about a second, and catching up takes two.
+
+It's proved that the page never reads a file of over 200,000,000 bytes. test/huge_files.mjs times the refusal of files on both sides of that size. One with too many rows is checked for UTF-8 to its end, but split into rows only up to the limit, which takes a second or two in all. A quote that's never closed can only be found at the end, which takes about 7 s for 200 MB.
 
 rules/model.tests is a slow, plain version of "How it ranks", which shares no logic with the rules. The leads, their warnings and the charts are compared with it on generated requests. session.tests reads back the map's cells, the leads, charts, percentiles and table together, and compares them with that model and plain counts, on odd boxes, after random clicks in each incident, and on generated files, with and without pins. Other page tests try interrupted drags, double clicks, held keys, the focus, the hint of the keys, Back, narrow screens and random use. A test can't read a color, so the colors themselves were only looked at. Reading damaged links, restoring a file's box, filters and pins, Copy's date, and making up the traffic are only tested too.
 

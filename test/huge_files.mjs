@@ -34,7 +34,7 @@ async function refuseEachKind() {
   const kinds = [
     [row, '\r'],
     [row.replace('acme', 'Café €'), '\r\n'],
-    [row.replace('acme', ' "two\nlines" '), '\n\n'],
+    [row.replace('acme', ' "two\nlines" ') + '\n', '\n'],
   ]
   for (const [i, [written, ending]] of kinds.entries()) {
     const line = Buffer.from(written + ending)

@@ -17,9 +17,11 @@ import ./wording
 const config = site.Config { base: "./" }
 
 // A file of over 200 MB is never read, since that can freeze the page or give the wrong contents.
-claim before Files.read_text(file) {
+claim before Files.read_bytes(file) {
   any Files.size(measured) returned size { measured == file and size <= 200_000_000 }
 }
+
+claim before Files.read_text(_) { false }
 
 view Page() {
   <uploads.DropZone class="window dark" on.files={open_first(value)}><Frame/></uploads.DropZone>

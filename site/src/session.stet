@@ -1,6 +1,6 @@
 // What the person is looking at, and all that follows from it.
 import router
-import ./files/opened { FileId, Opened }
+import ./files/opened { FileId, Opened, most_bytes }
 import ./files/refusal { Refusal }
 import ./inquiry { Inquiry, Parameters, Source }
 import ./rules/dataset { no_requests }
@@ -136,8 +136,9 @@ pub action open_file(given: File) {
   queue if running
 
   name = Files.name(given)
-  text = await Files.read_text(given) else return refuse(name, :not_utf8)
-  opened = Opened.read(name, text) catch refused { return refuse(name, refused) }
+  if Files.size(given) > most_bytes { return refuse(name, :too_large) }
+  bytes = await Files.read_bytes(given) else return refuse(name, :not_utf8)
+  opened = Opened.read(name, bytes) catch refused { return refuse(name, refused) }
   if asks_for(opened.id) {
     // The box, the filters and the pins stay, though the file may have been renamed.
     router.replace(Inquiry { ..@chosen, source: :file(opened.id) }.address())

@@ -6,7 +6,8 @@ import ../rules/timeline { Timeline, day_seconds }
 import ./cells { read_ms, read_time, read_value }
 import ./naming { name_values }
 import ./refusal { Refusal, Skip }
-import ./sheet { Header, Row, Sheet }
+import ./rows { Row }
+import ./sheet { Header, Sheet }
 
 pub data Intake { dataset: Dataset, skipped: List<Skip> }
 

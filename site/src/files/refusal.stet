@@ -10,6 +10,7 @@ pub table Flaw | label: Str {
 pub data Skip { key line: Int, flaw: Flaw }
 
 pub type Refusal =
+  | too_large
   | not_utf8
   | not_csv(csv.ParseError)
   | empty
@@ -22,6 +23,7 @@ pub type Refusal =
 
 pub fn Refusal.reason(self) -> Text {
   match self {
+    :too_large => "It's over 200 MB. The page takes up to 100,000 rows."
     :not_utf8 => "It can't be read as UTF-8 text."
     :not_csv(error) => "It isn't valid CSV: on line {error.line}, {error.kind.message()}."
     :empty => "It's empty."
