@@ -126,6 +126,31 @@ test "an untidy file's rows are each a request or skipped" {
   ]
 }
 
+test "a line break in a quoted cell counts as a line, whichever kind it and the others are" {
+  set_time_limit(2m)
+  (inside, ending) = (each("\r", "\n", "\r\n"), each("\r", "\n", "\r\n"))
+  text = [
+    "time,ms,note",
+    "2027-01-08T14:00:00Z,100,\"one{inside}two\"",
+    "2027-01-08T14:00:01Z,200,",
+    "2027-01-08T14:00:02Z,oops,{ending}",
+  ].join(ending)
+
+  tab = open_tab("/")
+  choose(tab, "notes.csv", text)
+  expect tab.texts(css(".skipped li, tbody tr > :is(:first-child, :nth-child(3))")) == [
+    "Line 5: its ms isn't a number from 0 to 86,400,000.",
+    "#00004",
+    "200 ms",
+    "#00002",
+    "100 ms",
+  ]
+  choose(tab, "notes.csv", text.replace("oops,", `50,15" laptop`))
+  expect tab.texts(css(".refusal p")) == [
+    "notes.csv wasn't opened. It isn't valid CSV: on line 5, an unquoted cell contains a quote.",
+  ]
+}
+
 test "just the first five skipped rows are listed, and only while their file shows" {
   tab = open_tab("/")
   choose(tab, "gaps.csv", "time,ms\n2027-01-08 14:00:00,5\n" + "x\n".repeat(1200))
