@@ -25,6 +25,7 @@ Press "Open a file", or drop one on the page. It's read in the browser, and is n
 - `ms` is a decimal number from 0 to 86,400,000, with no sign or exponent. It's rounded to a whole one, and a half goes up.
 - A value is any text, and case matters. An empty or missing one is "(none)", and is the same value as a cell that says so.
 - A row with a bad `time` or `ms`, or the wrong number of cells, is skipped. The page says how many were, with the line and reason for the first five. Every other row is one request, whose number is the line where its row starts.
+- A line ends at LF, CR LF or a lone CR, inside quotes too, where the cell keeps it as it's written. So CR CR LF ends two lines. Outside quotes, a file can't mix lone CRs with the other endings.
 - A file of over 200,000,000 bytes is refused unread. A smaller one is refused if it isn't UTF-8 CSV, lacks `time` or `ms`, names one of the six twice, or has no usable row, over 100,000 rows, or requests over 24 hours apart. The page says which, until that's dismissed or another file opens, and nothing else changes. A misplaced quote makes the whole file invalid CSV. Skipped rows count toward the 100,000.
 - Of several files that are dropped together, the first is opened.
 

@@ -61,8 +61,9 @@ fn RowReader.parse_line(edit self) -> csv.LineResult {
     if end is not none { break }
   }
 
-  @line += 1
-  @parser.add_line(@strict[start..@parsed])
+  written = @strict[start..@parsed]
+  @line += line_ends(written)
+  @parser.add_line(written)
 }
 
 fn RowReader.repair_chunk(edit self) {
@@ -72,9 +73,22 @@ fn RowReader.repair_chunk(edit self) {
   if @unread.is_empty() { @repairer.end(edit @strict) }
 }
 
-// The parser can blame a later flaw than a row's first, or the wrong line, so the row is read
-// again.
+// A line ends at LF, CR LF or a lone CR, inside quotes too. The parser counts just the LFs.
+fn line_ends(text: [u8]) -> Int {
+  var count = 0
+  for i, byte in text {
+    if byte == '\n' or (byte == '\r' and text.get(i + 1) != some('\n')) { count += 1 }
+  }
+
+  count
+}
+
+// The parser can blame a later flaw than a row's first, or the wrong line. So the row is read
+// again, from its own line, with each line that ends inside quotes ending in LF.
 fn first_flaw(row: [u8], line: Int) -> csv.ParseError {
-  _ = csv.rows("\n".repeat(line - 1) + row.utf8_lossy(), ',') catch flaw { return flaw }
+  var parts = row.utf8_lossy().split('"').list().map(part => "{part}")
+  for i in 1..parts.size by 2 { parts[i] = "\n".repeat(line_ends(parts[i])) }
+
+  _ = csv.rows("\n".repeat(line - 1) + parts.join("\""), ',') catch flaw { return flaw }
   panic("the parser refused this row")
 }
