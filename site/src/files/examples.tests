@@ -29,6 +29,16 @@ pub fn accounts(rows: Int = 6000) -> Text {
       .join("")
 }
 
+// A request in each minute of 2027-01-08. The second of four versions is slow.
+pub fn whole_day() -> Text {
+  full_header
+    + List
+      .filled_by(1440, i => {
+        "{after_two(i * 60 - 50_400)},{if i % 4 == 1 { 2000 } else { 100 }},v{i % 4},eu,a,/pay\n"
+      })
+      .join("")
+}
+
 pub fn export(number: Int) -> Text { "GET /api/v2/reports/export/{number}" }
 
 pub fn choose(tab: BrowserTab, name: Str, contents: [u8]) {

@@ -1,5 +1,5 @@
 import test_tabs { BrowserTab, css, open_tab, role }
-import ../files/examples { box_the_shop, boxed_accounts, choose, shop }
+import ../files/examples { box_the_shop, boxed_accounts, choose, shop, whole_day }
 import ../reading { drag_between, drawn, first_cells, point_at_cell }
 
 with test_tabs
@@ -63,6 +63,56 @@ test "Copy has the date on which the box starts, and the heading has the map's" 
   expect (tab.copied() else "").lines()[..2]
     == ["File: accounts.csv, {date} UTC", "Box: {from} to 01:10, 1 s and over"]
   expect tab.texts(css(".brief")) == ["accounts.csv, from 2027-01-08 23:30 to 01:30 UTC"]
+}
+
+test "a map or a box of 24 hours or more has the date at both ends" {
+  set_time_limit(2m)
+  tab = open_tab("/")
+  choose(tab, "day.csv", whole_day())
+  expect tab.texts(css(".brief")) == ["day.csv, from 2027-01-08 00:00 to 2027-01-09 06:00 UTC"]
+  for (left, right, times) in [
+    (0, 94, "00:00 to 23:45"),
+    (1, 119, "2027-01-08 00:15 to 2027-01-09 06:00"),
+    (0, 95, "2027-01-08 00:00 to 2027-01-09 00:00"),
+  ] {
+    tab.press("escape")
+    drag_between(tab, (left, 20), (right, 34))
+    expect tab.texts(css(".bounds")) == ["{times}, 1 s and over"]
+  }
+
+  tab.click("Copy")
+  text = tab.copied() else ""
+  expect text.lines()[..3] == [
+    "File: day.csv, 2027-01-08 UTC",
+    "Box: 2027-01-08 00:00 to 2027-01-09 00:00, 1 s and over",
+    "version v1: 360 of 360 in the box, 0 of 1,080 outside, 0 of 1,080 outside in the same minutes",
+  ]
+  expect text.lines().size == 4 and text.ends_with(tab.address())
+}
+
+test "the heading goes by the map's span, and not by midnight" {
+  (second, end) = each(("20:00:00", "2028-01-02 02:00"), ("15:59:59", "16:00"))
+  tab = open_tab("/")
+  choose(tab, "late.csv", "time,ms\n2027-12-31T20:00:00Z,50\n2028-01-01T{second}Z,50")
+  expect tab.texts(css(".brief")) == ["late.csv, from 2027-12-31 20:00 to {end} UTC"]
+}
+
+test "the dates fit, and the map stays still under a drag that adds or removes them" {
+  set_time_limit(2m)
+  (width, scrolled) = each((390, 0.0), (390, 200.0), (1366, 0.0), (1366, 100.0))
+  tab = open_tab("/")
+  tab.resize(width, 800)
+  choose(tab, "day.csv", whole_day())
+  tab.scroll_by(css("h1"), 0.0, scrolled)
+  point_at_cell(tab, 0, 21)
+  before = tab.bounding_box(css("#map"))
+  tab.pointer_down()
+  for (right, has_dates) in [(94, false), (119, true), (94, false), (95, true)] {
+    point_at_cell(tab, right, 30)
+    expect tab.has_text(css(".bounds"), "2027-01-09") == has_dates
+    expect tab.bounding_box(css("#map")) == before
+    expect not tab.overflows_horizontally(css("html, .map-panel, .brief, .bounds"))
+  }
 }
 
 test "hiding a file's lead empties its box, until Back" {
