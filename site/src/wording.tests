@@ -1,3 +1,4 @@
+import ./rules/grid { Column, columns }
 import ./rules/request { longest_ms }
 import ./traffic/traffic { two_hours }
 import ./traffic/values { made_up_catalog, tags_of }
@@ -23,6 +24,33 @@ test "a column's date turns at midnight, and can be two days after the map's" {
   late = Timeline { start: -900, column_seconds: 900 }
   expect [0, 1, 96, 97].map(it => date(it, late))
     == ["1969-12-31", "1970-01-01", "1970-01-01", "1970-01-02"]
+}
+
+// How a person reads "14:00 to 15:00": it ends when the clock next shows that, unless it has dates.
+fn time_read(words: Str) -> Duration? {
+  [from, to] = words.split_text(" to ") else return none
+  if from.has(' ') {
+    return try time.parse("{to}:00Z") - try time.parse("{from}:00Z")
+  }
+
+  gap = try time.parse("2000-01-01 {to}:00Z") - try time.parse("2000-01-01 {from}:00Z")
+  if gap < 0s { gap + 24h } else { gap }
+}
+
+test "a box's words read as its real length, and only have dates if they need them" (
+  start: i32,
+  left: Column,
+) {
+  for column_seconds in [60, 120, 300, 600, 900] {
+    timeline = Timeline { start: start / 900 * 900, column_seconds }
+    dataset = Dataset([], made_up_catalog, timeline)
+    for right in left..columns {
+      words = bounds(Selection { left, right, bottom: 0, top: 0 }, dataset)
+      length = 1s * column_seconds * (right + 1 - left)
+      expect time_read(words.cut(',').0) == length
+      expect words.has('-') == (length >= 24h)
+    }
+  }
 }
 
 fn no_requests(is_made_up: Bool) -> Dataset {
