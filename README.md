@@ -29,7 +29,7 @@ Press "Open a file", or drop one on the page. It's read in the browser, and is n
 - A file of over 200,000,000 bytes is refused unread. A smaller one is refused if it isn't UTF-8 CSV, lacks `time` or `ms`, names one of the six twice, or has no usable row, over 100,000 rows, or requests over 24 hours apart. The page says which, until that's dismissed or another file opens, and nothing else changes. A misplaced quote makes the whole file invalid CSV. Skipped rows count toward the 100,000.
 - Of several files that are dropped together, the first is opened.
 
-**The map** has 120 columns, each the shortest of 1, 2, 5, 10 or 15 minutes that fits every request. The first holds the earliest request, and starts a whole number of columns after midnight. Times are in UTC, and the percentile lines step every five columns. The bottom row also has what took under 10 ms, and the top row what took 32 s or more, so a file's box that reaches them reads "0 ms to" or "and over". The table and percentiles keep the real duration. The heading has the date on which the map starts, and Copy has the one on which the box starts. Nothing else says that a time is on the next day.
+**The map** has 120 columns, each the shortest of 1, 2, 5, 10 or 15 minutes that fits every request. The first holds the earliest request, and starts a whole number of columns after midnight. Times are in UTC, and the percentile lines step every five columns. The bottom row also has what took under 10 ms, and the top row what took 32 s or more, so a file's box that reaches them reads "0 ms to" or "and over". The table and percentiles keep the real duration. The heading has the date on which the map starts, and Copy has the one on which the box starts. Where the map or the box spans 24 hours or more, both of its ends have their dates, in the heading, in the box's words under the map and in Copy. Nothing else says that a time is on the next day.
 
 **Leads and charts** follow "How it ranks", over all of the file's values. Leads, chips and Copy name a value with its attribute, as in `version 4.2 + customer 17`. Values' usual order is most requests in the file first, and then by character code. A chart shows its first eight values, and then one row for all the others, which can't be clicked and never affects a rank or a lead. A name in a chart has up to two lines. A longer one is cut short, and pointing at it shows it all.
 

@@ -5,7 +5,7 @@ import ./rules/filtering { Filter }
 import ./rules/group { Share }
 import ./rules/request { Tag }
 import ./rules/selection { Selection }
-import ./rules/timeline { Timeline }
+import ./rules/timeline { Timeline, day_seconds }
 
 pub fn exact_clock(moment: Moment) -> Text {
   time.TimeOfDay { hour, minute, second, .. } = time.time_of_day(moment)
@@ -22,6 +22,21 @@ pub fn date(column: Int, timeline: Timeline) -> Text {
   "{time.date(timeline.moment(timeline.first_second(column)))}"
 }
 
+// From the start of one column to the start of another. Over a day or more the clock alone would
+// mislead, so both ends have their dates.
+pub fn span(from: Int, to: Int, timeline: Timeline, with_first_date: Bool = false) -> Text {
+  is_long = timeline.first_second(to) - timeline.first_second(from) >= day_seconds
+  "{when(from, timeline, is_long or with_first_date)} to {when(to, timeline, is_long)}"
+}
+
+fn when(column: Int, timeline: Timeline, with_date: Bool) -> Text {
+  if with_date {
+    "{date(column, timeline)} {clock(column, timeline)}"
+  } else {
+    clock(column, timeline)
+  }
+}
+
 // A duration is never rounded, so a percentile can be found again in the list of requests.
 pub fn duration(ms: Int) -> Text {
   if ms < 1000 { return "{ms} ms" }
@@ -31,7 +46,7 @@ pub fn duration(ms: Int) -> Text {
 
 // A made-up request is never off the scale, but a file's can be.
 pub fn bounds(box: Selection, dataset: Dataset) -> Text {
-  times = "{clock(box.left, dataset.timeline)} to {clock(box.right + 1, dataset.timeline)}"
+  times = span(box.left, box.right + 1, dataset.timeline)
   low = duration(if box.reaches_bottom() and not dataset.is_made_up { 0 } else { box.low_ms() })
   if box.reaches_top() and not dataset.is_made_up { return "{times}, {low} and over" }
   "{times}, {low} to {duration(box.high_ms())}"

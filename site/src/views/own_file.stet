@@ -60,12 +60,11 @@ pub view MissingFile(name: Str) {
 }
 
 pub view FileBriefing(file: Opened) {
-  timeline = file.dataset.timeline
-  (from, to) = (wording.clock(0, timeline), wording.clock(columns, timeline))
+  span = wording.span(0, columns, file.dataset.timeline, with_first_date: true)
   rows = file.dataset.requests.size + file.skipped.size
 
   <header>
-    <h2 class="brief">"{file.id.name}, from {wording.date(0, timeline)} {from} to {to} UTC"</h2>
+    <h2 class="brief">"{file.id.name}, from {span} UTC"</h2>
   </header>
   if not file.skipped.is_empty() {
     <div class="skipped">
