@@ -95,3 +95,18 @@ test "drawing or nudging the box keeps the filters, and removing them keeps the 
   tab.click("Remove all")
   expect tab.texts(css(".filter, .bounds")) == [bounds]
 }
+
+test "an edited link's filter shows once, in the usual order, unless it names an attribute twice" {
+  set_time_limit(2m)
+  (filters, shown): (Text, List<Text>) = each(
+    ("only-v413-eu_west~only-eu_west-v413", ["1,238 of 21,453 requests", "Only v4.13 + eu-west"]),
+    ("only-eu_west-v413", ["1,238 of 21,453 requests", "Only v4.13 + eu-west"]),
+    ("only-v413-v413", ["All 21,453 requests"]),
+    ("only-v413-v412~without-hobby", ["21,434 of 21,453 requests", "Without Hobby Hut"]),
+  )
+
+  tab = open_tab("/?incident=smear&filters={filters}")
+  expect tab.texts(css(".showing, .filter")) == shown
+  if shown.get(1) is some(chip) { tab.click("Remove filter: {chip}") }
+  expect tab.texts(css(".showing, .filter")) == ["All 21,453 requests"]
+}
