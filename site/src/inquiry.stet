@@ -58,6 +58,8 @@ pub fn Inquiry.address(self) -> Href {
 
 // A link may have been cut short or edited, so any part that can't be read is left out.
 pub fn Parameters.inquiry(self) -> Inquiry {
+  claim result.filters.all_distinct(filter => filter)
+
   source: Source = if @file.is_empty() {
     :incident(Incident.from_name(@incident) else :smear)
   } else {

@@ -1,4 +1,12 @@
+import random
 import ./traffic/values { Suspect, tags_of }
+
+// The first tag of each attribute, in the attributes' order.
+fn one_of_each(tags: [Tag]) -> List<Tag> {
+  Attribute.all.filter_map(
+    attribute => tags.first_where(it => it.attribute == attribute).map(it => it)
+  )
+}
 
 test "an inquiry reads back as it was written" (
   incident: Incident,
@@ -9,7 +17,7 @@ test "an inquiry reads back as it was written" (
 ) {
   filters: List<Filter> = [
     Filter { mode: :only, description: [suspect.tag()] },
-    Filter { mode: :without, description: tags_of(more + [suspect]) },
+    Filter { mode: :without, description: one_of_each(tags_of(more + [suspect])) },
   ]
   written = Inquiry { source: :incident(incident), seed, box, filters }
   expect written.parameters().inquiry() == written
@@ -42,11 +50,32 @@ test "a file's inquiry reads back as it was written" (
   written = Inquiry {
     source: :file(FileId { name: "{name}.csv", fingerprint: "0f" }),
     box,
-    filters: [Filter { mode: :without, description: more + [tag] }],
+    filters: [Filter { mode: :without, description: one_of_each(more + [tag]) }],
     pins: Map.of(pinned, it => (it.attribute, it.value)),
   }
 
   expect written.parameters().inquiry() == written
+}
+
+test "a link's values make one filter in any order, or none if two have the same attribute" (
+  seed: Int,
+  mode: Mode,
+  is_file: Bool,
+) {
+  var rng = random.new(seed)
+  var tags =
+    List.filled_by(rng.between(1, 5), _ => all_suspects[rng.below(all_suspects.size)].tag())
+  file = if is_file { "a.csv" } else { "" }
+  source = Parameters { file }.inquiry().source
+  var written = List<Text>()
+  for _ in 0..3 {
+    rng.shuffle(edit tags)
+    written.push("{mode.name}-{tags.map(tag => write_tag(tag, source)).join("-")}")
+  }
+
+  description = one_of_each(tags)
+  expect Parameters { file, filters: written.join("~") }.inquiry().filters
+    == if description.size == tags.size { [Filter { mode, description }] } else { [] }
 }
 
 test "a file's filters and an incident's aren't taken for each other" {

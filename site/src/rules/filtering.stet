@@ -6,7 +6,11 @@ pub table Mode | label: Str {
   without      | "Without"
 }
 
+// It names an attribute at most once, and in their usual order, so there's one way to write it.
 pub data Filter { mode: Mode, description: List<Tag> }
+  where every i in 1..description.size {
+    Int(description[i - 1].attribute) < Int(description[i].attribute)
+  }
 
 fn Filter.keeps(self, request: Request) -> Bool {
   request.matches(@description) == (@mode == :only)
