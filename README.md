@@ -12,7 +12,7 @@ It's written in Stet. Stet's pages are experimental, and this one has been tried
 - **Drag on the map** to draw a box, and drag the box or its edges to adjust it. While the map has the focus, the arrow keys move the box and Shift with an arrow resizes it. Escape clears it. A line under the map says so once you tab to it. Every press of a held key counts, and one Back undoes the run. On a large file the box may move several cells at a time, and the page and Copy always describe the box that's drawn.
 - **Read the leads.** Each is a description of up to three values, such as `v4.13 + eu-west`. Amber is always the box, and blue is the rest. A lead's third row counts just the rest in the box's own minutes, and the lead has a warning if it may be just timing. Below are a chart for each attribute, percentiles, and the requests themselves.
 - **Point at a lead or a chart's value** to see its requests on the map, and click to filter everything to them. **Hide** does the opposite. If that leaves much in the box, the lead isn't the whole cause.
-- **Back undoes a step,** since the box, the filters and the pins are in the address. **Copy** writes up the main leads, with their three counts, any warning in brackets, and a link.
+- **Back undoes a step,** since the box, the filters and the pins are in the address. A damaged part of a link is left out, as is a filter that names an attribute twice. A filter's values go in the order version, region, customer, endpoint, whatever the link's, so it shows once. **Copy** writes up the main leads, with their three counts, any warning in brackets, and a link.
 - **There are six incidents.** One has two causes, one has an innocent suspect, and Mystery picks its cause at random. "Reveal the cause" gives the answer.
 
 ## Your own requests
@@ -92,6 +92,8 @@ The rules are in site/src/rules and site/src/files, and an incident and a file g
 | The charts are sorted by how much they differ. | Each attribute has one chart, and no chart differs more than the one before it. Its points are its difference, rounded. Its values are ranked by their gaps, apart from tiny groups. Which verdict it gets. | The order of charts or values that tie. That only "Differs by" is marked for amber. |
 | Percentiles come from the requests themselves. | Each is the duration of one of the requests: the shortest that covers that percentage of them. There's one whenever there are requests. | That each step of the lines on the map uses its own five columns. That a duration is written without rounding. |
 | Tiny groups never lead the ranking. | No lead is tiny. A tiny group's own gap adds nothing to its chart's rank or points, and never earns it "Differs by", though its requests still count in the totals (see "Limits"). In a chart, it ranks below every group that isn't tiny. It heads the first chart only if every group in every chart is tiny. | That a chart of only tiny groups comes last, with its values in their usual order. That a tiny group that's pinned, and so shown above the ranking, is still marked as tiny. |
+
+It's proved that reading a link never gives two equal filters. That a filter's values are in order, and so that two which mean the same are equal, is checked whenever one is made. Which filters a link gives is only tested.
 
 It's also proved that each cell of the heat map counts just its own requests, that moving the box never resizes it, and that resizing it by a key never moves its bottom left corner. A held edge is proved to go as far as it's pulled, or to the map's end. A cell's shade, what a press takes hold of, and how far a pointer has pulled are only tested.
 

@@ -101,10 +101,12 @@ fn write_filter(filter: Filter, source: Source) -> Text {
 
 fn read_filter(text: Str, source: Source) -> Filter? {
   (mode, some(slugs)) = text.cut('-') else return none
-  var filter = Filter { mode: try Mode.from_name(mode), description: [] }
-  for slug in slugs.split('-') { filter.description.push(try read_tag(slug, source)) }
+  var description = List<Tag>()
+  for slug in slugs.split('-') { description.push(try read_tag(slug, source)) }
 
-  filter
+  if Set.of(description.map(tag => tag.attribute)).size < description.size { return none }
+  description.sort_by(tag => Int(tag.attribute))
+  Filter { mode: try Mode.from_name(mode), description }
 }
 
 // A file's value goes by its number, since an address is sent to the site, and is shared.
