@@ -33,7 +33,7 @@ Press "Open a file", or drop one on the page. It's read in the browser, and is n
 
 **Leads and charts** follow "How it ranks", over all of the file's values. Leads, chips and Copy name a value with its attribute, as in `version 4.2 + customer 17`. Values' usual order is most requests in the file first, and then by character code. A chart shows its first eight values, and then one row for all the others, which can't be clicked and never affects a rank or a lead. A name in a chart has up to two lines. A longer one is cut short, and pointing at it shows it all.
 
-**Pin a value** to keep it in sight. A chart that has over eight values has a field for that, such as "Pin a customer". Type a value's whole name, and press Enter. Case matters, and spaces around it don't. The field has one line, so a value with a line break in it can't be pinned.
+**Pin a value** to keep it in sight. A chart that has over eight values has a field for that, such as "Pin a customer". Type a value's whole name, and press Enter. Case matters, and spaces around it don't.
 
 - The value goes to the top of its chart's panel, marked "Pinned", with its bars and its counts. The first eight of the remaining values follow, and then the row for any others. So the rows still count each request that the filters keep exactly once.
 - A chart has one pin at most. A new one replaces it, and "Unpin" removes it. It stays as the box and filters change, even if they leave it no requests.
@@ -68,6 +68,12 @@ A lead with a warning looks less sure, and while any has one, a sentence under t
 
 - A lead is a place to look, and isn't proof of a cause.
 - A handful of requests outside the box can decide which chart is first, if little else is outside. At `?box=0-119-0-28`, Hobby Hut's 19 requests are most of the 26 outside. That widens the other customers' gaps, so Customer comes first, with "73 points, no clear suspect". Customer really does differ there, and Hobby Hut neither heads the chart nor is a lead.
+- A box that's much wider than its requests can lose a warning about timing, as The blip's does at `?incident=blip&box=55-78-22-29`, so draw it snugly.
+- With many values, a chart that "could be chance" can come first. A real difference can round to 0 points.
+- A value that has all the requests can be among "other values".
+- The map can't separate durations under 13 ms, or times within a minute.
+- A pin needs the exact characters, even where two names look alike. A value with a line break can't be pinned.
+- Forced colors hide the bars.
 
 ## The rules, and how they're checked
 
@@ -101,9 +107,9 @@ A few things are checked at run time wherever they aren't proved, and would pani
 
 package.stet forbids the page's code to use HTTP or storage, which the compiler checks. test/largest_file.mjs opens 100,000 rows in Chromium, and watches that nothing is sent or saved. It allows ten seconds to open them, and one second for a box or a pin. Those take about 1.5 s, 0.3 s and under 0.1 s. test/held_keys.mjs holds each arrow on that file, allows a second to catch up, and checks every frame's words and count against the box that it draws. Catching up takes about 0.3 s. If all four attributes have a different value in every row, a box takes about a second, and catching up takes two.
 
-It's proved that the page never reads a file of over 200,000,000 bytes. test/huge_files.mjs times the refusal of files on both sides of that size. One with too many rows is checked for UTF-8 to its end, but split into rows only up to the limit, which takes a second or two in all. A quote that's never closed can only be found at the end, which takes about 7 s for 200 MB.
+It's proved that the page never reads a file of over 200,000,000 bytes. The reason that it gives is only tested, by test/huge_files.mjs, which times the refusal of files on both sides of that size. One with too many rows is checked for UTF-8 to its end, but split into rows only up to the limit, which takes a second or two in all. A quote that's never closed can only be found at the end, which takes about 7 s for 200 MB.
 
-rules/model.tests is a slow, plain version of "How it ranks", which shares no logic with the rules. The leads, their warnings and the charts are compared with it on generated requests. session.tests reads back the map's cells, the leads, charts, percentiles and table together, and compares them with that model and plain counts, on odd boxes, after random clicks in each incident, and on generated files, with and without pins. Other page tests try interrupted drags, double clicks, held keys, the focus, the hint of the keys, Back, narrow screens and random use. A test can't read a color, so the colors themselves were only looked at. Reading damaged links, restoring a file's box, filters and pins, Copy's date, and making up the traffic are only tested too.
+rules/model.tests is a slow, plain version of "How it ranks", which shares no logic with the rules. The leads, their warnings and the charts are compared with it on generated requests. session.tests reads back the map's cells, the leads, charts, percentiles and table together, and compares them with that model and plain counts, on odd boxes, after random clicks in each incident, and on generated files, with and without pins. Other page tests try interrupted drags, double clicks, held keys, the focus, the hint of the keys, Back, narrow screens and random use. A test can't read a color, so the colors themselves were only looked at. Reading damaged links, restoring a file's box, filters and pins, the dates in the heading, a box's words and Copy, and making up the traffic are only tested too.
 
     stet prove --thorough
     stet test --thorough --scripts    # needs Chromium and node

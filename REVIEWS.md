@@ -1,5 +1,7 @@
 # Reviews
 
+Nothing below is still open. The bugs are fixed, a span of a day now has its dates, and the owner has settled that the rest stays as it is. README.md's "Limits" has what a user should know of it.
+
 ## 2027-01-08, second review, at a3693de
 
 This one looked where the first, below, didn't. It found two small bugs, and no wrong count, lead, chart or percentile. The code hasn't changed, so the first review's bug and questions are still open.
