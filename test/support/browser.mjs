@@ -5,8 +5,19 @@ import { spawn } from 'node:child_process'
 import { once } from 'node:events'
 import fs from 'node:fs'
 import http from 'node:http'
+import net from 'node:net'
 import os from 'node:os'
 import path from 'node:path'
+import { setTimeout as sleep } from 'node:timers/promises'
+
+// The scripts start together, and would slow each other down. So they take turns at holding a name,
+// which Linux frees when its holder ends.
+while (process.platform === 'linux') {
+  const lock = net.createServer().unref().listen('\0slow-requests-timing')
+  const refusal = await once(lock, 'listening').then(() => null, error => error)
+  if (refusal?.code !== 'EADDRINUSE') break
+  await sleep(200)
+}
 
 const folder = fs.mkdtempSync(path.join(os.tmpdir(), 'slow-requests-'))
 
