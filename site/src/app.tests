@@ -1,5 +1,5 @@
 import test_tabs { css, open_tab, wait }
-import ./reading { box_the_smear, point_at_cell }
+import ./reading { box_the_smear, hold, point_at_cell }
 
 with test_tabs
 
@@ -10,6 +10,24 @@ test "a link shows someone else the same box and filters" {
   colleague = open_tab(tab.address(), browser: "colleague")
   expect colleague.texts(css(".filter")) == ["Without v4.13"]
   expect colleague.screen() == tab.screen()
+}
+
+test "an incident's link has a seed, and no pins" {
+  (rest, count) = each(("", "21,901"), ("&seed=2", "22,062"), ("&seed=x&pins=customer.3", "21,901"))
+  tab = open_tab("/?incident=pulse{rest}")
+  expect tab.texts(css(".showing, .pinned")) == ["All {count} requests"]
+}
+
+test "the next step keeps an incident's seed, and drops the pins from its address" {
+  tab = open_tab("/?incident=pulse&seed=2&pins=customer.3")
+  tab.click("Draw one for me")
+  expect tab.address() == "/?incident=pulse&seed=2&box=6-113-24-30&filters="
+}
+
+test "a link that names both an incident and a file asks for the file" {
+  tab = open_tab("/?incident=pulse&file=a.csv")
+  expect tab.is_visible("Open a.csv to see this")
+  expect tab.count(css("[role=tab][aria-selected=true]")) == 0
 }
 
 test "Back undoes a filter, and then a whole run of key presses" {
@@ -60,6 +78,23 @@ test "one Back undoes several keys that were held in turn, and Forward has their
   expect tab.texts(css(".bounds")) == ["02:45 to 03:41, 1 s to 10 s"]
   tab.forward()
   expect tab.texts(css(".bounds")) == ["02:39 to 03:35, 2 s to 20 s"]
+}
+
+test "a press of the pointer ends a run as one step, and the next key starts another" {
+  pause = each(0s, 1s)
+  tab = open_tab("/?box=45-100-20-29")
+  tab.focus(css("#brush"))
+  hold(tab, "left", 3)
+  point_at_cell(tab, 70, 24)
+  tab.pointer_down()
+  wait(pause)
+  hold(tab, "up", 2)
+  tab.pointer_up()
+  expect tab.texts(css(".bounds")) == ["02:42 to 03:38, 1.6 s to 16 s"]
+  tab.back()
+  expect tab.texts(css(".bounds")) == ["02:42 to 03:38, 1 s to 10 s"]
+  tab.back()
+  expect tab.texts(css(".bounds")) == ["02:45 to 03:41, 1 s to 10 s"]
 }
 
 test "the address gets a held key's box, even if the page never hears that it was let go" {

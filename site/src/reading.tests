@@ -24,6 +24,20 @@ pub fn drag_between(tab: BrowserTab, from: (Int, Int), to: (Int, Int)) {
 
 pub fn box_the_smear(tab: BrowserTab) { drag_between(tab, (45, 29), (100, 18)) }
 
+// The key isn't let go, and no time passes.
+pub fn hold(tab: BrowserTab, key: Str, presses: Int) {
+  tab.key_down(key)
+  for _ in 1..presses { tab.key_repeat(key) }
+}
+
+// The lines that were copied, apart from the last, which has to be a link to this view.
+pub fn copied_lines(tab: BrowserTab) -> List<Text> {
+  var lines = (tab.copied() else "").lines().map(line => "{line}")
+  link = lines.pop() else ""
+  expect link.starts_with("http") and link.ends_with(tab.address())
+  lines
+}
+
 // The same box, as a link.
 pub const smear_address = "/?box=45-100-18-29"
 

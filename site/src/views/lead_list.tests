@@ -160,6 +160,18 @@ test "the blip's innocent lead says that it may be just timing, with a filter to
   ]
 }
 
+// README.md gives this among its limits.
+test "a box that's much wider than the blip loses its warning" {
+  tab = open_tab("/?incident=blip&box=55-78-22-29")
+  expect tab.texts(css(".lead :is(.description, .gap, .count, .timing-warning)")) == [
+    "v4.13",
+    "+20 points",
+    "174 of 473 in the box",
+    "3,545 of 21,050 outside",
+    "1,025 of 3,872 outside in the same minutes",
+  ]
+}
+
 test "the smear's leads stand out in the same minutes, so nothing is said about timing" {
   tab = open_tab("/?incident=smear&box=45-100-20-29")
   expect tab.texts(css(".lead .description")) == ["v4.13 + eu-west", "v4.13", "eu-west"]

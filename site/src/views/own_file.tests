@@ -1,6 +1,6 @@
 import test_tabs { BrowserTab, css, open_tab, role }
 import ../files/examples { box_the_shop, boxed_accounts, choose, shop, whole_day }
-import ../reading { drag_between, drawn, first_cells, point_at_cell }
+import ../reading { copied_lines, drag_between, drawn, first_cells, point_at_cell }
 
 with test_tabs
 
@@ -53,6 +53,34 @@ test "a file's box has leads, requests and percentiles, and Copy names the file"
     "version 4.2 + region eu: 100 of 100 in the box, 100 of 1,100 outside, 0 of 500 outside in the same minutes",
   ]
   expect text.lines().size == 4 and text.ends_with(tab.address())
+}
+
+test "Copy names a file's filter with its attribute, and the link has just its number" {
+  tab = boxed_shop()
+  tab.click(css(".chart-region .value:has([title='eu'])"))
+  tab.click("Copy")
+  expect copied_lines(tab) == [
+    "File: shop.csv, 2027-01-08 UTC",
+    "Box: 14:30 to 15:00, 1 s and over",
+    "Filter: Only region eu",
+    "version 4.2: 100 of 100 in the box, 100 of 300 outside, 0 of 100 outside in the same minutes",
+  ]
+  expect tab.address().ends_with("box=30-59-20-34&pins=&filters=only-region.1")
+}
+
+test "the welcome and the lines' tooltip suit an incident or a file" {
+  tab = open_tab("/")
+  expect tab.is_visible(
+    "You're on call. The map has two hours of made-up requests, and the higher one is, the longer it took."
+  )
+  expect tab.attribute(css(".lines"), "data-tip") == "Draw these percentiles for every five minutes"
+  choose(tab, "shop.csv", shop())
+  expect tab.is_visible(
+    "The map has your file's requests, and the higher one is, the longer it took."
+  )
+  expect tab.attribute(css(".lines"), "data-tip") == "Draw these percentiles for every five minutes"
+  choose(tab, "day.csv", whole_day())
+  expect tab.attribute(css(".lines"), "data-tip") == "Draw these percentiles for every 75 minutes"
 }
 
 test "Copy has the date on which the box starts, and the heading has the map's" {
@@ -199,6 +227,31 @@ test "a line break in a quoted cell counts as a line, whichever kind it and the 
   expect tab.texts(css(".refusal p")) == [
     "notes.csv wasn't opened. It isn't valid CSV: on line 5, an unquoted cell contains a quote.",
   ]
+}
+
+fn three_lines(endings: [Str]) -> Text {
+  "time,ms{endings[0]}2027-01-08T14:00:00Z,100{endings[1]}2027-01-08T14:00:01Z,oops{endings[2]}"
+}
+
+test "CR CR LF ends two lines" {
+  tab = open_tab("/")
+  choose(tab, "lines.csv", three_lines(["\r\r\n", "\r\r\n", "\r\r\n"]))
+  expect tab.texts(css(".skipped p, .skipped li, .showing, {first_cells}")) == [
+    "1 of 2 rows was skipped.",
+    "Line 5: its ms isn't a number from 0 to 86,400,000.",
+    "All 1 request",
+    "#00003",
+  ]
+}
+
+test "a file that mixes lone CRs with LFs is refused, and the notice outlasts a change of tab" {
+  (outer, middle) = each(("\r", "\n"), ("\n", "\r"))
+  notice = "lines.csv wasn't opened. It isn't valid CSV: on line 2, a CR isn't followed by an LF."
+  tab = open_tab("/")
+  choose(tab, "lines.csv", three_lines([outer, middle, outer]))
+  expect tab.texts(css(".refusal p")) == [notice]
+  tab.click("The pulse")
+  expect tab.texts(css(".refusal p, .showing")) == [notice, "All 21,901 requests"]
 }
 
 test "just the first five skipped rows are listed, and only while their file shows" {

@@ -1,5 +1,6 @@
-import test_tabs { BrowserTab, css, open_tab, role }
+import test_tabs { BrowserTab, css, open_tab, role, wait }
 import ../files/examples { accounts, boxed_accounts, choose, export, pin, pinned_accounts }
+import ../reading { hold }
 
 with test_tabs
 
@@ -110,6 +111,40 @@ test "two charts' pins come back after a reload, and a tab starts with none" {
   tab.click("The smear")
   tab.click(role(:tab, "accounts.csv"))
   expect pins(tab) == [] and tab.is_visible(customer_field)
+}
+
+test "Unpin leaves the other chart's pin, and Back and Forward follow it" {
+  set_time_limit(2m)
+  tab = pinned_accounts()
+  pin(tab, "Pin an endpoint", export(8))
+  endpoint: List<Text> = [export(8), "89 of 800 in the box, 571 of 5,200 outside"]
+  tab.click(css(".chart-customer .pin-heading button"))
+  expect pins(tab) == endpoint and tab.address().contains("&pins=endpoint.8&")
+  tab.back()
+  expect pins(tab) == c9_in_the_box + endpoint
+  tab.forward()
+  expect pins(tab) == endpoint
+  tab.back()
+  expect pins(tab) == c9_in_the_box + endpoint
+  tab.click(css(".chart-endpoint .pin-heading button"))
+  expect pins(tab) == c9_in_the_box and tab.address().contains("&pins=customer.11&")
+}
+
+test "a held key keeps the pin and the filter, and so does the one Back that undoes it" {
+  set_time_limit(2m)
+  tab = pinned_accounts()
+  tab.click("Hide customer c3")
+  tab.focus(css("#brush"))
+  hold(tab, "left", 10)
+  wait(1s)
+  expect tab.texts(css(".filter, .bounds"))
+    == ["Without customer c3", "00:10 to 01:00, 1 s and over"]
+  expect pins(tab) == ["c9", "40 of 440 in the box, 460 of 5,060 outside"]
+  expect tab.address().ends_with("box=40-89-20-34&pins=customer.11&filters=without-customer.5")
+  tab.back()
+  expect tab.texts(css(".filter, .bounds"))
+    == ["Without customer c3", "00:20 to 01:10, 1 s and over"]
+  expect pins(tab) == ["c9", "50 of 550 in the box, 450 of 4,950 outside"]
 }
 
 test "other contents start with no pin and an empty field, even under the same name" {
