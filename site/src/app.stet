@@ -36,10 +36,7 @@ view Frame() {
   <div
     class="page dark"
     style.min-height="{if session.is_dragging { @height_at_press } else { 0.0 }}px"
-    on.pointerdown={
-      @height_at_press = event.height
-      session.interrupt_run()
-    }
+    on.pointerdown={@height_at_press = event.height}
     on.keydown.escape={if not event.repeat { session.escape() }}
   >
     <header class="masthead">

@@ -1,8 +1,7 @@
 // What the person is looking at, and all that follows from it.
-import router
 import ./files/opened { FileId, Opened, most_bytes }
 import ./files/refusal { Refusal }
-import ./inquiry { Inquiry, Parameters, Source }
+import ./inquiry { Inquiry, Source }
 import ./rules/dataset { no_requests }
 import ./rules/dragging { Drag, Grip, Point }
 import ./rules/filtering { Filter, apply_filters }
@@ -10,35 +9,17 @@ import ./rules/leads { find_leads }
 import ./rules/ranking
 import ./rules/request { Attribute }
 import ./rules/selection { Selection, divide }
+import ./session/history
 import ./traffic/incidents { Incident, script_for }
 import ./traffic/traffic
 
 var drag: Drag? = none
-
-// A run of arrow keys. Its first press made the step at `address`, and `box` is after its latest.
-data Run { address: Text, box: Selection }
-
-var last_run: Run? = none
 
 // The box that the page goes on showing until its next frame, while the keys move on from it.
 var held_box: Selection? = none
 
 // A filter that only the map shows, while the person considers it.
 pub var preview: Filter? = none
-
-live addressed = Parameters {
-  incident: router.query("incident") else "",
-  seed: router.query("seed") else "",
-  file: router.query("file") else "",
-  contents: router.query("contents") else "",
-  box: router.query("box") else "",
-  filters: router.query("filters") else "",
-  pins: router.query("pins") else "",
-}.inquiry()
-
-// Back leaves a run behind, along with its address.
-live is_in_run = @last_run?.address == router.url
-live chosen = if @is_in_run { Inquiry { ..@addressed, box: @last_run?.box } } else { @addressed }
 
 // The last file that was opened, whether or not it's showing.
 pub var file: Opened? = none
@@ -47,8 +28,8 @@ pub var file: Opened? = none
 pub var refusal_notice: Text? = none
 
 // These are separate so that moving the box doesn't make the traffic again.
-pub live source = @chosen.source
-live seed = @chosen.seed
+pub live source = history.chosen.source
+live seed = history.chosen.seed
 
 pub live incident: Incident? = if @source is :incident(chosen) { chosen } else { none }
 pub live script = @incident.map(it => script_for(it, @seed))
@@ -74,11 +55,15 @@ pub live dataset = if @script is some(script) {
 }
 
 // A link that was edited can name a value that its file doesn't have.
-pub live filters = @chosen.filters.filter(filter => is_known(filter))
+pub live filters = history.chosen.filters.filter(filter => is_known(filter))
 pub live shown = apply_filters(@dataset.requests, @filters)
 
 // The box after every move and press so far, which is what the next one acts on.
-pub live latest_box: Selection? = if @drag?.box is some(dragged) { dragged } else { @chosen.box }
+pub live latest_box: Selection? = if @drag?.box is some(dragged) {
+  dragged
+} else {
+  history.chosen.box
+}
 
 // The whole page follows this one box, so its parts never disagree.
 pub live box: Selection? = if @held_box is some(held) { held } else { @latest_box }
@@ -88,7 +73,7 @@ pub live breakdowns = ranking.rank(@sides, @dataset.catalog)
 pub live leads = find_leads(@sides)
 
 // Nothing above depends on these. They only change which rows a chart shows.
-pub live pins = @chosen.pins
+pub live pins = history.chosen.pins
 
 // What the map draws.
 pub live mapped = if @preview is some(filter) {
@@ -106,7 +91,7 @@ fn is_known(filter: Filter) -> Bool { filter.description.all(tag => @dataset.cat
 // Back and Forward can come in the middle of a drag, or take away the button that's being
 // previewed.
 task drop_stale_gestures {
-  restart on @chosen
+  restart on history.chosen
 
   drop_gestures()
 }
@@ -116,13 +101,10 @@ fn drop_gestures() {
   @preview = none
 }
 
-// A run of changes that have the same `step` is undone all at once.
-fn choose(next: Inquiry, step: Str = "") {
+fn choose(next: Inquiry) {
   drop_gestures()
-  finish_run()
   @held_box = none
-  if next == @chosen { return }
-  router.step(next.address(), name: step)
+  history.step_to(next)
 }
 
 pub fn open(next: Source) {
@@ -141,7 +123,7 @@ pub action open_file(given: File) {
   opened = Opened.read(name, bytes) catch refused { return refuse(name, refused) }
   if asks_for(opened.id) {
     // The box, the filters and the pins stay, though the file may have been renamed.
-    router.replace(Inquiry { ..@chosen, source: :file(opened.id) }.address())
+    history.amend(Inquiry { ..history.chosen, source: :file(opened.id) })
   } else {
     open(:file(opened.id))
   }
@@ -156,17 +138,17 @@ fn refuse(name: Str, refused: Refusal) {
 
 pub fn dismiss_refusal() { @refusal_notice = none }
 
-pub fn set_box(next: Selection?) { choose(Inquiry { ..@chosen, box: next }) }
+pub fn set_box(next: Selection?) { choose(Inquiry { ..history.chosen, box: next }) }
 
 // A held key repeats faster than a large file's box can be worked out, so the page takes in all of
-// a frame's presses at once. It's also too fast for the address, which would fall behind and merge
-// steps, so that has just a run's first press until the keys pause.
+// a frame's presses at once.
 pub fn nudge_box(next: Selection) {
-  if @chosen.box == next { return drop_gestures() }
-  showing = @box
-  if not @is_in_run { choose(Inquiry { ..@chosen, box: next }, step: "nudge") }
-  @last_run = Run { address: router.url, box: next }
-  @held_box = showing
+  if history.chosen.box != next {
+    @held_box = @box
+    history.run_to(next)
+  }
+
+  drop_gestures()
 }
 
 task catch_up_at_next_frame {
@@ -176,29 +158,9 @@ task catch_up_at_next_frame {
   @held_box = none
 }
 
-// It doesn't go by the key being let go, which some systems report after every repeat.
-task finish_run_at_pause {
-  run while @is_in_run
-  restart on @last_run
-
-  await sleep(100ms)
-  finish_run()
-}
-
-fn finish_run() {
-  if @chosen != @addressed { router.step(@chosen.address(), name: "nudge") }
-  @last_run = none
-}
-
-// A press of the pointer ends the router's step, so `finish_run` would then make a second one.
-pub fn interrupt_run() {
-  if @chosen != @addressed { router.replace(@chosen.address()) }
-  @last_run = none
-}
-
 pub fn start_drag(from: Point, grip: Grip?) {
   @preview = none
-  @drag = Drag(from, @chosen.box, grip)
+  @drag = Drag(from, history.chosen.box, grip)
 }
 
 pub fn continue_drag(to: Point) {
@@ -223,21 +185,21 @@ pub fn toggle_filter(filter: Filter) {
     @filters + [filter]
   }
 
-  choose(Inquiry { ..@chosen, filters: next })
+  choose(Inquiry { ..history.chosen, filters: next })
 }
 
-pub fn clear_filters() { choose(Inquiry { ..@chosen, filters: [] }) }
+pub fn clear_filters() { choose(Inquiry { ..history.chosen, filters: [] }) }
 
 // Returns false if there's no such value.
 pub fn pin(attribute: Attribute, name: Str) -> Bool {
-  var next = copy @chosen
+  var next = copy history.chosen
   next.pins[attribute] = @dataset.catalog.find(attribute, name) else return false
   choose(next)
   true
 }
 
 pub fn unpin(attribute: Attribute) {
-  var next = copy @chosen
+  var next = copy history.chosen
   next.pins.retain((pinned, _) => pinned != attribute)
   choose(next)
 }

@@ -194,16 +194,19 @@ fn open_inquiry(asked: Inquiry) -> BrowserTab {
 test "every panel agrees with the model, however little is on either side" {
   set_time_limit(2m)
   asked = each(
-    Parameters { filters: "only-eu_west~without-v413-cart" },  // No box
-    Parameters { box: "10-20-26-28" },  // An empty box
-    Parameters { box: "0-119-31-34" },  // A handful, all from one customer
-    Parameters { box: "0-119-29-34" },  // The same handful among others
-    Parameters { box: "69-69-14-32", filters: "only-eu_west" },  // A cause with too few requests
-    Parameters { box: "40-60-0-34" },  // A sure gap of under ten points
-    Parameters { box: "0-119-0-30" },  // A handful outside
-    Parameters { box: "0-119-0-34" },  // Nothing outside
-    Parameters { box: "70-70-0-34", filters: "only-ap_south" },  // One group that isn't tiny
-    Parameters { box: "0-59-0-34", filters: "only-cart~without-cart" },  // No requests at all
+    inquiry.Parameters { filters: "only-eu_west~without-v413-cart" },  // No box
+    inquiry.Parameters { box: "10-20-26-28" },  // An empty box
+    inquiry.Parameters { box: "0-119-31-34" },  // A handful, all from one customer
+    inquiry.Parameters { box: "0-119-29-34" },  // The same handful among others
+    // A cause with too few requests
+    inquiry.Parameters { box: "69-69-14-32", filters: "only-eu_west" },
+    inquiry.Parameters { box: "40-60-0-34" },  // A sure gap of under ten points
+    inquiry.Parameters { box: "0-119-0-30" },  // A handful outside
+    inquiry.Parameters { box: "0-119-0-34" },  // Nothing outside
+    // One group that isn't tiny
+    inquiry.Parameters { box: "70-70-0-34", filters: "only-ap_south" },
+    // No requests at all
+    inquiry.Parameters { box: "0-59-0-34", filters: "only-cart~without-cart" },
   ).inquiry()
 
   check_page(open_inquiry(asked), asked)
