@@ -3,7 +3,8 @@ import uploads
 import widgets/tabs
 import widgets/toasts
 import widgets/tooltips
-import ./session
+import ./session/boxing
+import ./session/sources
 import ./views/briefing { Briefing, SourceTabs }
 import ./views/charts { Charts }
 import ./views/filter_bar { FilterBar }
@@ -35,9 +36,9 @@ view Frame() {
 
   <div
     class="page dark"
-    style.min-height="{if session.is_dragging { @height_at_press } else { 0.0 }}px"
+    style.min-height="{if boxing.is_dragging { @height_at_press } else { 0.0 }}px"
     on.pointerdown={@height_at_press = event.height}
-    on.keydown.escape={if not event.repeat { session.escape() }}
+    on.keydown.escape={if not event.repeat { boxing.escape() }}
   >
     <header class="masthead">
       <h1><img src="icon.svg" alt="" width="26" height="26"/>"What slow requests share"</h1>
@@ -47,7 +48,7 @@ view Frame() {
     <main>
       <RefusalNotice/>
       <tabs.Panel id="incidents" class="board">
-        if session.missing_file is some(name) {
+        if sources.missing_file is some(name) {
           <MissingFile name={name}/>
         } else {
           <MapPanel/>
@@ -65,12 +66,12 @@ view Frame() {
 
 view MapPanel() {
   var has_lines = false
-  live minutes = session.dataset.timeline.first_second(window_columns) / 60
+  live minutes = sources.dataset.timeline.first_second(window_columns) / 60
   live step = if @minutes == 5 { "five minutes" } else { "{@minutes} minutes" }
 
   <section class="panel map-panel" aria-label="Heat map">
-    if session.shown_file is some(file) { <FileBriefing file={file}/> }
-    if session.incident is some(incident) and session.script is some(script) {
+    if sources.shown_file is some(file) { <FileBriefing file={file}/> }
+    if sources.incident is some(incident) and sources.script is some(script) {
       <Briefing incident={incident} script={script}/>
     }
     <FilterBar/>
@@ -81,10 +82,10 @@ view MapPanel() {
         <input id="lines" type="checkbox" checked={edit @has_lines}/>
         <span><b class="p50">"p50"</b>" and "<b class="p99">"p99"</b></span>
       </label>
-      if session.box is some(box) {
+      if boxing.drawn is some(box) {
         <div class="actions">
-          <span class="bounds" role="status">{wording.bounds(box, session.dataset)}</span>
-          <button class="small ghost" on.click={session.set_box(none)}>"Clear the box"</button>
+          <span class="bounds" role="status">{wording.bounds(box, sources.dataset)}</span>
+          <button class="small ghost" on.click={boxing.set(none)}>"Clear the box"</button>
         </div>
       }
     </footer>

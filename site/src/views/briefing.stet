@@ -4,18 +4,18 @@ import icons { Icon }
 import widgets/dialog
 import widgets/tabs
 import ../inquiry { Source }
-import ../session
+import ../session/sources
 import ../traffic/incidents { Incident, Script }
 
 pub view SourceTabs() {
   var picked: Source? = none
   live sources = Incident.all.map(it => Source.incident(it))
-    + if session.file is some(opened) { [Source.file(opened.id)] } else { [] }
+    + if sources.file is some(opened) { [Source.file(opened.id)] } else { [] }
 
-  live selected = if session.shown_file is some(opened) {
+  live selected = if sources.shown_file is some(opened) {
     Source.file(opened.id)
   } else {
-    session.source
+    sources.source
   }
 
   // A held arrow passes over the tabs faster than they can be opened, so one is opened in a frame.
@@ -23,7 +23,7 @@ pub view SourceTabs() {
     run while @picked is not none
 
     _ = await Window.next_frame()
-    if @picked.take() is some(source) and source != @selected { session.open(source) }
+    if @picked.take() is some(source) and source != @selected { sources.open(source) }
   }
 
   <tabs.Tabs
@@ -56,7 +56,7 @@ pub view Briefing(incident: Incident, script: Script) {
     <h2 class="brief">{incident.alert}</h2>
     <div class="actions">
       if incident == :mystery {
-        <button class="small ghost" on.click={session.open(:incident(:mystery))}>
+        <button class="small ghost" on.click={sources.open(:incident(:mystery))}>
           <Icon name={icons.dices}/>"New mystery"
         </button>
       }

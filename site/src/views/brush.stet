@@ -2,7 +2,8 @@
 import ../rules/dragging { Grip, Hold, Point, grip_at, pulled, resized, whole_box }
 import ../rules/grid { columns, percent_across, percent_up, rows }
 import ../rules/selection { Selection }
-import ../session
+import ../session/analysis
+import ../session/boxing
 import ../wording
 
 // How near to an edge a press has to be to take hold of it, in pixels.
@@ -17,17 +18,17 @@ pub view Brush(children: view()) {
   var grip: Grip? = none
 
   fn press(event: PointerEvent) {
-    if event.button != 0 or (session.is_dragging and event.id != @pointer_id) { return }
+    if event.button != 0 or (boxing.is_dragging and event.id != @pointer_id) { return }
     @pointer_id = event.id
     @grip = grip_under(event)
-    session.start_drag(point_of(event), @grip)
+    boxing.start_drag(point_of(event), @grip)
   }
 
   fn move(event: PointerEvent) {
-    if not session.is_dragging {
+    if not boxing.is_dragging {
       @grip = grip_under(event)
     } else if event.id == @pointer_id {
-      session.continue_drag(point_of(event))
+      boxing.continue_drag(point_of(event))
     }
   }
 
@@ -40,12 +41,12 @@ pub view Brush(children: view()) {
     style.cursor={if @grip is some(held) { cursor(held.across, held.up) } else { "crosshair" }}
     on.pointerdown={press(event)}
     on.pointermove={move(event)}
-    on.pointerup={if event.id == @pointer_id { session.settle_box() }}
-    on.pointercancel={if event.id == @pointer_id { session.cancel_drag() }}
+    on.pointerup={if event.id == @pointer_id { boxing.settle() }}
+    on.pointercancel={if event.id == @pointer_id { boxing.cancel_drag() }}
     on.keydown={nudge(event)}
   >
     children()
-    if session.box is some(box) { <Outline box={box}/> }
+    if boxing.drawn is some(box) { <Outline box={box}/> }
   </div>
 }
 
@@ -60,7 +61,7 @@ view Outline(box: Selection) {
     style.height="{percent_up(box.top + 1 - box.bottom)}%"
   >
     for _corner in 0..4 { <i></i> }
-    <span>{wording.requests(session.mapped.inside.size)}</span>
+    <span>{wording.requests(analysis.mapped.inside.size)}</span>
   </div>
 }
 
@@ -72,7 +73,7 @@ fn in_cells(event: PointerEvent, pixels_across: F64, pixels_up: F64) -> Point {
 
 fn grip_under(event: PointerEvent) -> Grip? {
   reach = if event.touch { finger_reach } else { mouse_reach }
-  grip_at(try session.latest_box, point_of(event), in_cells(event, reach, reach))
+  grip_at(try boxing.latest, point_of(event), in_cells(event, reach, reach))
 }
 
 table cursor(across: Hold, up: Hold) -> Literal {
@@ -96,7 +97,7 @@ fn nudge(event: KeyEvent) {
   }
 
   event.prevent_default()
-  session.nudge_box(match session.latest_box {
+  boxing.nudge(match boxing.latest {
     none => starting_box
     some(box) if event.shift => resized(box, across, up)
     some(box) => pulled(box, whole_box, across, up)

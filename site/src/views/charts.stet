@@ -4,7 +4,11 @@ import ../rules/filtering { Filter }
 import ../rules/group { Group, Share, smallest_group }
 import ../rules/listing { Others, listing, takes_pin }
 import ../rules/ranking { Breakdown }
-import ../session
+import ../session/analysis
+import ../session/boxing
+import ../session/filters
+import ../session/pins
+import ../session/sources
 import ../wording
 import ./filter_bar { FilterButton, hover_title }
 import ./pin_field { PinField }
@@ -12,15 +16,15 @@ import ./pin_field { PinField }
 pub view Charts() {
   <section class="charts" aria-label="Attributes">
     <header>
-      if session.box is none {
+      if boxing.drawn is none {
         <h2>"What the traffic is made of"</h2>
       } else {
         <h2>"Attributes, most different first"</h2>
         <p class="key">
-          <span class="inside">"{session.sides.inside.size.with_commas()} in the box"</span>
-          <span class="outside">"{session.sides.outside.size.with_commas()} outside"</span>
+          <span class="inside">"{analysis.sides.inside.size.with_commas()} in the box"</span>
+          <span class="outside">"{analysis.sides.outside.size.with_commas()} outside"</span>
           <small>
-            if session.sides.outside.size < smallest_group {
+            if analysis.sides.outside.size < smallest_group {
               "Nothing is ranked with fewer than {smallest_group} requests outside the box."
             } else {
               "Hollow bars have fewer than {smallest_group} requests in the box, and aren't ranked."
@@ -29,14 +33,16 @@ pub view Charts() {
         </p>
       }
     </header>
-    <ol class="cards" class.long-names={not session.dataset.is_made_up}>
-      for breakdown in session.breakdowns key breakdown.attribute { <Chart breakdown={breakdown}/> }
+    <ol class="cards" class.long-names={not sources.dataset.is_made_up}>
+      for breakdown in analysis.breakdowns key breakdown.attribute {
+        <Chart breakdown={breakdown}/>
+      }
     </ol>
   </section>
 }
 
 view Chart(breakdown: Breakdown) {
-  live listed = listing(breakdown, session.pins.get(breakdown.attribute))
+  live listed = listing(breakdown, pins.by_attribute.get(breakdown.attribute))
 
   // The chart takes the focus when its Unpin goes.
   <li
@@ -45,7 +51,7 @@ view Chart(breakdown: Breakdown) {
   >
     <header>
       <h3>{breakdown.attribute.label}</h3>
-      if session.box is not none {
+      if boxing.drawn is not none {
         <span class="verdict" class.clear={breakdown.verdict() == :differs}>
           {verdict(breakdown)}
         </span>
@@ -81,10 +87,7 @@ view Pinned(group: Group) {
       <Icon name={icons.pin}/>
       <strong>"Pinned"</strong>
       // A click on a value can move this under the second click of a double one.
-      <button
-        class="small ghost"
-        on.click={if event.click_count <= 1 { session.unpin(@attribute) }}
-      >
+      <button class="small ghost" on.click={if event.click_count <= 1 { pins.unpin(@attribute) }}>
         "Unpin"
       </button>
     </div>
@@ -94,15 +97,15 @@ view Pinned(group: Group) {
 }
 
 view Value(group: Group) {
-  live has_box = session.box is not none
-  live name = "{session.dataset.catalog.name(group.description[0])}"
+  live has_box = boxing.drawn is not none
+  live name = "{sources.dataset.catalog.name(group.description[0])}"
   live filter = Filter { mode: :only, description: group.description }
 
   <FilterButton
     filter={@filter}
     class="value"
     class.tiny={@has_box and group.is_tiny()}
-    aria-pressed={session.filters.has(@filter)}
+    aria-pressed={filters.applied.has(@filter)}
     disabled={group.inside.count + group.outside.count == 0}
     data-tip={counts(group.inside, group.outside)}
   >
@@ -115,13 +118,13 @@ view Value(group: Group) {
 view OtherValues(others: Others) {
   <div class="value others" data-tip={counts(others.inside, others.outside)}>
     <span class="name">{others.value_count.with_noun("other value", "other values")}</span>
-    if session.box is not none { <Bar share={others.inside} class="inside"/> }
+    if boxing.drawn is not none { <Bar share={others.inside} class="inside"/> }
     <Bar share={others.outside} class="outside"/>
   </div>
 }
 
 fn counts(inside: Share, outside: Share) -> Text {
-  if session.box is none { wording.count(outside) } else { wording.both_counts(inside, outside) }
+  if boxing.drawn is none { wording.count(outside) } else { wording.both_counts(inside, outside) }
 }
 
 view Bar(share: Share, ...span) {

@@ -2,33 +2,35 @@
 import icons { Icon }
 import ../rules/filtering { Filter }
 import ../rules/request { Tag }
-import ../session
+import ../session/analysis
+import ../session/filters
+import ../session/sources
 import ../wording
 
 pub view FilterBar() {
   <div class="filter-bar" tabindex="-1">
     <span class="showing" role="status">
-      if session.filters.is_empty() {
-        "All {wording.requests(session.dataset.requests.size)}"
+      if filters.applied.is_empty() {
+        "All {wording.requests(sources.dataset.requests.size)}"
       } else {
-        "{session.shown.size.with_commas()} of {wording.requests(session.dataset.requests.size)}"
+        "{analysis.kept.size.with_commas()} of {wording.requests(sources.dataset.requests.size)}"
       }
     </span>
-    for filter in session.filters key filter {
+    for filter in filters.applied key filter {
       <button
         class="plain filter"
-        aria-label="Remove filter: {wording.filter(filter, session.dataset)}"
+        aria-label="Remove filter: {wording.filter(filter, sources.dataset)}"
         on.click={toggle(event, filter)}
       >
         <span>"{filter.mode.label} "<Description tags={filter.description}/></span>
         <Icon name={icons.x}/>
       </button>
     }
-    if session.filters.size > 1 {
-      <button class="link" on.click={session.clear_filters()}>"Remove all"</button>
+    if filters.applied.size > 1 {
+      <button class="link" on.click={filters.clear()}>"Remove all"</button>
     }
-    if session.preview is some(filter) {
-      <span class="preview">"Preview: {wording.filter(filter, session.dataset)}"</span>
+    if filters.preview is some(filter) {
+      <span class="preview">"Preview: {wording.filter(filter, sources.dataset)}"</span>
     }
   </div>
 }
@@ -36,7 +38,7 @@ pub view FilterBar() {
 // Each value is cut short by itself, so that a long one doesn't hide the next.
 pub view Description(tags: List<Tag>) {
   for i, tag in tags key i {
-    name = wording.tag(tag, session.dataset)
+    name = wording.tag(tag, sources.dataset)
     if i > 0 { " " }
     <span class="tag" title={hover_title(name)}>
       if i > 0 { "+ " }
@@ -47,17 +49,17 @@ pub view Description(tags: List<Tag>) {
 
 // A file's value may be too long for its place, so pointing at it shows all of it.
 pub fn hover_title(name: Str) -> Text? {
-  if session.dataset.is_made_up { none } else { name }
+  if sources.dataset.is_made_up { none } else { name }
 }
 
 // Pointing at the button, or tabbing to it, shows on the map what its filter would leave.
 pub view FilterButton(filter: Filter, children: view(), ...button) {
   <button
     class="plain"
-    on.pointermove={if not event.touch { session.show_preview(filter) }}
-    on.pointerleave={session.end_preview()}
-    on.keyup={if event.key == "Tab" { session.show_preview(filter) }}
-    on.blur={session.end_preview()}
+    on.pointermove={if not event.touch { filters.show_preview(filter) }}
+    on.pointerleave={filters.end_preview()}
+    on.keyup={if event.key == "Tab" { filters.show_preview(filter) }}
+    on.blur={filters.end_preview()}
     on.click={toggle(event, filter)}
     ...
   >
@@ -68,5 +70,5 @@ pub view FilterButton(filter: Filter, children: view(), ...button) {
 // The first click rearranges the page, so the second of a double click would land on something
 // else.
 fn toggle(click: PointerEvent, filter: Filter) {
-  if click.click_count <= 1 { session.toggle_filter(filter) }
+  if click.click_count <= 1 { filters.toggle(filter) }
 }

@@ -2,7 +2,8 @@
 import ../rules/grid { Cell, columns, percent_across, percent_up, row_edges, rows }
 import ../rules/heat { Heat, shade_floors }
 import ../rules/request { Request }
-import ../session
+import ../session/analysis
+import ../session/sources
 import ../wording
 import ./brush { Brush }
 import ./percentiles { PercentileLines }
@@ -30,12 +31,12 @@ view Plot(has_lines: Bool) {
     aria-label="Heat map of requests by time and duration"
   >
     // This layer shows through faintly wherever a filter has emptied a cell.
-    <Cells requests={session.dataset.requests} class="unfiltered"/>
-    <Cells requests={session.mapped.outside} class="outside"/>
-    <Cells requests={session.mapped.inside} class="inside"/>
+    <Cells requests={sources.dataset.requests} class="unfiltered"/>
+    <Cells requests={analysis.mapped.outside} class="outside"/>
+    <Cells requests={analysis.mapped.inside} class="inside"/>
     <path class="mortar" d={mortar}/>
     if has_lines {
-      <PercentileLines requests={session.mapped.inside + session.mapped.outside}/>
+      <PercentileLines requests={analysis.mapped.inside + analysis.mapped.outside}/>
     }
   </svg>
 }
@@ -59,7 +60,7 @@ const mortar = List.filled_by(columns, x => "M{x} 0v{rows}").join("")
 
 view Markers() {
   <div class="markers">
-    for marker in session.script?.markers() else [] {
+    for marker in sources.script?.markers() else [] {
       <span style.left="{percent_across(marker.minute)}%">{marker.label}</span>
     }
   </div>
@@ -77,7 +78,7 @@ view TimeAxis() {
   <div class="time-axis">
     for column in 0..=columns by 15 {
       <span style.left="{percent_across(column)}%">
-        {wording.clock(column, session.dataset.timeline)}
+        {wording.clock(column, sources.dataset.timeline)}
       </span>
     }
   </div>

@@ -9,13 +9,16 @@ import ../rules/group { Share, smallest_group }
 import ../rules/leads { Lead }
 import ../rules/search { least_gap_points }
 import ../rules/selection { Selection }
-import ../session
+import ../session/analysis
+import ../session/boxing
+import ../session/filters
+import ../session/sources
 import ../wording
 import ./filter_bar { Description, FilterButton }
 
 pub view LeadList() {
   <section id="leads" class="panel leads" aria-label="Leads" tabindex="-1">
-    if session.box is none {
+    if boxing.drawn is none {
       <Welcome/>
     } else {
       <header>
@@ -23,7 +26,7 @@ pub view LeadList() {
         <div class="actions">
           <button
             class="small ghost"
-            disabled={session.leads.is_empty()}
+            disabled={analysis.leads.is_empty()}
             data-tip="Copy the main leads, with a link to this view"
             on.click={await copy_finding()}
           >
@@ -32,15 +35,15 @@ pub view LeadList() {
           </button>
         </div>
       </header>
-      if session.leads.is_empty() {
-        <NoLeads inside={session.sides.inside.size} outside={session.sides.outside.size}/>
+      if analysis.leads.is_empty() {
+        <NoLeads inside={analysis.sides.inside.size} outside={analysis.sides.outside.size}/>
       } else {
         <ol>
-          for lead in session.leads key lead.group.description {
+          for lead in analysis.leads key lead.group.description {
             <LeadCard lead={lead}/>
           }
         </ol>
-        if session.leads.any(lead => lead.warning() is not none) {
+        if analysis.leads.any(lead => lead.warning() is not none) {
           <p class="timing-note">
             <Icon name={icons.clock_alert}/>
             "A value can be common in the box only because it was common at that time."
@@ -50,20 +53,20 @@ pub view LeadList() {
           "Click a lead to keep only its requests. If it's the whole cause, hiding it will all but empty the box."
         </small>
       }
-      if session.box is some(box) { <HiddenCount box={box}/> }
+      if boxing.drawn is some(box) { <HiddenCount box={box}/> }
     }
   </section>
 }
 
 fn copy_finding() {
-  session.settle_box()
-  box = session.box else return
+  boxing.settle()
+  box = boxing.drawn else return
   text = finding.write_up(
-    session.shown_file?.id.name,
-    session.dataset,
+    sources.shown_file?.id.name,
+    sources.dataset,
     box,
-    session.filters,
-    session.leads,
+    filters.applied,
+    analysis.leads,
     "{window.origin}{router.url}",
   )
   if await Clipboard.write(text) {
@@ -81,7 +84,7 @@ view Welcome() {
     <Icon name={icons.square_dashed_mouse_pointer}/>
     <h2>"Drag a box around anything odd"</h2>
     <p>
-      if session.dataset.is_made_up {
+      if sources.dataset.is_made_up {
         "You're on call. The map has two hours of made-up requests, and the higher one is, the longer it took."
       } else {
         "The map has your file's requests, and the higher one is, the longer it took."
@@ -90,8 +93,8 @@ view Welcome() {
     <p>
       "Box some, and see which versions, regions, customers and endpoints set them apart from the rest."
     </p>
-    if session.script is some(script) {
-      <button class="primary" on.click={session.set_box(script.hint)}>"Draw one for me"</button>
+    if sources.script is some(script) {
+      <button class="primary" on.click={boxing.set(script.hint)}>"Draw one for me"</button>
     }
   </div>
 }
@@ -112,7 +115,7 @@ view NoLeads(inside: Int, outside: Int) {
       </p>
     } else {
       <h3>
-        if session.filters.is_empty() { "No leads here" } else { "No other leads" }
+        if filters.applied.is_empty() { "No leads here" } else { "No other leads" }
       </h3>
       <p>
         "A lead needs at least {smallest_group} of these requests, and a gap of {least_gap_points} points over the rest. "
@@ -124,8 +127,8 @@ view NoLeads(inside: Int, outside: Int) {
 
 // A lead is borne out if hiding it empties the box, so say how near that has come.
 view HiddenCount(box: Selection) {
-  live unfiltered = session.dataset.requests.count(request => box.holds(request))
-  live hidden = @unfiltered - session.sides.inside.size
+  live unfiltered = sources.dataset.requests.count(request => box.holds(request))
+  live hidden = @unfiltered - analysis.sides.inside.size
 
   if @hidden > 0 {
     <p class="hidden-count">
@@ -136,7 +139,7 @@ view HiddenCount(box: Selection) {
 
 view LeadCard(lead: Lead) {
   group = lead.group
-  name = wording.description(group.description, session.dataset)
+  name = wording.description(group.description, sources.dataset)
 
   <li class="lead" class.looser={lead.is_looser} class.unsure={lead.warning() is not none}>
     <FilterButton filter={Filter { mode: :only, description: group.description }} class="summary">

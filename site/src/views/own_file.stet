@@ -3,7 +3,7 @@ import icons { Icon }
 import uploads
 import ../files/opened { Opened }
 import ../rules/grid { columns }
-import ../session
+import ../session/sources
 import ../wording
 
 const most_skips_listed = 5
@@ -11,7 +11,7 @@ const csv_types = ".csv,text/csv"
 
 // The page shows one file at a time.
 pub fn open_first(files: [File]) {
-  if files.first() is some(file) { session.open_file(file) }
+  if files.first() is some(file) { sources.open_file(file) }
 }
 
 pub view Opener() {
@@ -20,7 +20,7 @@ pub view Opener() {
       class="small"
       accept={csv_types}
       multiple={false}
-      aria-busy={session.open_file.running}
+      aria-busy={sources.open_file.running}
       on.files={open_first(value)}
     >
       <Icon name={icons.file_up}/>"Open a file"
@@ -33,10 +33,10 @@ pub view Opener() {
 }
 
 pub view RefusalNotice() {
-  if session.refusal_notice is some(sentence) {
+  if sources.refusal_notice is some(sentence) {
     <div class="alert danger refusal">
       <p role="alert">{sentence}</p>
-      <button class="small ghost" on.click={session.dismiss_refusal()}>"Dismiss"</button>
+      <button class="small ghost" on.click={sources.dismiss_refusal()}>"Dismiss"</button>
     </div>
   }
 }

@@ -2,19 +2,21 @@
 import ../rules/grid { columns, height_of, percent_up, row_edges, rows }
 import ../rules/percentile { Percent, percentiles }
 import ../rules/request { Milliseconds, Request }
-import ../session
+import ../session/analysis
+import ../session/boxing
+import ../session/sources
 import ../wording
 
 const compared: List<Percent> = [50, 75, 90, 99, 100]
 pub const window_columns = 5
 
 pub view Percentiles() {
-  live inside = percentiles(session.sides.inside, compared)
-  live outside = percentiles(session.sides.outside, compared)
+  live inside = percentiles(analysis.sides.inside, compared)
+  live outside = percentiles(analysis.sides.outside, compared)
 
   <section
     class="panel percentiles"
-    class.long-figures={not session.dataset.is_made_up}
+    class.long-figures={not sources.dataset.is_made_up}
     aria-label="Percentiles"
   >
     <header><h2>"How long they took"</h2></header>
@@ -44,7 +46,7 @@ view Comparison(percent: Percent, inside: Milliseconds?, outside: Milliseconds?)
       if outside is some(ms) {
         <Reading
           ms={ms}
-          side={if session.box is none { "All" } else { "Outside" }}
+          side={if boxing.drawn is none { "All" } else { "Outside" }}
           class="outside"
         />
       }

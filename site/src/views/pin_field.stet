@@ -1,12 +1,13 @@
 // The field that pins one of a chart's values by its name.
 import ../rules/request { Attribute }
-import ../session
+import ../session/pins
+import ../session/sources
 
 pub view PinField(attribute: Attribute) {
   var typed = ""
   var is_unknown = false
   live label = "Pin {if attribute == :endpoint { "an" } else { "a" }} {attribute.name}"
-  live pinned = session.pins.get(attribute)
+  live pinned = pins.by_attribute.get(attribute)
 
   fn start_over() {
     @typed = ""
@@ -15,14 +16,14 @@ pub view PinField(attribute: Attribute) {
 
   // Back, Unpin and the next file all leave this field where it is.
   task drop_stale_text {
-    restart on session.source, @pinned
+    restart on sources.source, @pinned
 
     start_over()
   }
 
   fn submit() {
     if @typed.trim().is_empty() { return }
-    if session.pin(attribute, @typed.trim()) { start_over() } else { @is_unknown = true }
+    if pins.pin(attribute, @typed.trim()) { start_over() } else { @is_unknown = true }
   }
 
   // Escape would otherwise go on to clear the box.

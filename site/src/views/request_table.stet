@@ -4,7 +4,9 @@ import extra/data_table
 import ../rules/catalog { Catalog }
 import ../rules/dataset { Dataset }
 import ../rules/request { Attribute, Request, Tag }
-import ../session
+import ../session/analysis
+import ../session/boxing
+import ../session/sources
 import ../wording
 import ./filter_bar { hover_title }
 
@@ -39,8 +41,8 @@ fn name(request: Request, attribute: Attribute, catalog: Catalog) -> Text {
 
 pub view RequestTable() {
   var query = data_table.Query { page_size: 10 }
-  live requests = if session.box is none { session.shown } else { session.sides.inside }
-  live lines = lines_for(@requests, session.dataset)
+  live requests = if boxing.drawn is none { analysis.kept } else { analysis.sides.inside }
+  live lines = lines_for(@requests, sources.dataset)
   live columns = [
     data_table.column("id", "Request"),
     data_table.column("time", "Time"),
@@ -68,7 +70,7 @@ pub view RequestTable() {
   <section class="panel requests" aria-label="Requests">
     <header>
       <h2>
-        if session.box is none { "The requests" } else { "The requests in the box" }
+        if boxing.drawn is none { "The requests" } else { "The requests in the box" }
       </h2>
     </header>
     <data_table.Table

@@ -2,16 +2,19 @@
 // wrong requests is noticed, whatever the box and the filters are.
 import random { Rng }
 import test_tabs { BrowserTab, css, open_tab }
-import ./files/examples { after_two, full_header }
-import ./reading { drag_between, drawn, first_cells, percentile_figures, shades_for, slowest_ids }
-import ./rules/filtering { Mode }
-import ./rules/grid { row_edges }
-import ./rules/group { Share }
-import ./rules/model { Labels, Model, ModelChart, Tally, made_up_labels, values_of }
-import ./rules/request { Attribute, Request, Tag }
-import ./wording
-import ./traffic/incidents { Script }
-import ./traffic/values { all_suspects, made_up_catalog, tags_of }
+import ../files/examples { after_two, full_header }
+import ../inquiry { Inquiry, Parameters }
+import ../reading { drag_between, drawn, first_cells, percentile_figures, shades_for, slowest_ids }
+import ../rules/filtering { Filter, Mode }
+import ../rules/grid { row_edges }
+import ../rules/group { Share }
+import ../rules/model { Labels, Model, ModelChart, Tally, made_up_labels, values_of }
+import ../rules/request { Attribute, Request, Tag }
+import ../rules/selection { Selection }
+import ../traffic/incidents { Incident, Script, script_for }
+import ../traffic/traffic
+import ../traffic/values { all_suspects, made_up_catalog, tags_of }
+import ../wording
 
 with test_tabs
 
@@ -194,19 +197,19 @@ fn open_inquiry(asked: Inquiry) -> BrowserTab {
 test "every panel agrees with the model, however little is on either side" {
   set_time_limit(2m)
   asked = each(
-    inquiry.Parameters { filters: "only-eu_west~without-v413-cart" },  // No box
-    inquiry.Parameters { box: "10-20-26-28" },  // An empty box
-    inquiry.Parameters { box: "0-119-31-34" },  // A handful, all from one customer
-    inquiry.Parameters { box: "0-119-29-34" },  // The same handful among others
+    Parameters { filters: "only-eu_west~without-v413-cart" },  // No box
+    Parameters { box: "10-20-26-28" },                         // An empty box
+    Parameters { box: "0-119-31-34" },                         // A handful, all from one customer
+    Parameters { box: "0-119-29-34" },                         // The same handful among others
     // A cause with too few requests
-    inquiry.Parameters { box: "69-69-14-32", filters: "only-eu_west" },
-    inquiry.Parameters { box: "40-60-0-34" },  // A sure gap of under ten points
-    inquiry.Parameters { box: "0-119-0-30" },  // A handful outside
-    inquiry.Parameters { box: "0-119-0-34" },  // Nothing outside
+    Parameters { box: "69-69-14-32", filters: "only-eu_west" },
+    Parameters { box: "40-60-0-34" },  // A sure gap of under ten points
+    Parameters { box: "0-119-0-30" },  // A handful outside
+    Parameters { box: "0-119-0-34" },  // Nothing outside
     // One group that isn't tiny
-    inquiry.Parameters { box: "70-70-0-34", filters: "only-ap_south" },
+    Parameters { box: "70-70-0-34", filters: "only-ap_south" },
     // No requests at all
-    inquiry.Parameters { box: "0-59-0-34", filters: "only-cart~without-cart" },
+    Parameters { box: "0-59-0-34", filters: "only-cart~without-cart" },
   ).inquiry()
 
   check_page(open_inquiry(asked), asked)
