@@ -48,8 +48,8 @@ view Frame() {
     <main>
       <RefusalNotice/>
       <tabs.Panel id="incidents" class="board">
-        if sources.missing_file is some(name) {
-          <MissingFile name={name}/>
+        if sources.subject is :missing_file(id) {
+          <MissingFile name={id.name}/>
         } else {
           <MapPanel/>
           <LeadList/>
@@ -70,9 +70,10 @@ view MapPanel() {
   live step = if @minutes == 5 { "five minutes" } else { "{@minutes} minutes" }
 
   <section class="panel map-panel" aria-label="Heat map">
-    if sources.shown_file is some(file) { <FileBriefing file={file}/> }
-    if sources.incident is some(incident) and sources.script is some(script) {
-      <Briefing incident={incident} script={script}/>
+    match sources.subject {
+      :incident(scenario) => <Briefing incident={scenario.incident} script={scenario.script}/>
+      :file(opened) => <FileBriefing file={opened}/>
+      :missing_file(_) => {}
     }
     <FilterBar/>
     <HeatMap has_lines={@has_lines}/>
@@ -84,7 +85,7 @@ view MapPanel() {
       </label>
       if boxing.drawn is some(box) {
         <div class="actions">
-          <span class="bounds" role="status">{wording.bounds(box, sources.dataset)}</span>
+          <span class="bounds" role="status">{wording.bounds(box, sources.subject)}</span>
           <button class="small ghost" on.click={boxing.set(none)}>"Clear the box"</button>
         </div>
       }

@@ -1,11 +1,11 @@
 // How the page writes times, durations and shares.
 import time
-import ./rules/dataset { Dataset }
 import ./rules/filtering { Filter }
 import ./rules/group { Share }
 import ./rules/request { Tag }
 import ./rules/selection { Selection }
 import ./rules/timeline { Timeline, day_seconds }
+import ./subject { Subject }
 
 pub fn exact_clock(moment: Moment) -> Text {
   time.TimeOfDay { hour, minute, second, .. } = time.time_of_day(moment)
@@ -44,28 +44,26 @@ pub fn duration(ms: Int) -> Text {
   "{(F64(ms) / 1000.0).to_fixed(places)} s"
 }
 
-// A made-up request is never off the scale, but a file's can be.
-pub fn bounds(box: Selection, dataset: Dataset) -> Text {
-  times = span(box.left, box.right + 1, dataset.timeline)
-  low = duration(if box.reaches_bottom() and not dataset.is_made_up { 0 } else { box.low_ms() })
-  if box.reaches_top() and not dataset.is_made_up { return "{times}, {low} and over" }
+pub fn bounds(box: Selection, subject: Subject) -> Text {
+  times = span(box.left, box.right + 1, subject.dataset().timeline)
+  low = duration(if box.reaches_bottom() and subject.may_go_off_scale() { 0 } else { box.low_ms() })
+  if box.reaches_top() and subject.may_go_off_scale() { return "{times}, {low} and over" }
   "{times}, {low} to {duration(box.high_ms())}"
 }
 
 pub fn requests(count: Int) -> Text { count.with_noun("request", "requests") }
 
-// A file's value, such as 17, may mean nothing without its attribute.
-pub fn tag(named: Tag, dataset: Dataset) -> Text {
-  name = dataset.catalog.name(named)
-  if dataset.is_made_up { "{name}" } else { "{named.attribute.name} {name}" }
+pub fn tag(named: Tag, subject: Subject) -> Text {
+  name = subject.dataset().catalog.name(named)
+  if subject.may_have_unclear_names() { "{named.attribute.name} {name}" } else { "{name}" }
 }
 
-pub fn description(tags: [Tag], dataset: Dataset) -> Text {
-  tags.map(it => tag(it, dataset)).join(" + ")
+pub fn description(tags: [Tag], subject: Subject) -> Text {
+  tags.map(it => tag(it, subject)).join(" + ")
 }
 
-pub fn filter(applied: Filter, dataset: Dataset) -> Text {
-  "{applied.mode.label} {description(applied.description, dataset)}"
+pub fn filter(applied: Filter, subject: Subject) -> Text {
+  "{applied.mode.label} {description(applied.description, subject)}"
 }
 
 pub fn count(share: Share) -> Text { "{share.count.with_commas()} of {share.total.with_commas()}" }

@@ -1,7 +1,26 @@
+import ./files/opened { FileId, Opened }
+import ./rules/dataset { Dataset }
 import ./rules/grid { Column, columns }
 import ./rules/request { longest_ms }
+import ./subject { Scenario }
+import ./traffic/incidents { script_for }
 import ./traffic/traffic { two_hours }
 import ./traffic/values { made_up_catalog, tags_of }
+
+const an_incident = Subject.incident(Scenario {
+  incident: :smear,
+  script: script_for(:smear, 1),
+  dataset: Dataset([], made_up_catalog, two_hours),
+})
+
+// It has an incident's values and times, so that any difference comes from its being a file.
+fn a_file(timeline: Timeline = two_hours) -> Subject {
+  :file(Opened {
+    id: FileId { name: "a.csv", fingerprint: "0f" },
+    dataset: Dataset([], made_up_catalog, timeline),
+    skipped: [],
+  })
+}
 
 test "every duration reads back to the millisecond" {
   from = each(0, longest_ms - 60_000)
@@ -43,18 +62,14 @@ test "a box's words read as its real length, and only have dates if they need th
 ) {
   for column_seconds in [60, 120, 300, 600, 900] {
     timeline = Timeline { start: start / 900 * 900, column_seconds }
-    dataset = Dataset([], made_up_catalog, timeline)
+    subject = a_file(timeline: timeline)
     for right in left..columns {
-      words = bounds(Selection { left, right, bottom: 0, top: 0 }, dataset)
+      words = bounds(Selection { left, right, bottom: 0, top: 0 }, subject)
       length = 1s * column_seconds * (right + 1 - left)
       expect time_read(words.cut(',').0) == length
       expect words.has('-') == (length >= 24h)
     }
   }
-}
-
-fn no_requests(is_made_up: Bool) -> Dataset {
-  Dataset([], made_up_catalog, two_hours, is_made_up: is_made_up)
 }
 
 test "only a file's box reads as going past the ends of the scale" {
@@ -66,12 +81,12 @@ test "only a file's box reads as going past the ends of the scale" {
   )
 
   box = Selection { left: 0, right: 9, bottom, top }
-  expect bounds(box, no_requests(true)) == "02:00 to 02:10, {made_up}"
-  expect bounds(box, no_requests(false)) == "02:00 to 02:10, {real}"
+  expect bounds(box, an_incident) == "02:00 to 02:10, {made_up}"
+  expect bounds(box, a_file()) == "02:00 to 02:10, {real}"
 }
 
 test "only a file's values are named with their attributes" {
   tags = tags_of([:version(:v413), :customer(:ember)])
-  expect description(tags, no_requests(true)) == "v4.13 + Ember"
-  expect description(tags, no_requests(false)) == "version v4.13 + customer Ember"
+  expect description(tags, an_incident) == "v4.13 + Ember"
+  expect description(tags, a_file()) == "version v4.13 + customer Ember"
 }

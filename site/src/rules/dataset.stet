@@ -7,7 +7,6 @@ pub type Dataset {
   pub readonly requests: List<Request>,
   pub readonly catalog: Catalog,
   pub readonly timeline: Timeline,
-  pub readonly is_made_up: Bool,
 }
   claim every request in @requests { belongs(request, @catalog, @timeline) }
 
@@ -20,11 +19,10 @@ pub fn Dataset.new(
   take requests: List<Request>,
   take catalog: Catalog,
   timeline: Timeline,
-  is_made_up: Bool = false,
 ) -> Dataset {
   proved require every request in requests { belongs(request, catalog, timeline) }
 
-  Dataset { requests, catalog, timeline, is_made_up }
+  Dataset { requests, catalog, timeline }
 }
 
 pub const no_requests = Dataset(

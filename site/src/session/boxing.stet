@@ -26,7 +26,7 @@ pub fn settle() { set(@latest) }
 
 // Gives up the drag if there is one, and otherwise the box, unless that's waiting for its file.
 pub fn escape() {
-  if sources.missing_file is not none { return }
+  if sources.subject is :missing_file(_) { return }
   if @is_dragging { cancel_drag() } else { set(none) }
 }
 

@@ -2,9 +2,7 @@
 import ../files/opened { FileId, Opened, most_bytes }
 import ../files/refusal { Refusal }
 import ../inquiry { Inquiry, Source }
-import ../rules/dataset { no_requests }
-import ../traffic/incidents { Incident, script_for }
-import ../traffic/traffic
+import ../subject { Scenario, Subject }
 import ./choosing { choose }
 import ./history
 
@@ -18,29 +16,15 @@ pub var refusal_notice: Text? = none
 pub live source = history.chosen.source
 live seed = history.chosen.seed
 
-pub live incident: Incident? = if @source is :incident(chosen) { chosen } else { none }
-pub live script = @incident.map(it => script_for(it, @seed))
-
-// The file that's showing. Its contents have to be those that the address asks for.
-pub live shown_file: Opened? = if @file is some(opened) and asks_for(opened.id) {
-  opened
-} else {
-  none
+pub live subject: Subject = match @source {
+  :incident(incident) => :incident(Scenario(incident, @seed))
+  :file(_) if @file is some(opened) and asks_for(opened.id) => :file(opened)
+  :file(id) => :missing_file(id)
 }
 
-// The name of the file that the address asks for, if it isn't open.
-pub live missing_file: Text? = if @source is :file(id) and @shown_file is none {
-  id.name
-} else {
-  none
-}
+pub live dataset = @subject.dataset()
 
-pub live dataset = if @script is some(script) {
-  traffic.generate(script, @seed)
-} else {
-  @shown_file?.dataset else no_requests
-}
-
+// It goes by the contents, since a file may be renamed.
 fn asks_for(id: FileId) -> Bool {
   @source is :file(asked) and asked.fingerprint == id.fingerprint
 }

@@ -13,7 +13,7 @@ const span_seconds = 7200
 const fastest_ms = 10
 const timeout_ms = 30_000
 
-spec fn is_made_up(request: Request) -> Bool {
+spec fn fits_the_map(request: Request) -> Bool {
   belongs(request, made_up_catalog, two_hours) and 10 <= request.ms <= 30_000
 }
 
@@ -27,7 +27,7 @@ const hobby_ms = 19_000.0
 
 pub fn generate(script: Script, seed: Int) -> Dataset {
   // None is off the map's scale, so an incident's box never has to read "and over".
-  claim result.requests.all(is_made_up)
+  claim result.requests.all(fits_the_map)
 
   var rng = random.new(seed)
   var requests = List<Request>()
@@ -40,11 +40,11 @@ pub fn generate(script: Script, seed: Int) -> Dataset {
     }
   }
 
-  Dataset(requests, made_up_catalog, two_hours, is_made_up: true)
+  Dataset(requests, made_up_catalog, two_hours)
 }
 
 fn healthy_request(edit rng: Rng, second: Size, deploy_minute: Int) -> Request {
-  claim is_made_up(result)
+  claim fits_the_map(result)
 
   rollout = (F64(second - deploy_minute * 60) / rollout_seconds).clamp(0.0, 1.0)
   version = if rng.chance(rollout * rolled_out_share) {
@@ -82,8 +82,8 @@ fn usual_spread(edit rng: Rng) -> F64 {
 // What becomes of a request. If a fault hits it, that may be several, which have only the fault's
 // tags in common. Exact copies would make their other tags look significant too.
 fn outcome(edit rng: Rng, healthy: Request, script: Script) -> List<Request> {
-  proved require is_made_up(healthy)
-  claim result.all(is_made_up)
+  proved require fits_the_map(healthy)
+  claim result.all(fits_the_map)
 
   fault = script.faults.first_where(it => is_exposed(healthy, it)) else return [healthy]
   if not rng.chance(fault.chance) { return [healthy] }
@@ -96,8 +96,8 @@ fn outcome(edit rng: Rng, healthy: Request, script: Script) -> List<Request> {
 // If any code assigned to a Request's field, the page would copy requests where it now shares them,
 // and a drag would take half as long again.
 fn afflicted(edit rng: Rng, victim: Request, fault: Fault) -> Request {
-  proved require is_made_up(victim)
-  claim is_made_up(result)
+  proved require fits_the_map(victim)
+  claim fits_the_map(result)
 
   var request = victim
   for suspect in fault.description {

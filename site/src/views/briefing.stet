@@ -12,7 +12,7 @@ pub view SourceTabs() {
   live sources = Incident.all.map(it => Source.incident(it))
     + if sources.file is some(opened) { [Source.file(opened.id)] } else { [] }
 
-  live selected = if sources.shown_file is some(opened) {
+  live selected = if sources.subject is :file(opened) {
     Source.file(opened.id)
   } else {
     sources.source

@@ -33,7 +33,7 @@ pub view Charts() {
         </p>
       }
     </header>
-    <ol class="cards" class.long-names={not sources.dataset.is_made_up}>
+    <ol class="cards" class.long-names={sources.subject.may_have_long_names()}>
       for breakdown in analysis.breakdowns key breakdown.attribute {
         <Chart breakdown={breakdown}/>
       }

@@ -19,7 +19,7 @@ pub view FilterBar() {
     for filter in filters.applied key filter {
       <button
         class="plain filter"
-        aria-label="Remove filter: {wording.filter(filter, sources.dataset)}"
+        aria-label="Remove filter: {wording.filter(filter, sources.subject)}"
         on.click={toggle(event, filter)}
       >
         <span>"{filter.mode.label} "<Description tags={filter.description}/></span>
@@ -30,7 +30,7 @@ pub view FilterBar() {
       <button class="link" on.click={filters.clear()}>"Remove all"</button>
     }
     if filters.preview is some(filter) {
-      <span class="preview">"Preview: {wording.filter(filter, sources.dataset)}"</span>
+      <span class="preview">"Preview: {wording.filter(filter, sources.subject)}"</span>
     }
   </div>
 }
@@ -38,7 +38,7 @@ pub view FilterBar() {
 // Each value is cut short by itself, so that a long one doesn't hide the next.
 pub view Description(tags: List<Tag>) {
   for i, tag in tags key i {
-    name = wording.tag(tag, sources.dataset)
+    name = wording.tag(tag, sources.subject)
     if i > 0 { " " }
     <span class="tag" title={hover_title(name)}>
       if i > 0 { "+ " }
@@ -47,9 +47,9 @@ pub view Description(tags: List<Tag>) {
   }
 }
 
-// A file's value may be too long for its place, so pointing at it shows all of it.
+// Pointing at a name that may have been cut short shows all of it.
 pub fn hover_title(name: Str) -> Text? {
-  if sources.dataset.is_made_up { none } else { name }
+  if sources.subject.may_have_long_names() { name } else { none }
 }
 
 // Pointing at the button, or tabbing to it, shows on the map what its filter would leave.

@@ -60,7 +60,7 @@ const mortar = List.filled_by(columns, x => "M{x} 0v{rows}").join("")
 
 view Markers() {
   <div class="markers">
-    for marker in sources.script?.markers() else [] {
+    for marker in sources.subject.markers() {
       <span style.left="{percent_across(marker.minute)}%">{marker.label}</span>
     }
   </div>

@@ -62,8 +62,7 @@ fn copy_finding() {
   boxing.settle()
   box = boxing.drawn else return
   text = finding.write_up(
-    sources.shown_file?.id.name,
-    sources.dataset,
+    sources.subject,
     box,
     filters.applied,
     analysis.leads,
@@ -84,7 +83,7 @@ view Welcome() {
     <Icon name={icons.square_dashed_mouse_pointer}/>
     <h2>"Drag a box around anything odd"</h2>
     <p>
-      if sources.dataset.is_made_up {
+      if sources.subject is :incident(_) {
         "You're on call. The map has two hours of made-up requests, and the higher one is, the longer it took."
       } else {
         "The map has your file's requests, and the higher one is, the longer it took."
@@ -93,8 +92,8 @@ view Welcome() {
     <p>
       "Box some, and see which versions, regions, customers and endpoints set them apart from the rest."
     </p>
-    if sources.script is some(script) {
-      <button class="primary" on.click={boxing.set(script.hint)}>"Draw one for me"</button>
+    if sources.subject is :incident(scenario) {
+      <button class="primary" on.click={boxing.set(scenario.script.hint)}>"Draw one for me"</button>
     }
   </div>
 }
@@ -139,7 +138,7 @@ view HiddenCount(box: Selection) {
 
 view LeadCard(lead: Lead) {
   group = lead.group
-  name = wording.description(group.description, sources.dataset)
+  name = wording.description(group.description, sources.subject)
 
   <li class="lead" class.looser={lead.is_looser} class.unsure={lead.warning() is not none}>
     <FilterButton filter={Filter { mode: :only, description: group.description }} class="summary">

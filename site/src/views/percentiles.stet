@@ -16,7 +16,7 @@ pub view Percentiles() {
 
   <section
     class="panel percentiles"
-    class.long-figures={not sources.dataset.is_made_up}
+    class.long-figures={sources.subject.may_go_off_scale()}
     aria-label="Percentiles"
   >
     <header><h2>"How long they took"</h2></header>
