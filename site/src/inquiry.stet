@@ -8,79 +8,61 @@ import ./rules/selection { Selection }
 import ./traffic/incidents { Incident }
 import ./traffic/values { all_suspects }
 
-// Where the requests come from.
-pub type Source = incident(Incident) | file(FileId)
+pub const first_seed = 1
+
+pub type Pins = Map<Attribute, Value>
+
+// Where the requests come from. Only an incident is made up from a seed, and only a file has charts
+// that are long enough for a pin.
+pub type Source = incident(Incident, seed: Int) | file(FileId, pins: Pins)
+
+pub fn Source.pins(self) -> Pins {
+  if self is :file(_, pins) { pins } else { Map() }
+}
+
+pub fn Source.with_pins(self, pins: Pins) -> Source {
+  if self is :file(id, _) { :file(id, pins) } else { self }
+}
 
 pub data Inquiry {
-  source: Source = :incident(:smear),
-  seed: Int = 1,
+  source: Source = :incident(:smear, first_seed),
   box: Selection? = none,
   filters: List<Filter> = [],
-  pins: Map<Attribute, Value> = Map(),  // Only a file has charts that are long enough.
 }
 
-// An inquiry as the parameters of an address.
-pub data Parameters {
-  incident: Text = "",
-  seed: Text = "",
-  file: Text = "",
-  contents: Text = "",
-  box: Text = "",
-  filters: Text = "",
-  pins: Text = "",
-}
-
-pub fn Inquiry.parameters(self) -> Parameters {
-  common = Parameters {
-    box: @box.map(it => "{it.left}-{it.right}-{it.bottom}-{it.top}") else "",
-    filters: @filters.map(filter => write_filter(filter, @source)).join("~"),
-  }
-
+// Only this and `Inquiry.read` know the address's parameters.
+pub fn Inquiry.address(self) -> Href {
+  box = @box.map(it => "{it.left}-{it.right}-{it.bottom}-{it.top}") else ""
+  filters = @filters.map(filter => write_filter(filter, @source)).join("~")
   match @source {
-    :incident(incident) => Parameters { ..common, incident: incident.name, seed: "{@seed}" }
-    :file(id) => Parameters {
-      ..common,
-      file: id.name,
-      contents: id.fingerprint,
-      pins: @pins.map((attribute, value) => write_tag(Tag { attribute, value }, @source)).join("~"),
+    :incident(incident, seed) => "?incident={incident.name}&seed={seed}&box={box}&filters={filters}"
+    :file(id, pinned) => {
+      pins = pinned.map((attribute, value) => write_file_tag(Tag { attribute, value })).join("~")
+      "?file={id.name}&contents={id.fingerprint}&box={box}&pins={pins}&filters={filters}"
     }
   }
 }
 
-pub fn Inquiry.address(self) -> Href {
-  to = @parameters()
-  match @source {
-    :incident(_) => "?incident={to.incident}&seed={to.seed}&box={to.box}&filters={to.filters}"
-    :file(_) =>
-      "?file={to.file}&contents={to.contents}&box={to.box}&pins={to.pins}&filters={to.filters}"
-  }
-}
-
-// A link may have been cut short or edited, so any part that can't be read is left out.
-pub fn Parameters.inquiry(self) -> Inquiry {
+// `parameter` gives the text of one of an address's, or "". A link may have been cut short or
+// edited, so any part that can't be read is left out.
+pub fn Inquiry.read(parameter: fn(Str) -> Text) -> Inquiry {
   claim result.filters.all_distinct(filter => filter)
 
-  source: Source = if @file.is_empty() {
-    :incident(Incident.from_name(@incident) else :smear)
+  name = parameter("file")
+  source: Source = if name.is_empty() {
+    :incident(
+      Incident.from_name(parameter("incident")) else :smear,
+      parameter("seed").to_int() else first_seed,
+    )
   } else {
-    :file(FileId { name: @file, fingerprint: @contents })
+    :file(FileId { name, fingerprint: parameter("contents") }, read_pins(parameter("pins")))
   }
 
-  var filters = List<Filter>()
-  for text in @filters.split('~') {
-    if read_filter(text, source) is some(filter) and not filters.has(filter) {
-      filters.push(filter)
-    }
+  Inquiry {
+    source,
+    box: read_box(parameter("box")),
+    filters: read_filters(parameter("filters"), source),
   }
-
-  var pins = Map<Attribute, Value>()
-  for slug in @pins.split('~') {
-    if source is :file(_) and read_tag(slug, source) is some(tag) {
-      pins[tag.attribute] = tag.value
-    }
-  }
-
-  Inquiry { source, seed: @seed.to_int() else 1, box: read_box(@box), filters, pins }
 }
 
 fn read_box(text: Str) -> Selection? {
@@ -93,6 +75,28 @@ fn read_box(text: Str) -> Selection? {
     bottom: try Row.of(bottom),
     top: try Row.of(top),
   }
+}
+
+fn read_pins(text: Str) -> Pins {
+  var pins = Pins()
+  for slug in text.split('~') {
+    if read_file_tag(slug) is some(tag) { pins[tag.attribute] = tag.value }
+  }
+
+  pins
+}
+
+fn read_filters(text: Str, source: Source) -> List<Filter> {
+  claim result.all_distinct(filter => filter)
+
+  var filters = List<Filter>()
+  for part in text.split('~') {
+    if read_filter(part, source) is some(filter) and not filters.has(filter) {
+      filters.push(filter)
+    }
+  }
+
+  filters
 }
 
 fn write_filter(filter: Filter, source: Source) -> Text {
@@ -109,18 +113,21 @@ fn read_filter(text: Str, source: Source) -> Filter? {
   Filter { mode: try Mode.from_name(mode), description }
 }
 
-// A file's value goes by its number, since an address is sent to the site, and is shared.
 fn write_tag(tag: Tag, source: Source) -> Text {
-  if source is :file(_) { return "{tag.attribute.name}.{tag.value}" }
+  if source is :file(_, _) { return write_file_tag(tag) }
   all_suspects.first_where(it => it.tag() == tag)?.slug()
     else panic("an incident has no other tags")
 }
 
 fn read_tag(slug: Str, source: Source) -> Tag? {
-  if source is :incident(_) {
-    return all_suspects.first_where(it => it.slug() == slug)?.tag()
-  }
+  if source is :file(_, _) { return read_file_tag(slug) }
+  all_suspects.first_where(it => it.slug() == slug)?.tag()
+}
 
+// A file's value goes by its number, since an address is sent to the site, and is shared.
+fn write_file_tag(tag: Tag) -> Text { "{tag.attribute.name}.{tag.value}" }
+
+fn read_file_tag(slug: Str) -> Tag? {
   (name, some(number)) = slug.cut('.') else return none
   Tag { attribute: try Attribute.from_name(name), value: try Value.of(try number.to_int()) }
 }

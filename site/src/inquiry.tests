@@ -1,5 +1,15 @@
 import random
+import url
 import ./traffic/values { Suspect, tags_of }
+
+pub fn read_address(address: Str) -> Inquiry {
+  Inquiry.read(name => url.find_param(address.trim_prefix("?"), name) else "")
+}
+
+// One parameter of the address that the page would write, once it had read this one.
+fn rewritten(address: Str, name: Str) -> Text? {
+  url.find_param("{read_address(address).address()}".trim_prefix("?"), name)
+}
 
 // The first tag of each attribute, in the attributes' order.
 fn one_of_each(tags: [Tag]) -> List<Tag> {
@@ -19,8 +29,8 @@ test "an inquiry reads back as it was written" (
     Filter { mode: :only, description: [suspect.tag()] },
     Filter { mode: :without, description: one_of_each(tags_of(more + [suspect])) },
   ]
-  written = Inquiry { source: :incident(incident), seed, box, filters }
-  expect written.parameters().inquiry() == written
+  written = Inquiry { source: :incident(incident, seed), box, filters }
+  expect read_address("{written.address()}") == written
 }
 
 test "a box that's malformed, inside out or off the map is dropped" {
@@ -30,11 +40,9 @@ test "a box that's malformed, inside out or off the map is dropped" {
 }
 
 test "a filter that's unknown, empty or repeated is dropped, and the rest are kept" {
-  found = Parameters {
-    incident: "flood",
-    seed: "x",
-    filters: "only-cart~only-~only-ember-mars~never-cart~only-cart",
-  }.inquiry()
+  found = read_address(
+    "?incident=flood&seed=x&filters=only-cart~only-~only-ember-mars~never-cart~only-cart"
+  )
 
   expect found
     == Inquiry { filters: [Filter { mode: :only, description: tags_of([:endpoint(:cart)]) }] }
@@ -48,13 +56,15 @@ test "a file's inquiry reads back as it was written" (
   pinned: List<Tag>,
 ) {
   written = Inquiry {
-    source: :file(FileId { name: "{name}.csv", fingerprint: "0f" }),
+    source: :file(
+      FileId { name: "{name}.csv", fingerprint: "0f" },
+      Map.of(pinned, it => (it.attribute, it.value)),
+    ),
     box,
     filters: [Filter { mode: :without, description: one_of_each(more + [tag]) }],
-    pins: Map.of(pinned, it => (it.attribute, it.value)),
   }
 
-  expect written.parameters().inquiry() == written
+  expect read_address("{written.address()}") == written
 }
 
 test "a link's values make one filter in any order, or none if two have the same attribute" (
@@ -66,7 +76,7 @@ test "a link's values make one filter in any order, or none if two have the same
   var tags =
     List.filled_by(rng.between(1, 5), _ => all_suspects[rng.below(all_suspects.size)].tag())
   file = if is_file { "a.csv" } else { "" }
-  source = Parameters { file }.inquiry().source
+  source = read_address("?file={file}").source
   var written = List<Text>()
   for _ in 0..3 {
     rng.shuffle(edit tags)
@@ -74,18 +84,18 @@ test "a link's values make one filter in any order, or none if two have the same
   }
 
   description = one_of_each(tags)
-  expect Parameters { file, filters: written.join("~") }.inquiry().filters
+  expect read_address("?file={file}&filters={written.join("~")}").filters
     == if description.size == tags.size { [Filter { mode, description }] } else { [] }
 }
 
 test "a file's filters and an incident's aren't taken for each other" {
   filters = "only-cart~only-region.2~only-region.-1~only-host.2~only-region."
-  expect Parameters { filters }.inquiry().parameters().filters == "only-cart"
-  expect Parameters { file: "a.csv", filters }.inquiry().parameters().filters == "only-region.2"
+  expect rewritten("?filters={filters}", "filters") == "only-cart"
+  expect rewritten("?file=a.csv&filters={filters}", "filters") == "only-region.2"
 }
 
 test "a link has one pin for a chart at most, and none that's malformed or an incident's" {
   pins = "region.1~cart~host.2~customer.-1~endpoint.~region.2~version.0"
-  expect Parameters { file: "a.csv", pins }.inquiry().parameters().pins == "region.2~version.0"
-  expect Parameters { pins }.inquiry() == Inquiry {}
+  expect rewritten("?file=a.csv&pins={pins}", "pins") == "region.2~version.0"
+  expect read_address("?pins={pins}") == Inquiry {}
 }

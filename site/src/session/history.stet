@@ -4,7 +4,7 @@
 // is written there at its first press, and then not until it ends: at a pause, a press of the
 // pointer or the next step. Meanwhile `chosen` is ahead of the address.
 import router
-import ../inquiry { Inquiry, Parameters }
+import ../inquiry { Inquiry }
 import ../rules/selection { Selection }
 
 // A gap this long ends a run. It's three of a held key's usual repeats, and yet too short to notice
@@ -19,15 +19,7 @@ data Run { address: Text, box: Selection }
 
 var last_run: Run? = none
 
-live addressed = Parameters {
-  incident: router.query("incident") else "",
-  seed: router.query("seed") else "",
-  file: router.query("file") else "",
-  contents: router.query("contents") else "",
-  box: router.query("box") else "",
-  filters: router.query("filters") else "",
-  pins: router.query("pins") else "",
-}.inquiry()
+live addressed = Inquiry.read(name => router.query(name) else "")
 
 // Back leaves a run behind, along with its address.
 live is_in_run = @last_run?.address == router.url

@@ -3,7 +3,7 @@
 import random { Rng }
 import test_tabs { BrowserTab, css, open_tab }
 import ../files/examples { after_two, full_header }
-import ../inquiry { Inquiry, Parameters }
+import ../inquiry { Inquiry, Pins, read_address }
 import ../reading { drag_between, drawn, first_cells, percentile_figures, shades_for, slowest_ids }
 import ../rules/filtering { Filter, Mode }
 import ../rules/grid { row_edges }
@@ -140,15 +140,22 @@ fn check_charts(tab: BrowserTab, model: Model, has_box: Bool, pinned: [Text]) {
 }
 
 fn script_of(asked: Inquiry) -> Script {
-  :incident(named) = asked.source else panic("a file has no script")
-  script_for(named, asked.seed)
+  :incident(named, seed) = asked.source else panic("a file has no script")
+  script_for(named, seed)
 }
 
 fn check_page(tab: BrowserTab, asked: Inquiry) {
-  check_panels(tab, asked, traffic.generate(script_of(asked), asked.seed).requests, made_up_labels)
+  :incident(_, seed) = asked.source else panic("a file's requests aren't made up")
+  check_panels(tab, asked, traffic.generate(script_of(asked), seed).requests, made_up_labels)
 }
 
-fn check_panels(tab: BrowserTab, asked: Inquiry, all: [Request], labels: Labels) {
+fn check_panels(
+  tab: BrowserTab,
+  asked: Inquiry,
+  all: [Request],
+  labels: Labels,
+  pins: Pins = Map(),
+) {
   kept = all.filter(request => asked.filters.all(filter => is_kept(request, filter, labels)))
   inside = kept.filter(it => is_boxed(it, asked.box))
   outside = kept.filter(it => not is_boxed(it, asked.box))
@@ -181,37 +188,30 @@ fn check_panels(tab: BrowserTab, asked: Inquiry, all: [Request], labels: Labels)
   model = Model(inside, outside, labels: labels)
   check_leads(tab, model, kept.filter(it => is_above_or_below(it, asked.box)))
   check_reason(tab, model)
-  check_charts(
-    tab,
-    model,
-    has_box,
-    asked.pins.map((attribute, value) => labels[Int(attribute)][value]),
-  )
+  check_charts(tab, model, has_box, pins.map((attribute, value) => labels[Int(attribute)][value]))
 }
 
-fn open_inquiry(asked: Inquiry) -> BrowserTab {
-  to = asked.parameters()
-  open_tab("/?incident={to.incident}&seed={to.seed}&box={to.box}&filters={to.filters}")
-}
+fn open_inquiry(asked: Inquiry) -> BrowserTab { open_tab("/{asked.address()}") }
 
 test "every panel agrees with the model, however little is on either side" {
   set_time_limit(2m)
-  asked = each(
-    Parameters { filters: "only-eu_west~without-v413-cart" },  // No box
-    Parameters { box: "10-20-26-28" },                         // An empty box
-    Parameters { box: "0-119-31-34" },                         // A handful, all from one customer
-    Parameters { box: "0-119-29-34" },                         // The same handful among others
+  address = each(
+    "?filters=only-eu_west~without-v413-cart",  // No box
+    "?box=10-20-26-28",                         // An empty box
+    "?box=0-119-31-34",                         // A handful, all from one customer
+    "?box=0-119-29-34",                         // The same handful among others
     // A cause with too few requests
-    Parameters { box: "69-69-14-32", filters: "only-eu_west" },
-    Parameters { box: "40-60-0-34" },  // A sure gap of under ten points
-    Parameters { box: "0-119-0-30" },  // A handful outside
-    Parameters { box: "0-119-0-34" },  // Nothing outside
+    "?box=69-69-14-32&filters=only-eu_west",
+    "?box=40-60-0-34",  // A sure gap of under ten points
+    "?box=0-119-0-30",  // A handful outside
+    "?box=0-119-0-34",  // Nothing outside
     // One group that isn't tiny
-    Parameters { box: "70-70-0-34", filters: "only-ap_south" },
+    "?box=70-70-0-34&filters=only-ap_south",
     // No requests at all
-    Parameters { box: "0-59-0-34", filters: "only-cart~without-cart" },
-  ).inquiry()
+    "?box=0-59-0-34&filters=only-cart~without-cart",
+  )
 
+  asked = read_address(address)
   check_page(open_inquiry(asked), asked)
 }
 
@@ -270,7 +270,7 @@ test "every panel follows each click, and goes back with Back" {
   opened = Incident.all[each(0..Incident.all.size)]
   var rng = random.new(Int(opened))
   var history: List<Inquiry> = [
-    Inquiry { source: :incident(opened), seed: 7, box: script_for(opened, 7).hint },
+    Inquiry { source: :incident(opened, 7), box: script_for(opened, 7).hint },
   ]
   tab = open_inquiry(history[0])
   check_page(tab, history[0])
@@ -359,23 +359,23 @@ test "every panel agrees with the model while values are pinned, even if they're
   (region, customer) = (labels[1].find("region 1") else panic("no region 1"), labels[2].size - 1)
   examples.pin(tab, "Pin a region", "1")
   examples.pin(tab, "Pin a customer", labels[2][customer].trim_prefix("customer "))
-  var asked = Inquiry {}
-  asked.pins[:region] = region
-  asked.pins[:customer] = customer
-  check_panels(tab, asked, requests, labels)
+  var asked = Inquiry {}, pins = Pins()
+  pins[:region] = region
+  pins[:customer] = customer
+  check_panels(tab, asked, requests, labels, pins: pins)
 
   drag_between(tab, (60, 20), (119, 34))
   asked.box = Selection { left: 60, right: 119, bottom: 20, top: 34 }
-  check_panels(tab, asked, requests, labels)
+  check_panels(tab, asked, requests, labels, pins: pins)
 
   value = labels[1].find("region 0") else panic("no region 0")
   tab.click(css(".chart-region .value:has([title='0'])"))
   tab.hover(css("h1"))
   asked.filters = [Filter { mode: :only, description: [Tag { attribute: :region, value }] }]
-  check_panels(tab, asked, requests, labels)
+  check_panels(tab, asked, requests, labels, pins: pins)
 
   tab.click(css(".chart-region .pin-heading button"))
   tab.hover(css("h1"))
-  asked.pins.retain((attribute, _) => attribute == :customer)
-  check_panels(tab, asked, requests, labels)
+  pins.retain((attribute, _) => attribute == :customer)
+  check_panels(tab, asked, requests, labels, pins: pins)
 }

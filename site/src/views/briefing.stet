@@ -3,19 +3,18 @@
 import icons { Icon }
 import widgets/dialog
 import widgets/tabs
-import ../inquiry { Source }
-import ../session/sources
+import ../session/sources { Tab }
 import ../traffic/incidents { Incident, Script }
 
 pub view SourceTabs() {
-  var picked: Source? = none
-  live sources = Incident.all.map(it => Source.incident(it))
-    + if sources.file is some(opened) { [Source.file(opened.id)] } else { [] }
+  var picked: Tab? = none
+  live offered = Incident.all.map(it => Tab.incident(it))
+    + if sources.file is some(opened) { [Tab.file(opened.id)] } else { [] }
 
-  live selected = if sources.subject is :file(opened) {
-    Source.file(opened.id)
-  } else {
-    sources.source
+  live selected: Tab = match sources.subject {
+    :incident(scenario) => :incident(scenario.incident)
+    :file(opened) => :file(opened.id)
+    :missing_file(id) => :file(id)
   }
 
   // A held arrow passes over the tabs faster than they can be opened, so one is opened in a frame.
@@ -23,18 +22,18 @@ pub view SourceTabs() {
     run while @picked is not none
 
     _ = await Window.next_frame()
-    if @picked.take() is some(source) and source != @selected { sources.open(source) }
+    if @picked.take() is some(tab) and tab != @selected { sources.open(tab) }
   }
 
   <tabs.Tabs
     id="incidents"
     aria-label="Incidents"
-    items={@sources}
+    items={@offered}
     selected={@picked else @selected}
     on.select={@picked = value}
   >
-    view label(source) {
-      match source {
+    view label(tab) {
+      match tab {
         :incident(incident) => "{incident.title}"
         :file(id) => <span class="file-name" title={id.name}>{id.name}</span>
       }
