@@ -1,5 +1,6 @@
 import test_tabs { css, open_tab, wait }
-import ../reading { box_the_smear, hold, point_at_cell }
+import ../testing/gestures { hold, point_at_cell }
+import ../testing/scenes { box_the_smear }
 
 with test_tabs
 

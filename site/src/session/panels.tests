@@ -2,15 +2,17 @@
 // wrong requests is noticed, whatever the box and the filters are.
 import random { Rng }
 import test_tabs { BrowserTab, css, open_tab }
-import ../files/examples { after_two, full_header }
 import ../inquiry { Inquiry, Pins, read_address }
-import ../reading { drag_between, drawn, first_cells, percentile_figures, shades_for, slowest_ids }
 import ../rules/filtering { Filter, Mode }
 import ../rules/grid { row_edges }
 import ../rules/group { Share }
 import ../rules/model { Labels, Model, ModelChart, Tally, made_up_labels, values_of }
 import ../rules/request { Attribute, Request, Tag }
 import ../rules/selection { Selection }
+import ../testing/gestures { choose, drag_between, pin }
+import ../testing/plain_answers { percentile_figures, shades_for, slowest_ids }
+import ../testing/read_back { drawn, first_cells }
+import ../testing/sample_files { after_two, full_header }
 import ../traffic/incidents { Incident, Script, script_for }
 import ../traffic/traffic
 import ../traffic/values { all_suspects, made_up_catalog, tags_of }
@@ -333,7 +335,7 @@ test "every panel of a file agrees with the model, through a box, a filter and B
   var rng = random.new(left + top)
   MadeFile { text, requests, labels } = random_file(edit rng)
   tab = open_tab("/")
-  examples.choose(tab, "random.csv", text)
+  choose(tab, "random.csv", text)
   check_panels(tab, Inquiry {}, requests, labels)
 
   boxed = Inquiry { box: Selection { left, right, bottom, top } }
@@ -355,10 +357,10 @@ test "every panel agrees with the model while values are pinned, even if they're
   var rng = random.new(each(1, 2))
   MadeFile { text, requests, labels } = random_file(edit rng)
   tab = open_tab("/")
-  examples.choose(tab, "random.csv", text)
+  choose(tab, "random.csv", text)
   (region, customer) = (labels[1].find("region 1") else panic("no region 1"), labels[2].size - 1)
-  examples.pin(tab, "Pin a region", "1")
-  examples.pin(tab, "Pin a customer", labels[2][customer].trim_prefix("customer "))
+  pin(tab, "Pin a region", "1")
+  pin(tab, "Pin a customer", labels[2][customer].trim_prefix("customer "))
   var asked = Inquiry {}, pins = Pins()
   pins[:region] = region
   pins[:customer] = customer

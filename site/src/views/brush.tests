@@ -1,7 +1,7 @@
 import test_tabs { BrowserTab, css, open_tab }
-import ../reading {
-  box_the_smear, drag_between, first_traffic, is_in_smear, point_at_cell, smear_address,
-}
+import ../testing/gestures { drag_between, point_at_cell }
+import ../testing/scenes { box_the_smear }
+import ../testing/smear { first_traffic, is_in_smear, smear_address }
 
 with test_tabs
 

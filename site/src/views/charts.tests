@@ -1,11 +1,10 @@
 import test_tabs { BrowserTab, css, open_tab, role, wait }
-import ../files/examples {
-  accounts, box_the_shop, boxed_accounts, choose, export, pin, pinned_accounts, shop,
-}
-import ../reading {
-  box_the_smear, drag_between, first_traffic, is_in_smear, percent_of, smear_address,
-}
 import ../rules/request { Request }
+import ../testing/gestures { choose, drag_between, pin }
+import ../testing/plain_answers { percent_of }
+import ../testing/sample_files { accounts, export, shop }
+import ../testing/scenes { box_the_shop, box_the_smear, boxed_accounts, pinned_accounts }
+import ../testing/smear { first_traffic, is_in_smear, smear_address }
 import ../traffic/values { Region }
 
 with test_tabs

@@ -1,5 +1,6 @@
 import test_tabs { css, open_tab }
-import ../reading { box_the_smear, first_traffic, is_culprit, is_in_smear, smear_address }
+import ../testing/scenes { box_the_smear }
+import ../testing/smear { first_traffic, is_culprit, is_in_smear, smear_address }
 
 with test_tabs
 

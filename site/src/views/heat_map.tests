@@ -1,7 +1,8 @@
-import test_tabs { BrowserTab, css, open_tab }
-import ../reading {
-  box_the_smear, drawn, first_traffic, is_culprit, is_in_smear, shades_for, smear_address,
-}
+import test_tabs { css, open_tab }
+import ../testing/plain_answers { shades_for }
+import ../testing/read_back { drawn }
+import ../testing/scenes { box_the_smear }
+import ../testing/smear { first_traffic, is_culprit, is_in_smear, smear_address }
 import ../traffic/values { Endpoint }
 
 with test_tabs

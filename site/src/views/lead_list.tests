@@ -1,9 +1,9 @@
 import test_tabs { BrowserTab, css, open_tab }
-import ../reading {
-  box_the_smear, drag_between, first_traffic, is_culprit, is_in_smear, percent_of, point_at_cell,
-  smear_address,
-}
 import ../rules/request { Request }
+import ../testing/gestures { drag_between, point_at_cell }
+import ../testing/plain_answers { percent_of }
+import ../testing/scenes { box_the_smear }
+import ../testing/smear { first_traffic, is_culprit, is_in_smear, smear_address }
 import ../traffic/values { Region, Version }
 
 with test_tabs
@@ -136,7 +136,7 @@ fn timing(tab: BrowserTab) -> List<Text> {
 }
 
 // What Copy writes between the box and the link.
-fn copied_lines(tab: BrowserTab) -> List<Text> {
+fn copied_leads(tab: BrowserTab) -> List<Text> {
   tab.click("Copy")
   lines = (tab.copied() else "").lines().map(line => "{line}")
   lines[1..lines.size - 1]
@@ -147,7 +147,7 @@ test "the blip's innocent lead says that it may be just timing, with a filter to
   expect tab.texts(css(".lead .description, .lead .gap")) == ["v4.13", "+20 points"]
   expect timing(tab) == ["804 of 2,410 outside in the same minutes 33%", "May be just timing"]
   expect tab.is_visible("May be just timing") and tab.is_visible(timing_note)
-  expect copied_lines(tab) == [
+  expect copied_leads(tab) == [
     "v4.13: 173 of 471 in the box, 3,546 of 21,052 outside, 804 of 2,410 outside in the same minutes (may be just timing)",
   ]
 
@@ -181,7 +181,7 @@ test "the smear's leads stand out in the same minutes, so nothing is said about 
     "1,688 of 9,172 outside in the same minutes 18%",
   ]
   expect not tab.is_visible(timing_note) and tab.count(css(".unsure")) == 0
-  expect copied_lines(tab) == [
+  expect copied_leads(tab) == [
     "v4.13 + eu-west: 857 of 863 in the box, 381 of 20,590 outside, 66 of 9,172 outside in the same minutes",
   ]
 }
@@ -196,7 +196,7 @@ test "a lead with a warning keeps its place, and only that lead looks less sure"
     "257 of 3,514 outside in the same minutes 7%",
   ]
   expect tab.texts(css(".unsure .description")) == ["v4.13"] and tab.is_visible(timing_note)
-  expect copied_lines(tab).map(line => line.cut_text("same minutes").1 else "?")
+  expect copied_leads(tab).map(line => line.cut_text("same minutes").1 else "?")
     == [" (may be just timing)", ""]
 }
 
@@ -204,7 +204,7 @@ test "a box as tall as the map has too few to rule out timing" {
   tab = open_tab("/?incident=blip&box=90-100-0-34")
   expect tab.texts(css(".unsure .description")) == ["v4.13"] and tab.is_visible(timing_note)
   expect timing(tab) == ["0 of 0 outside in the same minutes –", "Too few to rule out timing"]
-  expect copied_lines(tab)[0]
+  expect copied_leads(tab)[0]
     .ends_with(", 0 of 0 outside in the same minutes (too few to rule out timing)")
 }
 

@@ -1,15 +1,10 @@
-import test_tabs { BrowserTab, css, open_tab, role }
-import ../files/examples { box_the_shop, boxed_accounts, choose, shop, whole_day }
-import ../reading { copied_lines, drag_between, drawn, first_cells, point_at_cell }
+import test_tabs { css, open_tab, role }
+import ../testing/gestures { choose, drag_between, point_at_cell }
+import ../testing/read_back { asks_for, copied_lines, drawn, first_cells }
+import ../testing/sample_files { odd_lead, odd_shop, shop, untidy, whole_day }
+import ../testing/scenes { box_the_shop, boxed_accounts, boxed_shop, hidden_odd_lead }
 
 with test_tabs
-
-fn boxed_shop() -> BrowserTab {
-  tab = open_tab("/")
-  choose(tab, "shop.csv", shop())
-  box_the_shop(tab)
-  tab
-}
 
 test "the first screen offers to open a file, and says which columns it needs" {
   tab = open_tab("/")
@@ -151,20 +146,6 @@ test "hiding a file's lead empties its box, until Back" {
   tab.back()
   expect tab.texts(css(".showing, .outline")) == ["All 1,200 requests", "100 requests"]
 }
-
-const untidy = "\u{FEFF}"
-  + """
-    MS,host,Time,Region
-    0,a,2027-01-08T14:00:10Z,eu
-    9.5,a,2027-01-08 14:01:00.999, eu
-    60000,a,2027-01-08T15:02:00+01:00,
-    60000,a,2027-01-08T15:02:00+01:00,
-
-    -5,a,2027-01-08T14:03:00Z,eu
-    80,a,2027-02-30T14:03:00Z,eu
-    80,a,2027-01-08T14:03:00Z
-
-    """.replace("\n", "\r\n")
 
 test "an untidy file's rows are each a request or skipped" {
   tab = open_tab("/")
@@ -340,24 +321,6 @@ test "an incident can be visited, and Back or the file's tab returns to it" {
   expect tab.texts(css(".showing, .outline")) == ["All 1,200 requests"]
   for _ in 0..3 { tab.back() }
   expect tab.screen() == before
-}
-
-const odd_lead = `version a-b~c&d=%, "é" + region 7`
-
-fn odd_shop() -> Text {
-  shop(versions: ["7", `"a-b~c&d=%, ""é"""`], regions: ["7", "us", "US"])
-}
-
-fn hidden_odd_lead() -> BrowserTab {
-  tab = open_tab("/")
-  choose(tab, "shop.csv", odd_shop())
-  box_the_shop(tab)
-  tab.click("Hide {odd_lead}")
-  tab
-}
-
-fn asks_for(tab: BrowserTab, name: Str) -> Bool {
-  tab.is_visible("Open {name} to see this") and tab.count(css("#map, .chart, table")) == 0
 }
 
 test "any text is a value, and two attributes can have the same one" {

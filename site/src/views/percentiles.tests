@@ -1,5 +1,6 @@
 import test_tabs { css, open_tab }
-import ../reading { counted_up, first_traffic, is_in_smear, percentile_figures, smear_address }
+import ../testing/plain_answers { counted_up, percentile_figures }
+import ../testing/smear { first_traffic, is_in_smear, smear_address }
 import ../traffic/values { Customer, Endpoint, Version }
 
 with test_tabs

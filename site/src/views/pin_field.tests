@@ -1,6 +1,7 @@
 import test_tabs { BrowserTab, css, open_tab, role, wait }
-import ../files/examples { accounts, boxed_accounts, choose, export, pin, pinned_accounts }
-import ../reading { hold }
+import ../testing/gestures { choose, hold, pin }
+import ../testing/sample_files { accounts, export }
+import ../testing/scenes { boxed_accounts, pinned_accounts }
 
 with test_tabs
 

@@ -1,7 +1,9 @@
 import test_tabs { css, open_tab }
-import ../reading { first_cells, first_traffic, is_in_smear, slowest_ids, smear_address }
 import ../rules/dataset { Dataset }
 import ../rules/samples { sample }
+import ../testing/plain_answers { slowest_ids }
+import ../testing/read_back { first_cells }
+import ../testing/smear { first_traffic, is_in_smear, smear_address }
 import ../traffic/traffic { two_hours }
 import ../traffic/values { made_up_catalog, Customer, Endpoint }
 

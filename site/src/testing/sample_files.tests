@@ -1,6 +1,4 @@
-// Files for the page's tests, and how to open one.
-import test_tabs { BrowserTab, css, open_tab }
-import ../reading { drag_between }
+// The contents of files for the page's tests to open.
 
 pub const full_header = "time,ms,version,region,customer,endpoint\n"
 
@@ -29,6 +27,8 @@ pub fn accounts(rows: Int = 6000) -> Text {
       .join("")
 }
 
+pub fn export(number: Int) -> Text { "GET /api/v2/reports/export/{number}" }
+
 // A request in each minute of 2027-01-08. The second of four versions is slow.
 pub fn whole_day() -> Text {
   full_header
@@ -39,29 +39,22 @@ pub fn whole_day() -> Text {
       .join("")
 }
 
-pub fn export(number: Int) -> Text { "GET /api/v2/reports/export/{number}" }
+pub const untidy = "\u{FEFF}"
+  + """
+    MS,host,Time,Region
+    0,a,2027-01-08T14:00:10Z,eu
+    9.5,a,2027-01-08 14:01:00.999, eu
+    60000,a,2027-01-08T15:02:00+01:00,
+    60000,a,2027-01-08T15:02:00+01:00,
 
-pub fn choose(tab: BrowserTab, name: Str, contents: [u8]) {
-  tab.add_file(name, "text/csv", contents)
-  tab.type(css(".opener input[type=file]"), name)
-}
+    -5,a,2027-01-08T14:03:00Z,eu
+    80,a,2027-02-30T14:03:00Z,eu
+    80,a,2027-01-08T14:03:00Z
 
-pub fn box_the_shop(tab: BrowserTab) { drag_between(tab, (30, 20), (59, 34)) }
+    """.replace("\n", "\r\n")
 
-pub fn boxed_accounts(left: Int = 50) -> BrowserTab {
-  tab = open_tab("/")
-  choose(tab, "accounts.csv", accounts())
-  drag_between(tab, (left, 20), (99, 34))
-  tab
-}
+pub const odd_lead = `version a-b~c&d=%, "é" + region 7`
 
-pub fn pin(tab: BrowserTab, field: Str, name: Str) {
-  tab.type(field, name)
-  tab.press_in(field, "enter")
-}
-
-pub fn pinned_accounts() -> BrowserTab {
-  tab = boxed_accounts()
-  pin(tab, "Pin a customer", "c9")
-  tab
+pub fn odd_shop() -> Text {
+  shop(versions: ["7", `"a-b~c&d=%, ""é"""`], regions: ["7", "us", "US"])
 }
