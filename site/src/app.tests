@@ -1,5 +1,5 @@
 import test_tabs { css, open_tab, wait }
-import ./testing/gestures { point_at_cell }
+import ./testing/gestures { hold_and_release, point_at_cell }
 import ./testing/scenes { box_the_smear }
 
 with test_tabs
@@ -23,9 +23,7 @@ test "holding Escape or Enter changes the box and the filters no more than one p
     }
 
     wait(1s)
-    tab.key_down(key)
-    for _ in 0..repeats { tab.key_repeat(key) }
-    tab.key_up(key)
+    hold_and_release(tab, key, 1 + repeats)
     tab.address()
   })
 

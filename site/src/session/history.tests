@@ -1,5 +1,6 @@
 import test_tabs { css, open_tab, wait }
-import ../testing/gestures { hold, point_at_cell }
+import ../testing/gestures { hold, hold_and_release, point_at_cell }
+import ../testing/read_back { copied_lines }
 import ../testing/scenes { box_the_smear }
 
 with test_tabs
@@ -42,13 +43,11 @@ test "Back undoes a filter, and then a whole run of key presses" {
   expect tab.texts(css(".bounds")) == ["02:45 to 03:41, 1 s to 10 s"]
 }
 
-// The key isn't let go, and no time passes.
 test "whatever follows a held key's last press acts on that box, and is a step of its own" {
   set_time_limit(2m)
   tab = open_tab("/?box=45-100-20-29")
   tab.focus(css("#brush"))
-  tab.key_down("left")
-  for _ in 0..2 { tab.key_repeat("left") }
+  hold(tab, "left", 3)
   (step, address) = each(
     ("Hide v4.13", "box=42-97-20-29&filters=without-v413"),
     ("Clear the box", "box=&filters="),
@@ -69,9 +68,7 @@ test "one Back undoes several keys that were held in turn, and Forward has their
   tab = open_tab("/?box=45-100-20-29")
   tab.focus(css("#brush"))
   for key in ["left", "up", "left"] {
-    tab.key_down(key)
-    for _ in 0..2 { tab.key_repeat(key) }
-    tab.key_up(key)
+    hold_and_release(tab, key, 3)
     if key == "left" { wait(pause) }
   }
 
@@ -101,8 +98,7 @@ test "a press of the pointer ends a run as one step, and the next key starts ano
 test "the address gets a held key's box, even if the page never hears that it was let go" {
   tab = open_tab("/?box=45-100-20-29")
   tab.focus(css("#brush"))
-  tab.key_down("left")
-  for _ in 0..2 { tab.key_repeat("left") }
+  hold(tab, "left", 3)
   wait(500ms)
   expect tab.address().contains("box=42-97-20-29")
 }
@@ -111,8 +107,7 @@ test "Copy's link is to the box that it describes, while a key or the pointer is
   tab = open_tab("/?box=45-100-20-29")
   if each(false, true) {
     tab.focus(css("#brush"))
-    tab.key_down("left")
-    for _ in 0..2 { tab.key_repeat("left") }
+    hold(tab, "left", 3)
   } else {
     point_at_cell(tab, 70, 24)
     tab.pointer_down()
@@ -120,9 +115,8 @@ test "Copy's link is to the box that it describes, while a key or the pointer is
   }
 
   tab.press_in("Copy", "enter")
-  text = tab.copied() else ""
-  expect text.starts_with("Box: 02:42 to 03:38, 1 s to 10 s\n")
-  expect text.ends_with("box=42-97-20-29&filters=")
+  expect copied_lines(tab)[0] == "Box: 02:42 to 03:38, 1 s to 10 s"
+  expect tab.address().ends_with("box=42-97-20-29&filters=")
 }
 
 test "Back in the middle of a drag gives it up" {

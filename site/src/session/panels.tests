@@ -9,10 +9,11 @@ import ../rules/group { Share }
 import ../rules/model { Labels, Model, ModelChart, Tally, made_up_labels, values_of }
 import ../rules/request { Attribute, Request, Tag }
 import ../rules/selection { Selection }
-import ../testing/gestures { choose, drag_between, pin }
+import ../testing/gestures { drag_between, pin }
 import ../testing/plain_answers { percentile_figures, shades_for, slowest_ids }
 import ../testing/read_back { drawn, first_cells }
 import ../testing/sample_files { after_two, full_header }
+import ../testing/scenes { opened_file }
 import ../traffic/incidents { Incident, Script, script_for }
 import ../traffic/traffic
 import ../traffic/values { all_suspects, made_up_catalog, tags_of }
@@ -334,8 +335,7 @@ test "every panel of a file agrees with the model, through a box, a filter and B
     each((60, 119, 20, 34), (0, 119, 0, 0), (30, 119, 0, 34), (0, 119, 34, 34))
   var rng = random.new(left + top)
   MadeFile { text, requests, labels } = random_file(edit rng)
-  tab = open_tab("/")
-  choose(tab, "random.csv", text)
+  tab = opened_file("random.csv", text)
   check_panels(tab, Inquiry {}, requests, labels)
 
   boxed = Inquiry { box: Selection { left, right, bottom, top } }
@@ -356,8 +356,7 @@ test "every panel agrees with the model while values are pinned, even if they're
   set_time_limit(3m)
   var rng = random.new(each(1, 2))
   MadeFile { text, requests, labels } = random_file(edit rng)
-  tab = open_tab("/")
-  choose(tab, "random.csv", text)
+  tab = opened_file("random.csv", text)
   (region, customer) = (labels[1].find("region 1") else panic("no region 1"), labels[2].size - 1)
   pin(tab, "Pin a region", "1")
   pin(tab, "Pin a customer", labels[2][customer].trim_prefix("customer "))

@@ -19,6 +19,11 @@ pub fn hold(tab: BrowserTab, key: Str, presses: Int) {
   for _ in 1..presses { tab.key_repeat(key) }
 }
 
+pub fn hold_and_release(tab: BrowserTab, key: Str, presses: Int) {
+  hold(tab, key, presses)
+  tab.key_up(key)
+}
+
 pub fn choose(tab: BrowserTab, name: Str, contents: [u8]) {
   tab.add_file(name, "text/csv", contents)
   tab.type(css(".opener input[type=file]"), name)

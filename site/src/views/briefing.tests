@@ -1,4 +1,5 @@
 import test_tabs { css, open_tab, role }
+import ../testing/gestures { hold_and_release }
 
 with test_tabs
 
@@ -44,9 +45,7 @@ test "Back doesn't give away the answer to the incident before" {
 test "closing the answer with a long press of Escape keeps the box" {
   tab = open_tab("/?box=45-100-20-29")
   tab.click("Reveal the cause")
-  tab.key_down("escape")
-  tab.key_repeat("escape")
-  tab.key_up("escape")
+  hold_and_release(tab, "escape", 2)
   expect tab.count(role(:dialog)) == 0 and tab.count(css(".outline")) == 1
 }
 

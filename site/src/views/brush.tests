@@ -1,7 +1,7 @@
 import test_tabs { BrowserTab, css, open_tab }
 import ../testing/gestures { drag_between, point_at_cell }
 import ../testing/scenes { box_the_smear }
-import ../testing/smear { first_traffic, is_in_smear, smear_address }
+import ../testing/smear { inside_smear, smear_address }
 
 with test_tabs
 
@@ -18,7 +18,7 @@ fn open_boxed() -> BrowserTab {
 test "a drag draws a box, which says how many requests it holds" {
   tab = open_boxed()
   expect bounds(tab) == smear_bounds
-  expect tab.texts(css(".outline")) == ["{first_traffic().count(is_in_smear)} requests"]
+  expect tab.texts(css(".outline")) == ["{inside_smear().size} requests"]
   tab.click("Clear the box")
   expect bounds(tab) is none and tab.count(css(".outline")) == 0
 }

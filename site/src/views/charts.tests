@@ -3,16 +3,18 @@ import ../rules/request { Request }
 import ../testing/gestures { choose, drag_between, pin }
 import ../testing/plain_answers { percent_of }
 import ../testing/sample_files { accounts, export, shop }
-import ../testing/scenes { box_the_shop, box_the_smear, boxed_accounts, pinned_accounts }
-import ../testing/smear { first_traffic, is_in_smear, smear_address }
+import ../testing/scenes {
+  box_the_shop, box_the_smear, boxed_accounts, opened_file, pinned_accounts,
+}
+import ../testing/smear { first_traffic, inside_smear, outside_smear, smear_address }
 import ../traffic/values { Region }
 
 with test_tabs
 
 // The points by which an attribute's values are more common in the smear, leaving out tiny groups.
 fn difference(value_of: fn(Request) -> Int) -> F64 {
-  inside = first_traffic().filter(is_in_smear)
-  outside = first_traffic().filter(it => not is_in_smear(it))
+  inside = inside_smear()
+  outside = outside_smear()
   var points = 0.0
   for value in 0..8 {
     if inside.count(it => value_of(it) == value) < 20 { continue }
@@ -36,11 +38,8 @@ test "with no box, the charts show all the traffic" {
 test "a box puts the attributes in order, and each bar shows its own side" {
   tab = open_tab("/")
   box_the_smear(tab)
-  inside = percent_of(first_traffic().filter(is_in_smear), it => it.region == Int(Region.eu_west))
-  outside = percent_of(
-    first_traffic().filter(it => not is_in_smear(it)),
-    it => it.region == Int(Region.eu_west),
-  )
+  inside = percent_of(inside_smear(), it => it.region == Int(Region.eu_west))
+  outside = percent_of(outside_smear(), it => it.region == Int(Region.eu_west))
   var differences: List<(Text, F64)> = [
     ("Version", difference(it => it.version)),
     ("Region", difference(it => it.region)),
@@ -92,8 +91,7 @@ test "with a box, a value's tooltip has its exact counts on both sides" {
   tab = open_tab(smear_address)
   tab.hover(css(".value", showing: "eu-west"))
   wait(1s)
-  counts = [true, false].map(is_boxed => {
-    side = first_traffic().filter(it => is_in_smear(it) == is_boxed)
+  counts = [inside_smear(), outside_smear()].map(side => {
     "{side.count(it => it.region == Int(Region.eu_west)).with_commas()} of {side.size.with_commas()}"
   })
 
@@ -124,8 +122,7 @@ test "a handful outside can put a chart first, but doesn't head it or turn it am
 }
 
 test "a chart has eight values and a row for the others, which isn't ranked and can't be clicked" {
-  tab = open_tab("/")
-  choose(tab, "shop.csv", shop())
+  tab = opened_file("shop.csv", shop())
   expect tab.attribute(css(".others"), "data-tip") == "816 of 1,200"
   box_the_shop(tab)
   expect tab.texts(css(".chart h3")) == ["Region", "Version", "Endpoint", "Customer"]
@@ -171,8 +168,7 @@ test "a file's endpoints can be read to their last digit, on a laptop and a phon
 }
 
 test "a name that needs over two lines is cut short, and stays in its row" {
-  tab = open_tab("/")
-  choose(tab, "shop.csv", shop(versions: ["4.1", "W".repeat(60)]))
+  tab = opened_file("shop.csv", shop(versions: ["4.1", "W".repeat(60)]))
   expect are_whole(tab, ".chart-version") == [true, false]
   [one_line, cut] = tab.bounding_boxes(css(".chart-version .name")) else panic("two versions")
   expect cut.height.is_near(one_line.height * 2.0, 1.0)

@@ -1,6 +1,6 @@
 import test_tabs { css, open_tab }
 import ../testing/scenes { box_the_smear }
-import ../testing/smear { first_traffic, is_culprit, is_in_smear, smear_address }
+import ../testing/smear { first_traffic, inside_smear, is_culprit, outside_smear, smear_address }
 
 with test_tabs
 
@@ -12,8 +12,10 @@ test "clicking a lead filters everything, until its chip is removed" {
   (all, kept) = (first_traffic(), first_traffic().filter(is_culprit))
   expect tab.texts(css(".showing"))
     == ["{kept.size.with_commas()} of {all.size.with_commas()} requests"]
-  expect tab.texts(css(".key span"))
-    == ["{kept.count(is_in_smear)} in the box", "{kept.size - kept.count(is_in_smear)} outside"]
+  expect tab.texts(css(".key span")) == [
+    "{inside_smear().count(is_culprit)} in the box",
+    "{outside_smear().count(is_culprit)} outside",
+  ]
   expect tab.texts(css(".chart-region li:first-child b")) == ["100%", "100%"]
   expect tab.texts(css(".chart-region .verdict")) == ["No difference"]
   expect tab.is_visible("No other leads")
@@ -25,7 +27,7 @@ test "hiding the right lead all but empties the box" {
   tab = open_tab("/")
   box_the_smear(tab)
   tab.click("Hide v4.13 + eu-west")
-  boxed = first_traffic().filter(is_in_smear)
+  boxed = inside_smear()
   expect tab.texts(css(".key .inside")) == ["{boxed.count(it => not is_culprit(it))} in the box"]
   expect tab.is_visible(
     "The filters hide {boxed.count(is_culprit)} of the {boxed.size} requests that were in the box."

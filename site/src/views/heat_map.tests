@@ -1,11 +1,18 @@
-import test_tabs { css, open_tab }
+import test_tabs { BrowserTab, css, open_tab }
+import ../rules/request { Request }
 import ../testing/plain_answers { shades_for }
 import ../testing/read_back { drawn }
 import ../testing/scenes { box_the_smear }
-import ../testing/smear { first_traffic, is_culprit, is_in_smear, smear_address }
+import ../testing/smear { first_traffic, inside_smear, is_culprit, outside_smear, smear_address }
 import ../traffic/values { Endpoint }
 
 with test_tabs
+
+// The map has just these requests, each on its own side of the smear's box.
+fn check_layers(tab: BrowserTab, is_kept: fn(Request) -> Bool) {
+  expect drawn(tab, "inside") == shades_for(inside_smear().filter(is_kept))
+  expect drawn(tab, "outside") == shades_for(outside_smear().filter(is_kept))
+}
 
 test "every request is drawn in its own cell, and the axes say where that is" {
   tab = open_tab("/")
@@ -19,28 +26,23 @@ test "every request is drawn in its own cell, and the axes say where that is" {
 test "the boxed requests change color, and leave the other layer" {
   tab = open_tab("/")
   box_the_smear(tab)
-  expect drawn(tab, "inside") == shades_for(first_traffic().filter(is_in_smear))
-  expect drawn(tab, "outside") == shades_for(first_traffic().filter(it => not is_in_smear(it)))
+  check_layers(tab, _ => true)
 }
 
 test "pointing at a lead previews just the requests that clicking it keeps" {
   tab = open_tab("/")
   box_the_smear(tab)
-  kept = first_traffic().filter(is_culprit)
   tab.hover(css(".lead:first-child .summary"))
   if each(false, true) { tab.click(css(".lead:first-child .summary")) }
-  expect drawn(tab, "inside") == shades_for(kept.filter(is_in_smear))
-  expect drawn(tab, "outside") == shades_for(kept.filter(it => not is_in_smear(it)))
-  expect tab.texts(css(".outline")) == ["{kept.count(is_in_smear)} requests"]
+  check_layers(tab, is_culprit)
+  expect tab.texts(css(".outline")) == ["{inside_smear().count(is_culprit)} requests"]
   expect drawn(tab, "unfiltered") == shades_for(first_traffic())
 }
 
 test "a preview adds to the filters that are already on" {
   tab = open_tab("{smear_address}&filters=only-cart")
-  kept = first_traffic().filter(it => it.endpoint == Int(Endpoint.cart) and not is_culprit(it))
   tab.hover("Hide v4.13 + eu-west")
-  expect drawn(tab, "inside") == shades_for(kept.filter(is_in_smear))
-  expect drawn(tab, "outside") == shades_for(kept.filter(it => not is_in_smear(it)))
+  check_layers(tab, it => it.endpoint == Int(Endpoint.cart) and not is_culprit(it))
 }
 
 test "the labels line up with their rows and columns" {

@@ -2,19 +2,20 @@ import test_tabs { BrowserTab, css, open_tab }
 import ../rules/request { Request }
 import ../testing/gestures { drag_between, point_at_cell }
 import ../testing/plain_answers { percent_of }
+import ../testing/read_back { copied_lines }
 import ../testing/scenes { box_the_smear }
-import ../testing/smear { first_traffic, is_culprit, is_in_smear, smear_address }
+import ../testing/smear { first_traffic, inside_smear, is_culprit, outside_smear, smear_address }
 import ../traffic/values { Region, Version }
 
 with test_tabs
 
 fn above_or_below_smear() -> List<Request> {
-  first_traffic().filter(it => 2700 <= it.second < 6060 and not is_in_smear(it))
+  outside_smear().filter(it => 2700 <= it.second < 6060)
 }
 
 fn counts(is_match: fn(Request) -> Bool) -> List<Text> {
-  inside = first_traffic().filter(is_in_smear)
-  outside = first_traffic().filter(it => not is_in_smear(it))
+  inside = inside_smear()
+  outside = outside_smear()
   then = above_or_below_smear()
   [
     "{inside.count(is_match)} of {inside.size} in the box",
@@ -31,8 +32,7 @@ test "each lead shows exactly how many it matches on both sides, and in the same
     == counts(is_culprit)
       + counts(it => it.version == Int(Version.v413))
       + counts(it => it.region == Int(Region.eu_west))
-  gap = percent_of(first_traffic().filter(is_in_smear), is_culprit)
-    - percent_of(first_traffic().filter(it => not is_in_smear(it)), is_culprit)
+  gap = percent_of(inside_smear(), is_culprit) - percent_of(outside_smear(), is_culprit)
   expect tab.texts(css(".lead .gap"))[0] == "+{gap.to_fixed(0)} points"
   expect tab.texts(css(".looser .description")) == ["v4.13", "eu-west"]
 }
@@ -60,13 +60,11 @@ test "Copy writes up the box, its filters and its main lead" {
   tab = open_tab("{smear_address}&filters=without-hobby")
   tab.click("Copy")
   shown = tab.texts(css(".lead .count"))
-  text = tab.copied() else ""
-  expect text.lines()[..3] == [
+  expect copied_lines(tab) == [
     "Box: 02:45 to 03:41, 630 ms to 10 s",
     "Filter: Without Hobby Hut",
     "v4.13 + eu-west: {shown[0]}, {shown[1]}, {shown[2]}",
   ]
-  expect text.lines()[3].starts_with("http") and text.ends_with(tab.address())
   expect tab.is_visible("Copied, with a link to this view.")
 }
 
@@ -74,12 +72,7 @@ test "a lead's bars are as long as its shares" {
   tab = open_tab(smear_address)
   track = tab.bounding_boxes(css(".lead:last-child .track"))[0]
   bars = tab.bounding_boxes(css(".lead:last-child .track i"))
-  sides = [
-    first_traffic().filter(is_in_smear),
-    first_traffic().filter(it => not is_in_smear(it)),
-    above_or_below_smear(),
-  ]
-
+  sides = [inside_smear(), outside_smear(), above_or_below_smear()]
   for i, side in sides {
     expect (bars[i].width * 100.0 / track.width).is_near(
       percent_of(side, it => it.region == Int(Region.eu_west)),
@@ -92,8 +85,7 @@ test "Copy has every filter, and both causes with their exact counts" {
   tab = open_tab("/?incident=tangle&box=29-106-22-31&filters=without-hobby~without-login")
   tab.click("Copy")
   shown = tab.texts(css(".lead .count"))
-  lines = (tab.copied() else "").lines().map(line => "{line}")
-  expect lines[..lines.size - 1] == [
+  expect copied_lines(tab) == [
     "Box: 02:29 to 03:47, 1.6 s to 16 s",
     "Filter: Without Hobby Hut",
     "Filter: Without /login",
@@ -138,8 +130,7 @@ fn timing(tab: BrowserTab) -> List<Text> {
 // What Copy writes between the box and the link.
 fn copied_leads(tab: BrowserTab) -> List<Text> {
   tab.click("Copy")
-  lines = (tab.copied() else "").lines().map(line => "{line}")
-  lines[1..lines.size - 1]
+  copied_lines(tab)[1..]
 }
 
 test "the blip's innocent lead says that it may be just timing, with a filter too" {

@@ -2,7 +2,9 @@ import test_tabs { css, open_tab, role }
 import ../testing/gestures { choose, drag_between, point_at_cell }
 import ../testing/read_back { asks_for, copied_lines, drawn, first_cells }
 import ../testing/sample_files { odd_lead, odd_shop, shop, untidy, whole_day }
-import ../testing/scenes { box_the_shop, boxed_accounts, boxed_shop, hidden_odd_lead }
+import ../testing/scenes {
+  box_the_shop, box_the_slow, boxed_accounts, boxed_shop, hidden_odd_lead, opened_file,
+}
 
 with test_tabs
 
@@ -41,13 +43,11 @@ test "a file's box has leads, requests and percentiles, and Copy names the file"
     == ["#01199", "14:59:51", "3.197 s", "4.2", "eu", "22", "/pay"]
   expect tab.texts(css(".reading.inside b"))[0] == "2.897 s"
   tab.click("Copy")
-  text = tab.copied() else ""
-  expect text.lines()[..3] == [
+  expect copied_lines(tab) == [
     "File: shop.csv, 2027-01-08 UTC",
     "Box: 14:30 to 15:00, 1 s and over",
     "version 4.2 + region eu: 100 of 100 in the box, 100 of 1,100 outside, 0 of 500 outside in the same minutes",
   ]
-  expect text.lines().size == 4 and text.ends_with(tab.address())
 }
 
 test "Copy names a file's filter with its attribute, and the link has just its number" {
@@ -83,15 +83,14 @@ test "Copy has the date on which the box starts, and the heading has the map's" 
   (left, date, from) = each((50, "2027-01-09", "00:20"), (0, "2027-01-08", "23:30"))
   tab = boxed_accounts(left: left)
   tab.click("Copy")
-  expect (tab.copied() else "").lines()[..2]
+  expect copied_lines(tab)[..2]
     == ["File: accounts.csv, {date} UTC", "Box: {from} to 01:10, 1 s and over"]
   expect tab.texts(css(".brief")) == ["accounts.csv, from 2027-01-08 23:30 to 01:30 UTC"]
 }
 
 test "a map or a box of 24 hours or more has the date at both ends" {
   set_time_limit(2m)
-  tab = open_tab("/")
-  choose(tab, "day.csv", whole_day())
+  tab = opened_file("day.csv", whole_day())
   expect tab.texts(css(".brief")) == ["day.csv, from 2027-01-08 00:00 to 2027-01-09 06:00 UTC"]
   for (left, right, times) in [
     (0, 94, "00:00 to 23:45"),
@@ -99,24 +98,21 @@ test "a map or a box of 24 hours or more has the date at both ends" {
     (0, 95, "2027-01-08 00:00 to 2027-01-09 00:00"),
   ] {
     tab.press("escape")
-    drag_between(tab, (left, 20), (right, 34))
+    box_the_slow(tab, left, right)
     expect tab.texts(css(".bounds")) == ["{times}, 1 s and over"]
   }
 
   tab.click("Copy")
-  text = tab.copied() else ""
-  expect text.lines()[..3] == [
+  expect copied_lines(tab) == [
     "File: day.csv, 2027-01-08 UTC",
     "Box: 2027-01-08 00:00 to 2027-01-09 00:00, 1 s and over",
     "version v1: 360 of 360 in the box, 0 of 1,080 outside, 0 of 1,080 outside in the same minutes",
   ]
-  expect text.lines().size == 4 and text.ends_with(tab.address())
 }
 
 test "the heading goes by the map's span, and not by midnight" {
   (second, end) = each(("20:00:00", "2028-01-02 02:00"), ("15:59:59", "16:00"))
-  tab = open_tab("/")
-  choose(tab, "late.csv", "time,ms\n2027-12-31T20:00:00Z,50\n2028-01-01T{second}Z,50")
+  tab = opened_file("late.csv", "time,ms\n2027-12-31T20:00:00Z,50\n2028-01-01T{second}Z,50")
   expect tab.texts(css(".brief")) == ["late.csv, from 2027-12-31 20:00 to {end} UTC"]
 }
 
@@ -148,8 +144,7 @@ test "hiding a file's lead empties its box, until Back" {
 }
 
 test "an untidy file's rows are each a request or skipped" {
-  tab = open_tab("/")
-  choose(tab, "untidy.csv", untidy)
+  tab = opened_file("untidy.csv", untidy)
   expect tab.texts(css(".skipped p, .skipped li, .showing")) == [
     "3 of 7 rows were skipped.",
     "Line 7: its ms isn't a number from 0 to 86,400,000.",
@@ -195,8 +190,7 @@ test "a line break in a quoted cell counts as a line, whichever kind it and the 
     "2027-01-08T14:00:02Z,oops,{ending}",
   ].join(ending)
 
-  tab = open_tab("/")
-  choose(tab, "notes.csv", text)
+  tab = opened_file("notes.csv", text)
   expect tab.texts(css(".skipped li, tbody tr > :is(:first-child, :nth-child(3))")) == [
     "Line 5: its ms isn't a number from 0 to 86,400,000.",
     "#00004",
@@ -215,8 +209,7 @@ fn three_lines(endings: [Str]) -> Text {
 }
 
 test "CR CR LF ends two lines" {
-  tab = open_tab("/")
-  choose(tab, "lines.csv", three_lines(["\r\r\n", "\r\r\n", "\r\r\n"]))
+  tab = opened_file("lines.csv", three_lines(["\r\r\n", "\r\r\n", "\r\r\n"]))
   expect tab.texts(css(".skipped p, .skipped li, .showing, {first_cells}")) == [
     "1 of 2 rows was skipped.",
     "Line 5: its ms isn't a number from 0 to 86,400,000.",
@@ -228,16 +221,14 @@ test "CR CR LF ends two lines" {
 test "a file that mixes lone CRs with LFs is refused, and the notice outlasts a change of tab" {
   (outer, middle) = each(("\r", "\n"), ("\n", "\r"))
   notice = "lines.csv wasn't opened. It isn't valid CSV: on line 2, a CR isn't followed by an LF."
-  tab = open_tab("/")
-  choose(tab, "lines.csv", three_lines([outer, middle, outer]))
+  tab = opened_file("lines.csv", three_lines([outer, middle, outer]))
   expect tab.texts(css(".refusal p")) == [notice]
   tab.click("The pulse")
   expect tab.texts(css(".refusal p, .showing")) == [notice, "All 21,901 requests"]
 }
 
 test "just the first five skipped rows are listed, and only while their file shows" {
-  tab = open_tab("/")
-  choose(tab, "gaps.csv", "time,ms\n2027-01-08 14:00:00,5\n" + "x\n".repeat(1200))
+  tab = opened_file("gaps.csv", "time,ms\n2027-01-08 14:00:00,5\n" + "x\n".repeat(1200))
   expect tab.texts(css(".skipped p"))
     == ["1,200 of 1,201 rows were skipped. These are the first 5."]
   expect tab.texts(css(".skipped li"))
@@ -256,8 +247,7 @@ test "the columns are the shortest that fit, whatever the rows' order" {
 
   var rows: List<Text> = ["2027-01-08T14:07:30Z,50", "2027-01-{other}Z,50"]
   if each(false, true) { rows.reverse() }
-  tab = open_tab("/")
-  choose(tab, "two.csv", "time,ms\n" + rows.join("\n"))
+  tab = opened_file("two.csv", "time,ms\n" + rows.join("\n"))
   expect tab.texts(css(".time-axis :is(:first-child, :last-child)")).join(" ") == ends
   expect drawn(tab, "outside").keys() == ["0 27", "{column} 27"]
   drag_between(tab, (0, 0), (0, 34))
@@ -265,9 +255,7 @@ test "the columns are the shortest that fit, whatever the rows' order" {
 }
 
 test "past midnight, the table sorts by the real time, and the lines step every five columns" {
-  tab = open_tab("/")
-  choose(
-    tab,
+  tab = opened_file(
     "night.csv",
     "time,ms\n2027-01-09 02:59:00,0\n2027-01-08 23:09:00,60000\n2027-01-08 23:00:00,60000",
   )
@@ -399,9 +387,7 @@ test "an edited link's filter is dropped if the file doesn't have its value" {
 test "long values, a long name and a day's duration fit a phone and a laptop" {
   set_time_limit(2m)
   (word, words, name) = ("W".repeat(400), "many words ".repeat(40).trim(), "n".repeat(200))
-  tab = open_tab("/")
-  choose(
-    tab,
+  tab = opened_file(
     name,
     shop(versions: ["4.1", word], regions: [words, "us", "ap"])
       + "2027-01-08 14:40:00,86399999,,,,",

@@ -1,17 +1,17 @@
 import test_tabs { css, open_tab }
 import ../testing/plain_answers { counted_up, percentile_figures }
-import ../testing/smear { first_traffic, is_in_smear, smear_address }
+import ../testing/smear { first_traffic, inside_smear, outside_smear, smear_address }
 import ../traffic/values { Customer, Endpoint, Version }
 
 with test_tabs
 
 test "each side's percentiles come from its own filtered requests" {
   tab = open_tab("{smear_address}&filters=only-cart")
-  carts = first_traffic().filter(it => it.endpoint == Int(Endpoint.cart))
   expect tab.texts(css(".percentiles dt")) == ["p50", "p75", "p90", "p99", "Slowest"]
-  expect tab.texts(css(".reading.inside b")) == percentile_figures(carts.filter(is_in_smear))
-  expect tab.texts(css(".reading.outside b"))
-    == percentile_figures(carts.filter(it => not is_in_smear(it)))
+  for (name, side) in [("inside", inside_smear()), ("outside", outside_smear())] {
+    expect tab.texts(css(".reading.{name} b"))
+      == percentile_figures(side.filter(it => it.endpoint == Int(Endpoint.cart)))
+  }
 }
 
 test "a side with no requests has no percentiles" {
@@ -47,7 +47,7 @@ test "a percentile's dot is at its place on the scale" {
   tick = tab.bounding_box(css(".scale span", text: "1 s"))
   next_tick = tab.bounding_box(css(".scale span", text: "10 s"))
   (one_second, ten_seconds) = (tick.x + tick.width / 2.0, next_tick.x + next_tick.width / 2.0)
-  median = F64(counted_up(first_traffic().filter(is_in_smear), 50)) / 1000.0
+  median = F64(counted_up(inside_smear(), 50)) / 1000.0
   reading = tab.bounding_boxes(css(".reading.inside"))[0]
   expect (reading.x + reading.width).is_near(
     one_second + median.log10() * (ten_seconds - one_second),

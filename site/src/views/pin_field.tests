@@ -1,5 +1,6 @@
 import test_tabs { BrowserTab, css, open_tab, role, wait }
-import ../testing/gestures { choose, hold, pin }
+import ../testing/gestures { choose, hold, hold_and_release, pin }
+import ../testing/read_back { copied_lines }
 import ../testing/sample_files { accounts, export }
 import ../testing/scenes { boxed_accounts, pinned_accounts }
 
@@ -162,9 +163,7 @@ test "Escape empties the field before it clears the box" {
   set_time_limit(2m)
   tab = boxed_accounts()
   pin(tab, customer_field, "c12")
-  tab.key_down("escape")
-  tab.key_repeat("escape")
-  tab.key_up("escape")
+  hold_and_release(tab, "escape", 2)
   expect tab.value(customer_field) == "" and not tab.is_visible(no_such_customer)
   expect tab.count(css(".outline")) == 1
   tab.press("escape")
@@ -188,13 +187,11 @@ test "Copy is the same with a pin, apart from its link" {
   set_time_limit(2m)
   tab = if each(false, true) { pinned_accounts() } else { boxed_accounts() }
   tab.click("Copy")
-  text = tab.copied() else ""
-  expect text.lines()[..3] == [
+  expect copied_lines(tab) == [
     "File: accounts.csv, 2027-01-09 UTC",
     "Box: 00:20 to 01:10, 1 s and over",
     "customer c3: 250 of 800 in the box, 250 of 5,200 outside, 0 of 2,200 outside in the same minutes",
   ]
-  expect text.lines().size == 4 and text.ends_with(tab.address())
 }
 
 test "a double click on Unpin doesn't filter by the value that takes its place" {

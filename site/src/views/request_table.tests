@@ -3,7 +3,7 @@ import ../rules/dataset { Dataset }
 import ../rules/samples { sample }
 import ../testing/plain_answers { slowest_ids }
 import ../testing/read_back { first_cells }
-import ../testing/smear { first_traffic, is_in_smear, smear_address }
+import ../testing/smear { first_traffic, inside_smear, smear_address }
 import ../traffic/traffic { two_hours }
 import ../traffic/values { made_up_catalog, Customer, Endpoint }
 
@@ -25,7 +25,7 @@ test "a line has each of a request's values in its own column" {
 
 test "the table lists the box, slowest first, and starts over when it's filtered" {
   tab = open_tab(smear_address)
-  boxed = first_traffic().filter(is_in_smear)
+  boxed = inside_smear()
   expect tab.texts(css(first_cells)) == slowest_ids(boxed)[..10]
   expect tab.texts(css("tbody tr > :nth-child(3)")).first()
     == tab.texts(css(".reading.inside b")).last()
