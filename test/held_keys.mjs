@@ -2,16 +2,14 @@
 // Holds keys down in the built site. Their presses come whether or not the page is ready.
 import assert from 'node:assert/strict'
 import { setTimeout as sleep } from 'node:timers/promises'
-import { choose, evaluate, mouse, onPage, save, send, texts, until, within } from './support/browser.mjs'
+import { choose, drawBox, evaluate, onPage, save, send, texts, until, within } from './support/browser.mjs'
 import { largest } from './support/files.mjs'
 
 const shift = 8
 
-// Some systems report that a held key is let go after each of its presses.
-let isLetGoEachTime = false
-
-// Presses 30 times a second, and returns straight after the last press.
-async function hold(key, presses, modifiers = 0) {
+// Presses 30 times a second, and returns straight after the last press. Some systems report that a
+// held key is let go after each of its presses.
+async function hold(key, presses, { modifiers = 0, isLetGoEachTime = false } = {}) {
   const start = performance.now()
   for (let i = 0; i < presses; i++) {
     await sleep(Math.max(0, start + i * 1000 / 30 - performance.now()))
@@ -29,13 +27,10 @@ const catchUp = (words, box) => within(1000, `Catching up with ${box}`, async ()
   while (await linkedBox() !== box) await sleep(10)
 })
 
-async function drawBox(left, right, bottom, top, words) {
+// A drag that began on the old box would move it.
+async function clearBox() {
   await evaluate('document.querySelector(".bounds + button")?.click()')
   await until('.welcome h2', 'Drag a box around anything odd')
-  await mouse('mousePressed', left, bottom)
-  await mouse('mouseMoved', right, top)
-  await mouse('mouseReleased', right, top)
-  await until('.bounds', words)
 }
 
 async function back(words) {
@@ -86,7 +81,8 @@ const watchFrames = () => evaluate(`seen = []; (function look() {
 // The box follows each of the keys in time, and every frame on the way describes the box it draws.
 async function holdEachArrow() {
   const start = [45, 74, 9, 24]
-  await drawBox(...start, wordsFor(start))
+  await clearBox()
+  await drawBox(start, '.bounds', wordsFor(start))
   for (const [key, modifiers, presses, end] of [
     ['ArrowLeft', 0, 60, [0, 29, 9, 24]],
     ['ArrowRight', 0, 44, [89, 118, 9, 24]],
@@ -98,7 +94,7 @@ async function holdEachArrow() {
     ['ArrowDown', shift, 30, [45, 74, 9, 9]],
   ]) {
     await watchFrames()
-    await hold(key, presses, modifiers)
+    await hold(key, presses, { modifiers })
     await catchUp(wordsFor(end), end.join('-'))
     const seen = await evaluate('cancelAnimationFrame(watching), seen')
     for (const { box, said } of seen) {
@@ -125,20 +121,23 @@ async function holdArrowOnTabs() {
   assert.deepEqual(await texts('[role=tab]:is([aria-selected=true], :focus)'), ['The smear'])
 }
 
-async function holdRight() {
-  await drawBox(0, 19, 5, 34, '14:00 to 14:20, 32 ms and over')
-  await hold('ArrowRight', 90, shift)
+async function holdRight(isLetGoEachTime) {
+  const withShift = { modifiers: shift, isLetGoEachTime }
+  await clearBox()
+  await drawBox([0, 19, 5, 34], '.bounds', '14:00 to 14:20, 32 ms and over')
+  await hold('ArrowRight', 90, withShift)
   await catchUp('14:00 to 15:50, 32 ms and over', '0-109-5-34')
   assert.deepEqual(await texts('.outline span, .lead'), ['92,400 requests'])
   await back('14:00 to 14:20, 32 ms and over')
   assert.equal(await linkedBox(), '0-19-5-34')
 
-  await hold('ArrowRight', 90)
+  await hold('ArrowRight', 90, { isLetGoEachTime })
   await catchUp('15:30 to 15:50, 32 ms and over', '90-109-5-34')
   assert.deepEqual(await texts('.outline span'), ['16,800 requests'])
 
-  await drawBox(59, 69, 20, 34, '14:59 to 15:10, 1 s and over')
-  await hold('ArrowRight', 40, shift)
+  await clearBox()
+  await drawBox([59, 69, 20, 34], '.bounds', '14:59 to 15:10, 1 s and over')
+  await hold('ArrowRight', 40, withShift)
   await catchUp('14:59 to 15:50, 1 s and over', '59-109-20-34')
   assert.deepEqual(await texts('.lead :is(.description, .gap)'), ['customer big', '+98 points'])
   const copied = await copyAfter(() => {})
@@ -151,7 +150,7 @@ async function holdRight() {
 
   await back('14:59 to 15:10, 1 s and over')
   await evaluate('document.querySelector("#brush").focus()')
-  assert.deepEqual(await copyAfter(() => hold('ArrowRight', 40, shift)), copied)
+  assert.deepEqual(await copyAfter(() => hold('ArrowRight', 40, withShift)), copied)
   await back('14:59 to 15:10, 1 s and over')
 }
 
@@ -159,7 +158,7 @@ await onPage(async () => {
   await choose(save('largest.csv', largest()))
   await until('.showing', 'All 100,000 requests')
 
-  for (isLetGoEachTime of [true, false]) await holdRight()
+  for (const isLetGoEachTime of [true, false]) await holdRight(isLetGoEachTime)
   await holdEachArrow()
   await holdArrowOnTabs()
 })

@@ -1,17 +1,8 @@
 #!/usr/bin/env node
 // Times the largest file in the built site, and watches all that the page sends and saves.
 import assert from 'node:assert/strict'
-import { choose, evaluate, mouse, onPage, save, send, sent, texts, until, within } from './support/browser.mjs'
+import { choose, drawBox, evaluate, onPage, save, send, sent, texts, until, within } from './support/browser.mjs'
 import { largest } from './support/files.mjs'
-
-async function drawBox(left, right, bottom, top, count) {
-  await mouse('mousePressed', left, bottom)
-  await within(1000, `A box of ${count}`, async () => {
-    await mouse('mouseMoved', right, top)
-    await mouse('mouseReleased', right, top)
-    await until('.outline span', `${count} requests`)
-  })
-}
 
 async function pinCustomer(name, counts) {
   await evaluate('document.querySelector(".chart-customer input").focus()')
@@ -41,7 +32,7 @@ await onPage(async () => {
   await evaluate('document.querySelector(".pin-heading button").click()')
   await until('.others .name', '4,992 other values')
 
-  await drawBox(59, 119, 20, 34, '500')
+  await drawBox([59, 119, 20, 34], '.outline span', '500 requests')
   assert.deepEqual(await texts('.lead :is(.description, .gap, .count)'), [
     'customer big', '+98 points', '500 of 500 in the box', '1,500 of 99,500 outside',
     '508 of 49,940 outside in the same minutes',
@@ -52,7 +43,7 @@ await onPage(async () => {
   )
 
   await pinCustomer('big', '500 of 500 in the box, 1,500 of 99,500 outside')
-  await drawBox(0, 117, 0, 15, '98,628')
+  await drawBox([0, 117, 0, 15], '.outline span', '98,628 requests')
   assert.doesNotMatch(await evaluate('location.search'), /big/)
 
   // The browser asks for the icon again when the address changes.

@@ -88,10 +88,20 @@ export async function within(limit, what, work) {
   return ms
 }
 
-export async function mouse(type, column, row) {
+async function mouse(type, column, row) {
   const map = await evaluate('document.querySelector("#map").getBoundingClientRect().toJSON()')
   const [x, y] = [map.x + (column + 0.5) * map.width / 120, map.y + (34.5 - row) * map.height / 35]
   await send('Input.dispatchMouseEvent', { type, x, y, button: 'left', clickCount: 1 })
+}
+
+// Drags from one corner to the other, and allows the page a second to show `text`.
+export async function drawBox([left, right, bottom, top], selector, text) {
+  await mouse('mousePressed', left, bottom)
+  await within(1000, `A box of ${text}`, async () => {
+    await mouse('mouseMoved', right, top)
+    await mouse('mouseReleased', right, top)
+    await until(selector, text)
+  })
 }
 
 export function save(name, contents) {
