@@ -3,6 +3,7 @@ import uploads
 import widgets/tabs
 import widgets/toasts
 import widgets/tooltips
+import ./files/limits
 import ./session/boxing
 import ./session/sources
 import ./views/briefing { Briefing, SourceTabs }
@@ -17,11 +18,8 @@ import ./wording
 
 const config = site.Config { base: "./" }
 
-// A file of over 200 MB is never read, since that can freeze the page or give the wrong contents.
-claim before Files.read_bytes(file) {
-  any Files.size(measured) returned size { measured == file and size <= 200_000_000 }
-}
-
+// Nothing goes round the limit on a file's size.
+claim never uses Files.read_bytes except [limits.read_unless_too_large]
 claim before Files.read_text(_) { false }
 
 view Page() {

@@ -1,5 +1,6 @@
 // Why a row is skipped or a file is refused, and how the page says so.
 import csv
+import ./limits { most_bytes, most_rows }
 
 pub table Flaw | label: Str {
   cell_count   | "it has the wrong number of cells"
@@ -23,7 +24,8 @@ pub type Refusal =
 
 pub fn Refusal.reason(self) -> Text {
   match self {
-    :too_large => "It's over 200 MB. The page takes up to 100,000 rows."
+    :too_large =>
+      "It's over {most_bytes / 1_000_000} MB. The page takes up to {most_rows.with_commas()} rows."
     :not_utf8 => "It can't be read as UTF-8 text."
     :not_csv(error) => "It isn't valid CSV: on line {error.line}, {error.kind.message()}."
     :empty => "It's empty."
@@ -31,7 +33,7 @@ pub fn Refusal.reason(self) -> Text {
     :repeats(column) => "Its header names “{column}” twice."
     :no_rows => "It has no rows below its header."
     :no_usable_row(first) => "It has no usable row. On line {first.line}, {first.flaw.label}."
-    :too_many_rows => "It has over 100,000 rows."
+    :too_many_rows => "It has over {most_rows.with_commas()} rows."
     :over_a_day => "Its requests are over 24 hours apart."
   }
 }

@@ -1,9 +1,8 @@
 // Splits a file into its header and its rows.
 import ../rules/request { Attribute }
+import ./limits { most_rows }
 import ./refusal { Refusal }
 import ./rows { Row, RowReader }
-
-const most_rows = 100_000
 
 // How many cells a row has, and which of them has what.
 pub data Header { width: Size, time: Size, ms: Size, attributes: List<Size?> }

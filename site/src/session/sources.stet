@@ -1,6 +1,6 @@
 // Opens an incident or a file, and has its requests.
-import ../files/opened { FileId, Opened, most_bytes }
-import ../files/refusal { Refusal }
+import ../files/limits { read_unless_too_large }
+import ../files/opened { FileId, Opened }
 import ../inquiry { Inquiry, Source, first_seed }
 import ../subject { Scenario, Subject }
 import ../traffic/incidents { Incident }
@@ -48,9 +48,11 @@ pub action open_file(given: File) {
   queue if running
 
   name = Files.name(given)
-  if Files.size(given) > most_bytes { return refuse(name, :too_large) }
-  bytes = await Files.read_bytes(given) else return refuse(name, :not_utf8)
-  opened = Opened.read(name, bytes) catch refused { return refuse(name, refused) }
+  opened = Opened.read(name, await read_unless_too_large(given)) catch refused {
+    @refusal_notice = "{name} wasn't opened. {refused.reason()}"
+    return
+  }
+
   if asks_for(opened.id) {
     // The box, the filters and the pins stay, though the file may have been renamed.
     renamed = Source.file(opened.id, history.chosen.source.pins())
@@ -61,10 +63,6 @@ pub action open_file(given: File) {
 
   @file = opened
   @refusal_notice = none
-}
-
-fn refuse(name: Str, refused: Refusal) {
-  @refusal_notice = "{name} wasn't opened. {refused.reason()}"
 }
 
 pub fn dismiss_refusal() { @refusal_notice = none }

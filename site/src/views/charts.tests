@@ -3,7 +3,9 @@ import ../rules/request { Request }
 import ../testing/gestures { choose, drag_between, pin }
 import ../testing/plain_answers { percent_of }
 import ../testing/sample_files { accounts, export, shop }
-import ../testing/scenes { box_the_shop, box_the_smear, boxed_accounts, opened_file, pinned_accounts }
+import ../testing/scenes {
+  box_the_shop, box_the_smear, boxed_accounts, opened_file, pinned_accounts,
+}
 import ../testing/smear { first_traffic, inside_smear, outside_smear, smear_address }
 import ../traffic/values { Region }
 
