@@ -1,4 +1,5 @@
 import random { Rng }
+import ./strict_text { chunk_bytes }
 
 // The line that a byte is on, counted from README.md's words.
 fn line_at(text: Str, position: Int) -> Int {
