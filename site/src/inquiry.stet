@@ -6,7 +6,7 @@ import ./rules/grid { Column, Row }
 import ./rules/request { Attribute, Tag, Value }
 import ./rules/selection { Selection }
 import ./traffic/incidents { Incident }
-import ./traffic/values { all_suspects }
+import ./traffic/values { made_up_values }
 
 pub const first_seed = 1
 
@@ -115,13 +115,13 @@ fn read_filter(text: Str, source: Source) -> Filter? {
 
 fn write_tag(tag: Tag, source: Source) -> Text {
   if source is :file(_, _) { return write_file_tag(tag) }
-  all_suspects.first_where(it => it.tag() == tag)?.slug()
+  made_up_values.first_where(it => it.tag() == tag)?.slug()
     else panic("an incident has no other tags")
 }
 
 fn read_tag(slug: Str, source: Source) -> Tag? {
   if source is :file(_, _) { return read_file_tag(slug) }
-  all_suspects.first_where(it => it.slug() == slug)?.tag()
+  made_up_values.first_where(it => it.slug() == slug)?.tag()
 }
 
 // A file's value goes by its number, since an address is sent to the site, and is shared.

@@ -1,6 +1,6 @@
 import random
 import url
-import ./traffic/values { Suspect, tags_of }
+import ./traffic/values { MadeUpValue, tags_of }
 
 pub fn read_address(address: Str) -> Inquiry {
   Inquiry.read(name => url.find_param(address.trim_prefix("?"), name) else "")
@@ -22,12 +22,12 @@ test "an inquiry reads back as it was written" (
   incident: Incident,
   seed: Int,
   box: Selection?,
-  suspect: Suspect,
-  more: List<Suspect>,
+  value: MadeUpValue,
+  more: List<MadeUpValue>,
 ) {
   filters: List<Filter> = [
-    Filter { mode: :only, description: [suspect.tag()] },
-    Filter { mode: :without, description: one_of_each(tags_of(more + [suspect])) },
+    Filter { mode: :only, description: [value.tag()] },
+    Filter { mode: :without, description: one_of_each(tags_of(more + [value])) },
   ]
   written = Inquiry { source: :incident(incident, seed), box, filters }
   expect read_address("{written.address()}") == written
@@ -74,7 +74,7 @@ test "a link's values make one filter in any order, or none if two have the same
 ) {
   var rng = random.new(seed)
   var tags =
-    List.filled_by(rng.between(1, 5), _ => all_suspects[rng.below(all_suspects.size)].tag())
+    List.filled_by(rng.between(1, 5), _ => made_up_values[rng.below(made_up_values.size)].tag())
   file = if is_file { "a.csv" } else { "" }
   source = read_address("?file={file}").source
   var written = List<Text>()

@@ -6,7 +6,7 @@ import ../rules/timeline { Timeline, day_seconds }
 import ./cells { read_ms, read_time, read_value }
 import ./naming { name_values }
 import ./refusal { Refusal, Skip }
-import ./rows { Row }
+import ./rows { CsvRow }
 import ./sheet { Header, Sheet }
 
 pub data Intake { dataset: Dataset, skipped: List<Skip> }
@@ -16,7 +16,7 @@ data Entry { line: Int, time: Int, ms: Milliseconds, names: List<Text> }
 
 type Outcome = usable(Entry) | skipped(Skip)
 
-spec fn is_usable(row: Row, header: Header) -> Bool {
+spec fn is_usable(row: CsvRow, header: Header) -> Bool {
   row.cells.size == header.width
     and read_time(row.cells[header.time]) is not none
     and read_ms(row.cells[header.ms]) is not none
@@ -65,13 +65,13 @@ pub fn take_in(sheet: Sheet) -> Intake {
   Intake { dataset, skipped }
 }
 
-fn read_row(row: Row, header: Header) -> Outcome {
+fn read_row(row: CsvRow, header: Header) -> Outcome {
   claim match result {
     :usable(entry) => is_usable(row, header) and entry.line == row.line
     :skipped(skip) => not is_usable(row, header) and skip.line == row.line
   }
 
-  Row { line, cells } = row
+  CsvRow { line, cells } = row
   if cells.size != header.width { return :skipped(Skip { line, flaw: :cell_count }) }
   time = read_time(cells[header.time]) else return :skipped(Skip { line, flaw: :time })
   ms = read_ms(cells[header.ms]) else return :skipped(Skip { line, flaw: :ms })

@@ -6,7 +6,7 @@ import ./refusal { Refusal }
 import ./strict_text { StrictText }
 
 // `line` is where the row starts.
-pub data Row { line: Int, cells: List<Text> }
+pub data CsvRow { line: Int, cells: List<Text> }
 
 // It counts the lines itself, since the parser misses those that end in a lone CR inside quotes.
 pub unique type RowReader { text: StrictText, parser: csv.LineReader, next_line: Int = 1 }
@@ -19,7 +19,7 @@ pub fn RowReader.new(text: [u8]) -> RowReader {
   RowReader { text: StrictText(text), parser }
 }
 
-pub fn RowReader.next(edit self) -> Row? {
+pub fn RowReader.next(edit self) -> CsvRow? {
   while @text.has_more() {
     (start, line) = (@text.position, @next_line)
     outcome = @parse_row()
@@ -29,7 +29,7 @@ pub fn RowReader.next(edit self) -> Row? {
 
     // A line of spaces is empty, but `" "` is a row. The parser gives the same cell for both.
     is_empty = @parser.row is [only] and only.is_blank() and not written.has('"')
-    if outcome is :row and not is_empty { return Row { line, cells: @parser.row } }
+    if outcome is :row and not is_empty { return CsvRow { line, cells: @parser.row } }
   }
 
   none

@@ -40,8 +40,8 @@ fn write_rows(edit rng: Rng, is_cr: Bool) -> (Text, List<(Int, List<Text>)>) {
   (text, rows)
 }
 
-fn read_all(text: Str) -> List<Row> {
-  var reader = RowReader(text), rows = List<Row>()
+fn read_all(text: Str) -> List<CsvRow> {
+  var reader = RowReader(text), rows = List<CsvRow>()
   while reader.next() is some(row) { rows.push(row) }
 
   rows
@@ -55,7 +55,7 @@ fn refusal_of(text: Str) -> Refusal? {
 test "every row has the line where it starts, and its cells' own text" (seed: Int, is_cr: Bool) {
   var rng = random.new(seed)
   (text, rows) = write_rows(edit rng, is_cr)
-  expect read_all(text) == rows.map(((at, cells)) => Row { line: line_at(text, at), cells })
+  expect read_all(text) == rows.map(((at, cells)) => CsvRow { line: line_at(text, at), cells })
 }
 
 test "a refusal has the line of the first flaw, wherever that is in its row" (

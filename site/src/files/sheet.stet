@@ -2,19 +2,19 @@
 import ../rules/request { Attribute }
 import ./limits { most_rows }
 import ./refusal { Refusal }
-import ./rows { Row, RowReader }
+import ./rows { CsvRow, RowReader }
 
 // How many cells a row has, and which of them has what.
 pub data Header { width: Size, time: Size, ms: Size, attributes: List<Size?> }
 
-pub data Sheet { header: Header, rows: List<Row> }
+pub data Sheet { header: Header, rows: List<CsvRow> }
 
 pub fn read_sheet(text: [u8]) -> Sheet {
   claim if succeeds { result.rows.size <= 100_000 }
 
   var reader = RowReader(text)
   header = read_header((reader.next() else fail Refusal.empty).cells)
-  var rows = List<Row>()
+  var rows = List<CsvRow>()
   while reader.next() is some(row) {
     if rows.size >= most_rows { fail Refusal.too_many_rows }
     rows.push(row)

@@ -131,7 +131,7 @@ fn all_leads(sides: Sides) -> List<Lead> {
       count: sides.same_minutes_census.count(group.description),
       total: sides.same_minutes.size,
     },
-    is_looser: has_fuller_wording(group, groups, sides),
+    is_looser: is_looser(group, groups, sides),
   })
 
   prove every i, group in groups { leads[i].group == group }
@@ -139,16 +139,17 @@ fn all_leads(sides: Sides) -> List<Lead> {
 }
 
 // Here and in `needs_every_tag`, only the claims use `sides`.
-fn has_fuller_wording(group: Group, worthy: [Group], sides: Sides) -> Bool {
+fn is_looser(group: Group, worthy: [Group], sides: Sides) -> Bool {
   proved require are_the_worthy(worthy, sides) and worthy.has(group)
   claim result == is_loose(group.description, sides)
 
   prove is_description(group.description)
-  worthy.any(other => is_looser(group, other))
+  worthy.any(other => is_fuller_wording(other, group))
 }
 
-fn is_looser(group: Group, other: Group) -> Bool {
-  group.excess() < other.excess() and is_part_of(group.description, other.description)
+// It says all that `group` does and more, and has a wider gap.
+fn is_fuller_wording(fuller: Group, group: Group) -> Bool {
+  group.excess() < fuller.excess() and is_part_of(group.description, fuller.description)
 }
 
 fn is_part_of(part: [Tag], whole: [Tag]) -> Bool {

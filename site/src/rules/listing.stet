@@ -1,7 +1,7 @@
 // Which of a chart's values get a row of their own, and the one row for all the others.
 import ./catalog { Catalog, has_values_of }
 import ./group { Group, Share }
-import ./ranking { Breakdown, are_values, is_whole }
+import ./ranking { Chart, are_values, is_whole }
 import ./request { Attribute, Request, Tag, Value }
 import ./selection { Sides }
 
@@ -44,9 +44,9 @@ proof fn counts_add_up(requests: [Request], groups: [Group], attribute: Attribut
 }
 
 // A chart that already shows all of its values has no use for a pin.
-pub fn takes_pin(chart: Breakdown) -> Bool { chart.groups.size > most_listed }
+pub fn takes_pin(chart: Chart) -> Bool { chart.groups.size > most_listed }
 
-pub fn listing(chart: Breakdown, pin: Value?) -> Listing {
+pub fn listing(chart: Chart, pin: Value?) -> Listing {
   spec place = if chart.groups.size > 8 { place_of(pin, chart) } else { none }
   spec rest = if place is some(at) {
     chart.groups[..at] + chart.groups[at + 1..]
@@ -90,7 +90,7 @@ pub fn listing(chart: Breakdown, pin: Value?) -> Listing {
   Listing { pinned, groups, others: others_beside(rows, chart) }
 }
 
-fn place_of(pin: Value?, chart: Breakdown) -> Size? {
+fn place_of(pin: Value?, chart: Chart) -> Size? {
   claim if result is some(at) {
     at < chart.groups.size
       and pin is some(value)
@@ -107,7 +107,7 @@ fn place_of(pin: Value?, chart: Breakdown) -> Size? {
   chart.groups.find_where(group => group.description == [tag])
 }
 
-fn others_beside(rows: [Group], chart: Breakdown) -> Others? {
+fn others_beside(rows: [Group], chart: Chart) -> Others? {
   claim every sides: Sides {
     if are_values(rows, chart.attribute, sides) and result is some(others) {
       has_the_rest(others, rows, sides)
@@ -135,7 +135,7 @@ fn others_beside(rows: [Group], chart: Breakdown) -> Others? {
 }
 
 // The chart has a group for each request's value, so rows that name all its groups leave none over.
-proof fn none_left_over(requests: [Request], rows: [Group], chart: Breakdown, catalog: Catalog) {
+proof fn none_left_over(requests: [Request], rows: [Group], chart: Chart, catalog: Catalog) {
   require is_whole(chart.groups, chart.attribute, catalog)
   require every request in requests { has_values_of(catalog, request) }
   require every group in chart.groups { rows.has(group) }
@@ -150,7 +150,7 @@ proof fn none_left_over(requests: [Request], rows: [Group], chart: Breakdown, ca
 
 // Whatever is pinned, a chart's rows add up to all the requests on each side. `rank` claims that
 // its charts are whole and counted, and a Dataset that its requests' values are in its catalog.
-pub proof fn rows_add_up(sides: Sides, catalog: Catalog, chart: Breakdown, pin: Value?) {
+pub proof fn rows_add_up(sides: Sides, catalog: Catalog, chart: Chart, pin: Value?) {
   require is_whole(chart.groups, chart.attribute, catalog)
   require are_values(chart.groups, chart.attribute, sides)
   require every request in sides.inside { has_values_of(catalog, request) }

@@ -5,7 +5,7 @@ import ./request { Attribute, Tag }
 import ./selection { Sides }
 
 // One attribute, with a group for each of its values.
-pub data Breakdown { attribute: Attribute, groups: List<Group> }
+pub data Chart { attribute: Attribute, groups: List<Group> }
 
 // A positive gap counts toward the rank, times both totals, unless the group is tiny.
 spec fn due_weight(group: Group) -> Int {
@@ -23,7 +23,7 @@ fn weight(group: Group) -> Int {
   if group.is_tiny() { 0 } else { max(group.excess(), 0) }
 }
 
-fn Breakdown.total_weight(self) -> Int {
+fn Chart.total_weight(self) -> Int {
   claim result == @groups.sum(due_weight)
 
   @groups.sum(weight)
@@ -31,7 +31,7 @@ fn Breakdown.total_weight(self) -> Int {
 
 // The sum of the gaps that count toward the rank, in points. Apart from leaving out tiny groups,
 // it's the share of the box that would have to change its value for the box to look like the rest.
-pub fn Breakdown.difference(self) -> Int {
+pub fn Chart.difference(self) -> Int {
   require @groups.size > 0
   claim is_rounded(
     result,
@@ -44,7 +44,7 @@ pub fn Breakdown.difference(self) -> Int {
 }
 
 // Whether the chart may say "Differs by". A handful of requests never earns that, however unusual.
-fn Breakdown.is_beyond_chance(self) -> Bool {
+fn Chart.is_beyond_chance(self) -> Bool {
   claim result == any group in @groups {
     group.inside.count >= 20
       and group.outside.total >= 20
@@ -56,7 +56,7 @@ fn Breakdown.is_beyond_chance(self) -> Bool {
   @groups.any(group => not group.is_tiny() and group.is_beyond_chance())
 }
 
-fn Breakdown.is_all_tiny(self) -> Bool {
+fn Chart.is_all_tiny(self) -> Bool {
   claim if result { @groups.sum(due_weight) == 0 }
 
   @groups.all(group => group.is_tiny())
@@ -75,7 +75,7 @@ spec fn chance_explains(groups: [Group]) -> Bool {
   }
 }
 
-pub fn Breakdown.verdict(self) -> Verdict {
+pub fn Chart.verdict(self) -> Verdict {
   spec has_enough = any group in @groups { group.inside.count >= 20 and group.outside.total >= 20 }
   spec is_same = every group in @groups {
     group.inside.count * group.outside.total == group.outside.count * group.inside.total
@@ -145,7 +145,7 @@ fn put_in_order(edit groups: List<Group>) {
   groups.sort_by(group => if group.is_tiny() { (1, 0) } else { (0, -group.excess()) })
 }
 
-fn break_down(sides: Sides, attribute: Attribute, catalog: Catalog) -> Breakdown {
+fn chart_of(sides: Sides, attribute: Attribute, catalog: Catalog) -> Chart {
   claim result.attribute == attribute and is_in_order(result.groups)
   claim is_whole(result.groups, attribute, catalog) and result.groups.size > 0
   claim every group in result.groups { is_exact(group, sides) }
@@ -155,10 +155,10 @@ fn break_down(sides: Sides, attribute: Attribute, catalog: Catalog) -> Breakdown
 
   var groups = count_values(sides, attribute, catalog)
   put_in_order(edit groups)
-  Breakdown { attribute, groups }
+  Chart { attribute, groups }
 }
 
-fn sort_charts(edit charts: List<Breakdown>) {
+fn sort_charts(edit charts: List<Chart>) {
   claim is_permutation(charts, old charts)
   claim every i in 1..charts.size {
     charts[i - 1].groups.sum(due_weight) >= charts[i].groups.sum(due_weight)
@@ -169,41 +169,39 @@ fn sort_charts(edit charts: List<Breakdown>) {
   charts.sort_by(chart => (-chart.total_weight(), chart.is_all_tiny()))
 }
 
-proof fn points_follow_weight(first: Breakdown, second: Breakdown, sides: Sides) {
+proof fn points_follow_weight(first: Chart, second: Chart, sides: Sides) {
   require first.groups.size > 0 and is_exact(first.groups[0], sides)
   require second.groups.size > 0 and is_exact(second.groups[0], sides)
   require first.groups.sum(due_weight) >= second.groups.sum(due_weight)
   claim first.difference() >= second.difference()
 }
 
-pub fn rank(sides: Sides, catalog: Catalog) -> List<Breakdown> {
-  claim is_permutation(result.map(breakdown => breakdown.attribute), Attribute.all)
+pub fn rank(sides: Sides, catalog: Catalog) -> List<Chart> {
+  claim is_permutation(result.map(chart => chart.attribute), Attribute.all)
   claim every i in 1..result.size {
     result[i - 1].groups.sum(due_weight) >= result[i].groups.sum(due_weight)
   }
 
   claim every i in 1..result.size { result[i - 1].difference() >= result[i].difference() }
-  claim every breakdown in result { is_whole(breakdown.groups, breakdown.attribute, catalog) }
-  claim every breakdown in result { are_values(breakdown.groups, breakdown.attribute, sides) }
-  claim every breakdown in result { is_in_order(breakdown.groups) }
-  claim every breakdown in result {
-    every group in breakdown.groups { is_exact(group, sides) }
+  claim every chart in result { is_whole(chart.groups, chart.attribute, catalog) }
+  claim every chart in result { are_values(chart.groups, chart.attribute, sides) }
+  claim every chart in result { is_in_order(chart.groups) }
+  claim every chart in result {
+    every group in chart.groups { is_exact(group, sides) }
   }
 
   // A tiny group never heads the first chart, unless every group in every chart is tiny.
-  claim every breakdown in result {
-    every group in breakdown.groups {
+  claim every chart in result {
+    every group in chart.groups {
       if group.inside.count >= 20 and group.outside.total >= 20 {
         result[0].groups.first() is some(leader) and leader.inside.count >= 20
       }
     }
   }
 
-  var ranked = Attribute.all.map(attribute => break_down(sides, attribute, catalog))
+  var ranked = Attribute.all.map(attribute => chart_of(sides, attribute, catalog))
   sort_charts(edit ranked)
-  prove every breakdown in ranked {
-    breakdown.groups.size > 0 and is_exact(breakdown.groups[0], sides)
-  }
+  prove every chart in ranked { chart.groups.size > 0 and is_exact(chart.groups[0], sides) }
 
   prove every i in 1..ranked.size { ranked[i - 1].difference() >= ranked[i].difference() } by {
     points_follow_weight(ranked[i - 1], ranked[i], sides)

@@ -3,8 +3,8 @@ import ./model { Model }
 import ./samples { batches, sample }
 import ../traffic/values { made_up_catalog }
 
-fn labels(breakdown: Breakdown) -> List<Text> {
-  breakdown.groups.map(group => "{made_up_catalog.name(group.description[0])}")
+fn labels(chart: Chart) -> List<Text> {
+  chart.groups.map(group => "{made_up_catalog.name(group.description[0])}")
 }
 
 test "the attribute that differs most comes first, with its widest gap on top" {
@@ -62,7 +62,7 @@ test "charts that tie show the same points" {
 test "nineteen requests aren't beyond chance, even if none is like them outside" {
   count = each(19, 20)
   inside = [sample(customer: :hobby)].repeat(count) + [sample()].repeat(30)
-  chart = break_down(Sides(inside, [sample()].repeat(1000)), :customer, made_up_catalog)
+  chart = chart_of(Sides(inside, [sample()].repeat(1000)), :customer, made_up_catalog)
   expect chart.is_beyond_chance() == (count == 20)
 }
 

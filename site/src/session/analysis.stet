@@ -9,7 +9,7 @@ import ./sources
 
 pub live kept = apply_filters(sources.dataset.requests, filters.applied)
 pub live sides = divide(@kept, boxing.drawn)
-pub live breakdowns = ranking.rank(@sides, sources.dataset.catalog)
+pub live charts = ranking.rank(@sides, sources.dataset.catalog)
 pub live leads = find_leads(@sides)
 
 // What the map draws.

@@ -16,7 +16,7 @@ import ../testing/sample_files { after_two, full_header }
 import ../testing/scenes { opened_file }
 import ../traffic/incidents { Incident, Script, script_for }
 import ../traffic/traffic
-import ../traffic/values { all_suspects, made_up_catalog, tags_of }
+import ../traffic/values { made_up_values, made_up_catalog, tags_of }
 import ../wording
 
 with test_tabs
@@ -220,7 +220,7 @@ test "every panel agrees with the model, however little is on either side" {
 
 fn with_filter(asked: Inquiry, mode: Mode, name: Str) -> Inquiry {
   labels = name.split_text(" + ").list()
-  filter = Filter { mode, description: tags_of(all_suspects.filter(it => labels.has(it.label()))) }
+  filter = Filter { mode, description: tags_of(made_up_values.filter(it => labels.has(it.label()))) }
   Inquiry { ..asked, filters: asked.filters + [filter] }
 }
 

@@ -2,7 +2,7 @@
 import random
 import ../rules/request { Attribute }
 import ../rules/selection { Selection }
-import ./values { Suspect, all_suspects }
+import ./values { MadeUpValue, made_up_values }
 
 pub table Incident | title: Str   | alert: Str {
   smear            | "The smear"  | "A smear of slow requests appeared a little before 03:00."
@@ -16,7 +16,7 @@ pub table Incident | title: Str   | alert: Str {
 // Requests that match `description` go wrong from minute `start` until minute `end`. Meanwhile
 // their typical duration drifts from `first_ms` to `last_ms`.
 pub data Fault {
-  description: List<Suspect>,
+  description: List<MadeUpValue>,
   start: Int,
   end: Int,
   first_ms: F64,
@@ -139,7 +139,7 @@ const blip = Script {
 fn mystery(seed: Int) -> Script {
   var rng = random.stream(seed, 1)
   attributes = rng.sample(Attribute.all, 2).sorted_by(attribute => Int(attribute))
-  description = attributes.map(attribute => random_suspect(edit rng, attribute))
+  description = attributes.map(attribute => random_value(edit rng, attribute))
   start = rng.between(32, 70)
   end = start + rng.between(25, 45)
   (first_ms, last_ms) = (F64(rng.between(2200, 8000)), F64(rng.between(2200, 8000)))
@@ -152,7 +152,7 @@ fn mystery(seed: Int) -> Script {
 }
 
 // Hobby Hut sends too few requests to make a mystery that could be solved.
-fn random_suspect(edit rng: random.Rng, attribute: Attribute) -> Suspect {
-  suspects = all_suspects.filter(it => it.tag().attribute == attribute and it != :customer(:hobby))
-  rng.choice(suspects) else panic("every attribute has values")
+fn random_value(edit rng: random.Rng, attribute: Attribute) -> MadeUpValue {
+  values = made_up_values.filter(it => it.tag().attribute == attribute and it != :customer(:hobby))
+  rng.choice(values) else panic("every attribute has values")
 }

@@ -100,8 +100,8 @@ fn afflicted(edit rng: Rng, victim: Request, fault: Fault) -> Request {
   claim fits_the_map(result)
 
   var request = victim
-  for suspect in fault.description {
-    request = match suspect {
+  for value in fault.description {
+    request = match value {
       :version(version) => Request { ..request, version: Int(version) }
       :region(region) => Request { ..request, region: Int(region) }
       :customer(customer) => Request { ..request, customer: Int(customer) }
@@ -118,7 +118,7 @@ fn is_exposed(request: Request, fault: Fault) -> Bool {
   minute = request.second / 60
   fault.start <= minute < fault.end
     and (not fault.is_pulsing or (minute - fault.start) % pulse_period_minutes < pulse_minutes)
-    and fault.description.all(suspect => request.has(suspect.tag()))
+    and fault.description.all(value => request.has(value.tag()))
 }
 
 // A log-normal duration, as real ones roughly are.

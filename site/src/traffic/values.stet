@@ -49,14 +49,14 @@ pub const made_up_catalog = Catalog {
 }
 
 // One of those values, as a script or an incident's link names it.
-pub type Suspect = version(Version) | region(Region) | customer(Customer) | endpoint(Endpoint)
+pub type MadeUpValue = version(Version) | region(Region) | customer(Customer) | endpoint(Endpoint)
 
-pub const all_suspects: List<Suspect> = Version.all.map(it => Suspect.version(it))
-  + Region.all.map(it => Suspect.region(it))
-  + Customer.all.map(it => Suspect.customer(it))
-  + Endpoint.all.map(it => Suspect.endpoint(it))
+pub const made_up_values: List<MadeUpValue> = Version.all.map(it => MadeUpValue.version(it))
+  + Region.all.map(it => MadeUpValue.region(it))
+  + Customer.all.map(it => MadeUpValue.customer(it))
+  + Endpoint.all.map(it => MadeUpValue.endpoint(it))
 
-pub fn Suspect.tag(self) -> Tag {
+pub fn MadeUpValue.tag(self) -> Tag {
   match self {
     :version(version) => Tag { attribute: :version, value: Int(version) }
     :region(region) => Tag { attribute: :region, value: Int(region) }
@@ -65,10 +65,10 @@ pub fn Suspect.tag(self) -> Tag {
   }
 }
 
-pub fn Suspect.label(self) -> Text { made_up_catalog.name(@tag()) }
+pub fn MadeUpValue.label(self) -> Text { made_up_catalog.name(@tag()) }
 
 // What an address calls it.
-pub fn Suspect.slug(self) -> Text {
+pub fn MadeUpValue.slug(self) -> Text {
   match self {
     :version(version) => version.name
     :region(region) => region.name
@@ -77,9 +77,9 @@ pub fn Suspect.slug(self) -> Text {
   }
 }
 
-pub fn tags_of(suspects: [Suspect]) -> List<Tag> { suspects.map(it => it.tag()) }
+pub fn tags_of(values: [MadeUpValue]) -> List<Tag> { values.map(it => it.tag()) }
 
 test "no two values have the same label or slug" {
-  expect Set.of(all_suspects.map(it => it.slug())).size == all_suspects.size
-  expect Set.of(all_suspects.map(it => it.label())).size == all_suspects.size
+  expect Set.of(made_up_values.map(it => it.slug())).size == made_up_values.size
+  expect Set.of(made_up_values.map(it => it.label())).size == made_up_values.size
 }

@@ -3,7 +3,7 @@ import icons { Icon }
 import ../rules/filtering { Filter }
 import ../rules/group { Group, Share, smallest_group }
 import ../rules/listing { Others, listing, takes_pin }
-import ../rules/ranking { Breakdown }
+import ../rules/ranking { Chart }
 import ../session/analysis
 import ../session/boxing
 import ../session/filters
@@ -34,27 +34,25 @@ pub view Charts() {
       }
     </header>
     <ol class="cards" class.long-names={sources.subject.may_have_long_names()}>
-      for breakdown in analysis.breakdowns key breakdown.attribute {
-        <Chart breakdown={breakdown}/>
+      for chart in analysis.charts key chart.attribute {
+        <ChartCard chart={chart}/>
       }
     </ol>
   </section>
 }
 
-view Chart(breakdown: Breakdown) {
-  live listed = listing(breakdown, pins.by_attribute.get(breakdown.attribute))
+view ChartCard(chart: Chart) {
+  live listed = listing(chart, pins.by_attribute.get(chart.attribute))
 
   // The chart takes the focus when its Unpin goes.
   <li
-    class="panel chart chart-{breakdown.attribute.name}"
-    tabindex={if takes_pin(breakdown) { "-1" } else { none }}
+    class="panel chart chart-{chart.attribute.name}"
+    tabindex={if takes_pin(chart) { "-1" } else { none }}
   >
     <header>
-      <h3>{breakdown.attribute.label}</h3>
+      <h3>{chart.attribute.label}</h3>
       if boxing.drawn is not none {
-        <span class="verdict" class.clear={breakdown.verdict() == :differs}>
-          {verdict(breakdown)}
-        </span>
+        <span class="verdict" class.clear={chart.verdict() == :differs}>{verdict(chart)}</span>
       }
     </header>
     if @listed.pinned is some(group) { <Pinned group={group}/> }
@@ -64,13 +62,13 @@ view Chart(breakdown: Breakdown) {
       }
       if @listed.others is some(others) { <li><OtherValues others={others}/></li> }
     </ul>
-    if takes_pin(breakdown) { <PinField attribute={breakdown.attribute}/> }
+    if takes_pin(chart) { <PinField attribute={chart.attribute}/> }
   </li>
 }
 
-fn verdict(breakdown: Breakdown) -> Text {
-  points = wording.points(breakdown.difference())
-  match breakdown.verdict() {
+fn verdict(chart: Chart) -> Text {
+  points = wording.points(chart.difference())
+  match chart.verdict() {
     :too_few => "Too few to rank"
     :no_difference => "No difference"
     :could_be_chance => "{points}, could be chance"
