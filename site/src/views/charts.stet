@@ -10,7 +10,8 @@ import ../session/filters
 import ../session/pins
 import ../session/sources
 import ../wording
-import ./filter_bar { FilterButton, hover_title }
+import ./filter_bar { FilterButton }
+import ./names { hover_title }
 import ./pin_field { PinField }
 
 pub view Charts() {

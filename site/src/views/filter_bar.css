@@ -18,8 +18,5 @@
 .filter > span { min-width: 0 }
 .filter > :global(svg) { flex: none }
 
-/* A phone can't point at a value to see all of it, so it gets three lines before it's cut short. */
-.tag[title] { display: -webkit-inline-box; -webkit-box-orient: vertical; -webkit-line-clamp: 3; max-width: min(100%, 28rem); overflow: hidden; overflow-wrap: anywhere; vertical-align: bottom; white-space: normal }
-
 /* It takes only the room that's left, so that it never pushes the page down under the pointer. */
 .preview { flex: 1 1 0; overflow: hidden; font-style: italic; text-align: right; text-overflow: ellipsis; white-space: nowrap; padding-right: 2px }

@@ -1,11 +1,11 @@
 // The filters that are on, and the button that turns one on from anywhere on the page.
 import icons { Icon }
 import ../rules/filtering { Filter }
-import ../rules/request { Tag }
 import ../session/analysis
 import ../session/filters
 import ../session/sources
 import ../wording
+import ./names { Description }
 
 pub view FilterBar() {
   <div class="filter-bar" tabindex="-1">
@@ -33,23 +33,6 @@ pub view FilterBar() {
       <span class="preview">"Preview: {wording.filter(filter, sources.subject)}"</span>
     }
   </div>
-}
-
-// Each value is cut short by itself, so that a long one doesn't hide the next.
-pub view Description(tags: List<Tag>) {
-  for i, tag in tags key i {
-    name = wording.tag(tag, sources.subject)
-    if i > 0 { " " }
-    <span class="tag" title={hover_title(name)}>
-      if i > 0 { "+ " }
-      {name}
-    </span>
-  }
-}
-
-// Pointing at a name that may have been cut short shows all of it.
-pub fn hover_title(name: Str) -> Text? {
-  if sources.subject.may_have_long_names() { name } else { none }
 }
 
 // Pointing at the button, or tabbing to it, shows on the map what its filter would leave.

@@ -14,7 +14,8 @@ import ../session/boxing
 import ../session/filters
 import ../session/sources
 import ../wording
-import ./filter_bar { Description, FilterButton }
+import ./filter_bar { FilterButton }
+import ./names { Description }
 
 pub view LeadList() {
   <section id="leads" class="panel leads" aria-label="Leads" tabindex="-1">

@@ -8,7 +8,7 @@ import ../session/analysis
 import ../session/boxing
 import ../session/sources
 import ../wording
-import ./filter_bar { hover_title }
+import ./names { hover_title }
 
 // The time isn't text, so that it sorts in order across midnight.
 data Line {
