@@ -44,35 +44,15 @@ spec fn may_precede(first: Lead, second: Lead) -> Bool {
 // The best descriptions, with the widest gap first. The looser ones come after all the others,
 // since a second cause matters more than another wording of the first.
 pub fn find_leads(sides: Sides) -> List<Lead> {
+  // Each lead's counts are exact, on both sides and in the same minutes.
   claim every lead in result { is_exact(lead.group, sides) }
   claim every lead in result { has_exact_same_minutes(lead, sides) }
-  claim every lead in result { 1 <= lead.group.description.size <= 3 }
-  claim every i in 1..result.size { may_precede(result[i - 1], result[i]) }
+
+  // Each lead is worthy. The next four say parts of that in plainer words, to guard worth.stet: a
+  // lead is short, isn't a handful of requests, isn't as common elsewhere, and has no value on the
+  // word of a handful outside.
   claim every lead in result { is_worthy(lead.group.description, sides) }
-  claim every lead in result { lead.is_looser == is_loose(lead.group.description, sides) }
-  claim result.size <= 4 and result.all_distinct(lead => lead.group.description)
-
-  // No lead is missed: a worthy description is left out only for four that are as good.
-  claim every tags: List<Tag> {
-    if is_worthy(tags, sides) and not result.any(lead => lead.group.description == tags) {
-      result.size == 4 and every lead in result { is_as_good(lead.group.description, tags, sides) }
-    }
-  }
-
-  // A lead has no warning just when it stands out in the same minutes too.
-  claim every lead in result {
-    (lead.warning() is none) == stands_out_in_same_minutes(lead.group.description, sides)
-      and (lead.warning() == some(:too_few)) == (sides.same_minutes.size < 20)
-  }
-
-  // Nobody is handed, without a warning, something that was as common all round the box.
-  claim every lead in result {
-    lead.warning() is not none
-      or match_count(sides.inside, lead.group.description) * sides.same_minutes.size
-        > match_count(sides.same_minutes, lead.group.description) * sides.inside.size
-  }
-
-  // Nobody is sent after a handful of requests, or after something that's as common elsewhere.
+  claim every lead in result { 1 <= lead.group.description.size <= 3 }
   claim every lead in result {
     sides.inside.count(request => request.matches(lead.group.description)) >= 20
       and sides.outside.size >= 20
@@ -82,11 +62,35 @@ pub fn find_leads(sides: Sides) -> List<Lead> {
     lead.group.inside.count * sides.outside.size > lead.group.outside.count * sides.inside.size
   }
 
-  // Nor is any of a lead's values there on the word of a handful of requests outside.
   claim every lead in result {
     every part: List<Tag> {
       if is_shortening(part, lead.group.description) { match_count(sides.outside, part) >= 20 }
     }
+  }
+
+  // The looser leads are marked and come last, and otherwise the widest gap comes first.
+  claim every lead in result { lead.is_looser == is_loose(lead.group.description, sides) }
+  claim every i in 1..result.size { may_precede(result[i - 1], result[i]) }
+
+  // No lead is repeated or missed: a worthy description is left out only for four that are as good.
+  claim result.size <= 4 and result.all_distinct(lead => lead.group.description)
+  claim every tags: List<Tag> {
+    if is_worthy(tags, sides) and not result.any(lead => lead.group.description == tags) {
+      result.size == 4 and every lead in result { is_as_good(lead.group.description, tags, sides) }
+    }
+  }
+
+  // A lead has no warning just when it stands out in the same minutes too. In plainer words, nobody
+  // is handed, without a warning, something that was as common all round the box.
+  claim every lead in result {
+    (lead.warning() is none) == stands_out_in_same_minutes(lead.group.description, sides)
+      and (lead.warning() == some(:too_few)) == (sides.same_minutes.size < 20)
+  }
+
+  claim every lead in result {
+    lead.warning() is not none
+      or match_count(sides.inside, lead.group.description) * sides.same_minutes.size
+        > match_count(sides.same_minutes, lead.group.description) * sides.inside.size
   }
 
   var leads = all_leads(sides)

@@ -17,7 +17,6 @@ spec fn due_weight(group: Group) -> Int {
 
 // What a group adds to its attribute's rank.
 fn weight(group: Group) -> Int {
-  claim if group.inside.count < 20 or group.outside.total < 20 { result == 0 }
   claim result == due_weight(group)
 
   if group.is_tiny() { 0 } else { max(group.excess(), 0) }
@@ -177,18 +176,19 @@ proof fn points_follow_weight(first: Chart, second: Chart, sides: Sides) {
 }
 
 pub fn rank(sides: Sides, catalog: Catalog) -> List<Chart> {
+  // Each attribute has one chart, which has each of its values once, with exact counts.
   claim is_permutation(result.map(chart => chart.attribute), Attribute.all)
+  claim every chart in result { is_whole(chart.groups, chart.attribute, catalog) }
+  claim every chart in result { are_values(chart.groups, chart.attribute, sides) }
+
+  // The charts are in order of their differences, before and after rounding, and each one's values
+  // are in order of their gaps.
   claim every i in 1..result.size {
     result[i - 1].groups.sum(due_weight) >= result[i].groups.sum(due_weight)
   }
 
   claim every i in 1..result.size { result[i - 1].difference() >= result[i].difference() }
-  claim every chart in result { is_whole(chart.groups, chart.attribute, catalog) }
-  claim every chart in result { are_values(chart.groups, chart.attribute, sides) }
   claim every chart in result { is_in_order(chart.groups) }
-  claim every chart in result {
-    every group in chart.groups { is_exact(group, sides) }
-  }
 
   // A tiny group never heads the first chart, unless every group in every chart is tiny.
   claim every chart in result {

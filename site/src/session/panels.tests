@@ -220,7 +220,11 @@ test "every panel agrees with the model, however little is on either side" {
 
 fn with_filter(asked: Inquiry, mode: Mode, name: Str) -> Inquiry {
   labels = name.split_text(" + ").list()
-  filter = Filter { mode, description: tags_of(made_up_values.filter(it => labels.has(it.label()))) }
+  filter = Filter {
+    mode,
+    description: tags_of(made_up_values.filter(it => labels.has(it.label()))),
+  }
+
   Inquiry { ..asked, filters: asked.filters + [filter] }
 }
 
