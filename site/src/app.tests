@@ -1,8 +1,40 @@
 import test_tabs { css, open_tab, wait }
 import ./testing/gestures { hold_and_release, point_at_cell }
-import ./testing/scenes { box_the_smear }
+import ./testing/read_back { copied_lines }
+import ./testing/sample_files { after_two }
+import ./testing/scenes { box_the_smear, boxed_file }
 
 with test_tabs
+
+test "README.md's example of an incident goes as it says" {
+  tab = open_tab("/")
+  tab.click("Draw one for me")
+  expect tab.texts(css(".lead:first-child :is(.description, .count)"))[..3]
+    == ["v4.13 + eu-west", "857 of 863 in the box", "381 of 20,590 outside"]
+  tab.click("Hide v4.13 + eu-west")
+  expect tab.texts(css(".key .inside")) == ["6 in the box"]
+  tab.click("Reveal the cause")
+  expect tab.has_text(
+    css("dialog p"),
+    "v4.13 leaks connections to a replica that only eu-west uses",
+  )
+}
+
+test "README.md's example of a file goes as it says" {
+  rows = List.filled_by(360, i => {
+    (version, region) = (["4.1", "4.2"][i % 2], ["eu", "us", "us"][i % 3])
+    ms = if i >= 180 and version == "4.2" and region == "eu" { 3000 } else { 100 }
+    "{after_two(i / 3 * 60)},{ms},{version},{region}\n"
+  })
+
+  tab = boxed_file("requests.csv", "time,ms,version,region\n" + rows.join(""), 60, 119)
+  tab.click("Copy")
+  expect copied_lines(tab) == [
+    "File: requests.csv, 2027-01-08 UTC",
+    "Box: 15:00 to 16:00, 1 s and over",
+    "version 4.2 + region eu: 30 of 30 in the box, 30 of 330 outside, 0 of 150 outside in the same minutes",
+  ]
+}
 
 // Only an arrow should repeat.
 test "holding Escape or Enter changes the box and the filters no more than one press does" {
