@@ -35,7 +35,7 @@ awk 'BEGIN {
 }' > /tmp/requests.csv
 ```
 
-Press **Open a file** and choose it, or drop it on the page. Drag from just above 1 s at 15:00 to the map's top right corner, and press **Copy**. You get these lines, and then a link.
+Press **Open a file** and choose it, or drop it on the page. Drag from just after 15:00 and just above 1 s to the map's top right corner, and press **Copy**. You get these lines, and then a link.
 
     File: requests.csv, 2027-01-08 UTC
     Box: 15:00 to 16:00, 1 s and over
